@@ -1,0 +1,23 @@
+# Notes
+
+## Open questions
+- **Does a version's lifetime grow when its successor is thinned?** We say no. It's the time from
+  its save to the next save under that name, and is fixed from then on. Otherwise a hasty save
+  would come to look like a landmark just by outlasting its neighbors.
+- **What if the clock goes backward?** The save is accepted, and the version that it replaces gets
+  a lifetime of zero, so a landmark can be thinned early unless it's pinned. Refusing the save
+  seemed worse: one date far in the future would lock the file.
+- **Is thinning per file or per disk?** Per disk, so saving one file can thin another's history.
+- **May a save thin the version that it replaces?** No, since that's the newest until the save is
+  done. So a save's changed blocks have to fit beside it.
+
+## Rules that must always hold
+1. Every version that survives reads back exactly as I saved it. If the disk has damaged it, I get
+   an error and not the wrong bytes.
+2. Version numbers under a name only rise, and are never reused.
+3. Thinning never takes my newest version, or one that I pinned.
+4. Thinning takes the shortest-lived eligible version first, and stops once my save fits. A save
+   that can't fit costs me no history.
+5. Opening my newest version takes the same few reads, however long the history grows.
+6. A save stores only the blocks that I changed.
+7. A power cut never undoes a call that had returned, and never leaves half a version.
