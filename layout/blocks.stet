@@ -1,0 +1,61 @@
+// Every call to the device goes through here. A pointer carries its block's checksum, so a block
+// that has rotted, or whose write was lost, is noticed when it's read.
+
+import crc
+import ../disk/device { Device, block_size }
+import ../problem { Problem }
+
+// The blocks before this one hold the copies of the superblock.
+pub const first_address: u32 = 2
+
+pub const pointer_size = 8
+
+pub data Pointer { address: u32, checksum: u32 }
+
+// Stands for an empty structure, which has no blocks. It's stored as zeros.
+pub const nowhere = Pointer { address: 0, checksum: 0 }
+
+pub fn Pointer.load(bytes: [u8], at: Size) -> Pointer {
+  require at + pointer_size <= bytes.size
+
+  Pointer { address: bytes.load_le32(at), checksum: bytes.load_le32(at + 4) }
+}
+
+pub fn Pointer.store(self, edit bytes: [u8], at: Size) {
+  require at + pointer_size <= bytes.size
+
+  bytes.store_le32(at, @address)
+  bytes.store_le32(at + 4, @checksum)
+}
+
+pub fn blank() -> List<u8> { List.filled(block_size, u8(0)) }
+
+pub fn checksum(bytes: [u8]) -> u32 { crc.crc32c(0, bytes) }
+
+// Reads a block, and fails unless it's the one that the pointer was made for.
+pub fn read_into(edit device: any Device, pointer: Pointer, edit block: [u8]) {
+  if not first_address <= pointer.address < device.block_count() {
+    fail Problem.damaged(pointer.address)
+  }
+
+  read_unchecked(edit device, pointer.address, edit block)
+  if checksum(block) != pointer.checksum { fail Problem.damaged(pointer.address) }
+}
+
+pub fn read(edit device: any Device, pointer: Pointer) -> List<u8> {
+  var block = blank()
+  read_into(edit device, pointer, edit block)
+  block
+}
+
+pub fn read_unchecked(edit device: any Device, address: u32, edit block: [u8]) {
+  device.read_block(address, edit block) catch fault { fail Problem.device_failed(fault) }
+}
+
+pub fn write(edit device: any Device, address: u32, block: [u8]) {
+  device.write_block(address, block) catch fault { fail Problem.device_failed(fault) }
+}
+
+pub fn flush(edit device: any Device) {
+  device.flush() catch fault { fail Problem.device_failed(fault) }
+}
