@@ -16,6 +16,7 @@ pub type Space {
   usage: List<Usage>,
   candidates: List<u32>,     // Every free block, among others that have since been referred to.
   released: List<u32> = [],  // The blocks that have releases.
+  written_off: Set<u32> = Set(),
 }
 
 // Returns the space of an empty device.
@@ -64,6 +65,12 @@ pub fn Space.cancel_releases(edit self) {
   while @released.pop() is some(address) { @usage[address].releases = 0 }
   @freeing_count = 0
 }
+
+// Notes that a block is damaged, so that the pointers in it may not have been counted. They
+// mustn't be shared or released from then on, even if the block reads well later.
+pub fn Space.write_off(edit self, address: u32) { @written_off.add(address) }
+
+pub fn Space.is_written_off(self, address: u32) -> Bool { @written_off.has(address) }
 
 // Returns a free block, and counts one pointer to it.
 pub fn Space.allocate(edit self) -> u32 {

@@ -1,0 +1,231 @@
+// A version's bytes are a tree of blocks. Level 0 holds the data, and an index block at each level
+// above holds up to 512 pointers. Both are padded with zeros. Any subtree that's the same as the
+// predecessor's, at the same offset, is shared with it.
+
+import ../disk/device { Device, block_size }
+import ../problem { Problem }
+import ./blocks { Pointer, nowhere, pointer_size }
+import ./space { Space }
+
+const fanout = block_size / pointer_size
+
+// No file is larger than a device, which has fewer than 2^32 blocks. Four levels cover that.
+pub type FileSize = Int where 0 <= it <= block_size << 32
+type Level = Int where 0 <= it <= 4
+
+pub data Content { size: FileSize, root: Pointer }
+
+pub const empty = Content { size: 0, root: nowhere }
+
+data Subtree { pointer: Pointer, level: Level }
+
+// How many bytes a full subtree holds.
+fn span(level: Level) -> Size { block_size * fanout.pow(level) }
+
+fn level_for(size: FileSize) -> Level {
+  var level: Level = 0
+  while span(level) < size { level += 1 }
+  level
+}
+
+fn Content.tree(self) -> Subtree? {
+  if @size == 0 { none } else { Subtree { pointer: @root, level: level_for(@size) } }
+}
+
+fn Subtree.child(self, index_block: [u8], slot: Size) -> Subtree {
+  Subtree { pointer: Pointer.load(index_block, slot * pointer_size), level: @level - 1 }
+}
+
+// A damaged index block counts as having no children. Nothing can be read through it anyway, and
+// failing here would let one spoiled version stop every later save.
+fn Subtree.children(self, edit device: any Device, edit space: Space) -> List<Subtree> {
+  if @level == 0 or space.is_written_off(@pointer.address) { return [] }
+  block = blocks.read(edit device, @pointer) catch :damaged(_) {
+    space.write_off(@pointer.address)
+    return []
+  }
+
+  var children = List<Subtree>()
+  for slot in 0..fanout {
+    child = @child(block, slot)
+    if child.pointer == nowhere { break }
+    children.push(child)
+  }
+
+  children
+}
+
+// Returns the bytes in start..end, and reads only the blocks that lead to them.
+pub fn Content.read(self, edit device: any Device, start: Size, end: Size) -> List<u8> {
+  require start <= end <= @size
+
+  if @size > Int(device.block_count()) * block_size { fail Problem.damaged(@root.address) }
+
+  var out = List.filled(end - start, u8(0))
+  if start < end and @tree() is some(tree) { tree.read_into(edit device, start, edit out) }
+  out
+}
+
+fn Subtree.read_into(self, edit device: any Device, start: Size, edit out: [u8]) fails Problem {
+  if @level == 0 and out.size == block_size {
+    return blocks.read_into(edit device, @pointer, edit out)
+  }
+
+  block = blocks.read(edit device, @pointer)
+  if @level == 0 { return out.copy_from(block[start..start + out.size]) }
+
+  child_span = span(@level - 1)
+  var done = 0
+  while done < out.size {
+    decreases out.size - done
+
+    offset = (start + done) % child_span
+    end = min(done + child_span - offset, out.size)
+    @child(block, (start + done) / child_span).read_into(edit device, offset, edit out[done..end])
+    done = end
+  }
+}
+
+// Counts a version's use of its blocks.
+pub fn Content.refer(self, edit device: any Device, edit space: Space) {
+  @walk(edit device, edit space, (edit counts, address) => counts.refer(address))
+}
+
+// Gives up a version's use of its blocks.
+pub fn Content.release(self, edit device: any Device, edit space: Space) {
+  @walk(edit device, edit space, (edit counts, address) => counts.release(address))
+}
+
+// Visits the root, and the children of each block for which `visit` returns true.
+fn Content.walk(
+  self,
+  edit device: any Device,
+  edit space: Space,
+  visit: fn(edit Space, u32) -> Bool fails Problem,
+) {
+  root = @tree() else return
+  var pending: List<Subtree> = [root]
+  while pending.pop() is some(tree) {
+    if visit(edit space, tree.pointer.address) {
+      pending.append(tree.children(edit device, edit space))
+    }
+  }
+}
+
+// What a save would write. It's worked out first, so that exactly that much room can be made.
+pub type Draft { size: FileSize, root: Node }
+
+type Node = shared(Pointer) | fresh([u8], u32) | index(List<Node>)
+
+pub fn Draft.new(
+  edit device: any Device,
+  edit space: Space,
+  bytes: [u8],
+  predecessor: Content,
+) -> Draft {
+  size = FileSize.of(bytes.size) else fail Problem.full
+  if size == 0 { return Draft { size, root: :shared(nowhere) } }
+
+  var scratch = blocks.blank()
+  before = predecessor.tree()
+  Draft { size, root: draft(edit device, edit space, edit scratch, bytes, level_for(size), before) }
+}
+
+// `before` is the predecessor's subtree at the same offset. It has a different level only if the
+// file has grown or shrunk by one.
+fn draft(
+  edit device: any Device,
+  edit space: Space,
+  edit scratch: [u8],
+  bytes: [u8],
+  level: Level,
+  before: Subtree?,
+) -> Node fails Problem {
+  from bytes
+
+  if before is some(taller) and taller.level > level {
+    first = taller.children(edit device, edit space).first()
+    return draft(edit device, edit space, edit scratch, bytes, level, first)
+  }
+
+  if level == 0 { return draft_data(edit device, edit scratch, bytes, before) }
+
+  earlier: List<Subtree> = match before {
+    some(same) if same.level == level => same.children(edit device, edit space)
+    some(shorter) => [shorter]
+    none => []
+  }
+
+  var children = List<Node>()
+  for part in bytes.chunks(span(level - 1)) {
+    counterpart = earlier.get(children.size)
+    children.push(draft(edit device, edit space, edit scratch, part, level - 1, counterpart))
+  }
+
+  is_unchanged = children.size == earlier.size and children.all(child => child is :shared(_))
+  if is_unchanged and before is some(same) and same.level == level { return :shared(same.pointer) }
+  :index(children)
+}
+
+fn draft_data(edit device: any Device, edit scratch: [u8], bytes: [u8], before: Subtree?) -> Node {
+  from bytes
+
+  checksum = blocks.checksum(if bytes.size == block_size { bytes } else { padded(bytes) })
+
+  // Different bytes can have the same checksum, so that only says which blocks to compare.
+  if before is some(block) and block.pointer.checksum == checksum {
+    blocks.read_unchecked(edit device, block.pointer.address, edit scratch)
+    is_same = scratch.starts_with(bytes) and scratch[bytes.size..].all(byte => byte == 0)
+    if is_same { return :shared(block.pointer) }
+  }
+
+  :fresh(bytes, checksum)
+}
+
+fn padded(bytes: [u8]) -> List<u8> {
+  var block = blocks.blank()
+  block[..bytes.size].copy_from(bytes)
+  block
+}
+
+pub fn Draft.new_blocks(self) -> Int { @root.new_blocks() }
+
+fn Node.new_blocks(self) -> Int {
+  match self {
+    :shared(_) => 0
+    :fresh(_, _) => 1
+    :index(children) => 1 + children.sum(child => child.new_blocks())
+  }
+}
+
+// The predecessor mustn't have been released since the draft was made.
+pub fn Draft.write(self, edit device: any Device, edit space: Space) -> Content {
+  if @size == 0 { return empty }
+  Content { size: @size, root: @root.write(edit device, edit space) }
+}
+
+fn Node.write(self, edit device: any Device, edit space: Space) -> Pointer fails Problem {
+  match self {
+    :shared(pointer) => {
+      space.refer(pointer.address)
+      pointer
+    }
+    :fresh(bytes, checksum) => {
+      address = space.allocate()
+      blocks.write(
+        edit device,
+        address,
+        if bytes.size == block_size { bytes } else { padded(bytes) },
+      )
+      Pointer { address, checksum }
+    }
+    :index(children) => {
+      var block = blocks.blank()
+      for slot, child in children {
+        child.write(edit device, edit space).store(edit block, slot * pointer_size)
+      }
+
+      space.store(edit device, block)
+    }
+  }
+}
