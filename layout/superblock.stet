@@ -1,0 +1,91 @@
+// The superblock leads to everything else, and is the only block that's overwritten in place. A
+// change takes effect when its superblock is written. Blocks 0 and 1 each hold a copy, so that one
+// can be torn or damaged without losing a change that had finished.
+
+import ../disk/device { Device, block_size }
+import ../problem { Problem }
+import ./blocks { Pointer, first_address }
+import ./directory { Directory, Height }
+import ./journal { Journal }
+
+const magic = "VERSNFS1"
+const checksum_offset = block_size - 4
+
+pub type Superblock {
+  pub readonly directory: Directory = Directory {},
+  pub readonly journal: Journal = Journal {},
+  sequence: u64 = 0,
+
+  // The copy that this was read from. A power cut may have left the other torn or out of date, so
+  // this one is overwritten last.
+  sound_copy: u32 = 0,
+}
+
+pub fn format(edit device: any Device) -> Superblock {
+  if device.block_count() < first_address { fail Problem.full }
+  Superblock {}.commit(edit device, Directory {}, Journal {})
+}
+
+pub fn load(edit device: any Device) -> Superblock {
+  if device.block_count() < first_address { fail Problem.not_formatted }
+
+  // A commit that failed may have left a copy unflushed. Nothing can be built on that while a power
+  // cut could still take it back.
+  blocks.flush(edit device)
+
+  var copies = List<Superblock>(), block = blocks.blank()
+  for address in 0..first_address {
+    blocks.read_unchecked(edit device, address, edit block)
+    if decode(block, address) is some(found) { copies.push(found) }
+  }
+
+  copies.max_by(found => found.sequence) else fail Problem.not_formatted
+}
+
+// Makes a directory and a journal the current ones, both at once.
+pub fn Superblock.commit(
+  self,
+  edit device: any Device,
+  directory: Directory,
+  journal: Journal,
+) -> Superblock {
+  next = Superblock { ..self, directory, journal, sequence: @sequence + 1 }
+  block = next.encode()
+
+  // Their blocks have to be durable before anything points to them.
+  blocks.flush(edit device)
+  for address in [1 - @sound_copy, @sound_copy] {
+    blocks.write(edit device, address, block)
+    blocks.flush(edit device)
+  }
+
+  next
+}
+
+fn Superblock.encode(self) -> List<u8> {
+  var block = blocks.blank()
+  block[..8].copy_from(magic)
+  block.store_le64(8, @sequence)
+  @directory.root.store(edit block, 16)
+  block.store_le64(24, u64(@directory.height))
+  @journal.last.store(edit block, 32)
+  block.store_le64(40, u64(@journal.event_count))
+  block.store_le32(checksum_offset, blocks.checksum(block[..checksum_offset]))
+  block
+}
+
+fn decode(block: [u8], address: u32) -> Superblock? {
+  require block.size == block_size
+
+  if not block.starts_with(magic) { return none }
+  if block.load_le32(checksum_offset) != blocks.checksum(block[..checksum_offset]) { return none }
+
+  height = try Height.of(try block.le_i64(24))
+  event_count = try Size.of(try block.le_i64(40))
+  Superblock {
+    directory: Directory { root: Pointer.load(block, 16), height },
+    journal: Journal { last: Pointer.load(block, 32), event_count },
+    sequence: block.load_le64(8),
+    sound_copy: address,
+  }
+}

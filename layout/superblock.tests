@@ -1,0 +1,41 @@
+import ../disk/simulated { SimulatedDisk }
+
+// These tests tell commits apart by their journal's count of events.
+fn commit_count(edit disk: SimulatedDisk, event_count: Size) {
+  _ = load(edit disk).commit(edit disk, Directory {}, Journal { event_count })
+}
+
+fn formatted() -> SimulatedDisk {
+  var disk = SimulatedDisk.new(2)
+  _ = format(edit disk)
+  disk
+}
+
+test "a commit survives damage to either copy" (directory: Directory, journal: Journal) {
+  var disk = formatted()
+  _ = load(edit disk).commit(edit disk, directory, journal)
+  disk.damage(each(0, 1), 100)
+  loaded = load(edit disk)
+  expect (loaded.directory, loaded.journal) == (directory, journal)
+}
+
+test "a blank disk has no superblock" {
+  var disk = SimulatedDisk.new(each(0, 1, 2))
+  expect load(edit disk) fails :not_formatted
+}
+
+test "a second power cut can't undo what survived the first" {
+  (first_steps, second_steps) = (each(0..5), each(0..5))
+  for seed in 0..36 {
+    var disk = formatted()
+    disk.cut_power_after(first_steps, u64(seed / 6))
+    expect commit_count(edit disk, 1) fails :device_failed(_)
+    disk.restore_power()
+    survivor = load(edit disk).journal.event_count
+
+    disk.cut_power_after(second_steps, u64(seed % 6))
+    expect commit_count(edit disk, 2) fails :device_failed(_)
+    disk.restore_power()
+    expect [survivor, 2].has(load(edit disk).journal.event_count)
+  }
+}
