@@ -1,18 +1,31 @@
 // The one type that the file system's calls fail with.
 
 import ./disk/device { DeviceFault }
+import ./layout/directory { max_name_size }
 
 pub type Problem =
-  | not_formatted  // Neither copy of the superblock is sound.
-  | full           // The save wouldn't fit, even with every eligible version thinned.
-  | damaged(u32)   // The block at this address doesn't hold what was written to it.
-  | device_failed(DeviceFault)
+  | bad_name
+  | no_such_file
+  | no_such_version             // It was never saved, or it's gone.
+  | full                        // The save wouldn't fit, even with every eligible version thinned.
+  | not_formatted               // Neither copy of the superblock is sound.
+  | damaged(u32)                // The block at this address doesn't hold what was written to it.
+  | device_failed(DeviceFault)  // A change may or may not have taken effect.
+
+// Whether the request was turned down before anything had changed.
+pub table Problem.is_refusal(self) -> Bool {
+  :bad_name or :no_such_file or :no_such_version or :full => true
+  :not_formatted or :damaged(_) or :device_failed(_)      => false
+}
 
 Problem is Shown {
   fn text(self) -> Text {
     match self {
-      :not_formatted => "the disk isn't formatted, or both of its superblocks are damaged"
+      :bad_name => "a name must have 1 to {max_name_size} bytes"
+      :no_such_file => "there's no such file"
+      :no_such_version => "there's no such version"
       :full => "the disk is full"
+      :not_formatted => "the disk isn't formatted, or both of its superblocks are damaged"
       :damaged(address) => "block {address} is damaged"
       :device_failed(fault) => "the device failed: {fault.reason}"
     }

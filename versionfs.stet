@@ -1,11 +1,142 @@
 // A file system in which every save becomes a numbered version.
+//
+//     var volume = Volume.format(SimulatedDisk.new(1024))
+//     volume.save("gear.dwg", "24 teeth", now)
+//     volume.save("gear.dwg", "25 teeth", now + 1m)
+//     newest = volume.read("gear.dwg")
+//     first = volume.read("gear.dwg", 1)
+//
+// Every change is durable by the time its call returns.
 
 pub module
 
 import ./disk/device
 import ./disk/simulated
+import ./layout/directory { Directory }
+import ./layout/record { Record }
+import ./layout/superblock
+import ./ledger { Ledger }
+import ./problem
+import ./version { describe }
 
 pub const block_size = device.block_size
+pub const max_name_size = directory.max_name_size
 pub trait Device = device.Device
 pub type DeviceFault = device.DeviceFault
+pub type Problem = problem.Problem
+pub type Saved = ledger.Saved
 pub type SimulatedDisk = simulated.SimulatedDisk
+pub type Version = version.Version
+
+// A file system, which owns its device until it's unmounted.
+pub unique type Volume<D: Device> { pub readonly device: D, state: State }
+
+// How much of the device is known. The ledger grows with the history, so it's only loaded by the
+// first call that needs more than newest versions. A fault in such a call leaves nothing known.
+type State = unknown | mounted(Directory) | loaded(Ledger)
+
+// Makes an empty file system, in place of whatever the device held.
+pub fn Volume.format(take device: D) -> Volume<D> fails Problem {
+  var volume = Volume { device, state: :unknown }
+  volume.state = :mounted(superblock.format(edit volume.device).directory)
+  volume
+}
+
+// Opens an existing file system, which takes two reads.
+pub fn Volume.mount(take device: D) -> Volume<D> fails Problem {
+  var volume = Volume { device, state: :unknown }
+  _ = volume.directory()
+  volume
+}
+
+pub fn Volume.unmount(take self) -> D { @device }
+
+// Stores bytes as the next version of a name, starting from 1.
+pub fn Volume.save(edit self, name: Str, bytes: [u8], now: Moment) -> ignorable Saved
+    fails Problem {
+  @with_ledger((edit loaded, edit disk) => loaded.save(edit disk, name, bytes, now))
+}
+
+// Returns the bytes of a version, or of the newest if there's no number.
+pub fn Volume.read(edit self, name: Str, number: Int? = none) -> List<u8> fails Problem {
+  (found, _) = @find(name, number)
+  found.content.read(edit @device, 0, found.content.size)
+}
+
+// Returns `size` bytes of a version from `offset` on, or fewer if it ends before that.
+pub fn Volume.read_range(edit self, name: Str, number: Int, offset: Size, size: Size) -> List<u8>
+    fails Problem {
+  (found, _) = @find(name, number)
+  end = min(offset + size, found.content.size)
+  found.content.read(edit @device, min(offset, end), end)
+}
+
+// Describes a version, or the newest if there's no number.
+pub fn Volume.version(edit self, name: Str, number: Int? = none) -> Version fails Problem {
+  (found, lifetime) = @find(name, number)
+  describe(name, found, lifetime)
+}
+
+// Describes the surviving versions of a name, oldest first.
+pub fn Volume.versions(edit self, name: Str) -> List<Version> fails Problem {
+  newest = @newest(name)
+  older = @with_ledger((edit loaded, edit _) => loaded.history.of_file(newest.file))
+  older.map(each => describe(name, each.record, each.lifetime)) + [describe(name, newest, none)]
+}
+
+// Lists the files, in byte order.
+pub fn Volume.names(edit self) -> List<Text> fails Problem {
+  var names = List<Text>()
+  @directory().each(edit @device, Record.decode, (name, _) => names.push(name))
+  names
+}
+
+// How many blocks are left for saves.
+pub fn Volume.free_blocks(edit self) -> Int fails Problem {
+  @with_ledger((edit loaded, edit _) => loaded.free_blocks())
+}
+
+// Returns a version's record, and its lifetime unless it's the newest.
+fn Volume.find(edit self, name: Str, number: Int?) -> (Record, Duration?) {
+  newest = @newest(name)
+  wanted = number else newest.number
+  if wanted == newest.number { return (newest, none) }
+
+  found = @with_ledger((edit loaded, edit _) => loaded.history.get((newest.file, wanted)))
+  older = found else fail Problem.no_such_version
+  (older.record, older.lifetime)
+}
+
+fn Volume.newest(edit self, name: Str) -> Record {
+  @directory().find(edit @device, name, Record.decode) else fail Problem.no_such_file
+}
+
+fn Volume.directory(edit self) -> Directory {
+  match @state {
+    :loaded(loaded) => loaded.superblock.directory
+    :mounted(current) => current
+    :unknown => {
+      current = superblock.load(edit @device).directory
+      @state = :mounted(current)
+      current
+    }
+  }
+}
+
+fn Volume.with_ledger<D: Device, R: Owned>(
+  edit self,
+  work: fn(edit Ledger, edit D) -> R fails Problem,
+) -> R {
+  var loaded = match replace(edit @state, :unknown) {
+    :loaded(kept) => kept
+    :mounted(_) | :unknown => Ledger.load(edit @device)
+  }
+
+  answer = work(edit loaded, edit @device) catch failure {
+    if failure.is_refusal() { @state = :loaded(loaded) }
+    fail failure
+  }
+
+  @state = :loaded(loaded)
+  answer
+}

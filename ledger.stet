@@ -1,0 +1,95 @@
+// Makes changes to a volume. The ledger is what has to be in memory for that: the history, and
+// which blocks are in use.
+//
+// A change first checks that it has room, then writes to free blocks, and then commits. If it fails
+// with anything but a refusal, the ledger may no longer match the device, and has to be dropped.
+
+import ./disk/device { Device }
+import ./history { Event, History, Superseded }
+import ./layout/content { Draft }
+import ./layout/directory { Directory, max_name_size }
+import ./layout/journal
+import ./layout/record { Record }
+import ./layout/space { Space }
+import ./layout/superblock { Superblock }
+import ./problem { Problem }
+
+pub type Ledger {
+  pub readonly superblock: Superblock,
+  pub readonly history: History,
+  names: Map<u32, Text>,
+  space: Space,
+}
+
+pub data Saved {
+  number: Int,
+  new_blocks: Int,  // The data and index blocks that couldn't be shared with the predecessor.
+}
+
+// Reads the directory, the journal and every index block, but no file's data.
+pub fn Ledger.load(edit device: any Device) -> Ledger {
+  current = superblock.load(edit device)
+  var space = Space.new(device.block_count()), names = Map<u32, Text>(), records = List<Record>()
+  directory_blocks = current.directory.each(edit device, Record.decode, (name, newest) => {
+    names[newest.file] = name
+    records.push(newest)
+  })
+
+  replayed = current.journal.replay(edit device)
+  records.extend(replayed.all().map(version => version.record))
+
+  for address in directory_blocks { space.refer(address) }
+  for pointer in current.journal.chain(edit device) { space.refer(pointer.address) }
+  for each in records { each.content.refer(edit device, edit space) }
+  Ledger { superblock: current, history: replayed, names, space }
+}
+
+// The blocks that saves can use. Enough are held back to rewrite the journal and one name's entry,
+// so a change that adds nothing works even on a full disk.
+pub fn Ledger.free_blocks(self) -> Int { spare_blocks(@superblock, @space, @history.count()) }
+
+// What `free_blocks` would be with the releases settled, and this many versions in the history.
+fn spare_blocks(current: Superblock, space: Space, version_count: Size) -> Int {
+  journal_room = journal.allowance(version_count) - current.journal.block_count()
+  space.free_count + space.freeing_count - journal_room - current.directory.height
+}
+
+pub fn Ledger.save(
+  edit self,
+  edit device: any Device,
+  name: Str,
+  bytes: [u8],
+  now: Moment,
+) -> Saved {
+  if not 1 <= name.size <= max_name_size { fail Problem.bad_name }
+
+  predecessor = @superblock.directory.find(edit device, name, Record.decode)
+  draft = Draft.new(edit device, edit @space, bytes, predecessor?.content else content.empty)
+  var events = List<Event>()
+  if predecessor is some(replaced) { events.push(:put(Superseded.new(replaced, now))) }
+
+  // A new name may split a node at each level and add a root, so that one more block is held back.
+  directory_growth = if predecessor is none { @superblock.directory.height + 2 } else { 0 }
+  needed = draft.new_blocks() + directory_growth
+  if spare_blocks(@superblock, @space, @history.count() + events.size) < needed {
+    fail Problem.full
+  }
+
+  newest = Record {
+    file: predecessor?.file else u32(@names.size),
+    number: (predecessor?.number else 0) + 1,
+    saved_at: now,
+    content: draft.write(edit device, edit @space),
+  }
+
+  if predecessor is none { @names[newest.file] = name }
+  updated = @superblock.directory.put(edit device, edit @space, name, newest.bytes())
+  @commit(edit device, updated, events)
+  Saved { number: newest.number, new_blocks: draft.new_blocks() }
+}
+
+fn Ledger.commit(edit self, edit device: any Device, directory: Directory, events: [Event]) {
+  recorded = @superblock.journal.record(edit device, edit @space, edit @history, events)
+  @superblock = @superblock.commit(edit device, directory, recorded)
+  @space.settle()
+}

@@ -1,0 +1,19 @@
+import versionfs { SimulatedDisk, Volume, block_size }
+
+pub type TestVolume = Volume<SimulatedDisk>
+
+pub const noon = Moment.from_seconds(1_799_409_600)
+
+pub fn new_volume(block_count: u32) -> TestVolume { Volume.format(SimulatedDisk.new(block_count)) }
+
+// Returns a volume on a copy of the disk, which knows only what's stored there.
+pub fn remounted(volume: TestVolume) -> TestVolume { Volume.mount(copy volume.device) }
+
+// Returns a file with one block for each letter, filled with that letter.
+pub fn drawing(letters: [u8]) -> List<u8> {
+  letters.flat_map(letter => List.filled(block_size, letter))
+}
+
+pub fn numbers(edit volume: TestVolume, name: Str) -> List<Int> {
+  volume.versions(name).map(version => version.number)
+}
