@@ -53,7 +53,10 @@ pub fn Space.settle(edit self) {
   while @released.pop() is some(address) {
     references = @usage[address].references - @usage[address].releases
     @usage[address] = Usage { references }
-    if references == 0 { @candidates.push(address) }
+    if references == 0 {
+      @candidates.push(address)
+      @written_off.swap_remove(address)
+    }
   }
 
   @free_count += @freeing_count

@@ -31,3 +31,13 @@ test "a released block isn't reused, so the release can be canceled" {
   expect space.free_count == 0
   expect space.release(address)
 }
+
+test "a block that was written off starts afresh once it's freed" {
+  var space = Space.new(3)
+  address = space.allocate()
+  space.write_off(address)
+  space.release(address)
+  expect space.is_written_off(address)
+  space.settle()
+  expect not space.is_written_off(space.allocate())
+}
