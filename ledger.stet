@@ -88,6 +88,25 @@ pub fn Ledger.save(
   Saved { number: newest.number, new_blocks: draft.new_blocks() }
 }
 
+pub fn Ledger.set_pinned(
+  edit self,
+  edit device: any Device,
+  name: Str,
+  number: Int,
+  is_pinned: Bool,
+) {
+  current = @superblock.directory
+  newest = current.find(edit device, name, Record.decode) else fail Problem.no_such_file
+  if number == newest.number {
+    changed = Record { ..newest, is_pinned }
+    @commit(edit device, current.put(edit device, edit @space, name, changed.bytes()), [])
+  } else {
+    var older = @history.get((newest.file, number)) else fail Problem.no_such_version
+    older.record.is_pinned = is_pinned
+    @commit(edit device, current, [:put(older)])
+  }
+}
+
 fn Ledger.commit(edit self, edit device: any Device, directory: Directory, events: [Event]) {
   recorded = @superblock.journal.record(edit device, edit @space, edit @history, events)
   @superblock = @superblock.commit(edit device, directory, recorded)

@@ -84,6 +84,15 @@ pub fn Volume.versions(edit self, name: Str) -> List<Version> fails Problem {
   older.map(each => describe(name, each.record, each.lifetime)) + [describe(name, newest, none)]
 }
 
+// Protects a version from thinning. Pins aren't counted, so one `unpin` undoes any number.
+pub fn Volume.pin(edit self, name: Str, number: Int) fails Problem {
+  @with_ledger((edit loaded, edit disk) => loaded.set_pinned(edit disk, name, number, true))
+}
+
+pub fn Volume.unpin(edit self, name: Str, number: Int) fails Problem {
+  @with_ledger((edit loaded, edit disk) => loaded.set_pinned(edit disk, name, number, false))
+}
+
 // Lists the files, in byte order.
 pub fn Volume.names(edit self) -> List<Text> fails Problem {
   var names = List<Text>()
