@@ -13,6 +13,7 @@ import ./layout/record { Record }
 import ./layout/space { Space }
 import ./layout/superblock { Superblock }
 import ./problem { Problem }
+import ./version { Version, describe }
 
 pub type Ledger {
   pub readonly superblock: Superblock,
@@ -24,6 +25,7 @@ pub type Ledger {
 pub data Saved {
   number: Int,
   new_blocks: Int,  // The data and index blocks that couldn't be shared with the predecessor.
+  thinned: List<Version>,  // What was removed to make room, shortest-lived first.
 }
 
 // Reads the directory, the journal and every index block, but no file's data.
@@ -36,7 +38,10 @@ pub fn Ledger.load(edit device: any Device) -> Ledger {
   })
 
   replayed = current.journal.replay(edit device)
-  records.extend(replayed.all().map(version => version.record))
+  for version in replayed.all() {
+    if not names.has(version.record.file) { fail Problem.damaged(current.journal.last.address) }
+    records.push(version.record)
+  }
 
   for address in directory_blocks { space.refer(address) }
   for pointer in current.journal.chain(edit device) { space.refer(pointer.address) }
@@ -70,10 +75,7 @@ pub fn Ledger.save(
 
   // A new name may split a node at each level and add a root, so that one more block is held back.
   directory_growth = if predecessor is none { @superblock.directory.height + 2 } else { 0 }
-  needed = draft.new_blocks() + directory_growth
-  if spare_blocks(@superblock, @space, @history.count() + events.size) < needed {
-    fail Problem.full
-  }
+  thinned = @make_room(edit device, draft.new_blocks() + directory_growth, events.size)
 
   newest = Record {
     file: predecessor?.file else u32(@names.size),
@@ -85,7 +87,34 @@ pub fn Ledger.save(
   if predecessor is none { @names[newest.file] = name }
   updated = @superblock.directory.put(edit device, edit @space, name, newest.bytes())
   @commit(edit device, updated, events)
-  Saved { number: newest.number, new_blocks: draft.new_blocks() }
+  Saved { number: newest.number, new_blocks: draft.new_blocks(), thinned }
+}
+
+// Thins the history until there's room for some blocks, and for some more versions in the journal.
+// If no amount of thinning would do, nothing is thinned.
+fn Ledger.make_room(
+  edit self,
+  edit device: any Device,
+  needed: Int,
+  new_versions: Size,
+) -> List<Version> {
+  var version_count = @history.count() + new_versions
+  if spare_blocks(@superblock, @space, version_count) >= needed { return [] }
+
+  enough = @history.choose_for_thinning(version => {
+    version.record.content.release(edit device, edit @space)
+    version_count -= 1
+    spare_blocks(@superblock, @space, version_count) >= needed
+  })
+
+  chosen = enough else {
+    @space.cancel_releases()
+    fail Problem.full
+  }
+
+  // This is a commit of its own, since the blocks can't be reused while a superblock leads to them.
+  @commit(edit device, @superblock.directory, chosen.map(version => Event.remove(version.id())))
+  chosen.map(version => describe(@names[version.record.file], version.record, version.lifetime))
 }
 
 pub fn Ledger.set_pinned(

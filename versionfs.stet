@@ -51,7 +51,9 @@ pub fn Volume.mount(take device: D) -> Volume<D> fails Problem {
 
 pub fn Volume.unmount(take self) -> D { @device }
 
-// Stores bytes as the next version of a name, starting from 1.
+// Stores bytes as the next version of a name, starting from 1. If space is short, it first thins
+// the history of any file. If that wouldn't make enough room, it fails with `:full` and thins
+// nothing.
 pub fn Volume.save(edit self, name: Str, bytes: [u8], now: Moment) -> ignorable Saved
     fails Problem {
   @with_ledger((edit loaded, edit disk) => loaded.save(edit disk, name, bytes, now))
