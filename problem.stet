@@ -9,13 +9,14 @@ pub type Problem =
   | no_such_version             // It was never saved, or it's gone.
   | full                        // The save wouldn't fit, even with every eligible version thinned.
   | not_formatted               // Neither copy of the superblock is sound.
+  | truncated                   // The device has fewer blocks than it used to.
   | damaged(u32)                // The block at this address doesn't hold what was written to it.
   | device_failed(DeviceFault)  // A change may or may not have taken effect.
 
 // Whether the request was turned down before anything had changed.
 pub table Problem.is_refusal(self) -> Bool {
-  :bad_name or :no_such_file or :no_such_version or :full => true
-  :not_formatted or :damaged(_) or :device_failed(_)      => false
+  :bad_name or :no_such_file or :no_such_version or :full          => true
+  :not_formatted or :truncated or :damaged(_) or :device_failed(_) => false
 }
 
 Problem is Shown {
@@ -26,6 +27,7 @@ Problem is Shown {
       :no_such_version => "there's no such version"
       :full => "the disk is full"
       :not_formatted => "the disk isn't formatted, or both of its superblocks are damaged"
+      :truncated => "the end of the disk is missing"
       :damaged(address) => "block {address} is damaged"
       :device_failed(fault) => "the device failed: {fault.reason}"
     }

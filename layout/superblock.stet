@@ -15,6 +15,7 @@ pub type Superblock {
   pub readonly directory: Directory = Directory {},
   pub readonly journal: Journal = Journal {},
   sequence: u64 = 0,
+  block_count: u32 = 0,  // The device's size when this was written.
 
   // The copy that this was read from. A power cut may have left the other torn or out of date, so
   // this one is overwritten last.
@@ -39,7 +40,11 @@ pub fn load(edit device: any Device) -> Superblock {
     if decode(block, address) is some(found) { copies.push(found) }
   }
 
-  copies.max_by(found => found.sequence) else fail Problem.not_formatted
+  latest = copies.max_by(found => found.sequence) else fail Problem.not_formatted
+
+  // A device may grow. One that shrank has lost data, or the blocks that were held back.
+  if device.block_count() < latest.block_count { fail Problem.truncated }
+  latest
 }
 
 // Makes a directory and a journal the current ones, both at once.
@@ -49,7 +54,14 @@ pub fn Superblock.commit(
   directory: Directory,
   journal: Journal,
 ) -> Superblock {
-  next = Superblock { ..self, directory, journal, sequence: @sequence + 1 }
+  next = Superblock {
+    ..self,
+    directory,
+    journal,
+    sequence: @sequence + 1,
+    block_count: device.block_count(),
+  }
+
   block = next.encode()
 
   // Their blocks have to be durable before anything points to them.
@@ -70,6 +82,7 @@ fn Superblock.encode(self) -> List<u8> {
   block.store_le64(24, u64(@directory.height))
   @journal.last.store(edit block, 32)
   block.store_le64(40, u64(@journal.event_count))
+  block.store_le32(48, @block_count)
   block.store_le32(checksum_offset, blocks.checksum(block[..checksum_offset]))
   block
 }
@@ -86,6 +99,7 @@ fn decode(block: [u8], address: u32) -> Superblock? {
     directory: Directory { root: Pointer.load(block, 16), height },
     journal: Journal { last: Pointer.load(block, 32), event_count },
     sequence: block.load_le64(8),
+    block_count: block.load_le32(48),
     sound_copy: address,
   }
 }

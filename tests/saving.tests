@@ -1,4 +1,4 @@
-import versionfs { SimulatedDisk, Version, Volume, max_name_size }
+import versionfs { SimulatedDisk, Version, Volume, block_size, max_name_size }
 import ./helpers { drawing, new_volume, noon, numbers, remounted }
 
 test "each name has its own numbers, and every version reads back after a remount" {
@@ -82,4 +82,16 @@ test "a disk has to be formatted, which empties it" {
   volume.save("gear", "24 teeth", noon)
   volume = remounted(Volume.format(volume.unmount()))
   expect volume.names().is_empty()
+}
+
+test "a disk can grow, but not shrink" {
+  var volume = new_volume(8)
+  volume.save("gear", "24 teeth", noon)
+  image = volume.device.image
+
+  var grown =
+    Volume.mount(SimulatedDisk.from_image(image + drawing("xy")) else panic("whole blocks"))
+  expect grown.free_blocks() == volume.free_blocks() + 2
+  shrunk = SimulatedDisk.from_image(image[..7 * block_size]) else panic("whole blocks")
+  expect Volume.mount(shrunk) fails :truncated
 }
