@@ -8,6 +8,7 @@ import ./disk/device { Device }
 import ./history { Event, History, Superseded }
 import ./layout/content { Draft }
 import ./layout/directory { Directory, max_name_size }
+import ./layout/entry { Entry }
 import ./layout/journal
 import ./layout/record { Record }
 import ./layout/space { Space }
@@ -32,9 +33,9 @@ pub data Saved {
 pub fn Ledger.load(edit device: any Device) -> Ledger {
   current = superblock.load(edit device)
   var space = Space.new(device.block_count()), names = Map<u32, Text>(), records = List<Record>()
-  directory_blocks = current.directory.each(edit device, Record.decode, (name, newest) => {
-    names[newest.file] = name
-    records.push(newest)
+  directory_blocks = current.directory.each(edit device, Entry.decode, (name, found) => {
+    names[found.file()] = name
+    if found is :live(newest) { records.push(newest) }
   })
 
   replayed = current.journal.replay(edit device)
@@ -68,25 +69,24 @@ pub fn Ledger.save(
 ) -> Saved {
   if not 1 <= name.size <= max_name_size { fail Problem.bad_name }
 
-  predecessor = @superblock.directory.find(edit device, name, Record.decode)
+  known = @superblock.directory.find(edit device, name, Entry.decode)
+  predecessor = known?.newest()
   draft = Draft.new(edit device, edit @space, bytes, predecessor?.content else content.empty)
   var events = List<Event>()
   if predecessor is some(replaced) { events.push(:put(Superseded.new(replaced, now))) }
 
   // A new name may split a node at each level and add a root, so that one more block is held back.
-  directory_growth = if predecessor is none { @superblock.directory.height + 2 } else { 0 }
+  directory_growth = if known is none { @superblock.directory.height + 2 } else { 0 }
   thinned = @make_room(edit device, draft.new_blocks() + directory_growth, events.size)
 
-  newest = Record {
-    file: predecessor?.file else u32(@names.size),
-    number: (predecessor?.number else 0) + 1,
-    saved_at: now,
-    content: draft.write(edit device, edit @space),
+  written = draft.write(edit device, edit @space)
+  newest = match known {
+    some(found) => found.successor(now, written)
+    none => Record { file: u32(@names.size), number: 1, saved_at: now, content: written }
   }
 
-  if predecessor is none { @names[newest.file] = name }
-  updated = @superblock.directory.put(edit device, edit @space, name, newest.bytes())
-  @commit(edit device, updated, events)
+  if known is none { @names[newest.file] = name }
+  @commit_entry(edit device, name, :live(newest), events)
   Saved { number: newest.number, new_blocks: draft.new_blocks(), thinned }
 }
 
@@ -124,16 +124,36 @@ pub fn Ledger.set_pinned(
   number: Int,
   is_pinned: Bool,
 ) {
-  current = @superblock.directory
-  newest = current.find(edit device, name, Record.decode) else fail Problem.no_such_file
+  newest = entry.find_newest(edit device, @superblock.directory, name)
   if number == newest.number {
-    changed = Record { ..newest, is_pinned }
-    @commit(edit device, current.put(edit device, edit @space, name, changed.bytes()), [])
+    @commit_entry(edit device, name, :live(Record { ..newest, is_pinned }), [])
   } else {
     var older = @history.get((newest.file, number)) else fail Problem.no_such_version
     older.record.is_pinned = is_pinned
-    @commit(edit device, current, [:put(older)])
+    @commit(edit device, @superblock.directory, [:put(older)])
   }
+}
+
+pub fn Ledger.delete(edit self, edit device: any Device, name: Str) {
+  newest = entry.find_newest(edit device, @superblock.directory, name)
+  older = @history.of_file(newest.file)
+  records = older.map(version => version.record) + [newest]
+  if records.any(each => each.is_pinned) { fail Problem.pinned }
+
+  for each in records { each.content.release(edit device, edit @space) }
+  events = older.map(version => Event.remove(version.id()))
+  @commit_entry(edit device, name, :deleted(newest.file, newest.number), events)
+}
+
+fn Ledger.commit_entry(
+  edit self,
+  edit device: any Device,
+  name: Str,
+  value: Entry,
+  events: [Event],
+) {
+  updated = @superblock.directory.put(edit device, edit @space, name, value.bytes())
+  @commit(edit device, updated, events)
 }
 
 fn Ledger.commit(edit self, edit device: any Device, directory: Directory, events: [Event]) {

@@ -7,6 +7,7 @@ pub type Problem =
   | bad_name
   | no_such_file
   | no_such_version             // It was never saved, or it's gone.
+  | pinned                      // A file can't be deleted while one of its versions is pinned.
   | full                        // The save wouldn't fit, even with every eligible version thinned.
   | not_formatted               // Neither copy of the superblock is sound.
   | truncated                   // The device has fewer blocks than it used to.
@@ -15,8 +16,8 @@ pub type Problem =
 
 // Whether the request was turned down before anything had changed.
 pub table Problem.is_refusal(self) -> Bool {
-  :bad_name or :no_such_file or :no_such_version or :full          => true
-  :not_formatted or :truncated or :damaged(_) or :device_failed(_) => false
+  :bad_name or :no_such_file or :no_such_version or :pinned or :full => true
+  :not_formatted or :truncated or :damaged(_) or :device_failed(_)   => false
 }
 
 Problem is Shown {
@@ -25,6 +26,7 @@ Problem is Shown {
       :bad_name => "a name must have 1 to {max_name_size} bytes"
       :no_such_file => "there's no such file"
       :no_such_version => "there's no such version"
+      :pinned => "a version of the file is pinned"
       :full => "the disk is full"
       :not_formatted => "the disk isn't formatted, or both of its superblocks are damaged"
       :truncated => "the end of the disk is missing"

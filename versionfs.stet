@@ -13,6 +13,7 @@ pub module
 import ./disk/device
 import ./disk/simulated
 import ./layout/directory { Directory }
+import ./layout/entry { Entry }
 import ./layout/record { Record }
 import ./layout/superblock
 import ./ledger { Ledger }
@@ -95,10 +96,19 @@ pub fn Volume.unpin(edit self, name: Str, number: Int) fails Problem {
   @with_ledger((edit loaded, edit disk) => loaded.set_pinned(edit disk, name, number, false))
 }
 
+// Removes every version of a name, unless one is pinned. If the name is saved again, its numbers
+// carry on from where they stopped.
+pub fn Volume.delete(edit self, name: Str) fails Problem {
+  @with_ledger((edit loaded, edit disk) => loaded.delete(edit disk, name))
+}
+
 // Lists the files, in byte order.
 pub fn Volume.names(edit self) -> List<Text> fails Problem {
   var names = List<Text>()
-  @directory().each(edit @device, Record.decode, (name, _) => names.push(name))
+  @directory().each(edit @device, Entry.decode, (name, found) => {
+    if found is :live(_) { names.push(name) }
+  })
+
   names
 }
 
@@ -119,7 +129,8 @@ fn Volume.find(edit self, name: Str, number: Int?) -> (Record, Duration?) {
 }
 
 fn Volume.newest(edit self, name: Str) -> Record {
-  @directory().find(edit @device, name, Record.decode) else fail Problem.no_such_file
+  current = @directory()
+  entry.find_newest(edit @device, current, name)
 }
 
 fn Volume.directory(edit self) -> Directory {
