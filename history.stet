@@ -84,8 +84,32 @@ pub fn History.choose_for_thinning<E>(
   self,
   makes_room: fn(Superseded) -> Bool fails E,
 ) -> List<Superseded>? fails E {
+  // Only versions in the history are chosen, and never a pinned one.
+  claim if succeeds and result is some(taken) {
+    every version in taken {
+      @get(version.id()) == version and not version.record.is_pinned
+    }
+  }
+
+  // No version is taken while a shorter-lived one could have gone in its place.
+  claim if succeeds and result is some(taken) {
+    every i in 0..taken.size {
+      every id: VersionId {
+        if @get(id) is some(other)
+            and not other.record.is_pinned
+            and other.lifetime < taken[i].lifetime {
+          taken[..i].has(other)
+        }
+      }
+    }
+  }
+
   var chosen = List<Superseded>()
   for entry in @queue.iter() {
+    invariant chosen.size <= @queue.entries().size
+      and _rest.entries() == @queue.entries()[chosen.size..]
+    invariant every i in 0..chosen.size { @get(@queue.entries()[i].key.2) == chosen[i] }
+
     version = @get(entry.key.2) else panic("the queue only ranks versions that exist")
     chosen.push(version)
     if makes_room(version) { return chosen }

@@ -34,6 +34,8 @@ pub fn checksum(bytes: [u8]) -> u32 { crc.crc32c(0, bytes) }
 
 // Reads a block, and fails unless it's the one that the pointer was made for.
 pub fn read_into(edit device: any Device, pointer: Pointer, edit block: [u8]) {
+  claim if succeeds { checksum(block) == pointer.checksum }
+
   if not first_address <= pointer.address < device.block_count() {
     fail Problem.damaged(pointer.address)
   }

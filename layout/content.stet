@@ -81,6 +81,8 @@ fn Subtree.read_into(self, edit device: any Device, start: Size, edit out: [u8])
 
     offset = (start + done) % child_span
     end = min(done + child_span - offset, out.size)
+
+    // allow(may-not-terminate): each call is a level lower, and there are at most five levels.
     @child(block, (start + done) / child_span).read_into(edit device, offset, edit out[done..end])
     done = end
   }
@@ -145,6 +147,8 @@ fn draft(
 
   if before is some(taller) and taller.level > level {
     first = taller.children(edit device, edit space).first()
+
+    // allow(may-not-terminate): each call lowers `level` or the level of `before`.
     return draft(edit device, edit space, edit scratch, bytes, level, first)
   }
 

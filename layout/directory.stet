@@ -114,6 +114,8 @@ fn put_below(
   }
 
   at = position_for(slots, slot.name)
+
+  // allow(may-not-terminate): each call lowers `height`, which is at most 32.
   child = put_below(edit device, edit space, slots[at].child(pointer), height - 1, slot)
   slots[at].value = child.first
   if child.second is some(second) { slots.insert(at + 1, second.slot()) }
