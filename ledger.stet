@@ -44,8 +44,8 @@ pub fn Ledger.load(edit device: any Device) -> Ledger {
     records.push(version.record)
   }
 
-  for address in directory_blocks { space.refer(address) }
-  for pointer in current.journal.chain(edit device) { space.refer(pointer.address) }
+  for pointer in directory_blocks { space.refer(pointer) }
+  for pointer in current.journal.chain(edit device) { space.refer(pointer) }
   for each in records { each.content.refer(edit device, edit space) }
   Ledger { superblock: current, history: replayed, names, space }
 }

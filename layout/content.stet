@@ -90,12 +90,12 @@ fn Subtree.read_into(self, edit device: any Device, start: Size, edit out: [u8])
 
 // Counts a version's use of its blocks.
 pub fn Content.refer(self, edit device: any Device, edit space: Space) {
-  @walk(edit device, edit space, (edit counts, address) => counts.refer(address))
+  @walk(edit device, edit space, (edit counts, pointer) => counts.refer(pointer))
 }
 
 // Gives up a version's use of its blocks.
 pub fn Content.release(self, edit device: any Device, edit space: Space) {
-  @walk(edit device, edit space, (edit counts, address) => counts.release(address))
+  @walk(edit device, edit space, (edit counts, pointer) => counts.release(pointer.address))
 }
 
 // Visits the root, and the children of each block for which `visit` returns true.
@@ -103,14 +103,12 @@ fn Content.walk(
   self,
   edit device: any Device,
   edit space: Space,
-  visit: fn(edit Space, u32) -> Bool fails Problem,
+  visit: fn(edit Space, Pointer) -> Bool fails Problem,
 ) {
   root = @tree() else return
   var pending: List<Subtree> = [root]
   while pending.pop() is some(tree) {
-    if visit(edit space, tree.pointer.address) {
-      pending.append(tree.children(edit device, edit space))
-    }
+    if visit(edit space, tree.pointer) { pending.append(tree.children(edit device, edit space)) }
   }
 }
 
@@ -211,17 +209,17 @@ pub fn Draft.write(self, edit device: any Device, edit space: Space) -> Content 
 fn Node.write(self, edit device: any Device, edit space: Space) -> Pointer fails Problem {
   match self {
     :shared(pointer) => {
-      space.refer(pointer.address)
+      space.refer(pointer)
       pointer
     }
     :fresh(bytes, checksum) => {
-      address = space.allocate()
+      pointer = space.allocate(checksum)
       blocks.write(
         edit device,
-        address,
+        pointer.address,
         if bytes.size == block_size { bytes } else { padded(bytes) },
       )
-      Pointer { address, checksum }
+      pointer
     }
     :index(children) => {
       var block = blocks.blank()

@@ -47,17 +47,17 @@ pub fn Directory.find<T: Owned>(
   none
 }
 
-// Visits every name in order, and returns the addresses of the tree's blocks.
+// Visits every name in order, and returns the pointers to the tree's blocks.
 pub fn Directory.each<T: Owned>(
   self,
   edit device: any Device,
   decode: fn([u8]) -> T?,
   visit: fn(Str, T),
-) -> ignorable List<u32> {
-  var addresses = List<u32>(), row: List<Pointer> = [@root]
+) -> ignorable List<Pointer> {
+  var nodes = List<Pointer>(), row: List<Pointer> = [@root]
   for level in reverse 0..@height {
     for pointer in row.take() {
-      addresses.push(pointer.address)
+      nodes.push(pointer)
       block = blocks.read(edit device, pointer)
       for slot in parse(block, pointer) {
         if level > 0 {
@@ -70,7 +70,7 @@ pub fn Directory.each<T: Owned>(
     }
   }
 
-  addresses
+  nodes
 }
 
 // Returns the tree with a name's value set, and releases the blocks that it no longer uses.

@@ -25,9 +25,9 @@ fn compare_with_map(names: [Text]) -> Height {
   }
 
   var listed = List<(Text, Text)>()
-  addresses = directory.each(edit disk, as_text, (name, value) => listed.push((name, value)))
+  nodes = directory.each(edit disk, as_text, (name, value) => listed.push((name, value)))
   expect listed == model.into_list().sorted()
-  expect addresses.size + space.free_count == 398
+  expect nodes.size + space.free_count == 398
   directory.height
 }
 

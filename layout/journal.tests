@@ -21,9 +21,9 @@ fn record_and_replay(batches: [Batch]) {
     for event in batch.events() { expected.apply(event) }
 
     var space = Space.new(20)
-    for pointer in journal.chain(edit disk) { space.refer(pointer.address) }
+    for pointer in journal.chain(edit disk) { space.refer(pointer) }
     room = allowance(max(history.count(), expected.count()))
-    while space.free_count + journal.block_count() > room { _ = space.allocate() }
+    while space.free_count + journal.block_count() > room { _ = space.allocate(0) }
 
     journal = journal.record(edit disk, edit space, edit history, batch.events())
     space.settle()

@@ -8,7 +8,7 @@ import ../disk/device { Device }
 import ../problem { Problem }
 import ./blocks { Pointer, first_address }
 
-data Usage { references: u32 = 0, releases: u32 = 0 }
+data Usage { references: u32 = 0, releases: u32 = 0, checksum: u32 = 0 }
 
 pub type Space {
   pub readonly free_count: Int,
@@ -27,11 +27,19 @@ pub fn Space.new(block_count: u32) -> Space {
 }
 
 // Counts one more pointer to a block, and returns true if it's the first.
-pub fn Space.refer(edit self, address: u32) -> ignorable Bool {
+pub fn Space.refer(edit self, pointer: Pointer) -> ignorable Bool {
+  address = pointer.address
   if not first_address <= address < @usage.size { fail Problem.damaged(address) }
 
-  is_first = @usage[address].references == 0
-  @usage[address].references += 1
+  edit usage = @usage[address]
+  is_first = usage.references == 0
+
+  // Two pointers disagree if a block that was written off reads well at a later mount, after what
+  // it led to was reused. Counting them as one could leave the real owner's other blocks uncounted.
+  if not is_first and usage.checksum != pointer.checksum { fail Problem.damaged(address) }
+
+  usage.checksum = pointer.checksum
+  usage.references += 1
   if is_first { @free_count -= 1 }
   is_first
 }
@@ -52,7 +60,7 @@ pub fn Space.release(edit self, address: u32) -> ignorable Bool {
 pub fn Space.settle(edit self) {
   while @released.pop() is some(address) {
     references = @usage[address].references - @usage[address].releases
-    @usage[address] = Usage { references }
+    @usage[address] = Usage { references, checksum: @usage[address].checksum }
     if references == 0 {
       @candidates.push(address)
       @written_off.swap_remove(address)
@@ -75,13 +83,13 @@ pub fn Space.write_off(edit self, address: u32) { @written_off.add(address) }
 
 pub fn Space.is_written_off(self, address: u32) -> Bool { @written_off.has(address) }
 
-// Returns a free block, and counts one pointer to it.
-pub fn Space.allocate(edit self) -> u32 {
+// Picks a free block for contents with this checksum, and counts one pointer to it.
+pub fn Space.allocate(edit self, checksum: u32) -> Pointer {
   while @candidates.pop() is some(address) {
     if @usage[address].references > 0 { continue }
-    @usage[address].references = 1
+    @usage[address] = Usage { references: 1, checksum }
     @free_count -= 1
-    return address
+    return Pointer { address, checksum }
   }
 
   panic("a change began without the room that it needs")
@@ -89,7 +97,7 @@ pub fn Space.allocate(edit self) -> u32 {
 
 // Writes a block to a free address.
 pub fn Space.store(edit self, edit device: any Device, block: [u8]) -> Pointer {
-  address = @allocate()
-  blocks.write(edit device, address, block)
-  Pointer { address, checksum: blocks.checksum(block) }
+  pointer = @allocate(blocks.checksum(block))
+  blocks.write(edit device, pointer.address, block)
+  pointer
 }

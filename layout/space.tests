@@ -1,15 +1,17 @@
+fn at(address: u32) -> Pointer { Pointer { address, checksum: 0 } }
+
 test "a block that's referred to isn't handed out" {
   var space = Space.new(5)
-  expect space.refer(3)
-  expect [space.allocate(), space.allocate()] == [2, 4]
+  expect space.refer(at(3))
+  expect [space.allocate(0).address, space.allocate(0).address] == [2, 4]
   expect space.free_count == 0
-  expect space.refer(each(1, 5)) fails :damaged(_)
+  expect space.refer(at(each(1, 5))) fails :damaged(_)
 }
 
 test "a shared block is free once its last release is settled" {
   var space = Space.new(3)
-  address = space.allocate()
-  expect not space.refer(address)
+  address = space.allocate(0).address
+  expect not space.refer(at(address))
   expect not space.release(address)
   space.settle()
 
@@ -17,14 +19,14 @@ test "a shared block is free once its last release is settled" {
   expect (space.free_count, space.freeing_count) == (0, 1)
   space.settle()
   expect (space.free_count, space.freeing_count) == (1, 0)
-  expect space.allocate() == address
+  expect space.allocate(0).address == address
 }
 
 test "a released block isn't reused, so the release can be canceled" {
   var space = Space.new(4)
-  address = space.allocate()
+  address = space.allocate(0).address
   space.release(address)
-  expect space.allocate() != address
+  expect space.allocate(0).address != address
 
   space.cancel_releases()
   space.settle()
@@ -34,10 +36,10 @@ test "a released block isn't reused, so the release can be canceled" {
 
 test "a block that was written off starts afresh once it's freed" {
   var space = Space.new(3)
-  address = space.allocate()
+  address = space.allocate(0).address
   space.write_off(address)
   space.release(address)
   expect space.is_written_off(address)
   space.settle()
-  expect not space.is_written_off(space.allocate())
+  expect not space.is_written_off(space.allocate(0).address)
 }

@@ -190,3 +190,21 @@ test "a version whose index is damaged doesn't stop saves, and is thinned in its
   volume = remounted(volume)
   expect contents(edit volume).map(((_, bytes)) => bytes) == later
 }
+
+test "an index block that reads well again, after its blocks were reused, can't spoil other files" {
+  var volume = new_volume(32)
+  volume.save("axle", drawing("abc"), noon)
+  var disk = volume.unmount()
+  disk.damage(5)
+
+  // The gear takes the blocks where the axle had its data.
+  volume = Volume.mount(disk)
+  volume.save("gear", drawing("xy"), noon)
+  volume.save("gear", drawing("zy"), noon)
+  disk = volume.unmount()
+  disk.damage(5)
+
+  volume = Volume.mount(disk)
+  expect volume.save("cam", drawing("0123456789"), noon) fails :damaged(_)
+  expect volume.read("gear") == drawing("zy")
+}
