@@ -4,7 +4,7 @@
 // A block that's released isn't free until `settle`. Up to then the superblock on the device may
 // still lead to it, so it mustn't be overwritten.
 
-import ../disk/device { Device }
+import ../disk/device { Device, block_size }
 import ../problem { Problem }
 import ./blocks { Pointer, first_address }
 
@@ -97,6 +97,8 @@ pub fn Space.allocate(edit self, checksum: u32) -> Pointer {
 
 // Writes a block to a free address.
 pub fn Space.store(edit self, edit device: any Device, block: [u8]) -> Pointer {
+  require block.size == block_size
+
   pointer = @allocate(blocks.checksum(block))
   blocks.write(edit device, pointer.address, block)
   pointer
