@@ -10,6 +10,8 @@
 - **Is thinning per file or per disk?** Per disk, so saving one file can thin another's history.
 - **May a save thin the version that it replaces?** No, since that's the newest until the save is
   done. So a save's changed blocks have to fit beside it.
+- **Can a file be deleted?** SPEC.md doesn't say. We allow it unless a version is pinned, since a
+  disk full of newest versions could otherwise never be cleared.
 
 ## Rules that must always hold
 1. Every version that survives reads back exactly as I saved it. If the disk has damaged it, I get
@@ -25,3 +27,12 @@
 ## Other rules
 - Of versions with equal lifetimes, the earliest saved is thinned first. After that it's the one
   whose name was first used, and then the lowest number.
+- A save of unchanged bytes still gets a new number, and ends its predecessor's lifetime.
+- A block is shared only if the predecessor has the same bytes at the same offset. So inserting
+  bytes rewrites the rest of the file.
+- A version is thinned in its turn even if its neighbors share all of its blocks.
+- A new name needs a few free blocks beyond its data (the directory's height plus two), in case the
+  directory splits. Thinning makes that room even if no split follows.
+- Pinning, unpinning and deleting work on a full disk, and never thin.
+- A deleted name keeps a small directory entry for good, to remember its last number.
+- A device may grow between mounts. One that has shrunk is refused as `:truncated`.
