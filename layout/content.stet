@@ -202,6 +202,8 @@ fn Node.new_blocks(self) -> Int {
 
 // The predecessor mustn't have been released since the draft was made.
 pub fn Draft.write(self, edit device: any Device, edit space: Space) -> Content {
+  require @new_blocks() <= space.free_count
+
   if @size == 0 { return empty }
   Content { size: @size, root: @root.write(edit device, edit space) }
 }
