@@ -26,14 +26,14 @@ test "a blank disk has no superblock" {
 
 test "a second power cut can't undo what survived the first" {
   (first_steps, second_steps) = (each(0..5), each(0..5))
-  for seed in 0..36 {
+  for seed in 0..256 {
     var disk = formatted()
-    disk.cut_power_after(first_steps, u64(seed / 6))
+    disk.cut_power_after(first_steps, u64(seed / 16))
     expect commit_count(edit disk, 1) fails :device_failed(_)
     disk.restore_power()
     survivor = load(edit disk).journal.event_count
 
-    disk.cut_power_after(second_steps, u64(seed % 6))
+    disk.cut_power_after(second_steps, u64(seed % 16))
     expect commit_count(edit disk, 2) fails :device_failed(_)
     disk.restore_power()
     expect [survivor, 2].has(load(edit disk).journal.event_count)

@@ -1,3 +1,4 @@
+import random
 import versionfs { Device, DeviceFault, SimulatedDisk, Version, Volume }
 import ./helpers { drawing, new_volume, noon, remounted }
 
@@ -69,12 +70,12 @@ test "the workload thins" {
 
 test "the power can fail at any write or flush" {
   position = each(0..workload.size)
-  seed = u64(each(0..6))
+  var rng = random.stream(each(0..16), position)
   start = disk_before(position)
   var steps = 0
   loop {
     var disk = copy start
-    disk.cut_power_after(1 + steps, seed)  // Mounting takes one step.
+    disk.cut_power_after(1 + steps, rng.next())  // Mounting takes one step.
     var volume = Volume.mount(disk)
     finished = {
       apply(edit volume, position)

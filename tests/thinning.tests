@@ -83,3 +83,25 @@ test "saves that change nothing are thinned once their records fill the disk" {
 
   expect numbers(edit volume, "gear") == List.filled_by(89, i => 212 + i)
 }
+
+test "a directory can split and deepen on a disk that's always full" {
+  var volume = new_volume(u32(each(60..70))), names = List<Text>()
+  for i in 0..80 { volume.save("gear", "take {i}", noon) }
+  loop {
+    name = names.size.zero_pad(1024)
+    _ = volume.save(name, "", noon) catch :full { break }
+    names.push(name)
+    expect volume.free_blocks() >= 0
+  }
+
+  expect names.size > 40
+  for name in names {
+    volume.pin(name, 1)
+    volume.unpin(name, 1)
+    volume.delete(name)
+  }
+
+  var cold = remounted(volume)
+  expect cold.free_blocks() == volume.free_blocks()
+  expect cold.names() == ["gear"] and cold.read("gear") == "take 79".bytes
+}
