@@ -79,6 +79,7 @@ pub fn Ledger.save(
   directory_growth = if known is none { @superblock.directory.height + 2 } else { 0 }
   thinned = @make_room(edit device, draft.new_blocks() + directory_growth, events.size)
 
+  // allow(slow-guard): counting the draft's blocks costs far less than checksumming them did.
   written = draft.write(edit device, edit @space)
   newest = match known {
     some(found) => found.successor(now, written)
