@@ -31,8 +31,8 @@
 - A block is shared only if the predecessor has the same bytes at the same offset. So inserting
   bytes rewrites the rest of the file.
 - A version is thinned in its turn even if its neighbors share all of its blocks.
-- A new name needs a few free blocks beyond its data (the directory's height plus two), in case the
-  directory splits. Thinning makes that room even if no split follows.
+- Saving a new or deleted name needs a few free blocks beyond its data (the directory's height plus
+  two), in case the directory splits. Thinning makes that room even if no split follows.
 - Pinning, unpinning and deleting work on a full disk, and never thin.
 - A deleted name keeps a small directory entry for good, to remember its last number.
 - A device may grow between mounts. One that has shrunk is refused as `:truncated`.

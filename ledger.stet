@@ -75,8 +75,9 @@ pub fn Ledger.save(
   var events = List<Event>()
   if predecessor is some(replaced) { events.push(:put(Superseded.new(replaced, now))) }
 
-  // A new name may split a node at each level and add a root, so that one more block is held back.
-  directory_growth = if known is none { @superblock.directory.height + 2 } else { 0 }
+  // The entry of a new or deleted name grows. That may split a node at each level and add a root,
+  // so that one more block is held back.
+  directory_growth = if predecessor is none { @superblock.directory.height + 2 } else { 0 }
   thinned = @make_room(edit device, draft.new_blocks() + directory_growth, events.size)
 
   // allow(slow-guard): counting the draft's blocks costs far less than checksumming them did.

@@ -26,3 +26,17 @@ test "a file with a pinned version can't be deleted" {
   expect volume.delete("gear") fails :pinned
   expect numbers(edit volume, "gear") == [1, 2]
 }
+
+// A deleted name's entry is short. These names fit in one block only while one of them is deleted.
+test "a deleted name that's saved again has room to split the directory" {
+  names = ["a", "b", "c", "d"].map(letter => letter.repeat(985))
+  var volume = new_volume(7)
+  volume.save(names[0], "", noon)
+  volume.delete(names[0])
+  for name in names[1..] { volume.save(name, "", noon) }
+
+  expect volume.free_blocks() == 3
+  expect volume.save(names[0], drawing(each("xy", "x")), noon) fails :full
+  expect volume.save(names[0], "", noon).number == 2
+  expect volume.free_blocks() == 0 and volume.names() == names
+}

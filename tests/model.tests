@@ -62,7 +62,7 @@ fn Model.save(edit self, name: Str, letters: [u8], now: Moment) -> Outcome {
   version = Version { name, number, size, saved_at: now, lifetime: none, is_pinned: false }
   next.kept.push(Kept { version, letters, blocks })
 
-  headroom = if number == 1 and not @save_counts.is_empty() { 3 } else { 0 }
+  headroom = if predecessor is none and not @save_counts.is_empty() { 3 } else { 0 }
   var thinned = List<Version>()
   for victim in @eligible() {
     if next.free_blocks() >= headroom { break }
