@@ -1,0 +1,103 @@
+// Guards the disk format. golden/VERSNFS1.disk.gz is what `write_sample` left on a disk in the
+// format's first release. People have disks like it, so never write it again to make a test pass.
+
+import gzip
+import versionfs { SimulatedDisk, Version, Volume, block_size }
+import ./helpers { drawing, remounted }
+
+const compressed_sample: [u8] = embed "golden/VERSNFS1.disk.gz"
+
+const start = Moment.from_ms(-1_234_567)  // This is before 1970, so it's stored as negative.
+
+fn long_name(letter: Str) -> Text { letter.repeat(1000) }
+
+// The plan needs two levels of index. Each of its blocks starts with its own position.
+fn plan(revision: u8) -> List<u8> {
+  var bytes = List.filled(513 * block_size + 3, u8(0))
+  for position in 0..=513 { bytes.store_le16(position * block_size, u16(position)) }
+  bytes[bytes.size - 1] = revision
+  bytes
+}
+
+// This has every part of the format: a directory of two levels, live and deleted entries, pins, a
+// journal of two blocks with both kinds of event, and files with no, one and two levels of index.
+fn write_sample() -> Volume<SimulatedDisk> {
+  var volume = Volume.format(SimulatedDisk.new(560))
+  for letter in ["v", "w", "x", "y", "z"] { volume.save(long_name(letter), "", start) }
+  for revision in 1..=2 {
+    volume.save("plan", plan(u8(revision)), start + 1h * revision)
+  }
+
+  for number in 1..=90 {
+    volume.save("gear", "{number / 30} teeth", start + 1s * (number * number))
+  }
+
+  for number in 1..=3 { volume.save("scrap", "take {number}", start) }
+  volume.save("écrou", "M8".repeat(3000), start)
+  volume.pin("gear", 2)
+  volume.pin("plan", 2)
+  volume.delete("scrap")
+  volume
+}
+
+fn stored_sample() -> Volume<SimulatedDisk> {
+  image = gzip.decompress(compressed_sample)
+  Volume.mount(SimulatedDisk.from_image(image) else panic("the sample has whole blocks"))
+}
+
+fn expect_version(
+  edit volume: Volume<SimulatedDisk>,
+  name: Str,
+  number: Int,
+  bytes: [u8],
+  saved_at: Moment,
+  lifetime: Duration? = none,
+  is_pinned: Bool = false,
+) {
+  expected = Version { name, number, size: bytes.size, saved_at, lifetime, is_pinned }
+  expect volume.version(name, number) == expected
+  expect volume.read(name, number) == bytes
+}
+
+test "a disk from the first release reads as it was saved, and so does one from today" {
+  var volume = if each(true, false) { stored_sample() } else { remounted(write_sample()) }
+  long_names = ["v", "w", "x", "y", "z"].map(long_name)
+  names: List<Text> = ["gear", "plan"] + long_names + ["écrou"]
+  expect volume.names() == names
+  expect names.map(name => volume.versions(name).size) == [90, 2, 1, 1, 1, 1, 1, 1]
+  expect volume.free_blocks() == 20
+
+  for name in long_names { expect_version(edit volume, name, 1, "", start) }
+  expect_version(edit volume, "plan", 1, plan(1), start + 1h, 1h)
+  expect_version(edit volume, "plan", 2, plan(2), start + 2h, is_pinned: true)
+  expect_version(edit volume, "écrou", 1, "M8".repeat(3000), start)
+  for number in 1..=90 {
+    saved_at = start + 1s * (number * number)
+    lifetime = if number < 90 { some(1s * (2 * number + 1)) } else { none }
+    bytes = "{number / 30} teeth"
+    expect_version(edit volume, "gear", number, bytes, saved_at, lifetime, number == 2)
+  }
+}
+
+test "work carries on from where that disk left off" {
+  var volume = stored_sample()
+  expect volume.save("scrap", "", start).number == 4
+  expect volume.save("plan", plan(2), start).new_blocks == 0
+
+  // These versions share their data, so room only comes when the journal is a block shorter.
+  saved = volume.save("gear", drawing("x".repeat(volume.free_blocks())), start)
+  expect saved.number == 91
+  expect saved.thinned.map(version => version.number) == [1, 3, 4, 5]
+  volume = remounted(volume)
+  expect volume.read("plan", 1) == plan(1)
+}
+
+test "either copy of that disk's superblock is enough, and it remembers the disk's size" {
+  var disk = stored_sample().unmount()
+  disk.damage(each(0, 1))
+  shrunk = SimulatedDisk.from_image(disk.image[..559 * block_size]) else panic("whole blocks")
+  expect Volume.mount(shrunk) fails :truncated
+
+  var volume = Volume.mount(disk)
+  expect volume.read("gear") == "3 teeth".bytes
+}
