@@ -1,0 +1,116 @@
+// Interrupts a change at each of its steps, and checks what the volume holds afterward.
+
+import random
+import versionfs { Device, DeviceFault, SimulatedDisk, Version, Volume }
+import ./helpers { drawing }
+
+// A save has a name, the letters of its drawing, and a time.
+pub type Change = save(Text, Text, Moment) | pin(Text, Int) | unpin(Text, Int) | delete(Text)
+
+// Makes a change, and returns what it thinned.
+pub fn apply<D: Device>(edit volume: Volume<D>, change: Change) -> ignorable List<Version> {
+  match change {
+    :save(name, letters, now) => return volume.save(name, drawing(letters), now).thinned
+    :pin(name, number) => volume.pin(name, number)
+    :unpin(name, number) => volume.unpin(name, number)
+    :delete(name) => volume.delete(name)
+  }
+
+  []
+}
+
+pub fn contents<D: Device>(edit volume: Volume<D>) -> List<(Version, List<u8>)> {
+  versions = volume.names().flat_map(name => volume.versions(name))
+  versions.map(version => (version, volume.read(version.name, version.number)))
+}
+
+// An interrupted change has been done, or not done, or has only thinned. If it wasn't done, trying
+// again has to end just as if nothing had gone wrong.
+fn check_recovery<D: Device>(edit interrupted: Volume<D>, start: SimulatedDisk, change: Change) {
+  var calm = Volume.mount(copy start)
+  before = contents(edit calm)
+  thinned = apply(edit calm, change)
+  after = contents(edit calm)
+
+  found = contents(edit interrupted)
+  if found != after {
+    expect found == before or found == before.filter(((version, _)) => not thinned.has(version))
+    apply(edit interrupted, change)
+    expect contents(edit interrupted) == after
+  }
+
+  expect interrupted.free_blocks() == calm.free_blocks()
+}
+
+// The seed decides which of the unflushed writes are kept, lost or torn.
+pub fn cut_power_at_each_step(start: SimulatedDisk, change: Change, seed: u64) {
+  var rng = random.new(seed), steps = 0
+  loop {
+    var disk = copy start
+    disk.cut_power_after(1 + steps, rng.next())  // Mounting takes one step.
+    var volume = Volume.mount(disk)
+    finished = {
+      apply(edit volume, change)
+      true
+    } catch :device_failed(_) {
+      false
+    }
+
+    // If the change had returned, the power fails just after it.
+    promised = if finished { some(contents(edit volume)) } else { none }
+    disk = volume.unmount()
+    expect disk.flush() fails DeviceFault { .. }
+
+    disk.restore_power()
+    volume = Volume.mount(disk)
+    if finished {
+      expect contents(edit volume) == promised
+      return
+    }
+
+    check_recovery(edit volume, start, change)
+    steps += 1
+  }
+}
+
+// A device that fails one call, and then works again. A write that fails has still been done.
+pub data FlakyDisk { disk: SimulatedDisk, calls_until_fault: Int }
+
+fn FlakyDisk.count_call(edit self) {
+  @calls_until_fault -= 1
+  if @calls_until_fault == 0 { fail DeviceFault { reason: "a loose cable" } }
+}
+
+pub FlakyDisk is Device {
+  fn block_count(self) -> u32 { @disk.block_count() }
+
+  fn read_block(edit self, address: u32, edit block: [u8]) {
+    @count_call()
+    @disk.read_block(address, edit block)
+  }
+
+  fn write_block(edit self, address: u32, block: [u8]) {
+    @disk.write_block(address, block)
+    @count_call()
+  }
+
+  fn flush(edit self) {
+    @count_call()
+    @disk.flush()
+  }
+}
+
+pub fn fail_each_call(start: SimulatedDisk, change: Change) {
+  var calls_until_fault = 4  // Mounting takes three calls.
+  loop {
+    var volume = Volume.mount(FlakyDisk { disk: start, calls_until_fault })
+    _ = apply(edit volume, change) catch :device_failed(_) {
+      check_recovery(edit volume, start, change)
+      calls_until_fault += 1
+      continue
+    }
+
+    expect volume.device.calls_until_fault > 0
+    return
+  }
+}

@@ -1,0 +1,89 @@
+// Interrupts the rare changes that replace many blocks at once: those that rewrite the journal, and
+// those that split the directory. Each case checks that its change really does that.
+
+import versionfs { SimulatedDisk }
+import ../layout/entry { Entry }
+import ../layout/superblock
+import ./helpers { TestVolume, new_volume, noon, remounted }
+import ./interrupting { Change, apply, cut_power_at_each_step, fail_each_call }
+
+data Shape { journal_events: Int, directory_blocks: Int, directory_height: Int }
+
+fn shape_of(volume: TestVolume) -> Shape {
+  var disk: SimulatedDisk = copy volume.device
+  current = superblock.load(edit disk)
+  Shape {
+    journal_events: current.journal.event_count,
+    directory_blocks: current.directory.each(edit disk, Entry.decode, (_, _) => {}).size,
+    directory_height: current.directory.height,
+  }
+}
+
+// Interrupts a change in every way, and returns the shape that it leaves if it isn't interrupted.
+fn interrupt(volume: TestVolume, change: Change) -> Shape {
+  for seed in 0..4 { cut_power_at_each_step(volume.device, change, u64(seed)) }
+  fail_each_call(volume.device, change)
+
+  var calm = remounted(volume)
+  apply(edit calm, change)
+  shape_of(calm)
+}
+
+// Returns a full disk with two versions of "axle" and more of "gear", whose journal has been padded
+// to this many events. The first two gears have a block each. A journal block holds 88 events.
+fn with_journal(block_count: u32, gears: Int, event_count: Int) -> TestVolume {
+  var volume = new_volume(block_count)
+  volume.save("axle", "", noon)
+  for i in 0..gears {
+    apply(edit volume, :save("gear", ["a", "b", ""][min(i, 2)], noon))
+  }
+
+  volume.save("axle", "", noon + 1h)
+  for _ in gears..event_count { volume.unpin("gear", 1) }
+  expect shape_of(volume).journal_events == event_count and volume.free_blocks() == 0
+  volume
+}
+
+test "a pin, a save or a delete can be interrupted while it rewrites the journal" {
+  (change, versions_left) =
+    each((Change.pin("gear", 2), 3), (Change.save("gear", "", noon), 4), (Change.delete("axle"), 2))
+
+  expect interrupt(with_journal(9, 3, 176), change).journal_events == versions_left
+}
+
+test "a save that thins can be interrupted while either of its commits rewrites the journal" {
+  expect interrupt(with_journal(9, 3, each(175, 176)), :save("gear", "c", noon)).journal_events == 3
+}
+
+test "a rewrite can be interrupted when the new journal has several blocks" {
+  expect interrupt(with_journal(12, 90, 352), :pin("gear", 2)).journal_events == 90
+}
+
+// Only three names of this size fit in a leaf.
+fn long_name(position: Int) -> Text { position.zero_pad(985) }
+
+test "a save can be interrupted while it splits the root, a leaf, or both" {
+  (name_count, added_blocks, added_levels) = each((3, 2, 1), (5, 1, 0), (11, 3, 1))
+  var volume = new_volume(20)
+  for position in 0..name_count { volume.save(long_name(position), "", noon) }
+
+  // The rest of the disk is history, so the save also has to thin.
+  for i in 0..16 { volume.save(long_name(0), "take {i}", noon) }
+
+  expect volume.free_blocks() == 0
+
+  before = shape_of(volume)
+  after = interrupt(volume, :save(long_name(name_count), "x", noon))
+  expect after.directory_blocks - before.directory_blocks == added_blocks
+  expect after.directory_height - before.directory_height == added_levels
+}
+
+test "a save can be interrupted while a deleted name's return splits the directory" {
+  var volume = new_volume(8)
+  volume.save(long_name(0), "", noon)
+  volume.delete(long_name(0))
+  for position in 1..4 { volume.save(long_name(position), "", noon) }
+
+  expect shape_of(volume).directory_height == 1
+  expect interrupt(volume, :save(long_name(0), "x", noon)).directory_height == 2
+}
