@@ -1,4 +1,6 @@
 import versionfs { SimulatedDisk, Volume, block_size }
+import ../layout/entry { Entry }
+import ../layout/superblock
 
 pub type TestVolume = Volume<SimulatedDisk>
 
@@ -16,4 +18,17 @@ pub fn drawing(letters: [u8]) -> List<u8> {
 
 pub fn numbers(edit volume: TestVolume, name: Str) -> List<Int> {
   volume.versions(name).map(version => version.number)
+}
+
+// What the package's users can't see of a disk.
+pub data Shape { journal_events: Int, directory_blocks: Int, directory_height: Int }
+
+pub fn shape_of(volume: TestVolume) -> Shape {
+  var disk: SimulatedDisk = copy volume.device
+  current = superblock.load(edit disk)
+  Shape {
+    journal_events: current.journal.event_count,
+    directory_blocks: current.directory.each(edit disk, Entry.decode, (_, _) => {}).size,
+    directory_height: current.directory.height,
+  }
 }

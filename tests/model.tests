@@ -1,40 +1,70 @@
-// Compares a volume with a plain list of versions, which shares none of the package's code.
+// Compares a volume with a plain list of versions, which shares none of the package's code. It's
+// told how large the directory is, since layout/directory.tests checks that.
 
 import random
 import versionfs { Problem, Version }
-import ./helpers { TestVolume, drawing, new_volume, noon, remounted }
+import ./helpers { Shape, TestVolume, drawing, new_volume, noon, remounted, shape_of }
 
-// A block is known by its place in the file (-1 for the index), and the version that wrote it.
-data Block { name: Text, place: Int, written_by: Int }
-data Kept { version: Version, letters: List<u8>, blocks: List<Block> }
+// A file has a block for each letter, and may lack the end of its last one.
+type Shortfall = Int where 0 <= it < 4096
+data File { letters: List<u8>, shortfall: Shortfall = 0 }
 
-type Model { block_count: Int, kept: List<Kept> = [], save_counts: Map<Text, Int> = Map() }
-type Outcome = done | saved(Int, Int, List<Version>) | refused(Problem)
+fn File.size(self) -> Int { max(4096 * @letters.size - @shortfall, 0) }
 
-// The overhead is as README.md gives it, for a directory that fits in one block.
-fn Model.free_blocks(self) -> Int {
-  in_files = Set.of(@kept.flat_map(each => each.blocks)).size
-  older = @kept.count(each => each.version.lifetime is not none)
-  @block_count
-    - 2
-    - (if @save_counts.is_empty() { 0 } else { 2 })
-    - 3 * older.ceil_div(88)
-    - in_files
+fn File.bytes(self) -> List<u8> {
+  var bytes = drawing(@letters)
+  bytes.truncate(@size())
+  bytes
 }
 
-fn blocks_of(name: Str, number: Int, letters: [u8], predecessor: Kept?) -> List<Block> {
-  if predecessor is some(same) and same.letters == letters { return same.blocks }
+// Describes each block as a run of one letter, followed by zeros.
+fn File.runs(self) -> List<(u8, Int)> {
+  List.filled_by(@letters.size, i => {
+    (@letters[i], if @letters[i] == 0 { 0 } else { min(@size() - 4096 * i, 4096) })
+  })
+}
 
-  var blocks = List<Block>()
-  for place, letter in letters {
-    if predecessor is some(before) and before.letters.get(place) == letter {
-      blocks.push(before.blocks[place])
-    } else {
-      blocks.push(Block { name, place, written_by: number })
+// A data block has a span of 1, and an index block leads to 512 times as much as the level below.
+data Place { span: Int, first: Int }
+
+// A block is known by its place in the file, and the version that wrote it.
+data Block { file: Int, place: Place, written_by: Int }
+data Kept { version: Version, file: File, blocks: Map<Place, Block> }
+
+type Model {
+  block_count: Int,
+  shape: Shape,
+  kept: List<Kept> = [],
+  save_counts: Map<Text, Int> = Map(),
+}
+
+type Outcome = done | saved(Int, Int, List<Version>) | refused(Problem)
+
+// The overhead is as README.md gives it.
+fn Model.free_blocks(self) -> Int {
+  in_files = Set.of(@kept.flat_map(each => each.blocks.values())).size
+  older = @kept.count(each => each.version.lifetime is not none)
+  in_directory = @shape.directory_blocks + @shape.directory_height
+  @block_count - 2 - in_directory - 3 * older.ceil_div(88) - in_files
+}
+
+// A block is shared if the predecessor has one in its place, which leads to the same data.
+fn blocks_of(file: Int, number: Int, runs: [(u8, Int)], predecessor: Kept?) -> Map<Place, Block> {
+  runs_before = predecessor?.file.runs() else []
+  var blocks = Map<Place, Block>()
+  for span in [1, 512, 512 * 512] {
+    for first in 0..runs.size by span {
+      place = Place { span, first }
+      blocks[place] = Block { file, place, written_by: number }
+      if predecessor?.blocks.get(place) is some(earlier)
+          and runs_before[first..].first_items(span) == runs[first..].first_items(span) {
+        blocks[place] = earlier
+      }
     }
+
+    if runs.size <= span { break }
   }
 
-  if letters.size > 1 { blocks.push(Block { name, place: -1, written_by: number }) }
   blocks
 }
 
@@ -46,7 +76,7 @@ fn Model.eligible(self) -> List<Version> {
   })
 }
 
-fn Model.save(edit self, name: Str, letters: [u8], now: Moment) -> Outcome {
+fn Model.save(edit self, name: Str, file: File, now: Moment) -> Outcome {
   var next = copy self, predecessor: Kept? = none
   for edit each in next.kept {
     if each.version.name == name and each.version.lifetime is none {
@@ -57,12 +87,12 @@ fn Model.save(edit self, name: Str, letters: [u8], now: Moment) -> Outcome {
 
   next.save_counts.increment(name)
   number = next.save_counts[name]
-  blocks = blocks_of(name, number, letters, predecessor)
-  size = 4096 * letters.size
+  blocks = blocks_of(next.save_counts.position(name) else 0, number, file.runs(), predecessor)
+  size = file.size()
   version = Version { name, number, size, saved_at: now, lifetime: none, is_pinned: false }
-  next.kept.push(Kept { version, letters, blocks })
+  next.kept.push(Kept { version, file, blocks })
 
-  headroom = if predecessor is none and not @save_counts.is_empty() { 3 } else { 0 }
+  headroom = if predecessor is none { @shape.directory_height + 2 } else { 0 }
   var thinned = List<Version>()
   for victim in @eligible() {
     if next.free_blocks() >= headroom { break }
@@ -72,7 +102,7 @@ fn Model.save(edit self, name: Str, letters: [u8], now: Moment) -> Outcome {
 
   if next.free_blocks() < headroom { return :refused(:full) }
   self = next
-  :saved(number, blocks.count(block => block.written_by == number), thinned)
+  :saved(number, blocks.count((_, block) => block.written_by == number), thinned)
 }
 
 fn Model.set_pinned(edit self, name: Str, number: Int, is_pinned: Bool) -> Outcome {
@@ -90,84 +120,169 @@ fn Model.delete(edit self, name: Str) -> Outcome {
   :done
 }
 
-type Name = axle | cam | gear
-type Letter = u8 where it <= 2
-type Letters = List<Letter> where it.size <= 5
 type Minutes = Int where -1 <= it <= 6
 type SavesAgo = Int where 0 <= it <= 4
-type Step = save(Name, Letters, Minutes) | set_pinned(Name, SavesAgo, Bool) | delete(Name) | remount
+type Step = save(Text, File, Minutes) | set_pinned(Text, SavesAgo, Bool) | delete(Text) | remount
 
 type Pair { volume: TestVolume, model: Model, now: Moment = noon }
 
 fn Pair.take_step(edit self, step: Step) {
   match step {
-    :save(file, letters, minutes) => {
+    :save(name, file, minutes) => {
       @now += 1m * minutes
       actual = {
-        saved = @volume.save(file.name, drawing(letters), @now)
+        saved = @volume.save(name, file.bytes(), @now)
         Outcome.saved(saved.number, saved.new_blocks, saved.thinned)
       } catch problem {
         :refused(problem)
       }
 
-      expect actual == @model.save(file.name, letters, @now)
+      expect actual == @model.save(name, file, @now)
     }
-    :set_pinned(file, saves_ago, is_pinned) => {
-      number = (@model.save_counts.get(file.name) else 0) - saves_ago
+    :set_pinned(name, saves_ago, is_pinned) => {
+      number = (@model.save_counts.get(name) else 0) - saves_ago
       actual = {
-        if is_pinned { @volume.pin(file.name, number) } else { @volume.unpin(file.name, number) }
+        if is_pinned { @volume.pin(name, number) } else { @volume.unpin(name, number) }
         Outcome.done
       } catch problem {
         :refused(problem)
       }
 
-      expect actual == @model.set_pinned(file.name, number, is_pinned)
+      expect actual == @model.set_pinned(name, number, is_pinned)
     }
-    :delete(file) => {
+    :delete(name) => {
       actual = {
-        @volume.delete(file.name)
+        @volume.delete(name)
         Outcome.done
       } catch problem {
         :refused(problem)
       }
 
-      expect actual == @model.delete(file.name)
+      expect actual == @model.delete(name)
     }
     :remount => @volume = remounted(@volume)
   }
+
+  @model.shape = shape_of(@volume)
 }
 
-fn compare(block_count: u32, steps: [Step]) {
-  var pair = Pair { volume: new_volume(block_count), model: Model { block_count } }
-  for step in steps {
-    pair.take_step(step)
+fn Pair.check(edit self) {
+  listed = @volume.names().flat_map(name => @volume.versions(name))
+  expect listed == @model.kept.map(each => each.version).sorted_by(version => version.name)
+  expect 0 <= @volume.free_blocks() == @model.free_blocks()
+  for each in @model.kept {
+    (name, number, bytes) = (each.version.name, each.version.number, each.file.bytes())
+    expect @volume.read(name, number) == bytes
 
-    listed = pair.volume.names().flat_map(name => pair.volume.versions(name))
-    expect listed == pair.model.kept.map(each => each.version).sorted_by(version => version.name)
-    expect pair.volume.free_blocks() == pair.model.free_blocks()
-    for each in pair.model.kept {
-      expect pair.volume.read(each.version.name, each.version.number) == drawing(each.letters)
-    }
+    offset = bytes.size * (number % 4) / 3
+    expect @volume.read_range(name, number, offset, 5000)
+      == bytes[min(offset, bytes.size)..].first_items(5000)
   }
 }
 
+// Returns the model as it was after the last step.
+fn compare(block_count: u32, steps: [Step]) -> Model {
+  volume = new_volume(block_count)
+  var pair = Pair { model: Model { block_count, shape: shape_of(volume) }, volume }
+  for step in steps {
+    pair.take_step(step)
+    pair.check()
+  }
+
+  // If any block's count of references is still off, emptying the disk leaks it or panics.
+  last = copy pair.model
+  for each in last.kept {
+    pair.volume.unpin(each.version.name, each.version.number)
+    _ = pair.model.set_pinned(each.version.name, each.version.number, false)
+  }
+
+  for name, _ in last.save_counts { pair.take_step(:delete(name)) }
+  pair.check()
+  last
+}
+
+// With so few names and letters, generated steps often meet.
+type Name = axle | cam | gear
+type Letter = u8 where it <= 2
+type Letters = List<Letter> where it.size <= 5
 type SmallDisk = u32 where 2 <= it <= 32
 
-test "a volume agrees with a plain list of versions" (block_count: SmallDisk, steps: List<Step>) {
-  compare(block_count, steps)
+type SmallStep =
+  | save(Name, Letters, Shortfall, Minutes)
+  | set_pinned(Name, SavesAgo, Bool)
+  | delete(Name)
+  | remount
+
+fn SmallStep.step(self) -> Step {
+  match self {
+    :save(file, letters, shortfall, minutes) => {
+      :save(file.name, File { letters: letters.map(letter => u8(letter)), shortfall }, minutes)
+    }
+    :set_pinned(file, saves_ago, is_pinned) => :set_pinned(file.name, saves_ago, is_pinned)
+    :delete(file) => :delete(file.name)
+    :remount => :remount
+  }
+}
+
+test "a volume agrees with a plain list of versions" (
+  block_count: SmallDisk,
+  steps: List<SmallStep>,
+) {
+  model = compare(block_count, steps.map(each => each.step()))
+  expect model.shape.directory_blocks == min(model.save_counts.size, 1)
+}
+
+// Of every 50 steps, about `deletes` are deletes, and most of the rest are saves.
+fn random_steps(
+  seed: Size,
+  count: Size,
+  names: [Text],
+  deletes: Int,
+  next_file: fn(edit random.Rng) -> File,
+) -> List<Step> {
+  var rng = random.new(u64(seed))
+  List.filled_by(count, _ => {
+    name = names[rng.below(names.size)]
+    match rng.below(50) {
+      0..=2 => Step.remount
+      3..=11 => :set_pinned(name, rng.below(5), rng.chance(0.15))
+      roll if roll < 12 + deletes => :delete(name)
+      else => :save(name, next_file(edit rng), rng.below(8) - 1)
+    }
+  })
+}
+
+fn random_shortfall(edit rng: random.Rng) -> Shortfall {
+  [0, 0, 1, 4095, rng.below(4096)][rng.below(5)]
+}
+
+fn random_file(edit rng: random.Rng, most_blocks: Size) -> File {
+  letters = List.filled_by(rng.below(most_blocks + 1), _ => u8(rng.below(2)))
+  File { letters, shortfall: random_shortfall(edit rng) }
 }
 
 test "it still agrees after a long run that's mostly saves" {
-  var rng = random.new(each(0..4))
-  steps = List.filled_by(500, _ => {
-    file = Name.all[rng.below(3)]
-    match rng.below(50) {
-      0 => Step.delete(file)
-      1..=3 => :remount
-      4..=12 => :set_pinned(file, rng.below(5), rng.chance(0.15))
-      else => :save(file, List.filled_by(rng.below(6), _ => Letter(rng.below(2))), rng.below(8) - 1)
-    }
+  names: List<Text> = ["axle", "cam", "gear"]
+  steps = random_steps(each(0..4), 500, names, 1, (edit rng) => random_file(edit rng, 5))
+  expect compare(each(24, 60), steps).shape.directory_blocks == 1
+}
+
+test "it agrees while long names come and go, and deepen the directory of a full disk" {
+  // Four slots with these names just overfill a block, unless one of them is deleted.
+  names = List.filled_by(24, i => i.zero_pad(985))
+  steps = random_steps(each(0..4), 300, names, 10, (edit rng) => random_file(edit rng, 2))
+  expect compare(each(32, 48), steps).shape.directory_height == 3
+}
+
+test "it agrees while a large file grows and shrinks across two levels of index" {
+  var letters = List.filled(1030, u8(1))
+  steps = random_steps(each(0..4), 40, ["plan"], 1, (edit rng) => {
+    letters[[0, 511, 512, 1023, 1024, rng.below(1030)][rng.below(6)]] = u8(rng.below(3))
+    size = [1, 2, 511, 512, 513, 513, 1024, 1025, 1025, 1030][rng.below(10)]
+    File { letters: letters[..size], shortfall: random_shortfall(edit rng) }
   })
 
-  compare(each(24, 60), steps)
+  // Some versions were thinned.
+  model = compare(1600, steps)
+  expect model.kept.size < model.save_counts["plan"]
 }

@@ -1,23 +1,8 @@
 // Interrupts the rare changes that replace many blocks at once: those that rewrite the journal, and
 // those that split the directory. Each case checks that its change really does that.
 
-import versionfs { SimulatedDisk }
-import ../layout/entry { Entry }
-import ../layout/superblock
-import ./helpers { TestVolume, new_volume, noon, remounted }
+import ./helpers { Shape, TestVolume, new_volume, noon, remounted, shape_of }
 import ./interrupting { Change, apply, cut_power_at_each_step, fail_each_call }
-
-data Shape { journal_events: Int, directory_blocks: Int, directory_height: Int }
-
-fn shape_of(volume: TestVolume) -> Shape {
-  var disk: SimulatedDisk = copy volume.device
-  current = superblock.load(edit disk)
-  Shape {
-    journal_events: current.journal.event_count,
-    directory_blocks: current.directory.each(edit disk, Entry.decode, (_, _) => {}).size,
-    directory_height: current.directory.height,
-  }
-}
 
 // Interrupts a change in every way, and returns the shape that it leaves if it isn't interrupted.
 fn interrupt(volume: TestVolume, change: Change) -> Shape {
