@@ -10,6 +10,10 @@ import ./blocks { Pointer, first_address }
 
 data Usage { references: u32 = 0, releases: u32 = 0, checksum: u32 = 0 }
 
+spec fn Usage.is_free(self) -> Bool { @references == 0 }
+
+spec fn Usage.is_freeing(self) -> Bool { 0 < @releases and @releases == @references }
+
 pub type Space {
   pub readonly free_count: Int,
   pub readonly freeing_count: Int = 0,  // How many more blocks `settle` would free.
@@ -18,9 +22,35 @@ pub type Space {
   released: List<u32> = [],  // The blocks that have releases.
   written_off: Set<u32> = Set(),
 }
+  claim @usage.size < 1 << 32
+  claim every each in @usage { each.releases <= each.references }
+
+  // The counts are exact. The superblock's copies have no references, but are never handed out.
+  claim @free_count == @usage.count(each => each.is_free()) - min(@usage.size, first_address)
+  claim @freeing_count == @usage.count(each => each.is_freeing())
+  claim every address, each in @usage { address >= first_address or each.is_free() }
+
+  // The lists miss no block that's free, and none that has releases.
+  claim every address in @candidates { first_address <= address < @usage.size }
+  claim every address in @released { first_address <= address < @usage.size }
+  claim every address: u32 {
+    if @usage.get(address) is some(each) {
+      (address < first_address or not each.is_free() or @candidates.has(address))
+        and (each.releases == 0 or @released.has(address))
+    }
+  }
+
+// How many pointers to a block have been counted, including those whose release isn't settled.
+pub spec fn Space.references(self, address: u32) -> Int { @usage.get(address)?.references else 0 }
+
+// How many of those have been released.
+pub spec fn Space.releases(self, address: u32) -> Int { @usage.get(address)?.releases else 0 }
 
 // Returns the space of an empty device.
 pub fn Space.new(block_count: u32) -> Space {
+  claim result.free_count == max(block_count - first_address, 0)
+  claim every address: u32 { result.references(address) == 0 }
+
   var candidates = List<u32>()
   for address in reverse first_address..block_count { candidates.push(address) }
   Space { free_count: candidates.size, usage: List.filled(block_count, Usage {}), candidates }
@@ -28,6 +58,16 @@ pub fn Space.new(block_count: u32) -> Space {
 
 // Counts one more pointer to a block, and returns true if it's the first.
 pub fn Space.refer(edit self, pointer: Pointer) -> ignorable Bool {
+  // Reviving a block that's about to be freed would throw off `freeing_count`.
+  require @released.is_empty()
+
+  claim if succeeds { result == ((old self).references(pointer.address) == 0) }
+  claim every other: u32 {
+    added = if succeeds and other == pointer.address { 1 } else { 0 }
+    @references(other) == (old self).references(other) + added
+      and @releases(other) == (old self).releases(other)
+  }
+
   address = pointer.address
   if not first_address <= address < @usage.size { fail Problem.damaged(address) }
 
@@ -46,6 +86,13 @@ pub fn Space.refer(edit self, pointer: Pointer) -> ignorable Bool {
 
 // Gives up one pointer to a block, and returns true if it was the last.
 pub fn Space.release(edit self, address: u32) -> ignorable Bool {
+  claim result == (@releases(address) == @references(address))
+  claim every other: u32 {
+    added = if other == address { 1 } else { 0 }
+    @references(other) == (old self).references(other)
+      and @releases(other) == (old self).releases(other) + added
+  }
+
   edit usage = @usage[address]
   if usage.releases == usage.references { panic("a block was released too often") }
   if usage.releases == 0 { @released.push(address) }
@@ -58,7 +105,20 @@ pub fn Space.release(edit self, address: u32) -> ignorable Bool {
 
 // Makes the releases final.
 pub fn Space.settle(edit self) {
+  claim every address: u32 {
+    @references(address) == (old self).references(address) - (old self).releases(address)
+      and @releases(address) == 0
+  }
+
+  claim @free_count == old @free_count + old @freeing_count
+
   while @released.pop() is some(address) {
+    invariant @usage.count(each => each.is_free()) + @usage.count(each => each.is_freeing())
+      == old @usage.count(each => each.is_free()) + old @freeing_count
+    invariant @usage.size == old @usage.size and every i, each in @usage {
+      each.references - each.releases == (old @usage)[i].references - (old @usage)[i].releases
+    }
+
     references = @usage[address].references - @usage[address].releases
     @usage[address] = Usage { references, checksum: @usage[address].checksum }
     if references == 0 {
@@ -73,6 +133,12 @@ pub fn Space.settle(edit self) {
 
 // Takes the releases back.
 pub fn Space.cancel_releases(edit self) {
+  claim every address: u32 {
+    @references(address) == (old self).references(address) and @releases(address) == 0
+  }
+
+  claim @free_count == old @free_count
+
   while @released.pop() is some(address) { @usage[address].releases = 0 }
   @freeing_count = 0
 }
@@ -85,14 +151,37 @@ pub fn Space.is_written_off(self, address: u32) -> Bool { @written_off.has(addre
 
 // Picks a free block for contents with this checksum, and counts one pointer to it.
 pub fn Space.allocate(edit self, checksum: u32) -> Pointer {
+  require @free_count > 0, "a change began without the room that it needs"
+
+  claim never panics
+
+  // It never picks a superblock, a block that's in use, or one whose release isn't settled.
+  claim result.address >= first_address and (old self).references(result.address) == 0
+  claim every other: u32 {
+    added = if other == result.address { 1 } else { 0 }
+    @references(other) == (old self).references(other) + added
+      and @releases(other) == (old self).releases(other)
+  }
+
+  claim @free_count == old @free_count - 1 and result.checksum == checksum
+
+  // The count says that some block is free, and the loop can't get past that one.
+  spec beyond = @usage[first_address..]
+  prove @usage == @usage[..first_address] + beyond
+  prove beyond.count(each => each.is_free()) > 0
+  spec free = u32(first_address + (beyond.find_where(each => each.is_free()) else 0))
+  prove @usage[free].is_free()
+
   while @candidates.pop() is some(address) {
+    invariant @candidates.has(free)
+
     if @usage[address].references > 0 { continue }
     @usage[address] = Usage { references: 1, checksum }
     @free_count -= 1
     return Pointer { address, checksum }
   }
 
-  panic("a change began without the room that it needs")
+  never
 }
 
 // Writes a block to a free address.
