@@ -159,6 +159,12 @@ fn Ledger.commit_entry(
 }
 
 fn Ledger.commit(edit self, edit device: any Device, directory: Directory, events: [Event]) {
+  // No block is freed until the superblock that doesn't need it has been written.
+  claim if fails { @space.keeps_blocks_of(old @space) }
+  claim if succeeds {
+    every address: u32 { @space.releases(address) == 0 }
+  }
+
   recorded = @superblock.journal.record(edit device, edit @space, edit @history, events)
   @superblock = @superblock.commit(edit device, directory, recorded)
   @space.settle()

@@ -12,10 +12,12 @@ pub module
 
 import ./disk/device
 import ./disk/simulated
+import ./layout/blocks
 import ./layout/directory { Directory }
 import ./layout/entry { Entry }
 import ./layout/record { Record }
-import ./layout/superblock
+import ./layout/space { Space }
+import ./layout/superblock { Superblock }
 import ./ledger { Ledger }
 import ./problem
 import ./version { describe }
@@ -28,6 +30,10 @@ pub type Problem = problem.Problem
 pub type Saved = ledger.Saved
 pub type SimulatedDisk = simulated.SimulatedDisk
 pub type Version = version.Version
+
+// Apart from the superblock, a block is only written as it's allocated, and only freed by a commit.
+claim never uses blocks.write except [Space.store_with_checksum, Superblock.commit]
+claim never uses Space.settle except [Ledger.commit]
 
 // A file system, which owns its device until it's unmounted.
 pub unique type Volume<D: Device> { pub readonly device: D, state: State }

@@ -215,13 +215,11 @@ fn Node.write(self, edit device: any Device, edit space: Space) -> Pointer fails
       pointer
     }
     :fresh(bytes, checksum) => {
-      pointer = space.allocate(checksum)
-      blocks.write(
+      space.store_with_checksum(
         edit device,
-        pointer.address,
         if bytes.size == block_size { bytes } else { padded(bytes) },
+        checksum,
       )
-      pointer
     }
     :index(children) => {
       var block = blocks.blank()

@@ -40,6 +40,13 @@ pub type Space {
     }
   }
 
+  // Only `settle` lowers a count, so until then no block that was in use can be handed out.
+  claim every method except [settle] { @keeps_blocks_of(old self) }
+
+pub spec fn Space.keeps_blocks_of(self, earlier: Space) -> Bool {
+  every address: u32 { @references(address) >= earlier.references(address) }
+}
+
 // How many pointers to a block have been counted, including those whose release isn't settled.
 pub spec fn Space.references(self, address: u32) -> Int { @usage.get(address)?.references else 0 }
 
@@ -188,7 +195,23 @@ pub fn Space.allocate(edit self, checksum: u32) -> Pointer {
 pub fn Space.store(edit self, edit device: any Device, block: [u8]) -> Pointer {
   require block.size == block_size
 
-  pointer = @allocate(blocks.checksum(block))
+  @store_with_checksum(edit device, block, blocks.checksum(block))
+}
+
+// The same, for a block whose checksum is already known.
+pub fn Space.store_with_checksum(
+  edit self,
+  edit device: any Device,
+  block: [u8],
+  checksum: u32,
+) -> Pointer {
+  require block.size == block_size
+
+  claim if succeeds {
+    (old self).references(result.address) == 0 and @references(result.address) == 1
+  }
+
+  pointer = @allocate(checksum)
   blocks.write(edit device, pointer.address, block)
   pointer
 }
