@@ -27,6 +27,13 @@ fn Superseded.rank(self) -> Rank { (@lifetime, @record.saved_at, @id()) }
 // `put` adds a version, or replaces the one with its id.
 pub type Event = put(Superseded) | remove(VersionId)
 
+pub spec fn Event.id(self) -> VersionId {
+  match self {
+    :put(version) => version.id()
+    :remove(id) => id
+  }
+}
+
 pub type History { versions: SortedMap<VersionId, Superseded>, queue: SortedMap<Rank, ()> }
   claim @versions.is_valid() and @queue.is_valid()
   claim every entry in @versions.entries() { entry.key == entry.value.id() }
@@ -50,9 +57,19 @@ pub fn History.new() -> History {
 
 pub fn History.count(self) -> Size { @versions.size }
 
-pub fn History.get(self, id: VersionId) -> Superseded? { @versions.get(id) }
+pub fn History.get(self, id: VersionId) -> Superseded? {
+  claim if result is some(version) { version.id() == id }
 
-pub fn History.all(self) -> List<Superseded> { @versions.values() }
+  @versions.get(id)
+}
+
+pub fn History.all(self) -> List<Superseded> {
+  claim every id: VersionId {
+    if @get(id) is some(version) { result.has(version) }
+  }
+
+  @versions.values()
+}
 
 // Returns one file's versions, oldest first.
 pub fn History.of_file(self, file: u32) -> List<Superseded> {
@@ -76,6 +93,16 @@ pub fn History.apply(edit self, event: Event) {
 
   if replaced is some(version) { _ = @queue.remove(version.rank()) }
   if event is :put(version) and not version.record.is_pinned { _ = @queue.put(version.rank(), ()) }
+}
+
+// Each version is as one of the events left it, or as it was if none of them names it.
+pub spec fn History.is_after(self, earlier: History, events: [Event]) -> Bool {
+  every id: VersionId {
+    match @get(id) {
+      some(version) => events.has(:put(version))
+      none => events.has(:remove(id))
+    } or (@get(id) == earlier.get(id) and every event in events { event.id() != id })
+  }
 }
 
 // Offers versions to `makes_room` in thinning order, until it returns true. Returns all that were

@@ -1,11 +1,12 @@
-// Makes changes to a volume. The ledger is what has to be in memory for that: the history, and
-// which blocks are in use.
+// Makes changes to a volume. The ledger is what has to be in memory for that: the catalog, the
+// history, and which blocks are in use.
 //
 // A change first checks that it has room, then writes to free blocks, and then commits. If it fails
 // with anything but a refusal, the ledger may no longer match the device, and has to be dropped.
 
+import ./catalog { Catalog }
 import ./disk/device { Device }
-import ./history { Event, History, Superseded }
+import ./history { Event, History, Superseded, VersionId }
 import ./layout/content { Draft }
 import ./layout/directory { Directory, max_name_size }
 import ./layout/entry { Entry }
@@ -18,10 +19,19 @@ import ./version { Version, describe }
 
 pub type Ledger {
   pub readonly superblock: Superblock,
+  pub readonly catalog: Catalog,
   pub readonly history: History,
-  names: Map<u32, Text>,
   space: Space,
 }
+  // The history, which is all that thinning can reach, never has a name's newest version.
+  claim every id: VersionId { @history.get(id) is none or @catalog.is_superseded(id) }
+
+  // No change takes a name's numbers back, whether it succeeds or fails.
+  claim every method {
+    every name: Text {
+      @catalog.last_number(name) >= (old @catalog).last_number(name)
+    }
+  }
 
 pub data Saved {
   number: Int,
@@ -32,22 +42,26 @@ pub data Saved {
 // Reads the directory, the journal and every index block, but no file's data.
 pub fn Ledger.load(edit device: any Device) -> Ledger {
   current = superblock.load(edit device)
-  var space = Space.new(device.block_count()), names = Map<u32, Text>(), records = List<Record>()
+  var space = Space.new(device.block_count()), catalog = Catalog.new(), records = List<Record>()
   directory_blocks = current.directory.each(edit device, Entry.decode, (name, found) => {
-    names[found.file()] = name
+    if not catalog.accepts(name, found) { fail Problem.damaged(current.directory.root.address) }
+    catalog.put(name, found)
     if found is :live(newest) { records.push(newest) }
   })
 
   replayed = current.journal.replay(edit device)
   for version in replayed.all() {
-    if not names.has(version.record.file) { fail Problem.damaged(current.journal.last.address) }
+    if not catalog.is_superseded(version.id()) {
+      fail Problem.damaged(current.journal.last.address)
+    }
+
     records.push(version.record)
   }
 
   for pointer in directory_blocks { space.refer(pointer) }
   for pointer in current.journal.chain(edit device) { space.refer(pointer) }
   for each in records { each.content.refer(edit device, edit space) }
-  Ledger { superblock: current, history: replayed, names, space }
+  Ledger { superblock: current, catalog, history: replayed, space }
 }
 
 // The blocks that saves can use. Enough are held back to rewrite the journal and one name's entry,
@@ -67,10 +81,11 @@ pub fn Ledger.save(
   bytes: [u8],
   now: Moment,
 ) -> Saved {
+  claim if succeeds { @has_saved(old self, name, now, result) }
+
   if not 1 <= name.size <= max_name_size { fail Problem.bad_name }
 
-  known = @superblock.directory.find(edit device, name, Entry.decode)
-  predecessor = known?.newest()
+  predecessor = @newest(edit device, name)
   draft = Draft.new(edit device, edit @space, bytes, predecessor?.content else content.empty)
   var events = List<Event>()
   if predecessor is some(replaced) { events.push(:put(Superseded.new(replaced, now))) }
@@ -82,14 +97,34 @@ pub fn Ledger.save(
 
   // allow(slow-guard): counting the draft's blocks costs far less than checksumming them did.
   written = draft.write(edit device, edit @space)
-  newest = match known {
-    some(found) => found.successor(now, written)
-    none => Record { file: u32(@names.size), number: 1, saved_at: now, content: written }
-  }
-
-  if known is none { @names[newest.file] = name }
+  newest = @catalog.next_record(name, now, written)
   @commit_entry(edit device, name, :live(newest), events)
   Saved { number: newest.number, new_blocks: draft.new_blocks(), thinned }
+}
+
+// The name has a new newest version, whose number is the one returned and is one more than its
+// last. The version that it replaced is in the history, and other names keep their newest versions.
+pub spec fn Ledger.has_saved(self, earlier: Ledger, name: Str, now: Moment, saved: Saved) -> Bool {
+  saved.number == earlier.catalog.last_number(name) + 1
+    and @catalog.get(name) is some(:live(newest))
+    and newest.number == saved.number
+    and newest.saved_at == now
+    and every other: Text {
+      other == name or @catalog.get(other) == earlier.catalog.get(other)
+    }
+    and if earlier.catalog.get(name) is some(:live(replaced)) {
+      @history.get((replaced.file, replaced.number)) == Superseded.new(replaced, now)
+    }
+}
+
+// Returns a name's newest version. Reading it from the directory finds any damage there before
+// something is thinned, and checks that the device has what the next mount will need.
+fn Ledger.newest(self, edit device: any Device, name: Str) -> Record? {
+  claim if succeeds { result == @catalog.get(name)?.newest() }
+
+  found = @superblock.directory.find(edit device, name, Entry.decode)
+  if found != @catalog.get(name) { fail Problem.damaged(@superblock.directory.root.address) }
+  found?.newest()
 }
 
 // Thins the history until there's room for some blocks, and for some more versions in the journal.
@@ -100,6 +135,8 @@ fn Ledger.make_room(
   needed: Int,
   new_versions: Size,
 ) -> List<Version> {
+  claim identical(@catalog, old @catalog)
+
   var version_count = @history.count() + new_versions
   if spare_blocks(@superblock, @space, version_count) >= needed { return [] }
 
@@ -116,7 +153,10 @@ fn Ledger.make_room(
 
   // This is a commit of its own, since the blocks can't be reused while a superblock leads to them.
   @commit(edit device, @superblock.directory, chosen.map(version => Event.remove(version.id())))
-  chosen.map(version => describe(@names[version.record.file], version.record, version.lifetime))
+  chosen.map(version => {
+    name = @catalog.name_of(version.record.file) else panic("every version's file has a name")
+    describe(name, version.record, version.lifetime)
+  })
 }
 
 pub fn Ledger.set_pinned(
@@ -126,7 +166,7 @@ pub fn Ledger.set_pinned(
   number: Int,
   is_pinned: Bool,
 ) {
-  newest = entry.find_newest(edit device, @superblock.directory, name)
+  newest = @newest(edit device, name) else fail Problem.no_such_file
   if number == newest.number {
     @commit_entry(edit device, name, :live(Record { ..newest, is_pinned }), [])
   } else {
@@ -137,7 +177,7 @@ pub fn Ledger.set_pinned(
 }
 
 pub fn Ledger.delete(edit self, edit device: any Device, name: Str) {
-  newest = entry.find_newest(edit device, @superblock.directory, name)
+  newest = @newest(edit device, name) else fail Problem.no_such_file
   older = @history.of_file(newest.file)
   records = older.map(version => version.record) + [newest]
   if records.any(each => each.is_pinned) { fail Problem.pinned }
@@ -154,11 +194,24 @@ fn Ledger.commit_entry(
   value: Entry,
   events: [Event],
 ) {
+  proved require @catalog.accepts(name, value)
+  proved require every event in events {
+    event is :remove(_) or event.id() == (value.file(), value.last_number() - 1)
+  }
+
+  claim @catalog.is_after(old @catalog, name, value)
+  claim if succeeds { @history.is_after(old @history, events) }
+
+  @catalog.put(name, value)
   updated = @superblock.directory.put(edit device, edit @space, name, value.bytes())
   @commit(edit device, updated, events)
 }
 
 fn Ledger.commit(edit self, edit device: any Device, directory: Directory, events: [Event]) {
+  proved require every event in events { event is :remove(_) or @catalog.is_superseded(event.id()) }
+
+  claim identical(@catalog, old @catalog) and @history.is_after(old @history, events)
+
   // No block is freed until the superblock that doesn't need it has been written.
   claim if fails { @space.keeps_blocks_of(old @space) }
   claim if succeeds {

@@ -37,6 +37,14 @@ claim never uses Space.settle except [Ledger.commit]
 
 // A file system, which owns its device until it's unmounted.
 pub unique type Volume<D: Device> { pub readonly device: D, state: State }
+  // No call takes a name's numbers back.
+  claim every pub method {
+    if old @state is :loaded(earlier) and @state is :loaded(later) {
+      every name: Text {
+        later.catalog.last_number(name) >= earlier.catalog.last_number(name)
+      }
+    }
+  }
 
 // How much of the device is known. The ledger grows with the history, so it's only loaded by the
 // first call that needs more than newest versions. A fault in such a call leaves nothing known.
@@ -63,6 +71,14 @@ pub fn Volume.unmount(take self) -> D { @device }
 // nothing.
 pub fn Volume.save(edit self, name: Str, bytes: [u8], now: Moment) -> ignorable Saved
     fails Problem {
+  claim if succeeds {
+    @state is :loaded(later) and later.catalog.last_number(name) == result.number
+  }
+
+  claim if succeeds and old @state is :loaded(earlier) {
+    @state is :loaded(later) and later.has_saved(earlier, name, now, result)
+  }
+
   @with_ledger((edit loaded, edit disk) => loaded.save(edit disk, name, bytes, now))
 }
 

@@ -52,7 +52,7 @@ pub fn Directory.each<T: Owned>(
   self,
   edit device: any Device,
   decode: fn([u8]) -> T?,
-  visit: fn(Str, T),
+  visit: fn(Str, T) fails Problem,
 ) -> ignorable List<Pointer> {
   var nodes = List<Pointer>(), row: List<Pointer> = [@root]
   for level in reverse 0..@height {

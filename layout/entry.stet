@@ -27,7 +27,7 @@ pub fn Entry.file(self) -> u32 {
   }
 }
 
-fn Entry.last_number(self) -> Number {
+pub fn Entry.last_number(self) -> Number {
   match self {
     :live(newest) => newest.number
     :deleted(_, number) => number
