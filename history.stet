@@ -105,42 +105,56 @@ pub spec fn History.is_after(self, earlier: History, events: [Event]) -> Bool {
   }
 }
 
-// Offers versions to `makes_room` in thinning order, until it returns true. Returns all that were
-// offered, or none if they ran out first.
-pub fn History.choose_for_thinning<E>(
-  self,
-  makes_room: fn(Superseded) -> Bool fails E,
-) -> List<Superseded>? fails E {
-  // Only versions in the history are chosen, and never a pinned one.
-  claim if succeeds and result is some(taken) {
-    every version in taken {
-      @get(version.id()) == version and not version.record.is_pinned
+// Returns the version that thinning takes after `previous`, or the first if that's none.
+pub fn History.next_to_thin(self, previous: Superseded?) -> Superseded? {
+  claim if result is some(next) { @is_eligible(next) and next.goes_after(previous) }
+
+  // It passes over no eligible version.
+  claim every id: VersionId {
+    if @get(id) is some(other) and not other.record.is_pinned and other.goes_after(previous) {
+      result is some(next) and (other == next or other.goes_after(next))
     }
   }
 
-  // No version is taken while a shorter-lived one could have gone in its place.
-  claim if succeeds and result is some(taken) {
-    every i in 0..taken.size {
-      every id: VersionId {
-        if @get(id) is some(other)
-            and not other.record.is_pinned
-            and other.lifetime < taken[i].lifetime {
-          taken[..i].has(other)
-        }
+  var rest = @queue.iter()
+  if previous is some(version) { rest = rest.greater_than(version.rank()) }
+  (_, _, id) = (try rest.next()).key
+  @get(id) else panic("the queue only ranks versions that exist")
+}
+
+pub spec fn History.is_eligible(self, version: Superseded) -> Bool {
+  @get(version.id()) == version and not version.record.is_pinned
+}
+
+// The order of thinning, as SPEC.md and NOTES.md give it.
+pub spec fn Superseded.goes_after(self, previous: Superseded?) -> Bool {
+  other = previous else return true
+  if @lifetime != other.lifetime { return @lifetime > other.lifetime }
+  if @record.saved_at != other.record.saved_at { return @record.saved_at > other.record.saved_at }
+  if @record.file != other.record.file { return @record.file > other.record.file }
+  @record.number > other.record.number
+}
+
+// These are the eligible versions that go no later than the last of them.
+pub spec fn History.starts_thinning_with(self, chosen: [Superseded]) -> Bool {
+  every version in chosen {
+    @is_eligible(version) and not version.goes_after(chosen.last())
+  }
+    and every id: VersionId {
+      if @get(id) is some(other) and not other.record.is_pinned {
+        chosen.has(other) or other.goes_after(chosen.last())
+      }
+    }
+}
+
+// Each of the earlier versions is just as it was, or else it's gone, it wasn't pinned, and every
+// unpinned one that's left comes later in the order of thinning.
+pub spec fn History.is_thinned_from(self, earlier: History) -> Bool {
+  every id: VersionId {
+    if earlier.get(id) is some(taken) and @get(id) != taken {
+      @get(id) is none and not taken.record.is_pinned and every other_id: VersionId {
+        if earlier.get(other_id) is some(kept) and @is_eligible(kept) { kept.goes_after(taken) }
       }
     }
   }
-
-  var chosen = List<Superseded>()
-  for entry in @queue.iter() {
-    invariant chosen.size <= @queue.entries().size
-      and _rest.entries() == @queue.entries()[chosen.size..]
-    invariant every i in 0..chosen.size { @get(@queue.entries()[i].key.2) == chosen[i] }
-
-    version = @get(entry.key.2) else panic("the queue only ranks versions that exist")
-    chosen.push(version)
-    if makes_room(version) { return chosen }
-  }
-
-  none
 }

@@ -13,12 +13,8 @@ fn history_of(versions: [Superseded]) -> History {
 }
 
 fn History.first_thinned(self, count: Int) -> List<VersionId>? {
-  var offered = 0
-  chosen = try @choose_for_thinning(_ => {
-    offered += 1
-    offered == count
-  })
-
+  var chosen = List<Superseded>()
+  for _ in 0..count { chosen.push(try @next_to_thin(chosen.last())) }
   chosen.map(each => each.id())
 }
 

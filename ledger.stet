@@ -26,6 +26,11 @@ pub type Ledger {
   // The history, which is all that thinning can reach, never has a name's newest version.
   claim every id: VersionId { @history.get(id) is none or @catalog.is_superseded(id) }
 
+  // A change that's refused, such as a save that can't fit, costs nothing.
+  claim every pub method {
+    if fails problem and problem.is_refusal() { @is_unchanged_from(old self) }
+  }
+
   // No change takes a name's numbers back, whether it succeeds or fails.
   claim every method {
     every name: Text {
@@ -66,12 +71,12 @@ pub fn Ledger.load(edit device: any Device) -> Ledger {
 
 // The blocks that saves can use. Enough are held back to rewrite the journal and one name's entry,
 // so a change that adds nothing works even on a full disk.
-pub fn Ledger.free_blocks(self) -> Int { spare_blocks(@superblock, @space, @history.count()) }
+pub fn Ledger.free_blocks(self) -> Int { @spare_blocks(@history.count()) }
 
 // What `free_blocks` would be with the releases settled, and this many versions in the history.
-fn spare_blocks(current: Superblock, space: Space, version_count: Size) -> Int {
-  journal_room = journal.allowance(version_count) - current.journal.block_count()
-  space.free_count + space.freeing_count - journal_room - current.directory.height
+fn Ledger.spare_blocks(self, version_count: Size) -> Int {
+  journal_room = journal.allowance(version_count) - @superblock.journal.block_count()
+  @space.free_count + @space.freeing_count - journal_room - @superblock.directory.height
 }
 
 pub fn Ledger.save(
@@ -82,6 +87,7 @@ pub fn Ledger.save(
   now: Moment,
 ) -> Saved {
   claim if succeeds { @has_saved(old self, name, now, result) }
+  claim @history.is_thinned_from(old @history)
 
   if not 1 <= name.size <= max_name_size { fail Problem.bad_name }
 
@@ -93,7 +99,8 @@ pub fn Ledger.save(
   // The entry of a new or deleted name grows. That may split a node at each level and add a root,
   // so that one more block is held back.
   directory_growth = if predecessor is none { @superblock.directory.height + 2 } else { 0 }
-  thinned = @make_room(edit device, draft.new_blocks() + directory_growth, events.size)
+  need = Need { blocks: draft.new_blocks() + directory_growth, versions: events.size }
+  thinned = @make_room(edit device, need)
 
   // allow(slow-guard): counting the draft's blocks costs far less than checksumming them did.
   written = draft.write(edit device, edit @space)
@@ -127,26 +134,24 @@ fn Ledger.newest(self, edit device: any Device, name: Str) -> Record? {
   found?.newest()
 }
 
-// Thins the history until there's room for some blocks, and for some more versions in the journal.
-// If no amount of thinning would do, nothing is thinned.
-fn Ledger.make_room(
-  edit self,
-  edit device: any Device,
-  needed: Int,
-  new_versions: Size,
-) -> List<Version> {
-  claim identical(@catalog, old @catalog)
+// What a save has to find room for: some blocks, and some more versions in the journal.
+data Need { blocks: Int, versions: Size }
 
-  var version_count = @history.count() + new_versions
-  if spare_blocks(@superblock, @space, version_count) >= needed { return [] }
+// Whether there's room, now that this many versions have been released.
+fn Ledger.has_room(self, need: Need, released: Size) -> Bool {
+  @spare_blocks(@history.count() + need.versions - released) >= need.blocks
+}
 
-  enough = @history.choose_for_thinning(version => {
-    version.record.content.release(edit device, edit @space)
-    version_count -= 1
-    spare_blocks(@superblock, @space, version_count) >= needed
-  })
+// Thins the history until there's room. If no amount of thinning would do, nothing is thinned.
+fn Ledger.make_room(edit self, edit device: any Device, need: Need) -> List<Version> {
+  claim identical(@catalog, old @catalog) and @history.is_thinned_from(old @history)
+  claim if fails problem and problem.is_refusal() { @is_unchanged_from(old self) }
+  claim if (old self).has_room(need, 0) { succeeds and identical(self, old self) }
 
-  chosen = enough else {
+  if @has_room(need, 0) { return [] }
+
+  chosen = @release_until_room(edit device, need)
+  if not @has_room(need, chosen.size) {
     @space.cancel_releases()
     fail Problem.full
   }
@@ -157,6 +162,61 @@ fn Ledger.make_room(
     name = @catalog.name_of(version.record.file) else panic("every version's file has a name")
     describe(name, version.record, version.lifetime)
   })
+}
+
+// Releases the blocks of one version after another, and returns those versions.
+fn Ledger.release_until_room(edit self, edit device: any Device, need: Need) -> List<Superseded> {
+  claim @is_only_releasing_since(old self)
+  claim if fails problem { not problem.is_refusal() }
+  claim if succeeds { @history.starts_thinning_with(result) }
+
+  // It only gives up when no eligible version is left.
+  claim if succeeds and not @has_room(need, result.size) {
+    every id: VersionId {
+      if @history.get(id) is some(version) { version.record.is_pinned or result.has(version) }
+    }
+  }
+
+  var chosen = List<Superseded>()
+  while not @has_room(need, chosen.size) and @history.next_to_thin(chosen.last()) is some(version) {
+    invariant @is_only_releasing_since(old self) and @history.starts_thinning_with(chosen)
+
+    @release_one(edit device, need, version, edit chosen)
+  }
+
+  chosen
+}
+
+fn Ledger.release_one(
+  edit self,
+  edit device: any Device,
+  need: Need,
+  version: Superseded,
+  edit chosen: List<Superseded>,
+) {
+  // Thinning stops once the save fits.
+  proved require not @has_room(need, chosen.size)
+
+  claim @is_only_releasing_since(old self)
+  claim if fails problem { not problem.is_refusal() }
+  claim if succeeds { chosen == old chosen + [version] }
+
+  version.record.content.release(edit device, edit @space)
+  chosen.push(version)
+}
+
+// Nothing has changed, except for releases that can still be taken back.
+spec fn Ledger.is_only_releasing_since(self, earlier: Ledger) -> Bool {
+  identical(@superblock, earlier.superblock)
+    and identical(@catalog, earlier.catalog)
+    and identical(@history, earlier.history)
+    and @space.has_references_of(earlier.space)
+}
+
+// There's been no commit, and no release is left over that a later one would settle.
+pub spec fn Ledger.is_unchanged_from(self, earlier: Ledger) -> Bool {
+  @is_only_releasing_since(earlier)
+    and every address: u32 { @space.releases(address) <= earlier.space.releases(address) }
 }
 
 pub fn Ledger.set_pinned(
@@ -200,7 +260,8 @@ fn Ledger.commit_entry(
   }
 
   claim @catalog.is_after(old @catalog, name, value)
-  claim if succeeds { @history.is_after(old @history, events) }
+  claim @history.is_after(old @history, events) or (fails and identical(@history, old @history))
+  claim if fails problem { not problem.is_refusal() }
 
   @catalog.put(name, value)
   updated = @superblock.directory.put(edit device, edit @space, name, value.bytes())
@@ -211,6 +272,7 @@ fn Ledger.commit(edit self, edit device: any Device, directory: Directory, event
   proved require every event in events { event is :remove(_) or @catalog.is_superseded(event.id()) }
 
   claim identical(@catalog, old @catalog) and @history.is_after(old @history, events)
+  claim if fails problem { not problem.is_refusal() }
 
   // No block is freed until the superblock that doesn't need it has been written.
   claim if fails { @space.keeps_blocks_of(old @space) }

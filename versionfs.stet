@@ -13,6 +13,7 @@ pub module
 import ./disk/device
 import ./disk/simulated
 import ./layout/blocks
+import ./layout/content { Content }
 import ./layout/directory { Directory }
 import ./layout/entry { Entry }
 import ./layout/record { Record }
@@ -34,6 +35,9 @@ pub type Version = version.Version
 // Apart from the superblock, a block is only written as it's allocated, and only freed by a commit.
 claim never uses blocks.write except [Space.store_with_checksum, Superblock.commit]
 claim never uses Space.settle except [Ledger.commit]
+
+// A version's blocks are only given up by thinning or deleting it.
+claim never uses Content.release except [Ledger.release_one, Ledger.delete]
 
 // A file system, which owns its device until it's unmounted.
 pub unique type Volume<D: Device> { pub readonly device: D, state: State }
@@ -76,7 +80,13 @@ pub fn Volume.save(edit self, name: Str, bytes: [u8], now: Moment) -> ignorable 
   }
 
   claim if succeeds and old @state is :loaded(earlier) {
-    @state is :loaded(later) and later.has_saved(earlier, name, now, result)
+    @state is :loaded(later)
+      and later.has_saved(earlier, name, now, result)
+      and later.history.is_thinned_from(earlier.history)
+  }
+
+  claim if fails :full and old @state is :loaded(earlier) {
+    @state is :loaded(later) and later.is_unchanged_from(earlier)
   }
 
   @with_ledger((edit loaded, edit disk) => loaded.save(edit disk, name, bytes, now))

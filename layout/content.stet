@@ -95,6 +95,9 @@ pub fn Content.refer(self, edit device: any Device, edit space: Space) {
 
 // Gives up a version's use of its blocks.
 pub fn Content.release(self, edit device: any Device, edit space: Space) {
+  claim space.has_references_of(old space)
+  claim if fails problem { not problem.is_refusal() }
+
   @walk(edit device, edit space, (edit counts, pointer) => counts.release(pointer.address))
 }
 
@@ -142,6 +145,9 @@ fn draft(
   before: Subtree?,
 ) -> Node fails Problem {
   from bytes
+
+  claim space.has_counts_of(old space)
+  claim if fails problem { not problem.is_refusal() }
 
   if before is some(taller) and taller.level > level {
     first = taller.children(edit device, edit space).first()
@@ -209,6 +215,8 @@ pub fn Draft.write(self, edit device: any Device, edit space: Space) -> Content 
 }
 
 fn Node.write(self, edit device: any Device, edit space: Space) -> Pointer fails Problem {
+  claim if fails problem { not problem.is_refusal() }
+
   match self {
     :shared(pointer) => {
       space.refer(pointer)

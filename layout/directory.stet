@@ -103,6 +103,8 @@ fn put_below(
   height: Height,
   slot: Slot,
 ) -> Written fails Problem {
+  claim if fails problem { not problem.is_refusal() }
+
   block = blocks.read(edit device, pointer)
   var slots = parse(block, pointer)
   space.release(pointer.address)

@@ -47,6 +47,15 @@ pub spec fn Space.keeps_blocks_of(self, earlier: Space) -> Bool {
   every address: u32 { @references(address) >= earlier.references(address) }
 }
 
+pub spec fn Space.has_references_of(self, earlier: Space) -> Bool {
+  every address: u32 { @references(address) == earlier.references(address) }
+}
+
+pub spec fn Space.has_counts_of(self, earlier: Space) -> Bool {
+  @has_references_of(earlier)
+    and every address: u32 { @releases(address) == earlier.releases(address) }
+}
+
 // How many pointers to a block have been counted, including those whose release isn't settled.
 pub spec fn Space.references(self, address: u32) -> Int { @usage.get(address)?.references else 0 }
 
