@@ -73,7 +73,20 @@ pub fn History.all(self) -> List<Superseded> {
 
 // Returns one file's versions, oldest first.
 pub fn History.of_file(self, file: u32) -> List<Superseded> {
-  @versions.iter().at_least((file, 0)).at_most((file, Int.max_value())).map((_, version) => version)
+  claim every version in result {
+    version.record.file == file and @get(version.id()) == version
+  }
+
+  claim every number: Int {
+    if @get((file, number)) is some(version) { result.has(version) }
+  }
+
+  own = @versions.iter().at_least((file, 0)).at_most((file, Int.max_value()))
+  prove every entry in @versions.entries() { entry.key.0 != file or own.entries().has(entry) }
+  found = own.map((_, version) => version)
+  prove found == own.entries().map(entry => entry.value)
+  prove every entry in own.entries() { found.has(entry.value) }
+  found
 }
 
 pub fn History.apply(edit self, event: Event) {

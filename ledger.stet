@@ -38,6 +38,28 @@ pub type Ledger {
     }
   }
 
+  // Nothing loses or alters a pinned version, until it's unpinned.
+  claim every pub method except [set_pinned] {
+    if succeeds { @keeps_pins_of(old self) }
+  }
+
+// A surviving version, whether or not it's the newest.
+pub spec fn Ledger.record(self, name: Str, number: Int) -> Record? {
+  known = try @catalog.get(name)
+  if known is :live(newest) and newest.number == number { return newest }
+  @history.get((known.file(), number))?.record
+}
+
+pub spec fn Ledger.keeps_pins_of(self, earlier: Ledger) -> Bool {
+  every name: Text {
+    every number: Int {
+      if earlier.record(name, number) is some(was) and was.is_pinned {
+        @record(name, number) == was
+      }
+    }
+  }
+}
+
 pub data Saved {
   number: Int,
   new_blocks: Int,  // The data and index blocks that couldn't be shared with the predecessor.
@@ -226,6 +248,17 @@ pub fn Ledger.set_pinned(
   number: Int,
   is_pinned: Bool,
 ) {
+  // It sets that one pin, and changes nothing else about any version.
+  claim if succeeds {
+    (old self).record(name, number) is some(was)
+      and @record(name, number) == Record { ..was, is_pinned }
+      and every other: Text {
+        every n: Int {
+          (other == name and n == number) or @record(other, n) == (old self).record(other, n)
+        }
+      }
+  }
+
   newest = @newest(edit device, name) else fail Problem.no_such_file
   if number == newest.number {
     @commit_entry(edit device, name, :live(Record { ..newest, is_pinned }), [])
@@ -237,6 +270,16 @@ pub fn Ledger.set_pinned(
 }
 
 pub fn Ledger.delete(edit self, edit device: any Device, name: Str) {
+  // It removes every version of that name, and none of any other.
+  claim if succeeds {
+    every other: Text {
+      every number: Int {
+        @record(other, number)
+          == if other == name { none } else { (old self).record(other, number) }
+      }
+    }
+  }
+
   newest = @newest(edit device, name) else fail Problem.no_such_file
   older = @history.of_file(newest.file)
   records = older.map(version => version.record) + [newest]

@@ -16,6 +16,7 @@ import ./layout/blocks
 import ./layout/content { Content }
 import ./layout/directory { Directory }
 import ./layout/entry { Entry }
+import ./layout/journal { Journal }
 import ./layout/record { Record }
 import ./layout/space { Space }
 import ./layout/superblock { Superblock }
@@ -48,6 +49,11 @@ pub unique type Volume<D: Device> { pub readonly device: D, state: State }
         later.catalog.last_number(name) >= earlier.catalog.last_number(name)
       }
     }
+  }
+
+  // No other call loses or alters a pinned version.
+  claim every pub method except [pin, unpin] {
+    if old @state is :loaded(earlier) and @state is :loaded(later) { later.keeps_pins_of(earlier) }
   }
 
 // How much of the device is known. The ledger grows with the history, so it's only loaded by the
@@ -94,6 +100,9 @@ pub fn Volume.save(edit self, name: Str, bytes: [u8], now: Moment) -> ignorable 
 
 // Returns the bytes of a version, or of the newest if there's no number.
 pub fn Volume.read(edit self, name: Str, number: Int? = none) -> List<u8> fails Problem {
+  // Reading the newest version never loads the history.
+  claim if number is none and old @state is not :loaded(_) { @state is not :loaded(_) }
+
   (found, _) = @find(name, number)
   found.content.read(edit @device, 0, found.content.size)
 }
@@ -121,6 +130,10 @@ pub fn Volume.versions(edit self, name: Str) -> List<Version> fails Problem {
 
 // Protects a version from thinning. Pins aren't counted, so one `unpin` undoes any number.
 pub fn Volume.pin(edit self, name: Str, number: Int) fails Problem {
+  claim if succeeds {
+    @state is :loaded(later) and later.record(name, number)?.is_pinned == true
+  }
+
   @with_ledger((edit loaded, edit disk) => loaded.set_pinned(edit disk, name, number, true))
 }
 
@@ -161,6 +174,8 @@ fn Volume.find(edit self, name: Str, number: Int?) -> (Record, Duration?) {
 }
 
 fn Volume.newest(edit self, name: Str) -> Record {
+  claim never uses Journal.chain
+
   current = @directory()
   entry.find_newest(edit @device, current, name)
 }
