@@ -90,12 +90,19 @@ fn Subtree.read_into(self, edit device: any Device, start: Size, edit out: [u8])
 
 // Counts a version's use of its blocks.
 pub fn Content.refer(self, edit device: any Device, edit space: Space) {
+  claim space.keeps_blocks_of(old space)
+  claim if succeeds and @size > 0 { space.counts_more_than(old space, @root) }
+
   @walk(edit device, edit space, (edit counts, pointer) => counts.refer(pointer))
 }
 
 // Gives up a version's use of its blocks.
 pub fn Content.release(self, edit device: any Device, edit space: Space) {
   claim space.has_references_of(old space)
+  claim if succeeds and @size > 0 {
+    space.releases(@root.address) > (old space).releases(@root.address)
+  }
+
   claim if fails problem { not problem.is_refusal() }
 
   @walk(edit device, edit space, (edit counts, pointer) => counts.release(pointer.address))
@@ -109,7 +116,8 @@ fn Content.walk(
   visit: fn(edit Space, Pointer) -> Bool fails Problem,
 ) {
   root = @tree() else return
-  var pending: List<Subtree> = [root]
+  if not visit(edit space, root.pointer) { return }
+  var pending = root.children(edit device, edit space)
   while pending.pop() is some(tree) {
     if visit(edit space, tree.pointer) { pending.append(tree.children(edit device, edit space)) }
   }
@@ -210,11 +218,18 @@ fn Node.new_blocks(self) -> Int {
 pub fn Draft.write(self, edit device: any Device, edit space: Space) -> Content {
   require @new_blocks() <= space.free_count
 
+  claim if succeeds {
+    result.size == @size and (@size == 0 or space.counts_more_than(old space, result.root))
+  }
+
   if @size == 0 { return empty }
   Content { size: @size, root: @root.write(edit device, edit space) }
 }
 
 fn Node.write(self, edit device: any Device, edit space: Space) -> Pointer fails Problem {
+  // Each pointer that goes into an index block has been counted, whether it's new or shared.
+  claim space.keeps_blocks_of(old space)
+  claim if succeeds { space.counts_more_than(old space, result) }
   claim if fails problem { not problem.is_refusal() }
 
   match self {

@@ -47,6 +47,10 @@ pub spec fn Space.keeps_blocks_of(self, earlier: Space) -> Bool {
   every address: u32 { @references(address) >= earlier.references(address) }
 }
 
+pub spec fn Space.counts_more_than(self, earlier: Space, pointer: Pointer) -> Bool {
+  @references(pointer.address) > earlier.references(pointer.address)
+}
+
 pub spec fn Space.has_references_of(self, earlier: Space) -> Bool {
   every address: u32 { @references(address) == earlier.references(address) }
 }
