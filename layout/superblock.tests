@@ -39,3 +39,30 @@ test "a second power cut can't undo what survived the first" {
     expect [survivor, 2].has(load(edit disk).journal.event_count)
   }
 }
+
+test "both copies are durable by the time a commit returns" {
+  for seed in 0..16 {
+    var disk = formatted()
+    disk.cut_power_after(100, u64(seed))  // This starts it tracking unflushed writes.
+    commit_count(edit disk, 1)
+    disk.cut_power_after(0, u64(seed))
+    expect disk.flush() fails _
+    disk.restore_power()
+
+    disk.damage(u32(seed % 2))
+    expect load(edit disk).journal.event_count == 1
+  }
+}
+
+test "the later copy wins if the other missed a write" {
+  var disk = formatted()
+  stale = copy disk.image[..block_size]
+  commit_count(edit disk, 1)
+  disk.write_block(each(0, 1), stale)
+  expect load(edit disk).journal.event_count == 1
+}
+
+// tests/format.tests can't see the sequence, since its disk's copies agree.
+test "the sequence stays where the first release put it" {
+  expect Superblock { sequence: 0x0201 }.encode()[8..16] == [1, 2, 0, 0, 0, 0, 0, 0]
+}
