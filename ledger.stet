@@ -201,6 +201,7 @@ fn Ledger.release_until_room(edit self, edit device: any Device, need: Need) -> 
 
   var chosen = List<Superseded>()
   while not @has_room(need, chosen.size) and @history.next_to_thin(chosen.last()) is some(version) {
+    // What has been chosen is always the start of the order of thinning.
     invariant @is_only_releasing_since(old self) and @history.starts_thinning_with(chosen)
 
     @release_one(edit device, need, version, edit chosen)

@@ -62,11 +62,7 @@ pub fn Journal.record(
   claim history.is_after(old history, events)
 
   if events.is_empty() { return self }
-  for done, event in events {
-    invariant history.is_after(old history, events[..done])
-
-    history.apply(event)
-  }
+  for event in events { history.apply(event) }
 
   if blocks_for(@event_count + events.size) <= 2 * blocks_for(history.count()) {
     return @append(edit device, edit space, events)

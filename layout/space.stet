@@ -186,15 +186,9 @@ pub fn Space.allocate(edit self, checksum: u32) -> Pointer {
   claim @free_count == old @free_count - 1 and result.checksum == checksum
 
   // The count says that some block is free, and the loop can't get past that one.
-  spec beyond = @usage[first_address..]
-  prove @usage == @usage[..first_address] + beyond
-  prove beyond.count(each => each.is_free()) > 0
-  spec free = u32(first_address + (beyond.find_where(each => each.is_free()) else 0))
-  prove @usage[free].is_free()
+  prove @usage[first_address..].count(each => each.is_free()) > 0
 
   while @candidates.pop() is some(address) {
-    invariant @candidates.has(free)
-
     if @usage[address].references > 0 { continue }
     @usage[address] = Usage { references: 1, checksum }
     @free_count -= 1
