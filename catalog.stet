@@ -26,6 +26,10 @@ pub spec fn Catalog.last_number(self, name: Str) -> Int { @get(name)?.last_numbe
 
 // Whether a later version of the same file has been saved.
 pub fn Catalog.is_superseded(self, id: VersionId) -> Bool {
+  claim every name: Text {
+    if @get(name) is some(:live(newest)) and id == (newest.file, newest.number) { not result }
+  }
+
   @files.get(id.0) is some(file) and id.1 < file.entry.last_number()
 }
 
