@@ -23,6 +23,7 @@
 5. Opening my newest version takes the same few reads, however long the history grows.
 6. A save stores only the blocks that I changed.
 7. A power cut never undoes a call that had returned, and never leaves half a version.
+8. A disk that an earlier release wrote still reads as I saved it.
 
 ## Other rules
 - Of versions with equal lifetimes, the earliest saved is thinned first. After that it's the one

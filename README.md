@@ -75,21 +75,72 @@ with one change, and 30 ms to load a history of 200,000 versions.
 
 ## What's proved, and what's tested
 
-Proved:
-- Thinning chooses only among the versions in the history, never chooses a pinned one, and takes
-  none before a shorter-lived one that's eligible. That the newest version is never in the history,
-  and that thinning finds room when it can and then stops, are only tested.
-- Adding, pinning or removing a version in the history leaves its other versions as they were.
-- A lifetime is the time between the two saves that it's given, or zero if the clock went backward.
-- A known name's next number is one more than the last in its directory entry, even after a delete.
-  Finding and storing that entry are only tested.
+The proofs hold for any `Device`, and for calls that don't panic. They're about what a volume keeps
+in memory from the time that it loads its history: each name's last number, its versions, and the
+counts of references to blocks. They know nothing of what a device holds. So **that the same comes
+back after a remount, a power cut or a device fault is only tested.**
+
+### Proved
+
+Numbers
+- The number that `save` returns is the new version's, and is one more than the last under that
+  name, even after a delete. No call lowers a name's last number.
+
+Thinning
+- A save keeps the version that it replaces, and every other name's newest. The history, which is
+  all that thinning can reach, never holds a newest version.
+- A save leaves each older version's record as it was, or removes it. What it removes wasn't pinned,
+  and comes before every eligible version that's left: shortest-lived first, with ties as in
+  NOTES.md. The list that it returns in `thinned` is only tested.
+- The version that a save replaces gets the time between the two saves as its lifetime, or zero if
+  the clock went backward.
+- Thinning releases a version's blocks only while the room is less than the save asked for, and
+  the search for room doesn't give up while an eligible version is left. Working out the room, and
+  how much to ask for, is only tested. So is that a save which can fit is accepted.
+- A call that's refused, such as a save that can't fit, changes no version, number or count of
+  references.
+
+Pins and deletes
+- `pin` pins the version that it names. No save or delete removes a pinned version or changes its
+  record.
+- Setting or clearing a pin changes nothing else in any version's record. A delete removes all of
+  one name's versions, and no others.
+
+Blocks
+- The allocator's count of free blocks is exactly the number that have no references. Counting,
+  releasing or allocating a block changes just that block's count, by one.
+- A block that has references is never handed out, even if they've all been released. Only a commit
+  frees blocks, and one that fails frees none.
+- Each pointer that a save writes in a file's tree is counted. Counting or releasing a version
+  reaches its root. **That the counts match the pointers on the disk is only tested,** for the rest
+  of a file's tree, the directory and the journal, and exact read-back depends on it.
+
+Reading
+- `read(name)` leaves the history unloaded, and looking up the newest never follows the journal.
 - A version's record, a directory entry and a journal event each decode to what was encoded.
 
-Checked on every call: each block that a read uses has to match its checksum.
+The compiler also checks that only two functions call the one that writes blocks: the superblock's
+commit, and the one that allocates a block and then writes it.
 
-Only tested:
-- Every surviving version reads back as it was saved, numbers are never reused, and a save takes
-  just its changed blocks. tests/model.tests compares whole volumes with a plain list of versions.
-- The number of reads to open the newest version doesn't grow with the history.
-- After a power cut or a device fault at any step of a sample workload, the change has happened in
-  full or not at all, except that an interrupted save may already have done its thinning.
+### Checked on every call
+
+- Each block that a read uses has to match its checksum.
+- A change fails with `:damaged` unless the directory has the entry that the volume remembers for
+  that name. Loading the history fails if two names have one file, or if the journal has a version
+  that isn't older than its name's last.
+
+### Only tested
+
+The prover can't follow calls through `Device`, so their number and order are all tested.
+
+| What | Where |
+|-|-|
+| Every surviving version reads back as it was saved, a save takes just its changed blocks, and none leaks. Whole volumes are compared with a plain list of versions, across remounts, with partial blocks, two levels of index and three of directory | tests/model.tests |
+| The same for one file with three levels of index. Four levels, for files over 512 GiB, have never been run | test/deep_file.stet |
+| The number of reads to open the newest version doesn't grow with the history | tests/saving.tests |
+| After a power cut or a device fault at any step of a sample change, it has happened in full or not at all, except that a save may already have done its thinning | tests/faults.tests |
+| The same while the journal is rewritten, or the directory splits | tests/restructuring.tests |
+| Either copy of the superblock is enough once a call has returned | layout/superblock.tests |
+| A disk that the first release wrote still reads as it was saved, and can be saved to | tests/format.tests |
+
+Run them all with `stet test --thorough --scripts`, which needs about 2 GB of memory.
