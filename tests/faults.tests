@@ -106,3 +106,19 @@ test "an index block that reads well again, after its blocks were reused, can't 
   expect volume.save("cam", drawing("0123456789"), noon) fails :damaged(_)
   expect volume.read("gear") == drawing("zy")
 }
+
+test "a version that survived a power cut also survives damage to one superblock" {
+  var disk = disk_before(1)
+  disk.cut_power_after(9, u64(each(0..4)))  // It fails while the second superblock is written.
+  var volume = Volume.mount(disk)
+  expect apply(edit volume, workload[1]) fails :device_failed(_)
+  disk = volume.unmount()
+  disk.restore_power()
+  volume = Volume.mount(disk)
+  expect volume.read("gear", 2) == drawing("abd")
+
+  disk = volume.unmount()
+  disk.damage(each(0, 1))
+  volume = Volume.mount(disk)
+  expect volume.save("gear", "", noon + 2m).number == 3
+}
