@@ -42,6 +42,16 @@ fn check_recovery<D: Device>(edit interrupted: Volume<D>, start: SimulatedDisk, 
   expect interrupted.free_blocks() == calm.free_blocks()
 }
 
+// Whatever a volume has shown its user, either copy of the superblock is enough to show it again.
+fn check_mirrored(disk: SimulatedDisk, shown: [(Version, List<u8>)]) {
+  for address in 0..2 {
+    var damaged = copy disk
+    damaged.damage(u32(address))
+    var volume = Volume.mount(damaged)
+    expect contents(edit volume) == shown
+  }
+}
+
 // The seed decides which of the unflushed writes are kept, lost or torn.
 pub fn cut_power_at_each_step(start: SimulatedDisk, change: Change, seed: u64) {
   var rng = random.new(seed), steps = 0
@@ -63,8 +73,10 @@ pub fn cut_power_at_each_step(start: SimulatedDisk, change: Change, seed: u64) {
 
     disk.restore_power()
     volume = Volume.mount(disk)
+    shown = contents(edit volume)
+    check_mirrored(volume.device, shown)
     if finished {
-      expect contents(edit volume) == promised
+      expect shown == promised
       return
     }
 
@@ -105,6 +117,8 @@ pub fn fail_each_call(start: SimulatedDisk, change: Change) {
   loop {
     var volume = Volume.mount(FlakyDisk { disk: start, calls_until_fault })
     _ = apply(edit volume, change) catch :device_failed(_) {
+      shown = contents(edit volume)
+      check_mirrored(volume.device.disk, shown)
       check_recovery(edit volume, start, change)
       calls_until_fault += 1
       continue
