@@ -37,3 +37,5 @@
 - Pinning, unpinning and deleting work on a full disk, and never thin.
 - A deleted name keeps a small directory entry for good, to remember its last number.
 - A device may grow between mounts. One that has shrunk is refused as `:truncated`.
+- Mounting rewrites a superblock that's torn, damaged or out of date. If that write fails, the disk
+  still mounts, with one good copy.

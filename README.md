@@ -119,8 +119,8 @@ Reading
 - `read(name)` leaves the history unloaded, and looking up the newest never follows the journal.
 - A version's record, a directory entry and a journal event each decode to what was encoded.
 
-The compiler also checks that only two functions call the one that writes blocks: the superblock's
-commit, and the one that allocates a block and then writes it.
+The compiler also checks that only two functions call the one that writes blocks: the one that
+writes a superblock, and the one that allocates a block and then writes it.
 
 ### Checked on every call
 
@@ -140,7 +140,7 @@ The prover can't follow calls through `Device`, so their number and order are al
 | The number of reads to open the newest version doesn't grow with the history | tests/saving.tests |
 | After a power cut or a device fault at any step of a sample change, it has happened in full or not at all, except that a save may already have done its thinning | tests/faults.tests |
 | The same while the journal is rewritten, or the directory splits | tests/restructuring.tests |
-| Either copy of the superblock is enough once a call has returned | layout/superblock.tests |
+| Either copy of the superblock is enough once a call has returned, even after a power cut | layout/superblock.tests, tests/faults.tests |
 | A disk that the first release wrote still reads as it was saved, and can be saved to | tests/format.tests |
 
 Run them all with `stet test --thorough --scripts`, which needs about 2 GB of memory.

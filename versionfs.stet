@@ -34,7 +34,7 @@ pub type SimulatedDisk = simulated.SimulatedDisk
 pub type Version = version.Version
 
 // Apart from the superblock, a block is only written as it's allocated, and only freed by a commit.
-claim never uses blocks.write except [Space.store_with_checksum, Superblock.commit]
+claim never uses blocks.write except [Space.store_with_checksum, superblock.write_copy]
 claim never uses Space.settle except [Ledger.commit]
 
 // A version's blocks are only given up by thinning or deleting it.
@@ -67,7 +67,7 @@ pub fn Volume.format(take device: D) -> Volume<D> fails Problem {
   volume
 }
 
-// Opens an existing file system, which takes two reads.
+// Opens an existing file system, which takes two reads. It only writes to mend a superblock.
 pub fn Volume.mount(take device: D) -> Volume<D> fails Problem {
   var volume = Volume { device, state: :unknown }
   _ = volume.directory()

@@ -17,8 +17,8 @@ pub type Superblock {
   sequence: u64 = 0,
   block_count: u32 = 0,  // The device's size when this was written.
 
-  // The copy that this was read from. A power cut may have left the other torn or out of date, so
-  // this one is overwritten last.
+  // The copy that this was read from. The other may not have been mended, so this one is
+  // overwritten last.
   sound_copy: u32 = 0,
 }
 
@@ -27,6 +27,7 @@ pub fn format(edit device: any Device) -> Superblock {
   Superblock {}.commit(edit device, Directory {}, Journal {})
 }
 
+// Returns the latest copy, and mends the other if it's torn, damaged or out of date.
 pub fn load(edit device: any Device) -> Superblock {
   if device.block_count() < first_address { fail Problem.not_formatted }
 
@@ -44,6 +45,12 @@ pub fn load(edit device: any Device) -> Superblock {
 
   // A device may grow. One that shrank has lost data, or the blocks that were held back.
   if device.block_count() < latest.block_count { fail Problem.truncated }
+
+  if copies.count(found => found.sequence == latest.sequence) < first_address {
+    // A device that can't be written can still be read, and the next load tries again.
+    write_copy(edit device, 1 - latest.sound_copy, latest.encode()) catch :device_failed(_) {}
+  }
+
   latest
 }
 
@@ -66,12 +73,15 @@ pub fn Superblock.commit(
 
   // Their blocks have to be durable before anything points to them.
   blocks.flush(edit device)
-  for address in [1 - @sound_copy, @sound_copy] {
-    blocks.write(edit device, address, block)
-    blocks.flush(edit device)
-  }
-
+  for address in [1 - @sound_copy, @sound_copy] { write_copy(edit device, address, block) }
   next
+}
+
+fn write_copy(edit device: any Device, address: u32, block: [u8]) {
+  require address < first_address
+
+  blocks.write(edit device, address, block)
+  blocks.flush(edit device)
 }
 
 fn Superblock.encode(self) -> List<u8> {

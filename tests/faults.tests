@@ -122,3 +122,13 @@ test "a version that survived a power cut also survives damage to one superblock
   volume = Volume.mount(disk)
   expect volume.save("gear", "", noon + 2m).number == 3
 }
+
+test "mounting only writes to mend a superblock, and works even if it can't" {
+  var disk = disk_before(1)
+  expect Volume.mount(copy disk).device.writes == disk.writes
+
+  disk.damage(each(0, 1))
+  var volume = Volume.mount(FlakyDisk { disk, calls_until_fault: each(4, 5) })
+  expect volume.device.calls_until_fault == 0
+  expect volume.read("gear") == drawing("abc")
+}
