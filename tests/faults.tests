@@ -103,8 +103,35 @@ test "an index block that reads well again, after its blocks were reused, can't 
   disk.damage(5)
 
   volume = Volume.mount(disk)
-  expect volume.save("cam", drawing("0123456789"), noon) fails :damaged(_)
-  expect volume.read("gear") == drawing("zy")
+  volume.save("cam", drawing("0123456789"), noon)
+  expect volume.read("gear") == drawing("zy") and volume.read("gear", 1) == drawing("xy")
+  expect volume.read("cam") == drawing("0123456789")
+  expect volume.read("axle") fails :damaged(_)
+}
+
+test "an index block that reads well again, after its blocks were held back, can't cause a panic" {
+  var volume = new_volume(32)
+  volume.save("filler", drawing("x".repeat(11)), noon)
+  volume.save("axle", drawing("abcdefghijkl"), noon)
+  volume.delete("filler")
+  var disk = volume.unmount()
+  disk.damage(27)
+
+  // The journal grows until the blocks that are held back for it take in all of the axle's data.
+  volume = Volume.mount(disk)
+  for _ in 0..700 { volume.save("gear", "", noon) }
+  disk = volume.unmount()
+  disk.damage(27)
+
+  // Each of these adds to the journal, until it has no block to grow into.
+  volume = Volume.mount(disk)
+  for _ in 0..700 {
+    volume.unpin("gear", 1) catch :full { break }
+  }
+
+  expect volume.unpin("gear", 1) fails :full
+  expect volume.read("axle") == drawing("abcdefghijkl")
+  expect volume.versions("gear").size == 700
 }
 
 test "a version that survived a power cut also survives damage to one superblock" {
