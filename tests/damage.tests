@@ -1,0 +1,91 @@
+// Damages the index blocks of files at random, and sometimes lets the damage pass. Only the
+// versions that use those blocks may suffer.
+
+import random
+import versionfs { SimulatedDisk, Volume, block_size }
+import ../layout/entry
+import ../layout/superblock
+import ./helpers { TestVolume, new_volume, noon, remounted }
+
+data Kept { name: Text, number: Int, bytes: List<u8>, is_spoiled: Bool = false }
+data Damage { address: u32, block: List<u8> }
+
+type Trial {
+  volume: TestVolume,
+  rng: random.Rng,
+  kept: List<Kept> = [],
+  damaged: List<Damage> = [],
+}
+
+// Versions often share their first blocks. They never share the last, so each has its own index.
+fn Trial.save(edit self, name: Str) {
+  var bytes = List.filled(@rng.below(4) * block_size, u8(@rng.below(2)))
+  bytes.extend(@rng.bytes(16))
+  saved = @volume.save(name, bytes, noon + 1m * @rng.below(9)) catch :full { return }
+  @kept.retain(
+    each => not saved.thinned.any(it => (it.name, it.number) == (each.name, each.number))
+  )
+  @kept.push(Kept { name, number: saved.number, bytes })
+}
+
+fn Trial.delete(edit self, name: Str) {
+  @volume.delete(name) catch :no_such_file { return }
+  @kept.retain(each => each.name != name)
+}
+
+// This changes no version, but it's a commit, so it needs the blocks that are held back.
+fn Trial.unpin(edit self) {
+  if @rng.choice(@kept) is some(kept) { @volume.unpin(kept.name, kept.number) }
+}
+
+fn Trial.damage_newest(edit self, name: Str) {
+  edit newest = @kept.last_where(each => each.name == name) else return
+  if newest.is_spoiled or newest.bytes.size <= block_size { return }
+  newest.is_spoiled = true
+
+  var disk: SimulatedDisk = copy @volume.device
+  directory = superblock.load(edit disk).directory
+  address = entry.find_newest(edit disk, directory, name).content.root.address
+  disk.damage(address)
+  @damaged.push(Damage { address, block: disk.image.chunk(address, block_size) })
+  @volume = Volume.mount(disk)
+}
+
+fn Trial.undo_damage(edit self) {
+  var disk: SimulatedDisk = copy @volume.device
+  for each in @damaged.take() {
+    if disk.image.chunk(each.address, block_size) == each.block { disk.damage(each.address) }
+  }
+
+  @volume = Volume.mount(disk)
+}
+
+fn Trial.check(edit self) {
+  expect @volume.names().sum(name => @volume.versions(name).size) == @kept.size
+  for each in @kept {
+    found = @volume.read(each.name, each.number) catch :damaged(_) {
+      expect each.is_spoiled
+      continue
+    }
+
+    expect found == each.bytes
+  }
+}
+
+test "damage to an index spoils only its own version, whether or not it passes" {
+  seed = each(0..200)
+  var trial = Trial { volume: new_volume(u32(14 + seed % 8)), rng: random.new(u64(seed)) }
+  for _ in 0..150 {
+    name = ["axle", "gear"][trial.rng.below(2)]
+    match trial.rng.below(12) {
+      0 | 1 => trial.damage_newest(name)
+      2 | 3 => trial.undo_damage()
+      4 => trial.delete(name)
+      5 => trial.unpin()
+      6 => trial.volume = remounted(trial.volume)
+      else => trial.save(name)
+    }
+
+    trial.check()
+  }
+}
