@@ -35,6 +35,9 @@
 - Saving a new or deleted name needs a few free blocks beyond its data (the directory's height plus
   two), in case the directory splits. Thinning makes that room even if no split follows.
 - Pinning, unpinning and deleting work on a full disk, and never thin.
+- If a damaged index reads well again, it gets back its blocks only if they're all still sound.
+  While they aren't, loading the history may read all data. If they had been held back,
+  `free_blocks` is negative until a save or a delete makes room, and any change may fail with `:full`.
 - A deleted name keeps a small directory entry for good, to remember its last number.
 - A device may grow between mounts. One that has shrunk is refused as `:truncated`.
 - Mounting rewrites a superblock that's torn, damaged or out of date. If that write fails, the disk

@@ -7,7 +7,8 @@
 import ./catalog { Catalog }
 import ./disk/device { Device }
 import ./history { Event, History, Superseded, VersionId }
-import ./layout/content { Draft }
+import ./layout/blocks { Pointer }
+import ./layout/content { Content, Draft }
 import ./layout/directory { Directory, max_name_size }
 import ./layout/entry { Entry }
 import ./layout/journal
@@ -66,14 +67,15 @@ pub data Saved {
   thinned: List<Version>,  // What was removed to make room, shortest-lived first.
 }
 
-// Reads the directory, the journal and every index block, but no file's data.
+// Reads the directory, the journal and every index block. It only reads the files' data if their
+// blocks don't add up.
 pub fn Ledger.load(edit device: any Device) -> Ledger {
   current = superblock.load(edit device)
-  var space = Space.new(device.block_count()), catalog = Catalog.new(), records = List<Record>()
+  var catalog = Catalog.new(), contents = List<Content>()
   directory_blocks = current.directory.each(edit device, Entry.decode, (name, found) => {
     if not catalog.accepts(name, found) { fail Problem.damaged(current.directory.root.address) }
     catalog.put(name, found)
-    if found is :live(newest) { records.push(newest) }
+    if found is :live(newest) { contents.push(newest.content) }
   })
 
   replayed = current.journal.replay(edit device)
@@ -82,13 +84,38 @@ pub fn Ledger.load(edit device: any Device) -> Ledger {
       fail Problem.damaged(current.journal.last.address)
     }
 
-    records.push(version.record)
+    contents.push(version.record.content)
   }
 
-  for pointer in directory_blocks { space.refer(pointer) }
-  for pointer in current.journal.chain(edit device) { space.refer(pointer) }
-  for each in records { each.content.refer(edit device, edit space) }
-  Ledger { superblock: current, catalog, history: replayed, space }
+  structure = directory_blocks + current.journal.chain(edit device)
+  space = Space.new(device.block_count())
+  var ledger = Ledger { superblock: current, catalog, history: replayed, space }
+  adds_up = {
+    count_references(edit device, edit ledger.space, structure, contents)
+    ledger.free_blocks() >= 0
+  } catch :damaged(_) {
+    false
+  }
+
+  // The blocks under a damaged index count as free. If it reads well again, it may lead to blocks
+  // that have since been reused or held back.
+  if not adds_up {
+    ledger.space = Space.new(device.block_count())
+    content.write_off_stale_indexes(edit device, edit ledger.space, contents)
+    count_references(edit device, edit ledger.space, structure, contents)
+  }
+
+  ledger
+}
+
+fn count_references(
+  edit device: any Device,
+  edit space: Space,
+  structure: [Pointer],
+  contents: [Content],
+) {
+  for pointer in structure { space.refer(pointer) }
+  for each in contents { each.refer(edit device, edit space) }
 }
 
 // The blocks that saves can use. Enough are held back to rewrite the journal and one name's entry,
@@ -99,6 +126,13 @@ pub fn Ledger.free_blocks(self) -> Int { @spare_blocks(@history.count()) }
 fn Ledger.spare_blocks(self, version_count: Size) -> Int {
   journal_room = journal.allowance(version_count) - @superblock.journal.block_count()
   @space.free_count + @space.freeing_count - journal_room - @superblock.directory.height
+}
+
+// Whether an entry and this many events can be written, if they leave this many versions. Blocks
+// are held back for that, but an index that reads well again after damage can reclaim some of them.
+fn Ledger.can_commit(self, event_count: Size, version_count: Size) -> Bool {
+  journal_blocks = @superblock.journal.blocks_to_record(event_count, version_count)
+  @space.free_count >= @superblock.directory.height + journal_blocks
 }
 
 pub fn Ledger.save(
@@ -173,7 +207,8 @@ fn Ledger.make_room(edit self, edit device: any Device, need: Need) -> List<Vers
   if @has_room(need, 0) { return [] }
 
   chosen = @release_until_room(edit device, need)
-  if not @has_room(need, chosen.size) {
+  versions_left = @history.count() - chosen.size
+  if not @has_room(need, chosen.size) or not @can_commit(chosen.size, versions_left) {
     @space.cancel_releases()
     fail Problem.full
   }
@@ -262,9 +297,11 @@ pub fn Ledger.set_pinned(
 
   newest = @newest(edit device, name) else fail Problem.no_such_file
   if number == newest.number {
+    if not @can_commit(0, @history.count()) { fail Problem.full }
     @commit_entry(edit device, name, :live(Record { ..newest, is_pinned }), [])
   } else {
     var older = @history.get((newest.file, number)) else fail Problem.no_such_version
+    if not @can_commit(1, @history.count()) { fail Problem.full }
     older.record.is_pinned = is_pinned
     @commit(edit device, @superblock.directory, [:put(older)])
   }
@@ -285,6 +322,7 @@ pub fn Ledger.delete(edit self, edit device: any Device, name: Str) {
   older = @history.of_file(newest.file)
   records = older.map(version => version.record) + [newest]
   if records.any(each => each.is_pinned) { fail Problem.pinned }
+  if not @can_commit(older.size, @history.count() - older.size) { fail Problem.full }
 
   for each in records { each.content.release(edit device, edit @space) }
   events = older.map(version => Event.remove(version.id()))

@@ -50,6 +50,12 @@ pub fn read(edit device: any Device, pointer: Pointer) -> List<u8> {
   block
 }
 
+// Whether a block is still the one that the pointer was made for.
+pub fn is_sound(edit device: any Device, pointer: Pointer) -> Bool {
+  _ = read(edit device, pointer) catch :damaged(_) { return false }
+  true
+}
+
 pub fn read_unchecked(edit device: any Device, address: u32, edit block: [u8]) {
   device.read_block(address, edit block) catch fault { fail Problem.device_failed(fault) }
 }

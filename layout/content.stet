@@ -123,6 +123,21 @@ fn Content.walk(
   }
 }
 
+// Writes off each index block that points to a block which no longer holds what it should. That's
+// how to tell one whose blocks were reused while it was damaged. This reads all of the files' data.
+pub fn write_off_stale_indexes(edit device: any Device, edit space: Space, contents: [Content]) {
+  var pending = contents.filter_map(each => each.tree()), sound = Set<Pointer>()
+  while pending.pop() is some(tree) {
+    unchecked = tree.children(edit device, edit space).filter(child => not sound.has(child.pointer))
+    if unchecked.all(child => blocks.is_sound(edit device, child.pointer)) {
+      sound.extend(unchecked.map(child => child.pointer))
+      pending.append(unchecked)
+    } else {
+      space.write_off(tree.pointer.address)
+    }
+  }
+}
+
 // What a save would write. It's worked out first, so that exactly that much room can be made.
 pub type Draft { size: FileSize, root: Node }
 

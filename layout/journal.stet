@@ -64,12 +64,21 @@ pub fn Journal.record(
   if events.is_empty() { return self }
   for event in events { history.apply(event) }
 
-  if blocks_for(@event_count + events.size) <= 2 * blocks_for(history.count()) {
-    return @append(edit device, edit space, events)
-  }
+  if @can_append(events.size, history.count()) { return @append(edit device, edit space, events) }
 
   for pointer in @chain(edit device) { space.release(pointer.address) }
   Journal {}.append(edit device, edit space, history.all().map(version => Event.put(version)))
+}
+
+// How many blocks `record` writes for this many events, if they leave this many versions.
+pub fn Journal.blocks_to_record(self, event_count: Size, version_count: Size) -> Int {
+  if event_count == 0 { return 0 }
+  if not @can_append(event_count, version_count) { return blocks_for(version_count) }
+  blocks_for(@event_count % events_per_block + event_count)
+}
+
+fn Journal.can_append(self, event_count: Size, version_count: Size) -> Bool {
+  blocks_for(@event_count + event_count) <= 2 * blocks_for(version_count)
 }
 
 fn Journal.append(self, edit device: any Device, edit space: Space, events: [Event]) -> Journal {

@@ -25,7 +25,9 @@ fn record_and_replay(batches: [Batch]) {
     room = allowance(max(history.count(), expected.count()))
     while space.free_count + journal.block_count() > room { _ = space.allocate(0) }
 
+    writes = disk.writes + journal.blocks_to_record(batch.count, expected.count())
     journal = journal.record(edit disk, edit space, edit history, batch.events())
+    expect disk.writes == writes
     space.settle()
     expect space.free_count + journal.block_count() == room
     expect journal.replay(edit disk).all() == expected.all()

@@ -73,7 +73,7 @@ fn Trial.check(edit self) {
 }
 
 test "damage to an index spoils only its own version, whether or not it passes" {
-  seed = each(0..200)
+  seed = each(0..500)
   var trial = Trial { volume: new_volume(u32(14 + seed % 8)), rng: random.new(u64(seed)) }
   for _ in 0..150 {
     name = ["axle", "gear"][trial.rng.below(2)]

@@ -132,6 +132,9 @@ test "an index block that reads well again, after its blocks were held back, can
   expect volume.unpin("gear", 1) fails :full
   expect volume.read("axle") == drawing("abcdefghijkl")
   expect volume.versions("gear").size == 700
+
+  volume.delete("axle")
+  expect volume.unpin("gear", 1) succeeds
 }
 
 test "a version that survived a power cut also survives damage to one superblock" {
@@ -158,4 +161,26 @@ test "mounting only writes to mend a superblock, and works even if it can't" {
   var volume = Volume.mount(FlakyDisk { disk, calls_until_fault: each(4, 5) })
   expect volume.device.calls_until_fault == 0
   expect volume.read("gear") == drawing("abc")
+}
+
+test "damage to either level of a large file's index can pass without spoiling other files" {
+  var volume = new_volume(530)
+  volume.save("plan", drawing("a".repeat(514)), noon)
+  var disk = volume.unmount()
+  address: u32 = each(514, 517, 518)  // Each index block comes after what it leads to.
+  disk.damage(address)
+
+  volume = Volume.mount(disk)
+  expect volume.read("plan") fails :damaged(address)
+  volume.save("gear", drawing("xy"), noon)
+  volume.save("gear", drawing("zy"), noon)
+  disk = volume.unmount()
+  disk.damage(address)
+
+  volume = Volume.mount(disk)
+  volume.delete("plan")
+  volume.save("cam", drawing("b".repeat(500)), noon)
+  expect volume.read("gear", 1) == drawing("xy") and volume.read("gear") == drawing("zy")
+  var cold = remounted(volume)
+  expect cold.free_blocks() == volume.free_blocks()
 }
