@@ -1,6 +1,8 @@
 import versionfs { Device, DeviceFault, SimulatedDisk, Volume }
 import ./helpers { drawing, new_volume, noon, remounted }
-import ./interrupting { Change, FlakyDisk, apply, contents, cut_power_at_each_step, fail_each_call }
+import ./interrupting {
+  Change, FlakyDisk, GarblingDisk, apply, contents, cut_power_at_each_step, fail_each_call,
+}
 
 // On a disk of this size, several of these saves have to thin.
 const block_count: u32 = 23
@@ -183,4 +185,15 @@ test "damage to either level of a large file's index can pass without spoiling o
   expect volume.read("gear", 1) == drawing("xy") and volume.read("gear") == drawing("zy")
   var cold = remounted(volume)
   expect cold.free_blocks() == volume.free_blocks()
+}
+
+test "one bad read of an index doesn't cost a pinned version" {
+  var volume = new_volume(32)
+  volume.save("axle", drawing("abc"), noon)
+  volume.pin("axle", 1)
+
+  // The superblocks and the directory are read before the index.
+  var garbled = Volume.mount(GarblingDisk { disk: volume.unmount(), reads_until_garbled: 6 })
+  garbled.save("gear", drawing("xy"), noon)
+  expect garbled.read("axle") == drawing("abc")
 }

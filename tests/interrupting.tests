@@ -128,3 +128,20 @@ pub fn fail_each_call(start: SimulatedDisk, change: Change) {
     return
   }
 }
+
+// A device that gives the wrong bytes for one read, though what it holds is sound.
+pub data GarblingDisk { disk: SimulatedDisk, reads_until_garbled: Int }
+
+pub GarblingDisk is Device {
+  fn block_count(self) -> u32 { @disk.block_count() }
+
+  fn read_block(edit self, address: u32, edit block: [u8]) {
+    @disk.read_block(address, edit block)
+    @reads_until_garbled -= 1
+    if @reads_until_garbled == 0 { block[0] ^= 0xff }
+  }
+
+  fn write_block(edit self, address: u32, block: [u8]) { @disk.write_block(address, block) }
+
+  fn flush(edit self) { @disk.flush() }
+}
