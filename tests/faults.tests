@@ -2,6 +2,7 @@ import versionfs { Device, DeviceFault, SimulatedDisk, Volume }
 import ./helpers { drawing, new_volume, noon, remounted }
 import ./interrupting {
   Change, FlakyDisk, GarblingDisk, apply, contents, cut_power_at_each_step, fail_each_call,
+  garble_each_read,
 }
 
 // On a disk of this size, several of these saves have to thin.
@@ -42,6 +43,11 @@ test "the power can fail at any write or flush" {
 test "a volume carries on after any one call to its device fails" {
   position = each(0..workload.size)
   fail_each_call(disk_before(position), workload[position])
+}
+
+test "a change isn't affected if any one of its reads is garbled" {
+  position = each(0..workload.size)
+  garble_each_read(disk_before(position), workload[position])
 }
 
 test "a save that failed, but was then seen, isn't undone by a power cut" {

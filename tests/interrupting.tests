@@ -145,3 +145,17 @@ pub GarblingDisk is Device {
 
   fn flush(edit self) { @disk.flush() }
 }
+
+// A change has to end just as it would have, whichever one of its reads is garbled.
+pub fn garble_each_read(start: SimulatedDisk, change: Change) {
+  var calm = Volume.mount(copy start)
+  thinned = apply(edit calm, change)
+  read_count = calm.device.reads - start.reads
+  after = contents(edit calm)
+
+  for reads_until_garbled in 1..=read_count {
+    var volume = Volume.mount(GarblingDisk { disk: start, reads_until_garbled })
+    expect apply(edit volume, change) == thinned
+    expect contents(edit volume) == after and volume.free_blocks() == calm.free_blocks()
+  }
+}

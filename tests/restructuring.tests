@@ -2,12 +2,13 @@
 // those that split the directory. Each case checks that its change really does that.
 
 import ./helpers { Shape, TestVolume, new_volume, noon, remounted, shape_of }
-import ./interrupting { Change, apply, cut_power_at_each_step, fail_each_call }
+import ./interrupting { Change, apply, cut_power_at_each_step, fail_each_call, garble_each_read }
 
 // Interrupts a change in every way, and returns the shape that it leaves if it isn't interrupted.
 fn interrupt(volume: TestVolume, change: Change) -> Shape {
   for seed in 0..4 { cut_power_at_each_step(volume.device, change, u64(seed)) }
   fail_each_call(volume.device, change)
+  garble_each_read(volume.device, change)
 
   var calm = remounted(volume)
   apply(edit calm, change)
