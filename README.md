@@ -64,7 +64,7 @@ So mounting a disk with a few files and reading a one-block file takes four read
 one version or 200,000. The first call after a mount that changes something, or asks about older
 versions or free space, loads the journal and reads every index block.
 
-Every block is checksummed. Damage to a file's data or index spoils only the versions that use that
+Every block is checksummed, and counts as damaged if it fails on two reads in a row. Damage to a file's data or index spoils only the versions that use that
 block. If the journal is damaged, only newest versions can be read. If the directory is, only the
 newest versions of the names in its other blocks can. Either stops all changes, and there's no
 repair tool. Checksums catch accidents, so don't mount a disk that someone may have forged.
@@ -140,6 +140,7 @@ The prover can't follow calls through `Device`, so their number and order are al
 | The number of reads to open the newest version doesn't grow with the history | tests/saving.tests |
 | After a power cut or a device fault at any step of a sample change, it has happened in full or not at all, except that a save may already have done its thinning | tests/faults.tests |
 | The same while the journal is rewritten, or the directory splits | tests/restructuring.tests |
+| One garbled read makes no difference to any of those changes | The same two files |
 | Damage to an index spoils only the versions that use it, even if it later passes | tests/damage.tests, tests/faults.tests |
 | Either copy of the superblock is enough once a call has returned, even after a power cut | layout/superblock.tests, tests/faults.tests |
 | A disk that the first release wrote still reads as it was saved, and can be saved to | tests/format.tests |

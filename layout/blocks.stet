@@ -40,8 +40,14 @@ pub fn read_into(edit device: any Device, pointer: Pointer, edit block: [u8]) {
     fail Problem.damaged(pointer.address)
   }
 
-  read_unchecked(edit device, pointer.address, edit block)
-  if checksum(block) != pointer.checksum { fail Problem.damaged(pointer.address) }
+  is_intact = read_expecting(
+    edit device,
+    pointer.address,
+    edit block,
+    bytes => checksum(bytes) == pointer.checksum,
+  )
+
+  if not is_intact { fail Problem.damaged(pointer.address) }
 }
 
 pub fn read(edit device: any Device, pointer: Pointer) -> List<u8> {
@@ -56,7 +62,21 @@ pub fn is_sound(edit device: any Device, pointer: Pointer) -> Bool {
   true
 }
 
-pub fn read_unchecked(edit device: any Device, address: u32, edit block: [u8]) {
+// Reads a block, and returns whether it's as expected. One that isn't gets a second read, since
+// taking a bad read for damage can cost a version.
+pub inline fn read_expecting(
+  edit device: any Device,
+  address: u32,
+  edit block: [u8],
+  is_expected: fn([u8]) -> Bool,
+) -> Bool {
+  read_unchecked(edit device, address, edit block)
+  if is_expected(block) { return true }
+  read_unchecked(edit device, address, edit block)
+  is_expected(block)
+}
+
+fn read_unchecked(edit device: any Device, address: u32, edit block: [u8]) {
   device.read_block(address, edit block) catch fault { fail Problem.device_failed(fault) }
 }
 

@@ -205,8 +205,10 @@ fn draft_data(edit device: any Device, edit scratch: [u8], bytes: [u8], before: 
 
   // Different bytes can have the same checksum, so that only says which blocks to compare.
   if before is some(block) and block.pointer.checksum == checksum {
-    blocks.read_unchecked(edit device, block.pointer.address, edit scratch)
-    is_same = scratch.starts_with(bytes) and scratch[bytes.size..].all(byte => byte == 0)
+    is_same = blocks.read_expecting(edit device, block.pointer.address, edit scratch, stored => {
+      stored.starts_with(bytes) and stored[bytes.size..].all(byte => byte == 0)
+    })
+
     if is_same { return :shared(block.pointer) }
   }
 

@@ -37,7 +37,7 @@ pub fn load(edit device: any Device) -> Superblock {
 
   var copies = List<Superblock>(), block = blocks.blank()
   for address in 0..first_address {
-    blocks.read_unchecked(edit device, address, edit block)
+    _ = blocks.read_expecting(edit device, address, edit block, is_sound)
     if decode(block, address) is some(found) { copies.push(found) }
   }
 
@@ -97,11 +97,15 @@ fn Superblock.encode(self) -> List<u8> {
   block
 }
 
+fn is_sound(block: [u8]) -> Bool {
+  block.starts_with(magic)
+    and block.load_le32(checksum_offset) == blocks.checksum(block[..checksum_offset])
+}
+
 fn decode(block: [u8], address: u32) -> Superblock? {
   require block.size == block_size
 
-  if not block.starts_with(magic) { return none }
-  if block.load_le32(checksum_offset) != blocks.checksum(block[..checksum_offset]) { return none }
+  if not is_sound(block) { return none }
 
   height = try Height.of(try block.le_i64(24))
   event_count = try Size.of(try block.le_i64(40))

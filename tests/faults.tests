@@ -165,8 +165,9 @@ test "mounting only writes to mend a superblock, and works even if it can't" {
   var disk = disk_before(1)
   expect Volume.mount(copy disk).device.writes == disk.writes
 
+  // The mending write and its flush come after a flush and three reads.
   disk.damage(each(0, 1))
-  var volume = Volume.mount(FlakyDisk { disk, calls_until_fault: each(4, 5) })
+  var volume = Volume.mount(FlakyDisk { disk, calls_until_fault: each(5, 6) })
   expect volume.device.calls_until_fault == 0
   expect volume.read("gear") == drawing("abc")
 }
@@ -202,4 +203,11 @@ test "one bad read of an index doesn't cost a pinned version" {
   var garbled = Volume.mount(GarblingDisk { disk: volume.unmount(), reads_until_garbled: 6 })
   garbled.save("gear", drawing("xy"), noon)
   expect garbled.read("axle") == drawing("abc")
+}
+
+test "one bad read of the only good superblock doesn't make a disk look unformatted" {
+  var disk = disk_before(1)
+  disk.damage(1)
+  var volume = Volume.mount(GarblingDisk { disk, reads_until_garbled: 1 })
+  expect volume.read("gear") == drawing("abc")
 }
