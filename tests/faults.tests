@@ -1,8 +1,8 @@
 import versionfs { Device, DeviceFault, SimulatedDisk, Volume }
 import ./helpers { drawing, new_volume, noon, remounted }
 import ./interrupting {
-  Change, FlakyDisk, GarblingDisk, apply, contents, cut_power_at_each_step, fail_each_call,
-  garble_each_read,
+  Change, FlakyDisk, GarblingDisk, apply, contents, cut_power_at_each_step, damaged_after_loading,
+  fail_each_call, garble_each_read,
 }
 
 // On a disk of this size, several of these saves have to thin.
@@ -210,4 +210,18 @@ test "one bad read of the only good superblock doesn't make a disk look unformat
   disk.damage(1)
   var volume = Volume.mount(GarblingDisk { disk, reads_until_garbled: 1 })
   expect volume.read("gear") == drawing("abc")
+}
+
+test "an index that's damaged while mounted doesn't cost another file its history" {
+  var volume = new_volume(25)
+  volume.save("axle", drawing("abcdefgh"), noon)
+  volume.save("axle", "x", noon + 1m)
+  for day in 0..8 { volume.save("gear", "day {day}", noon + 24h * day) }
+
+  // The save that finds the damage may report it, and then has to be tried again.
+  var rotting = damaged_after_loading(volume.unmount(), 10)
+  change = Change.save("gear", "wxyz", noon + 24h * 8)
+  thinned = apply(edit rotting, change) catch :damaged(10) { apply(edit rotting, change) }
+  expect thinned.all(version => version.name == "axle")
+  expect rotting.read("gear") == drawing("wxyz")
 }

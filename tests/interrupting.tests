@@ -159,3 +159,31 @@ pub fn garble_each_read(start: SimulatedDisk, change: Change) {
     expect contents(edit volume) == after and volume.free_blocks() == calm.free_blocks()
   }
 }
+
+// A device on which a block becomes damaged after some number of reads.
+pub data RottingDisk { disk: SimulatedDisk, address: u32, reads_until_damage: Int }
+
+pub RottingDisk is Device {
+  fn block_count(self) -> u32 { @disk.block_count() }
+
+  fn read_block(edit self, address: u32, edit block: [u8]) {
+    @disk.read_block(address, edit block)
+    @reads_until_damage -= 1
+    if @reads_until_damage == 0 { @disk.damage(@address) }
+  }
+
+  fn write_block(edit self, address: u32, block: [u8]) { @disk.write_block(address, block) }
+
+  fn flush(edit self) { @disk.flush() }
+}
+
+// Returns a volume that has loaded its history, just before a block was damaged.
+pub fn damaged_after_loading(disk: SimulatedDisk, address: u32) -> Volume<RottingDisk> {
+  var calm = Volume.mount(copy disk)
+  _ = calm.free_blocks()
+  reads_until_damage = calm.device.reads - disk.reads
+
+  var volume = Volume.mount(RottingDisk { disk, address, reads_until_damage })
+  _ = volume.free_blocks()
+  volume
+}
