@@ -225,3 +225,28 @@ test "an index that's damaged while mounted doesn't cost another file its histor
   expect thinned.all(version => version.name == "axle")
   expect rotting.read("gear") == drawing("wxyz")
 }
+
+fn has_spoiled_version<D: Device>(edit volume: Volume<D>) -> Bool {
+  _ = contents(edit volume) catch :damaged(_) { return true }
+  false
+}
+
+test "whichever block of a file is damaged while mounted, its room comes back when it goes" {
+  (position, address) = (each(1..workload.size), u32(each(0..block_count)))
+  var disk = disk_before(position)
+  var volume = damaged_after_loading(disk, address)
+
+  // Damage to the directory or the journal stops all changes.
+  disk.damage(address)
+  var cold = Volume.mount(disk)
+  _ = cold.free_blocks() catch :damaged(_) { return }
+
+  for change in workload[position..] + [:delete("gear"), :delete("axle")] {
+    _ = apply(edit volume, change) catch :damaged(_) { apply(edit volume, change) }
+    if has_spoiled_version(edit volume) { continue }
+    cold = Volume.mount(copy volume.device.disk)
+    expect volume.free_blocks() == cold.free_blocks()
+  }
+
+  expect volume.names().is_empty()
+}
