@@ -35,6 +35,8 @@
 - Saving a new or deleted name needs a few free blocks beyond its data (the directory's height plus
   two), in case the directory splits. Thinning makes that room even if no split follows.
 - Pinning, unpinning and deleting work on a full disk, and never thin.
+- If an index is damaged after the history has loaded, the first save or delete that would remove
+  its version fails with `:damaged`, and changes nothing. Trying again works.
 - If a damaged index reads well again, it gets back its blocks only if they're all still sound.
   While they aren't, loading the history may read all data. If they had been held back,
   `free_blocks` is negative until a save or a delete makes room, and any change may fail with `:full`.

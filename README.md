@@ -141,7 +141,7 @@ The prover can't follow calls through `Device`, so their number and order are al
 | After a power cut or a device fault at any step of a sample change, it has happened in full or not at all, except that a save may already have done its thinning | tests/faults.tests |
 | The same while the journal is rewritten, or the directory splits | tests/restructuring.tests |
 | One garbled read makes no difference to any of those changes | The same two files |
-| Damage to an index spoils only the versions that use it, even if it later passes | tests/damage.tests, tests/faults.tests |
+| Damage to an index spoils only the versions that use it, even if it comes while mounted, or later passes | tests/damage.tests, tests/faults.tests |
 | Either copy of the superblock is enough once a call has returned, even after a power cut | layout/superblock.tests, tests/faults.tests |
 | A disk that the first release wrote still reads as it was saved, and can be saved to | tests/format.tests |
 

@@ -148,7 +148,7 @@ pub fn Ledger.save(
   if not 1 <= name.size <= max_name_size { fail Problem.bad_name }
 
   predecessor = @newest(edit device, name)
-  draft = Draft.new(edit device, edit @space, bytes, predecessor?.content else content.empty)
+  draft = Draft.new(edit device, @space, bytes, predecessor?.content else content.empty)
   var events = List<Event>()
   if predecessor is some(replaced) { events.push(:put(Superseded.new(replaced, now))) }
 

@@ -36,15 +36,10 @@ fn Subtree.child(self, index_block: [u8], slot: Size) -> Subtree {
   Subtree { pointer: Pointer.load(index_block, slot * pointer_size), level: @level - 1 }
 }
 
-// A damaged index block counts as having no children. Nothing can be read through it anyway, and
-// failing here would let one spoiled version stop every later save.
-fn Subtree.children(self, edit device: any Device, edit space: Space) -> List<Subtree> {
+// An index block that's been written off counts as having no children.
+fn Subtree.children(self, edit device: any Device, space: Space) -> List<Subtree> {
   if @level == 0 or space.is_written_off(@pointer.address) { return [] }
-  block = blocks.read(edit device, @pointer) catch :damaged(_) {
-    space.write_off(@pointer.address)
-    return []
-  }
-
+  block = blocks.read(edit device, @pointer)
   var children = List<Subtree>()
   for slot in 0..fanout {
     child = @child(block, slot)
@@ -53,6 +48,11 @@ fn Subtree.children(self, edit device: any Device, edit space: Space) -> List<Su
   }
 
   children
+}
+
+// Nothing under a damaged index block can be shared.
+fn Subtree.children_to_share(self, edit device: any Device, space: Space) -> List<Subtree> {
+  @children(edit device, space) catch :damaged(_) { [] }
 }
 
 // Returns the bytes in start..end, and reads only the blocks that lead to them.
@@ -88,15 +88,22 @@ fn Subtree.read_into(self, edit device: any Device, start: Size, edit out: [u8])
   }
 }
 
-// Counts a version's use of its blocks.
+// Counts a version's use of its blocks. A damaged index block is written off, since failing here
+// would let one spoiled version stop every later save.
 pub fn Content.refer(self, edit device: any Device, edit space: Space) {
   claim space.keeps_blocks_of(old space)
   claim if succeeds and @size > 0 { space.counts_more_than(old space, @root) }
 
-  @walk(edit device, edit space, (edit counts, pointer) => counts.refer(pointer))
+  @walk(
+    edit device,
+    edit space,
+    (edit counts, pointer) => counts.refer(pointer),
+    (edit counts, address) => counts.write_off(address),
+  )
 }
 
-// Gives up a version's use of its blocks.
+// Gives up a version's use of its blocks. It fails if an index block has been damaged since they
+// were counted, as only counting afresh can then free the blocks under it.
 pub fn Content.release(self, edit device: any Device, edit space: Space) {
   claim space.has_references_of(old space)
   claim if succeeds and @size > 0 {
@@ -105,7 +112,12 @@ pub fn Content.release(self, edit device: any Device, edit space: Space) {
 
   claim if fails problem { not problem.is_refusal() }
 
-  @walk(edit device, edit space, (edit counts, pointer) => counts.release(pointer.address))
+  @walk(
+    edit device,
+    edit space,
+    (edit counts, pointer) => counts.release(pointer.address),
+    (edit _, address) => fail Problem.damaged(address),
+  )
 }
 
 // Visits the root, and the children of each block for which `visit` returns true.
@@ -114,12 +126,20 @@ fn Content.walk(
   edit device: any Device,
   edit space: Space,
   visit: fn(edit Space, Pointer) -> Bool fails Problem,
+  on_damage: fn(edit Space, u32) fails Problem,
 ) {
   root = @tree() else return
   if not visit(edit space, root.pointer) { return }
-  var pending = root.children(edit device, edit space)
+  var pending: List<Subtree> = [root]
   while pending.pop() is some(tree) {
-    if visit(edit space, tree.pointer) { pending.append(tree.children(edit device, edit space)) }
+    children = tree.children(edit device, space) catch :damaged(address) {
+      on_damage(edit space, address)
+      continue
+    }
+
+    for child in children {
+      if visit(edit space, child.pointer) { pending.push(child) }
+    }
   }
 }
 
@@ -128,7 +148,12 @@ fn Content.walk(
 pub fn write_off_stale_indexes(edit device: any Device, edit space: Space, contents: [Content]) {
   var pending = contents.filter_map(each => each.tree()), sound = Set<Pointer>()
   while pending.pop() is some(tree) {
-    unchecked = tree.children(edit device, edit space).filter(child => not sound.has(child.pointer))
+    children = tree.children(edit device, space) catch :damaged(address) {
+      space.write_off(address)
+      continue
+    }
+
+    unchecked = children.filter(child => not sound.has(child.pointer))
     if unchecked.all(child => blocks.is_sound(edit device, child.pointer)) {
       sound.extend(unchecked.map(child => child.pointer))
       pending.append(unchecked)
@@ -145,7 +170,7 @@ type Node = shared(Pointer) | fresh([u8], u32) | index(List<Node>)
 
 pub fn Draft.new(
   edit device: any Device,
-  edit space: Space,
+  space: Space,
   bytes: [u8],
   predecessor: Content,
 ) -> Draft {
@@ -154,14 +179,14 @@ pub fn Draft.new(
 
   var scratch = blocks.blank()
   before = predecessor.tree()
-  Draft { size, root: draft(edit device, edit space, edit scratch, bytes, level_for(size), before) }
+  Draft { size, root: draft(edit device, space, edit scratch, bytes, level_for(size), before) }
 }
 
 // `before` is the predecessor's subtree at the same offset. It has a different level only if the
 // file has grown or shrunk by one.
 fn draft(
   edit device: any Device,
-  edit space: Space,
+  space: Space,
   edit scratch: [u8],
   bytes: [u8],
   level: Level,
@@ -169,20 +194,19 @@ fn draft(
 ) -> Node fails Problem {
   from bytes
 
-  claim space.has_counts_of(old space)
   claim if fails problem { not problem.is_refusal() }
 
   if before is some(taller) and taller.level > level {
-    first = taller.children(edit device, edit space).first()
+    first = taller.children_to_share(edit device, space).first()
 
     // allow(may-not-terminate): each call lowers `level` or the level of `before`.
-    return draft(edit device, edit space, edit scratch, bytes, level, first)
+    return draft(edit device, space, edit scratch, bytes, level, first)
   }
 
   if level == 0 { return draft_data(edit device, edit scratch, bytes, before) }
 
   earlier: List<Subtree> = match before {
-    some(same) if same.level == level => same.children(edit device, edit space)
+    some(same) if same.level == level => same.children_to_share(edit device, space)
     some(shorter) => [shorter]
     none => []
   }
@@ -190,7 +214,7 @@ fn draft(
   var children = List<Node>()
   for part in bytes.chunks(span(level - 1)) {
     counterpart = earlier.get(children.size)
-    children.push(draft(edit device, edit space, edit scratch, part, level - 1, counterpart))
+    children.push(draft(edit device, space, edit scratch, part, level - 1, counterpart))
   }
 
   is_unchanged = children.size == earlier.size and children.all(child => child is :shared(_))

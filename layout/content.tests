@@ -9,7 +9,7 @@ fn Rig.new(block_count: u32) -> Rig {
 
 // Returns the content and how many blocks it took, which has to be what its draft said.
 fn Rig.save(edit self, bytes: [u8], predecessor: Content = empty) -> (Content, Int) {
-  planned = Draft.new(edit @disk, edit @space, bytes, predecessor)
+  planned = Draft.new(edit @disk, @space, bytes, predecessor)
   free_before = @space.free_count
   content = planned.write(edit @disk, edit @space)
   expect free_before - @space.free_count == planned.new_blocks()

@@ -55,11 +55,6 @@ pub spec fn Space.has_references_of(self, earlier: Space) -> Bool {
   every address: u32 { @references(address) == earlier.references(address) }
 }
 
-pub spec fn Space.has_counts_of(self, earlier: Space) -> Bool {
-  @has_references_of(earlier)
-    and every address: u32 { @releases(address) == earlier.releases(address) }
-}
-
 // How many pointers to a block have been counted, including those whose release isn't settled.
 pub spec fn Space.references(self, address: u32) -> Int { @usage.get(address)?.references else 0 }
 
@@ -163,7 +158,7 @@ pub fn Space.cancel_releases(edit self) {
   @freeing_count = 0
 }
 
-// Notes that a block is damaged, so that the pointers in it may not have been counted. They
+// Notes that the pointers in a block aren't counted, since it's damaged or out of date. They
 // mustn't be shared or released from then on, even if the block reads well later.
 pub fn Space.write_off(edit self, address: u32) { @written_off.add(address) }
 
