@@ -1,6 +1,13 @@
 # Notes
 
 ## Open questions
+- **Should the checksum change?** It's CRC-32C, so blocks that end in their own CRC-32C all look
+  alike to it, and if a device loses the write of one, rule 1 can be broken. We've kept it, since
+  earlier releases couldn't read a disk with another.
+- **Should a damaged index stop changes?** We say no. But the blocks under it are then reused, so
+  its version is lost even if it's pinned and the damage passes.
+- **Does saving unchanged bytes end a lifetime?** We say yes, since it's a new version. So a drawing
+  that's autosaved every minute never becomes a landmark, however long it stands.
 - **Does a version's lifetime grow when its successor is thinned?** We say no. It's the time from
   its save to the next save under that name, and is fixed from then on. Otherwise a hasty save
   would come to look like a landmark just by outlasting its neighbors.
@@ -28,7 +35,6 @@
 ## Other rules
 - Of versions with equal lifetimes, the earliest saved is thinned first. After that it's the one
   whose name was first used, and then the lowest number.
-- A save of unchanged bytes still gets a new number, and ends its predecessor's lifetime.
 - A block is shared only if the predecessor has the same bytes at the same offset. So inserting
   bytes rewrites the rest of the file.
 - A version is thinned in its turn even if its neighbors share all of its blocks.
@@ -38,8 +44,8 @@
 - If an index is damaged after the history has loaded, the first save or delete that would remove
   its version fails with `:damaged`, and changes nothing. Trying again works.
 - If a damaged index reads well again, it gets back its blocks only if they're all still sound.
-  While they aren't, loading the history may read all data. If they had been held back,
-  `free_blocks` is negative until a save or a delete makes room, and any change may fail with `:full`.
+  Loading the history may have to read all data to find that out. If they had been held back,
+  `free_blocks` is negative until a save or a delete makes room, and any change may be `:full`.
 - A deleted name keeps a small directory entry for good, to remember its last number.
 - A device may grow between mounts. One that has shrunk is refused as `:truncated`.
 - Mounting rewrites a superblock that's torn, damaged or out of date. If that write fails, the disk

@@ -41,7 +41,8 @@ They all fail with a `Problem` (problem.stet). Names are flat, and have 1 to 1,0
 
 A `SimulatedDisk` counts its `reads` and `writes`, and can lose power or be damaged on request. To
 keep one, store its `image` and pass that to `from_image`. For other storage, implement `Device`
-(disk/device.stet).
+(disk/device.stet). A `DeviceFault` is taken to be passing, and fails the call that meets it. So if
+a block is lost for good, return zeros for it, and it will count as damaged.
 
 ## Thinning
 
@@ -62,12 +63,17 @@ and removes nothing.
 Finding the newest version takes one read for each level of the directory, and none in the journal.
 So mounting a disk with a few files and reading a one-block file takes four reads, whether it has
 one version or 200,000. The first call after a mount that changes something, or asks about older
-versions or free space, loads the journal and reads every index block.
+versions or free space, loads the history. That reads the directory, the journal and every index
+block, and takes up to 16 bytes of memory for each block of the device.
 
-Every block is checksummed, and counts as damaged if it fails on two reads in a row. Damage to a file's data or index spoils only the versions that use that
-block. If the journal is damaged, only newest versions can be read. If the directory is, only the
-newest versions of the names in its other blocks can. Either stops all changes, and there's no
-repair tool. Checksums catch accidents, so don't mount a disk that someone may have forged.
+Every block is checksummed, and counts as damaged if two reads in a row don't match. Damage to a
+file's data or index spoils only the versions that use that block. If the journal is damaged, only
+newest versions can be read. If the directory is, only the newest versions of the names in its other
+blocks can. Either stops all changes, and there's no repair tool.
+
+Checksums catch accidents, so don't mount a disk that someone may have forged. They're CRC-32C, which
+can't tell apart two blocks that each end in their own CRC-32C. If your files have such pages, a
+device that silently loses a write can give you the wrong one.
 
 bench/main.stet needs about 2 GB of memory. On one core, it measured about 0.3 µs to read the newest
 of 200,000 small versions, 3 µs to save a small file on a full disk, 60 µs to save a 1 MiB drawing

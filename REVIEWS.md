@@ -7,7 +7,7 @@ project, the benchmark, odd names, the earliest and latest times, a disk's image
 and 2,000 long names in descending order, and found nothing wrong there. The bugs all came from
 devices that misbehave: damage that passes, damage while mounted, and damage after a power cut.
 
-### Bugs
+### Bugs, all since fixed
 
 1. **After a power cut, one damaged block loses the disk, or reuses a number.** Save "gear", cut the
    power while the next save writes its superblocks, mount, and then damage block 0 or 1. Either

@@ -13,7 +13,7 @@ import ./space { Space }
 // With longer names, half of an overfull node might not fit in a block.
 pub const max_name_size = 1024
 
-// Every branch has two children or more, and there are fewer than 2^32 blocks.
+// This is ample but not proved, since with long names a split can leave a branch with one child.
 pub type Height = Int where 0 <= it <= 32
 
 // `height` is the number of blocks from the root to any leaf, and is 0 while there are no names.
