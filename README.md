@@ -66,14 +66,14 @@ one version or 200,000. The first call after a mount that changes something, or 
 versions or free space, loads the history. That reads the directory, the journal and every index
 block, and takes up to 16 bytes of memory for each block of the device.
 
-Every block is checksummed, and counts as damaged if two reads in a row don't match. Damage to a
+Every block is checksummed, and counts as damaged if it fails that check twice in a row. Damage to a
 file's data or index spoils only the versions that use that block. If the journal is damaged, only
 newest versions can be read. If the directory is, only the newest versions of the names in its other
 blocks can. Either stops all changes, and there's no repair tool.
 
-Checksums catch accidents, so don't mount a disk that someone may have forged. They're CRC-32C, which
-can't tell apart two blocks that each end in their own CRC-32C. If your files have such pages, a
-device that silently loses a write can give you the wrong one.
+Checksums catch accidents, so don't mount a disk that someone may have forged. They're CRC-32C,
+which can't tell apart two blocks that each end in their own CRC-32C. If your files have such pages,
+a device that silently loses a write can give you the wrong one.
 
 bench/main.stet needs about 2 GB of memory. On one core, it measured about 0.3 µs to read the newest
 of 200,000 small versions, 3 µs to save a small file on a full disk, 60 µs to save a 1 MiB drawing
@@ -81,48 +81,49 @@ with one change, and 30 ms to load a history of 200,000 versions.
 
 ## What's proved, and what's tested
 
-The proofs hold for any `Device`, and for calls that don't panic. They're about what a volume keeps
-in memory from the time that it loads its history: each name's last number, its versions, and the
-counts of references to blocks. They know nothing of what a device holds. So **that the same comes
-back after a remount, a power cut or a device fault is only tested.**
+The proofs are about the records that a volume keeps in memory once it has loaded its history: each
+name's last number, its versions, and which blocks are in use. They hold for any `Device`, and for
+calls that don't panic. They all rely on three things that are only tested:
+
+- **That the disk agrees with those records.** That covers the bytes that `read` returns, and what
+  comes back after a remount, a power cut, damage or a device fault.
+- **That a call succeeds when it should.** The proofs say what a call does if it succeeds, or if
+  it's refused.
+- **That `Volume` passes each call on correctly.** Most rules are proved one layer below it, in
+  ledger.stet.
 
 ### Proved
 
 Numbers
-- The number that `save` returns is the new version's, and is one more than the last under that
-  name, even after a delete. No call lowers a name's last number.
+- `save` returns the new version's number, which is one more than the last under that name, even
+  after a delete. No call lowers a name's last number.
 
 Thinning
-- A save keeps the version that it replaces, and every other name's newest. The history, which is
-  all that thinning can reach, never holds a newest version.
-- A save leaves each older version's record as it was, or removes it. What it removes wasn't pinned,
-  and comes before every eligible version that's left: shortest-lived first, with ties as in
-  NOTES.md. The list that it returns in `thinned` is only tested.
-- The version that a save replaces gets the time between the two saves as its lifetime, or zero if
-  the clock went backward.
-- Thinning releases a version's blocks only while the room is less than the save asked for, and
-  the search for room doesn't give up while an eligible version is left. Working out the room, and
-  how much to ask for, is only tested. So is that a save which can fit is accepted.
-- A call that's refused, such as a save that can't fit, changes no version, number or count of
-  references.
+- A save keeps every other name's newest version, and the version that it replaces.
+- The version that it replaces gets the time between the two saves as its lifetime, or zero if the
+  clock went backward.
+- Of the versions older than that, in any file, a save leaves each as it was or removes it. It
+  removes only unpinned ones, shortest-lived first, with ties as in NOTES.md.
+- Thinning stops choosing versions once it reckons that there's room, and doesn't give up while it
+  could take another. The reckoning is only tested. So is that a save removes just the versions
+  that were chosen, and lists them in `thinned`.
+- A call that's refused, such as a save that can't fit, changes no version and uses no number.
 
 Pins and deletes
-- `pin` pins the version that it names. No save or delete removes a pinned version or changes its
-  record.
-- Setting or clearing a pin changes nothing else in any version's record. A delete removes all of
-  one name's versions, and no others.
+- `pin` pins the version that it names. No save or delete removes or alters a pinned version.
+- Setting or clearing a pin changes nothing else about any version.
+- A delete removes all of one name's versions, and no others.
 
 Blocks
-- The allocator's count of free blocks is exactly the number that have no references. Counting,
-  releasing or allocating a block changes just that block's count, by one.
-- A block that has references is never handed out, even if they've all been released. Only a commit
-  frees blocks, and one that fails frees none.
-- Each pointer that a save writes in a file's tree is counted. Counting or releasing a version
-  reaches its root. **That the counts match the pointers on the disk is only tested,** for the rest
-  of a file's tree, the directory and the journal, and exact read-back depends on it.
+- A block that's counted as in use is never handed out again, until a commit has freed it. A commit
+  that fails frees none.
+- The allocator knows exactly how many blocks aren't counted as in use. `free_blocks` is that less
+  what's held back, which is only tested.
+- Each block that a save puts in a file is counted. **That the counts stay right through loading,
+  thinning and deleting is only tested,** and exact read-back depends on it.
 
 Reading
-- `read(name)` leaves the history unloaded, and looking up the newest never follows the journal.
+- `read(name)` doesn't load the history, and finding the newest version doesn't follow the journal.
 - A version's record, a directory entry and a journal event each decode to what was encoded.
 
 The compiler also checks that only two functions call the one that writes blocks: the one that
