@@ -1,11 +1,10 @@
 // Guards the disk format. golden/VERSNFS1.disk.gz is what `write_sample` left on a disk in the
 // format's first release. People have disks like it, so never write it again to make a test pass.
 
-import gzip
 import versionfs { SimulatedDisk, Version, Volume, block_size }
-import ./helpers { drawing, remounted }
+import ./helpers { drawing, remounted, stored_volume }
 
-const compressed_sample: [u8] = embed "golden/VERSNFS1.disk.gz"
+const first_sample: [u8] = embed "golden/VERSNFS1.disk.gz"
 
 const start = Moment.from_ms(-1_234_567)  // This is before 1970, so it's stored as negative.
 
@@ -40,11 +39,6 @@ fn write_sample() -> Volume<SimulatedDisk> {
   volume
 }
 
-fn stored_sample() -> Volume<SimulatedDisk> {
-  image = gzip.decompress(compressed_sample)
-  Volume.mount(SimulatedDisk.from_image(image) else panic("the sample has whole blocks"))
-}
-
 fn expect_version(
   edit volume: Volume<SimulatedDisk>,
   name: Str,
@@ -60,7 +54,12 @@ fn expect_version(
 }
 
 test "a disk from the first release reads as it was saved, and so does one from today" {
-  var volume = if each(true, false) { stored_sample() } else { remounted(write_sample()) }
+  var volume = if each(true, false) {
+    stored_volume(first_sample)
+  } else {
+    remounted(write_sample())
+  }
+
   long_names = ["v", "w", "x", "y", "z"].map(long_name)
   names: List<Text> = ["gear", "plan"] + long_names + ["écrou"]
   expect volume.names() == names
@@ -80,7 +79,7 @@ test "a disk from the first release reads as it was saved, and so does one from 
 }
 
 test "work carries on from where that disk left off" {
-  var volume = stored_sample()
+  var volume = stored_volume(first_sample)
   expect volume.save("scrap", "", start).number == 4
   expect volume.save("plan", plan(2), start).new_blocks == 0
 
@@ -93,7 +92,7 @@ test "work carries on from where that disk left off" {
 }
 
 test "either copy of that disk's superblock is enough, and it remembers the disk's size" {
-  var disk = stored_sample().unmount()
+  var disk = stored_volume(first_sample).unmount()
   disk.damage(each(0, 1))
   shrunk = SimulatedDisk.from_image(disk.image[..559 * block_size]) else panic("whole blocks")
   expect Volume.mount(shrunk) fails :truncated

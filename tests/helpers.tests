@@ -1,3 +1,4 @@
+import gzip
 import versionfs { SimulatedDisk, Volume, block_size }
 import ../layout/entry { Entry }
 import ../layout/superblock
@@ -10,6 +11,12 @@ pub fn new_volume(block_count: u32) -> TestVolume { Volume.format(SimulatedDisk.
 
 // Returns a volume on a copy of the disk, which knows only what's stored there.
 pub fn remounted(volume: TestVolume) -> TestVolume { Volume.mount(copy volume.device) }
+
+// Mounts one of the disks in golden/.
+pub fn stored_volume(compressed: [u8]) -> TestVolume {
+  image = gzip.decompress(compressed)
+  Volume.mount(SimulatedDisk.from_image(image) else panic("a stored disk has whole blocks"))
+}
 
 // Returns a file with one block for each letter, filled with that letter.
 pub fn drawing(letters: [u8]) -> List<u8> {
