@@ -1,20 +1,58 @@
 // A device that silently loses a write leaves the block as it was, which may be another file's.
 
 import crc
+import fnv
+import random
+import sha256
 import versionfs { Device, SimulatedDisk, Volume, block_size }
+import xxh
+import ../layout/blocks
 import ./helpers { TestVolume, new_volume, noon, stored_volume }
 
 // The last release that used CRC-32C left these, by `with_deleted(page('A', seal))`.
 const deleted_crc32c: [u8] = embed "golden/VERSNFS1-deleted-crc32c.disk.gz"
 const deleted_crc32: [u8] = embed "golden/VERSNFS1-deleted-crc32.disk.gz"
 
-// A way for a file format to checksum its own pages.
-type Seal = crc32c | crc32
+const arc = crc.Crc.of(0xa001)
+const bzip2 = crc.HighCrc.of(0x04c1_1db7, 32)
+const nvme = crc.Crc64.of(0x9a6c_9329_ac4b_c9b5)
+
+// A way for a file format to checksum its own pages. `ours` is whichever this package uses, as in
+// a file that holds one of its disks.
+type Seal =
+  | crc32c
+  | crc32
+  | crc32_bzip2
+  | crc16
+  | crc64
+  | crc64_nvme
+  | xxh32
+  | xxh64
+  | fnv
+  | sha256
+  | sum
+  | parity
+  | ours
 
 fn Seal.of(self, body: [u8]) -> List<u8> {
   match self {
     :crc32c => crc.crc32c(0, body).le_bytes().list()
     :crc32 => crc.crc32(0, body).le_bytes().list()
+    :crc32_bzip2 => (~bzip2.update_raw(~u32(0), body)).be_bytes().list()
+    :crc16 => u16.wrap(arc.update_raw(0, body)).le_bytes().list()
+    :crc64 => crc.crc64(0, body).le_bytes().list()
+    :crc64_nvme => (~nvme.update_raw(~u64(0), body)).le_bytes().list()
+    :xxh32 => xxh.xxh32(body).le_bytes().list()
+    :xxh64 => xxh.xxh64(body).le_bytes().list()
+    :fnv => fnv.hash_32(body).le_bytes().list()
+    :sha256 => sha256.sha256(body).list()
+    :sum => [u8.wrap(-body.sum(byte => Int(byte)))]
+    :parity => {
+      var parity: u8 = 0
+      for byte in body { parity ^= byte }
+      [parity]
+    }
+    :ours => blocks.checksum(body).le_bytes().list()
   }
 }
 
@@ -62,4 +100,40 @@ test "nor does it if an earlier release wrote that page" {
   volume = stored_volume(compressed)
   expect volume.device.image.chunk(2, block_size) == page('A', seal)
   lose_each_write(volume, "new", page('B', seal))
+}
+
+// Returns records of random bytes, which each end in their own checksum.
+fn sealed_records(edit rng: random.Rng, seal: Seal, record_size: Size, count: Size) -> List<u8> {
+  var bytes = List<u8>()
+  for _ in 0..count {
+    body = rng.bytes(record_size - seal.of([]).size)
+    bytes.extend(body + seal.of(body))
+  }
+
+  bytes
+}
+
+test "a lost write is noticed, however a file checksums its own pages, sectors or records" {
+  (seal, record_size) = (each(Seal.all), each(4096, 512, 100))
+  var rng = random.new(u64(record_size))
+  for file_size in [4096, 9000] {
+    count = file_size / record_size
+    deleted = sealed_records(edit rng, seal, record_size, count)
+    lose_each_write(
+      with_deleted(deleted),
+      "new",
+      sealed_records(edit rng, seal, record_size, count),
+    )
+  }
+}
+
+test "and so is one that would have changed only a single record" {
+  (seal, record_size) = (each(Seal.all), each(512, 100, 40))
+  var rng = random.new(u64(record_size))
+  deleted = sealed_records(edit rng, seal, record_size, block_size / record_size)
+  var bytes = copy deleted
+  bytes.chunk(rng.below(block_size / record_size), record_size)
+    .copy_from(sealed_records(edit rng, seal, record_size, 1))
+
+  lose_each_write(with_deleted(deleted), "new", bytes)
 }
