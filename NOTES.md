@@ -1,9 +1,6 @@
 # Notes
 
 ## Open questions
-- **Should the checksum change?** It's CRC-32C, so blocks that end in their own CRC-32C all look
-  alike to it, and if a device loses the write of one, rule 1 can be broken. We've kept it, since
-  earlier releases couldn't read a disk with another.
 - **Should a damaged index stop changes?** We say no. But the blocks under it are then reused, so
   its version is lost even if it's pinned and the damage passes.
 - **Does saving unchanged bytes end a lifetime?** We say yes, since it's a new version. So a drawing
@@ -22,7 +19,7 @@
 
 ## Rules that must always hold
 1. Every version that survives reads back exactly as I saved it. If the disk has damaged it, I get
-   an error and not the wrong bytes.
+   an error and not the wrong bytes. That goes for a lost write too, whatever my files contain.
 2. Version numbers under a name only rise, and are never reused.
 3. Thinning never takes my newest version, or one that I pinned.
 4. Thinning takes the shortest-lived eligible version first, and stops once my save fits. A save

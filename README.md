@@ -71,9 +71,15 @@ file's data or index spoils only the versions that use that block. If the journa
 newest versions can be read. If the directory is, only the newest versions of the names in its other
 blocks can. Either stops all changes, and there's no repair tool.
 
-Checksums catch accidents, so don't mount a disk that someone may have forged. They're CRC-32C,
-which can't tell apart two blocks that each end in their own CRC-32C. If your files have such pages,
-a device that silently loses a write can give you the wrong one.
+The checksum is this package's own, so it notices a lost write even in a file whose pages carry
+checksums themselves. It has 32 bits, and misses about one bad block in two billion by pure chance.
+It's no defense against forgery, of a disk or of a page that's built to match another's checksum, so
+don't mount a disk that someone may have forged.
+
+A disk from an earlier release mounts as it is, and new saves share its blocks. Those blocks keep
+their CRC-32C, which can't tell apart two pages that each end in their own CRC-32C. Every block
+that's written from now on has the new checksum, so an earlier release can't mount a disk once this
+one has changed it, and calls it `:not_formatted`.
 
 bench/main.stet needs about 2 GB of memory. On one core, it measured about 0.3 µs to read the newest
 of 200,000 small versions, 3 µs to save a small file on a full disk, 60 µs to save a 1 MiB drawing

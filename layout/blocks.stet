@@ -2,6 +2,7 @@
 // that has rotted, or whose write was lost, is noticed when it's read.
 
 import crc
+import splitmix
 import ../disk/device { Device, block_size }
 import ../problem { Problem }
 
@@ -30,11 +31,26 @@ pub fn Pointer.store(self, edit bytes: [u8], at: Size) {
 
 pub fn blank() -> List<u8> { List.filled(block_size, u8(0)) }
 
-pub fn checksum(bytes: [u8]) -> u32 { crc.crc32c(0, bytes) }
+// A primitive polynomial that was drawn at random, so that no file format has a reason to use it.
+const private_crc = crc.Crc64.of(0xa405_b2bc_5e63_a482)
+
+// The checksum of every block that's written. No well-known CRC would do, since it gives one value
+// for all pages that end in that CRC of themselves. The scrambling keeps the same from being true
+// of pages that end in this checksum. xxHash would serve too, but takes five times as long.
+pub fn checksum(bytes: [u8]) -> u32 { u32.wrap(splitmix.mix(private_crc.update_raw(~0, bytes))) }
+
+// What the releases that wrote VERSNFS1 used. Their blocks keep it for as long as they're shared.
+pub fn legacy_checksum(bytes: [u8]) -> u32 { crc.crc32c(0, bytes) }
+
+// A pointer has no bit to spare for saying which kind of checksum it has, so either is accepted.
+// The wrong kind only matches by chance.
+pub fn has_checksum(bytes: [u8], expected: u32) -> Bool {
+  checksum(bytes) == expected or legacy_checksum(bytes) == expected
+}
 
 // Reads a block, and fails unless it's the one that the pointer was made for.
 pub fn read_into(edit device: any Device, pointer: Pointer, edit block: [u8]) {
-  claim if succeeds { checksum(block) == pointer.checksum }
+  claim if succeeds { has_checksum(block, pointer.checksum) }
 
   if not first_address <= pointer.address < device.block_count() {
     fail Problem.damaged(pointer.address)
@@ -44,7 +60,7 @@ pub fn read_into(edit device: any Device, pointer: Pointer, edit block: [u8]) {
     edit device,
     pointer.address,
     edit block,
-    bytes => checksum(bytes) == pointer.checksum,
+    bytes => has_checksum(bytes, pointer.checksum),
   )
 
   if not is_intact { fail Problem.damaged(pointer.address) }

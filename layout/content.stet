@@ -225,15 +225,14 @@ fn draft(
 fn draft_data(edit device: any Device, edit scratch: [u8], bytes: [u8], before: Subtree?) -> Node {
   from bytes
 
-  checksum = blocks.checksum(if bytes.size == block_size { bytes } else { padded(bytes) })
+  whole: [u8] = if bytes.size == block_size { bytes } else { padded(bytes) }
+  checksum = blocks.checksum(whole)
 
   // Different bytes can have the same checksum, so that only says which blocks to compare.
-  if before is some(block) and block.pointer.checksum == checksum {
-    is_same = blocks.read_expecting(edit device, block.pointer.address, edit scratch, stored => {
-      stored.starts_with(bytes) and stored[bytes.size..].all(byte => byte == 0)
-    })
-
-    if is_same { return :shared(block.pointer) }
+  if before?.pointer is some(pointer)
+      and (pointer.checksum == checksum or pointer.checksum == blocks.legacy_checksum(whole))
+      and blocks.read_expecting(edit device, pointer.address, edit scratch, it => it == whole) {
+    return :shared(pointer)
   }
 
   :fresh(bytes, checksum)

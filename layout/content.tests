@@ -84,12 +84,26 @@ test "a range that spans two index blocks reads only what leads to it" {
 
 test "different blocks with the same checksum aren't shared" {
   var rig = Rig.new(4), twin = blocks.blank()
-  twin[..5].copy_from([0xf1, 0x76, 0xec, 0x05, 0x01])  // This is CRC-32C's polynomial.
+  twin[..9].copy_from([0x05, 0x49, 0xc7, 0xbc, 0x78, 0x65, 0x0b, 0x48, 0x01])  // Our polynomial.
   expect blocks.checksum(twin) == blocks.checksum(blocks.blank())
 
   (first, _) = rig.save(blocks.blank())
   (second, _) = rig.save(twin, first)
   expect rig.read(second) == twin
+}
+
+test "a block with a legacy checksum is shared, but not with different bytes that have it too" {
+  var rig = Rig.new(4), twin = blocks.blank()
+  twin[..5].copy_from([0xf1, 0x76, 0xec, 0x05, 0x01])  // This is CRC-32C's polynomial.
+  checksum = blocks.legacy_checksum(blocks.blank())
+  expect blocks.legacy_checksum(twin) == checksum
+
+  root = rig.space.store_with_checksum(edit rig.disk, blocks.blank(), checksum)
+  first = Content { size: block_size, root }
+  expect rig.save(blocks.blank(), first) == (first, 0)
+
+  (second, _) = rig.save(twin, first)
+  expect rig.read(second) == twin and second.root.checksum == blocks.checksum(twin)
 }
 
 test "a save doesn't inherit its predecessor's damage" {

@@ -8,7 +8,8 @@ import ./blocks { Pointer, first_address }
 import ./directory { Directory, Height }
 import ./journal { Journal }
 
-const magic = "VERSNFS1"
+const magic = "VERSNFS2"
+const legacy_magic = "VERSNFS1"  // Such a disk is read as it is, with nothing to convert.
 const checksum_offset = block_size - 4
 
 pub type Superblock {
@@ -98,8 +99,8 @@ fn Superblock.encode(self) -> List<u8> {
 }
 
 fn is_sound(block: [u8]) -> Bool {
-  block.starts_with(magic)
-    and block.load_le32(checksum_offset) == blocks.checksum(block[..checksum_offset])
+  (block.starts_with(magic) or block.starts_with(legacy_magic))
+    and blocks.has_checksum(block[..checksum_offset], block.load_le32(checksum_offset))
 }
 
 fn decode(block: [u8], address: u32) -> Superblock? {
