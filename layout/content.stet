@@ -97,7 +97,10 @@ pub fn Content.refer(self, edit device: any Device, edit space: Space) {
   @walk(
     edit device,
     edit space,
-    (edit counts, pointer) => counts.refer(pointer),
+    (edit disk, edit counts, pointer) => {
+      counts.reconcile(edit disk, pointer)
+      counts.refer(pointer)
+    },
     (edit counts, address) => counts.write_off(address),
   )
 }
@@ -115,21 +118,21 @@ pub fn Content.release(self, edit device: any Device, edit space: Space) {
   @walk(
     edit device,
     edit space,
-    (edit counts, pointer) => counts.release(pointer.address),
+    (edit _, edit counts, pointer) => counts.release(pointer.address),
     (edit _, address) => fail Problem.damaged(address),
   )
 }
 
 // Visits the root, and the children of each block for which `visit` returns true.
-fn Content.walk(
+fn Content.walk<D: Device>(
   self,
-  edit device: any Device,
+  edit device: D,
   edit space: Space,
-  visit: fn(edit Space, Pointer) -> Bool fails Problem,
+  visit: fn(edit D, edit Space, Pointer) -> Bool fails Problem,
   on_damage: fn(edit Space, u32) fails Problem,
 ) {
   root = @tree() else return
-  if not visit(edit space, root.pointer) { return }
+  if not visit(edit device, edit space, root.pointer) { return }
   var pending: List<Subtree> = [root]
   while pending.pop() is some(tree) {
     children = tree.children(edit device, space) catch :damaged(address) {
@@ -138,7 +141,7 @@ fn Content.walk(
     }
 
     for child in children {
-      if visit(edit space, child.pointer) { pending.push(child) }
+      if visit(edit device, edit space, child.pointer) { pending.push(child) }
     }
   }
 }

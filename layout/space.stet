@@ -21,6 +21,7 @@ pub type Space {
   candidates: List<u32>,     // Every free block, among others that have since been referred to.
   released: List<u32> = [],  // The blocks that have releases.
   written_off: Set<u32> = Set(),
+  second_checksums: Map<u32, u32> = Map(),  // For the blocks that `reconcile` has found.
 }
   claim @usage.size < 1 << 32
   claim every each in @usage { each.releases <= each.references }
@@ -91,12 +92,28 @@ pub fn Space.refer(edit self, pointer: Pointer) -> ignorable Bool {
 
   // Two pointers disagree if a block that was written off reads well at a later mount, after what
   // it led to was reused. Counting them as one could leave the real owner's other blocks uncounted.
-  if not is_first and usage.checksum != pointer.checksum { fail Problem.damaged(address) }
+  if is_first {
+    usage.checksum = pointer.checksum
+  } else if usage.checksum != pointer.checksum
+      and @second_checksums.get(address) != pointer.checksum {
+    fail Problem.damaged(address)
+  }
 
-  usage.checksum = pointer.checksum
   usage.references += 1
   if is_first { @free_count -= 1 }
   is_first
+}
+
+// Lets `refer` accept a pointer that disagrees with the one that was counted, if both are right.
+// That happens when a block under a damaged index is reused for the very same bytes, and the index,
+// which has their legacy checksum, then reads well again.
+pub fn Space.reconcile(edit self, edit device: any Device, pointer: Pointer) {
+  usage = @usage.get(pointer.address) else return
+  counted = Pointer { ..pointer, checksum: usage.checksum }
+  if usage.references == 0 or counted == pointer { return }
+  if blocks.is_sound(edit device, counted) and blocks.is_sound(edit device, pointer) {
+    @second_checksums[pointer.address] = pointer.checksum
+  }
 }
 
 // Gives up one pointer to a block, and returns true if it was the last.
@@ -139,6 +156,7 @@ pub fn Space.settle(edit self) {
     if references == 0 {
       @candidates.push(address)
       @written_off.swap_remove(address)
+      @second_checksums.swap_remove(address)
     }
   }
 

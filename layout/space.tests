@@ -1,3 +1,5 @@
+import ../disk/simulated { SimulatedDisk }
+
 fn at(address: u32) -> Pointer { Pointer { address, checksum: 0 } }
 
 test "a block that's referred to isn't handed out" {
@@ -42,4 +44,19 @@ test "a block that was written off starts afresh once it's freed" {
   expect space.is_written_off(address)
   space.settle()
   expect not space.is_written_off(space.allocate(0).address)
+}
+
+test "two pointers may only differ if the block has both of their checksums" {
+  var disk = SimulatedDisk.new(3), space = Space.new(3)
+  current = space.store(edit disk, blocks.blank())
+  legacy = Pointer { ..current, checksum: blocks.legacy_checksum(blocks.blank()) }
+  for pointer in [legacy, at(2)] { space.reconcile(edit disk, pointer) }
+  expect not space.refer(legacy) and not space.refer(current)
+  expect space.refer(at(2)) fails :damaged(2)
+
+  // Once the block has been freed, that no longer holds.
+  for _ in 0..3 { space.release(2) }
+  space.settle()
+  _ = space.allocate(0)
+  expect space.refer(legacy) fails :damaged(2)
 }

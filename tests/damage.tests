@@ -5,7 +5,7 @@ import random
 import versionfs { SimulatedDisk, Volume, block_size }
 import ../layout/entry
 import ../layout/superblock
-import ./helpers { TestVolume, new_volume, noon, remounted }
+import ./helpers { TestVolume, drawing, legacy_volume, new_volume, noon, remounted, with_damage }
 
 data Kept { name: Text, number: Int, bytes: List<u8>, is_spoiled: Bool = false }
 data Damage { address: u32, block: List<u8> }
@@ -13,13 +13,14 @@ data Damage { address: u32, block: List<u8> }
 type Trial {
   volume: TestVolume,
   rng: random.Rng,
+  letters: [u8; 2] = [0, 1],  // What the blocks of files are filled with.
   kept: List<Kept> = [],
   damaged: List<Damage> = [],
 }
 
 // Versions often share their first blocks. They never share the last, so each has its own index.
 fn Trial.save(edit self, name: Str) {
-  var bytes = List.filled(@rng.below(4) * block_size, u8(@rng.below(2)))
+  var bytes = List.filled(@rng.below(4) * block_size, @letters[@rng.below(2)])
   bytes.extend(@rng.bytes(16))
   saved = @volume.save(name, bytes, noon + 1m * @rng.below(9)) catch :full { return }
   @kept.retain(
@@ -72,20 +73,39 @@ fn Trial.check(edit self) {
   }
 }
 
+fn Trial.run(edit self, steps: Size) {
+  for _ in 0..steps {
+    name = ["axle", "gear"][@rng.below(2)]
+    match @rng.below(12) {
+      0 | 1 => @damage_newest(name)
+      2 | 3 => @undo_damage()
+      4 => @delete(name)
+      5 => @unpin()
+      6 => @volume = remounted(@volume)
+      else => @save(name)
+    }
+
+    @check()
+  }
+}
+
 test "damage to an index spoils only its own version, whether or not it passes" {
   seed = each(0..500)
   var trial = Trial { volume: new_volume(u32(14 + seed % 8)), rng: random.new(u64(seed)) }
-  for _ in 0..150 {
-    name = ["axle", "gear"][trial.rng.below(2)]
-    match trial.rng.below(12) {
-      0 | 1 => trial.damage_newest(name)
-      2 | 3 => trial.undo_damage()
-      4 => trial.delete(name)
-      5 => trial.unpin()
-      6 => trial.volume = remounted(trial.volume)
-      else => trial.save(name)
-    }
+  trial.run(150)
+}
 
-    trial.check()
+test "the same goes for an earlier release's index, while new saves repeat its bytes" {
+  volume = with_damage(legacy_volume(), 5)
+  var trial = Trial {
+    damaged: [Damage { address: 5, block: volume.device.image.chunk(5, block_size) }],
+    volume,
+    rng: random.new(u64(each(0..200))),
+    letters: ['A', 'B'],
+    kept: [1, 2].map(number => {
+      Kept { name: "gear", number, bytes: drawing("AAA"), is_spoiled: true }
+    }),
   }
+
+  trial.run(40)
 }

@@ -18,6 +18,19 @@ pub fn stored_volume(compressed: [u8]) -> TestVolume {
   Volume.mount(SimulatedDisk.from_image(image) else panic("a stored disk has whole blocks"))
 }
 
+const autosaved: [u8] = embed "golden/VERSNFS1-autosaved.disk.gz"
+
+// The last release that used CRC-32C saved `drawing("AAA")` as "gear" at 0 s and at 60 s, on a disk
+// of 64 blocks. The data is in blocks 2 to 4, and the index in block 5.
+pub fn legacy_volume() -> TestVolume { stored_volume(autosaved) }
+
+// Damages a block while the disk is unmounted, or undoes that.
+pub fn with_damage(take volume: TestVolume, address: u32) -> TestVolume {
+  var disk: SimulatedDisk = volume.unmount()
+  disk.damage(address)
+  Volume.mount(disk)
+}
+
 // Returns a file with one block for each letter, filled with that letter.
 pub fn drawing(letters: [u8]) -> List<u8> {
   letters.flat_map(letter => List.filled(block_size, letter))

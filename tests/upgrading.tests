@@ -1,0 +1,25 @@
+// Carries on from a disk that an earlier release wrote, so that old and new blocks mix.
+
+import ./helpers { drawing, legacy_volume, remounted, with_damage }
+
+test "an old index can read well again after its blocks were rewritten with the same bytes" {
+  (name, letters) = (each("axle", "gear"), each("A", "AAA", "AB"))
+  var volume = with_damage(legacy_volume(), 5)
+  number = volume.save(name, drawing(letters), Moment.from_seconds(120)).number
+  volume = with_damage(volume, 5)
+
+  // Block 2 now has a pointer with each kind of checksum, and these saves share it through either.
+  for each_name in [name, "gear"] {
+    volume.save(each_name, drawing("AAC"), Moment.from_seconds(180))
+  }
+
+  volume = remounted(volume)
+  expect volume.read(name, number) == drawing(letters)
+  expect volume.read("gear") == drawing("AAC")
+
+  // The other saves put something else in the old index's blocks.
+  if letters == "AAA" { expect volume.read("gear", 1) == drawing("AAA") }
+
+  for each_name in volume.names() { volume.delete(each_name) }
+  expect volume.free_blocks() == 64 - 4
+}
