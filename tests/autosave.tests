@@ -1,6 +1,6 @@
 // Saves that change nothing.
 
-import ./helpers { TestVolume, legacy_volume, new_volume, numbers, remounted }
+import ./helpers { TestVolume, drawing, legacy_volume, new_volume, numbers, remounted }
 
 fn at(seconds: Int) -> Moment { Moment.from_seconds(seconds) }
 
@@ -74,4 +74,36 @@ test "on an earlier release's disk, lifetimes stay, and the newest version start
   expect lifetimes(edit volume) == [60, 0, 540, none]
   for number in 1..=3 { expect volume.read("gear", number) == same.bytes }
   expect volume.read("gear", 4) == changed.bytes
+}
+
+// What can happen while a drawing stands. An autosave's clock may say anything.
+type Interlude = autosave(i32) | pin | unpin | remount
+type Interludes = List<Interlude> where it.size <= 6
+type BlockCount = Int where 0 <= it <= 3
+data Stand { saved_at: i32, blocks: BlockCount, interludes: Interludes }
+type Stands = List<Stand> where it.size <= 6
+
+// Saves a different drawing for each stand, and returns the time that each is credited with.
+fn credits(stands: [Stand]) -> List<Int?> {
+  var volume = new_volume(64), last_numbers = List<Int>()
+  for i, stand in stands {
+    bytes = drawing("x".repeat(stand.blocks)) + [u8(i)]
+    var number = volume.save("gear", bytes, at(stand.saved_at)).number
+    for interlude in stand.interludes {
+      match interlude {
+        :autosave(seconds) => number = volume.save("gear", bytes, at(seconds)).number
+        :pin => volume.pin("gear", number)
+        :unpin => volume.unpin("gear", number)
+        :remount => volume = remounted(volume)
+      }
+    }
+
+    last_numbers.push(number)
+  }
+
+  last_numbers.map(number => volume.version("gear", number).lifetime?.seconds())
+}
+
+test "a drawing gets the credit that it would have had if it were left alone" (stands: Stands) {
+  expect credits(stands) == credits(stands.map(stand => Stand { ..stand, interludes: [] }))
 }

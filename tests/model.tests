@@ -36,6 +36,7 @@ type Model {
   shape: Shape,
   kept: List<Kept> = [],
   save_counts: Map<Text, Int> = Map(),
+  run_starts: Map<Text, Moment> = Map(),  // When each name's newest bytes were first saved.
 }
 
 type Outcome = done | saved(Int, Int, List<Version>) | refused(Problem)
@@ -76,15 +77,21 @@ fn Model.eligible(self) -> List<Version> {
   })
 }
 
+fn Model.newest_file(self, name: Str) -> File? {
+  @kept.last_where(each => each.version.name == name)?.file
+}
+
 fn Model.save(edit self, name: Str, file: File, now: Moment) -> Outcome {
   var next = copy self, predecessor: Kept? = none
+  is_unchanged = @newest_file(name)?.bytes() == file.bytes()
   for edit each in next.kept {
     if each.version.name == name and each.version.lifetime is none {
-      each.version.lifetime = max(now - each.version.saved_at, 0s)
+      each.version.lifetime = if is_unchanged { 0s } else { max(now - @run_starts[name], 0s) }
       predecessor = each
     }
   }
 
+  if not is_unchanged { next.run_starts[name] = now }
   next.save_counts.increment(name)
   number = next.save_counts[name]
   blocks = blocks_of(next.save_counts.position(name) else 0, number, file.runs(), predecessor)
@@ -122,7 +129,13 @@ fn Model.delete(edit self, name: Str) -> Outcome {
 
 type Minutes = Int where -1 <= it <= 6
 type SavesAgo = Int where 0 <= it <= 4
-type Step = save(Text, File, Minutes) | set_pinned(Text, SavesAgo, Bool) | delete(Text) | remount
+
+type Step =
+  | save(Text, File, Minutes)
+  | autosave(Text, Minutes)  // Saves the newest version's bytes again.
+  | set_pinned(Text, SavesAgo, Bool)
+  | delete(Text)
+  | remount
 
 type Pair { volume: TestVolume, model: Model, now: Moment = noon }
 
@@ -138,6 +151,9 @@ fn Pair.take_step(edit self, step: Step) {
       }
 
       expect actual == @model.save(name, file, @now)
+    }
+    :autosave(name, minutes) => {
+      if @model.newest_file(name) is some(file) { @take_step(:save(name, file, minutes)) }
     }
     :set_pinned(name, saves_ago, is_pinned) => {
       number = (@model.save_counts.get(name) else 0) - saves_ago
@@ -209,6 +225,7 @@ type SmallDisk = u32 where 2 <= it <= 32
 
 type SmallStep =
   | save(Name, Letters, Shortfall, Minutes)
+  | autosave(Name, Minutes)
   | set_pinned(Name, SavesAgo, Bool)
   | delete(Name)
   | remount
@@ -218,6 +235,7 @@ fn SmallStep.step(self) -> Step {
     :save(file, letters, shortfall, minutes) => {
       :save(file.name, File { letters: letters.map(letter => u8(letter)), shortfall }, minutes)
     }
+    :autosave(file, minutes) => :autosave(file.name, minutes)
     :set_pinned(file, saves_ago, is_pinned) => :set_pinned(file.name, saves_ago, is_pinned)
     :delete(file) => :delete(file.name)
     :remount => :remount
@@ -232,7 +250,8 @@ test "a volume agrees with a plain list of versions" (
   expect model.shape.directory_blocks == min(model.save_counts.size, 1)
 }
 
-// Of every 50 steps, about `deletes` are deletes, and most of the rest are saves.
+// Of every 50 steps, about `deletes` are deletes, and most of the rest are saves. Autosaves come
+// on top of those.
 fn random_steps(
   seed: Size,
   count: Size,
@@ -241,7 +260,7 @@ fn random_steps(
   next_file: fn(edit random.Rng) -> File,
 ) -> List<Step> {
   var rng = random.new(u64(seed))
-  List.filled_by(count, _ => {
+  steps = List.filled_by(count, _ => {
     name = names[rng.below(names.size)]
     match rng.below(50) {
       0..=2 => Step.remount
@@ -249,6 +268,11 @@ fn random_steps(
       roll if roll < 12 + deletes => :delete(name)
       else => :save(name, next_file(edit rng), rng.below(8) - 1)
     }
+  })
+
+  steps.flat_map(step => {
+    autosave = Step.autosave(names[rng.below(names.size)], rng.below(8) - 1)
+    if rng.chance(0.3) { [step, autosave] } else { [step] }
   })
 }
 
