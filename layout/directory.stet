@@ -110,9 +110,7 @@ fn put_below(
   space.release(pointer.address)
 
   if height <= 1 {
-    at = slots.partition_point(other => other.name < slot.name)
-    if slots.get(at)?.name == slot.name { slots[at] = slot } else { slots.insert(at, slot) }
-    return write_node(edit device, edit space, slots)
+    return write_node(edit device, edit space, with_slot(slots, slot))
   }
 
   at = position_for(slots, slot.name)
@@ -124,17 +122,69 @@ fn put_below(
   write_node(edit device, edit space, slots)
 }
 
-fn write_node(edit device: any Device, edit space: Space, slots: [Slot]) -> Written {
+pub data Growth { blocks: Int, levels: Int }
+
+// Works out what `put` would add to the tree, without writing anything.
+pub fn Directory.growth(self, edit device: any Device, name: Str, value: [u8]) -> Growth {
+  if @height == 0 { return Growth { blocks: 1, levels: 1 } }
+
+  var splits = 0
+  slot = Slot { name: name.bytes, value }
+  levels = Int(split_below(edit device, @root, @height, slot, edit splits) is not none)
+  Growth { blocks: splits + levels, levels }
+}
+
+// Counts the nodes that `put_below` would split, and returns the sibling that this one would get.
+fn split_below(
+  edit device: any Device,
+  pointer: Pointer,
+  height: Height,
+  slot: Slot,
+  edit splits: Int,
+) -> Sibling? fails Problem {
+  claim if fails problem { not problem.is_refusal() }
+
+  block = blocks.read(edit device, pointer)
+  slots = parse(block, pointer)
+  if height <= 1 { return sibling_of(with_slot(slots, slot), edit splits) }
+
+  at = position_for(slots, slot.name)
+
+  // allow(may-not-terminate): each call lowers `height`, which is at most 32.
+  second = try split_below(edit device, slots[at].child(pointer), height - 1, slot, edit splits)
+  sibling_of(slots[..=at] + [second.slot()] + slots[at + 1..], edit splits)
+}
+
+fn sibling_of(slots: [Slot], edit splits: Int) -> Sibling? {
+  middle = try split_point(slots)
+  splits += 1
+  Sibling { least_name: slots[middle].name, link: [0; pointer_size] }
+}
+
+// Returns a leaf's slots with this one added, or in place of the one that has its name.
+fn with_slot(take slots: List<Slot>, slot: Slot) -> List<Slot> {
+  at = slots.partition_point(other => other.name < slot.name)
+  if slots.get(at)?.name == slot.name { slots[at] = slot } else { slots.insert(at, slot) }
+  slots
+}
+
+// Returns where a node's second half starts, or none if it all fits in one block.
+fn split_point(slots: [Slot]) -> Int? {
   total = slots.sum(slot => slot.size())
-  if 2 + total <= block_size {
-    return Written { first: write_linked(edit device, edit space, slots), second: none }
-  }
+  if 2 + total <= block_size { return none }
 
   var middle = 0, first_half = 0
   while first_half < total / 2 {
     first_half += slots[middle].size()
     middle += 1
   }
+
+  middle
+}
+
+fn write_node(edit device: any Device, edit space: Space, slots: [Slot]) -> Written {
+  middle = split_point(slots)
+    else return Written { first: write_linked(edit device, edit space, slots), second: none }
 
   first = write_linked(edit device, edit space, slots[..middle])
   link = write_linked(edit device, edit space, slots[middle..])

@@ -12,8 +12,13 @@ fn compare_with_map(names: [Text]) -> Height {
     writes_before = disk.writes
     expect directory.find(edit disk, name, as_text) == model.get(name)
 
+    (free_before, height_before) = (space.free_count, directory.height)
+    growth = directory.growth(edit disk, name, value)
     directory = directory.put(edit disk, edit space, name, value)
     space.settle()
+    expect growth
+      == Growth { blocks: free_before - space.free_count, levels: directory.height - height_before }
+
     model[name] = value
     expect disk.writes - writes_before <= most_writes
   }
