@@ -3,8 +3,6 @@
 ## Open questions
 - **Should a damaged index stop changes?** We say no. But the blocks under it are then reused, so
   its version is lost even if it's pinned and the damage passes.
-- **Does saving unchanged bytes end a lifetime?** We say yes, since it's a new version. So a drawing
-  that's autosaved every minute never becomes a landmark, however long it stands.
 - **Does a version's lifetime grow when its successor is thinned?** We say no. It's the time from
   its save to the next save under that name, and is fixed from then on. Otherwise a hasty save
   would come to look like a landmark just by outlasting its neighbors.
@@ -28,15 +26,19 @@
 6. A save stores only the blocks that I changed.
 7. A power cut never undoes a call that had returned, and never leaves half a version.
 8. A disk that an earlier release wrote still reads as I saved it.
+9. Saving unchanged bytes never shortens the time that they're credited with having stood.
 
 ## Other rules
-- Of versions with equal lifetimes, the earliest saved is thinned first. After that it's the one
-  whose name was first used, and then the lowest number.
+- Of versions with equal lifetimes, the earliest saved is thinned first, by its own time and not its
+  run's. After that it's the one whose name was first used, and then the lowest number.
 - A block is shared only if the predecessor has the same bytes at the same offset. So inserting
   bytes rewrites the rest of the file.
 - A version is thinned in its turn even if its neighbors share all of its blocks.
 - Saving a new or deleted name needs a few free blocks beyond its data (the directory's height plus
   two), in case the directory splits. Thinning makes that room even if no split follows.
+- The first unchanged save of a run makes the name's entry 8 bytes longer. In the rare case that
+  this splits the directory, the save needs just the blocks that the split takes, and can thin or be
+  `:full` for them.
 - Pinning, unpinning and deleting work on a full disk, and never thin.
 - If an index is damaged after the history has loaded, the first save or delete that would remove
   its version fails with `:damaged`, and changes nothing. Trying again works.

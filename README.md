@@ -46,10 +46,22 @@ a block is lost for good, return zeros for it, and it will count as damaged.
 
 ## Thinning
 
-A version's *lifetime* is the time from its save to the next save under that name. When a save
-doesn't fit, the shortest-lived versions of any file are removed until it does. Newest and pinned
-versions are never removed. If removing all the rest wouldn't be enough, the save fails with `:full`
-and removes nothing.
+A version's *lifetime* is how long its bytes stood before different ones were saved under that name.
+When a save doesn't fit, the shortest-lived versions of any file are removed until it does. Newest
+and pinned versions are never removed. If removing all the rest wouldn't be enough, the save fails
+with `:full` and removes nothing.
+
+Autosaving doesn't cost a drawing its place. A save is *unchanged* if it has the same size and bytes
+as the name's newest version. It gets the next number and its own time, and stores no new blocks. A
+version and the unchanged saves after it make a *run*.
+
+- A version that an unchanged save replaces gets a lifetime of zero, since its bytes live on.
+- When different bytes are saved, the run's last version gets the time since the run's first save.
+- A run carries on through remounts, power cuts, pins and the thinning of its earlier versions. A
+  delete ends it, and going back to an older version's bytes starts a new one.
+- If the newest version is too damaged to compare, the save counts as a change.
+- On a disk from an earlier release, lifetimes stay as they were given, and each newest version
+  starts a run at its own time.
 
 ## On the disk
 

@@ -3,7 +3,7 @@
 
 import ./history { VersionId }
 import ./layout/content { Content }
-import ./layout/entry { Entry }
+import ./layout/entry { Entry, Newest }
 import ./layout/record { Record }
 
 data File { name: Text, entry: Entry }
@@ -27,20 +27,25 @@ pub spec fn Catalog.last_number(self, name: Str) -> Int { @get(name)?.last_numbe
 // Whether a later version of the same file has been saved.
 pub fn Catalog.is_superseded(self, id: VersionId) -> Bool {
   claim every name: Text {
-    if @get(name) is some(:live(newest)) and id == (newest.file, newest.number) { not result }
+    if @get(name) is some(:live(newest)) and id == (newest.record.file, newest.record.number) {
+      not result
+    }
   }
 
   @files.get(id.0) is some(file) and id.1 < file.entry.last_number()
 }
 
-// Returns the record of a name's next version.
-pub fn Catalog.next_record(self, name: Str, saved_at: Moment, content: Content) -> Record {
-  claim result.number == @last_number(name) + 1 and @accepts(name, :live(result))
-  claim result.saved_at == saved_at and result.content == content and not result.is_pinned
+pub fn Catalog.next_version(self, name: Str, saved_at: Moment, content: Content) -> Newest {
+  claim result.record.number == @last_number(name) + 1 and @accepts(name, :live(result))
+  claim result.record.saved_at == saved_at and result.record.content == content
+  claim not result.record.is_pinned
 
   match @get(name) {
     some(known) => known.successor(saved_at, content)
-    none => Record { file: u32(@next_id), number: 1, saved_at, content }
+    none => {
+      record = Record { file: u32(@next_id), number: 1, saved_at, content }
+      Newest { record, run_started_at: saved_at }
+    }
   }
 }
 

@@ -9,14 +9,6 @@ pub type VersionId = (u32, Int)
 
 pub data Superseded { record: Record, lifetime: Duration }
 
-// A version's lifetime runs from its save to the next, or is zero if the clock went backward.
-pub fn Superseded.new(record: Record, replaced_at: Moment) -> Superseded {
-  claim result.record == record
-  claim result.lifetime.micros() == max(replaced_at.micros() - record.saved_at.micros(), 0)
-
-  Superseded { record, lifetime: max(replaced_at - record.saved_at, 0s) }
-}
-
 pub fn Superseded.id(self) -> VersionId { (@record.file, @record.number) }
 
 // Thinning takes the least rank first: the shortest-lived, and of those the earliest saved.

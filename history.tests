@@ -3,7 +3,7 @@ import ./layout/content
 fn version(file: u32, number: Int, lifetime: Duration, is_pinned: Bool = false) -> Superseded {
   saved_at = Moment.from_seconds(number)
   record = Record { file, number, saved_at, content: content.empty, is_pinned }
-  Superseded.new(record, saved_at + lifetime)
+  Superseded { record, lifetime }
 }
 
 fn history_of(versions: [Superseded]) -> History {
@@ -40,5 +40,3 @@ test "a removed version is neither listed nor offered" {
   expect history.of_file(1) == [version(1, 1, 2s), version(1, 3, 3s)]
   expect history.first_thinned(1) == [(1, 1)]
 }
-
-expect version(0, 1, -1h).lifetime == 0s

@@ -10,7 +10,7 @@ import ./history { Event, History, Superseded, VersionId }
 import ./layout/blocks { Pointer }
 import ./layout/content { Content, Draft }
 import ./layout/directory { Directory, max_name_size }
-import ./layout/entry { Entry }
+import ./layout/entry { Entry, Newest }
 import ./layout/journal
 import ./layout/record { Record }
 import ./layout/space { Space }
@@ -47,7 +47,7 @@ pub type Ledger {
 // A surviving version, whether or not it's the newest.
 pub spec fn Ledger.record(self, name: Str, number: Int) -> Record? {
   known = try @catalog.get(name)
-  if known is :live(newest) and newest.number == number { return newest }
+  if known is :live(newest) and newest.record.number == number { return newest.record }
   @history.get((known.file(), number))?.record
 }
 
@@ -75,7 +75,7 @@ pub fn Ledger.load(edit device: any Device) -> Ledger {
   directory_blocks = current.directory.each(edit device, Entry.decode, (name, found) => {
     if not catalog.accepts(name, found) { fail Problem.damaged(current.directory.root.address) }
     catalog.put(name, found)
-    if found is :live(newest) { contents.push(newest.content) }
+    if found is :live(newest) { contents.push(newest.record.content) }
   })
 
   replayed = current.journal.replay(edit device)
@@ -148,41 +148,69 @@ pub fn Ledger.save(
   if not 1 <= name.size <= max_name_size { fail Problem.bad_name }
 
   predecessor = @newest(edit device, name)
-  draft = Draft.new(edit device, @space, bytes, predecessor?.content else content.empty)
-  var events = List<Event>()
-  if predecessor is some(replaced) { events.push(:put(Superseded.new(replaced, now))) }
-
-  // The entry of a new or deleted name grows. That may split a node at each level and add a root,
-  // so that one more block is held back.
-  directory_growth = if predecessor is none { @superblock.directory.height + 2 } else { 0 }
-  need = Need { blocks: draft.new_blocks() + directory_growth, versions: events.size }
+  draft = Draft.new(edit device, @space, bytes, predecessor?.record.content else content.empty)
+  entry_blocks = @room_for_entry(edit device, name, draft, now)
+  need = Need { blocks: draft.new_blocks() + entry_blocks, versions: Int(predecessor is not none) }
   thinned = @make_room(edit device, need)
 
   // allow(slow-guard): counting the draft's blocks costs far less than checksumming them did.
   written = draft.write(edit device, edit @space)
-  newest = @catalog.next_record(name, now, written)
+  newest = @catalog.next_version(name, now, written)
+  var events = List<Event>()
+  if predecessor is some(replaced) { events.push(:put(replaced.replaced_by(newest.record))) }
   @commit_entry(edit device, name, :live(newest), events)
-  Saved { number: newest.number, new_blocks: draft.new_blocks(), thinned }
+  Saved { number: newest.record.number, new_blocks: draft.new_blocks(), thinned }
+}
+
+// How many more blocks the directory needs for a save, counting one that's held back for a new
+// root.
+fn Ledger.room_for_entry(
+  self,
+  edit device: any Device,
+  name: Str,
+  draft: Draft,
+  now: Moment,
+) -> Int {
+  // The entry of a new or deleted name grows, and may split a node at each level.
+  some(:live(replaced)) = @catalog.get(name) else return @superblock.directory.height + 2
+
+  // Any other only grows when an unchanged save adds the start of its run.
+  shared = draft.shared_content() else return 0
+  value = Entry.live(@catalog.next_version(name, now, shared)).bytes()
+  if value.size <= Entry.live(replaced).bytes().size { return 0 }
+
+  growth = @superblock.directory.growth(edit device, name, value)
+  growth.blocks + growth.levels
 }
 
 // The name has a new newest version, whose number is the one returned and is one more than its
 // last. The version that it replaced is in the history, and other names keep their newest versions.
+// The new version starts a run, unless it has the same content as the one that it replaced.
 pub spec fn Ledger.has_saved(self, earlier: Ledger, name: Str, now: Moment, saved: Saved) -> Bool {
   saved.number == earlier.catalog.last_number(name) + 1
     and @catalog.get(name) is some(:live(newest))
-    and newest.number == saved.number
-    and newest.saved_at == now
+    and newest.record.number == saved.number
+    and newest.record.saved_at == now
     and every other: Text {
       other == name or @catalog.get(other) == earlier.catalog.get(other)
     }
     and if earlier.catalog.get(name) is some(:live(replaced)) {
-      @history.get((replaced.file, replaced.number)) == Superseded.new(replaced, now)
+      @history.get((replaced.record.file, replaced.record.number)) is some(older)
+        and older.record == replaced.record
+        and if newest.record.content == replaced.record.content {
+          older.lifetime == 0s and newest.run_started_at == replaced.run_started_at
+        } else {
+          older.lifetime.micros() == max(now.micros() - replaced.run_started_at.micros(), 0)
+            and newest.run_started_at == now
+        }
+    } else {
+      newest.run_started_at == now
     }
 }
 
 // Returns a name's newest version. Reading it from the directory finds any damage there before
 // something is thinned, and checks that the device has what the next mount will need.
-fn Ledger.newest(self, edit device: any Device, name: Str) -> Record? {
+fn Ledger.newest(self, edit device: any Device, name: Str) -> Newest? {
   claim if succeeds { result == @catalog.get(name)?.newest() }
 
   found = @superblock.directory.find(edit device, name, Entry.decode)
@@ -295,12 +323,13 @@ pub fn Ledger.set_pinned(
       }
   }
 
-  newest = @newest(edit device, name) else fail Problem.no_such_file
-  if number == newest.number {
+  var newest = @newest(edit device, name) else fail Problem.no_such_file
+  if number == newest.record.number {
     if not @can_commit(0, @history.count()) { fail Problem.full }
-    @commit_entry(edit device, name, :live(Record { ..newest, is_pinned }), [])
+    newest.record.is_pinned = is_pinned
+    @commit_entry(edit device, name, :live(newest), [])
   } else {
-    var older = @history.get((newest.file, number)) else fail Problem.no_such_version
+    var older = @history.get((newest.record.file, number)) else fail Problem.no_such_version
     if not @can_commit(1, @history.count()) { fail Problem.full }
     older.record.is_pinned = is_pinned
     @commit(edit device, @superblock.directory, [:put(older)])
@@ -318,7 +347,7 @@ pub fn Ledger.delete(edit self, edit device: any Device, name: Str) {
     }
   }
 
-  newest = @newest(edit device, name) else fail Problem.no_such_file
+  newest = @newest(edit device, name)?.record else fail Problem.no_such_file
   older = @history.of_file(newest.file)
   records = older.map(version => version.record) + [newest]
   if records.any(each => each.is_pinned) { fail Problem.pinned }

@@ -26,7 +26,7 @@ test "a journal is refused if it would let thinning take the newest version" {
 
 test "a directory is refused if two names have one file" {
   var (ledger, disk) = with_one_save()
-  value = Entry.live(empty_record(0, 1)).bytes()
+  value = Entry.live(Newest { record: empty_record(0, 1), run_started_at: Moment.epoch() }).bytes()
   updated = ledger.superblock.directory.put(edit disk, edit ledger.space, "axle", value)
   _ = ledger.superblock.commit(edit disk, updated, ledger.superblock.journal)
   expect Ledger.load(edit disk) fails :damaged(_)

@@ -7,7 +7,10 @@ pub data Version {
   number: Int,
   size: Int,
   saved_at: Moment,
-  lifetime: Duration?,  // How long it stood before the next save, or none if it's the newest.
+
+  // How long its bytes stood before they were changed. It's zero if they were saved again
+  // unchanged, as the later version gets that time, and none if it's the newest.
+  lifetime: Duration?,
   is_pinned: Bool,
 }
 

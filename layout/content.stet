@@ -249,6 +249,11 @@ fn padded(bytes: [u8]) -> List<u8> {
 
 pub fn Draft.new_blocks(self) -> Int { @root.new_blocks() }
 
+// Returns what `write` would, if that's all on the disk already.
+pub fn Draft.shared_content(self) -> Content? {
+  if @root is :shared(root) { Content { size: @size, root } } else { none }
+}
+
 fn Node.new_blocks(self) -> Int {
   match self {
     :shared(_) => 0

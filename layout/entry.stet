@@ -2,53 +2,96 @@
 // reading it never touches the history.
 
 import ../disk/device { Device }
+import ../history { Superseded }
 import ../problem { Problem }
 import ./content { Content }
 import ./directory { Directory }
-import ./record { Number, Record }
+import ./record { Number, Record, record_size }
 
 const deleted_size = 12
 
-// A deleted name keeps its file and its last number, so that no number is given out twice.
-pub type Entry = live(Record) | deleted(u32, Number)
+// A run is a version and the unchanged saves after it. Its start is kept with its latest version,
+// since the earlier ones may be thinned.
+pub data Newest { record: Record, run_started_at: Moment }
 
-pub fn find_newest(edit device: any Device, directory: Directory, name: Str) -> Record {
-  directory.find(edit device, name, Entry.decode)?.newest() else fail Problem.no_such_file
+// A save shares every block that it finds to be the same. So it has the very same content just when
+// it's unchanged, and the newest version was sound enough to compare.
+fn Newest.is_repeated_by(self, content: Content) -> Bool { content == @record.content }
+
+// Gives a version its lifetime. A run's whole time goes to its last version.
+pub fn Newest.replaced_by(self, next: Record) -> Superseded {
+  claim result.record == @record
+  claim result.lifetime.micros()
+    == if next.content == @record.content {
+      0
+    } else {
+      max(next.saved_at.micros() - @run_started_at.micros(), 0)
+    }
+
+  run_time = max(next.saved_at - @run_started_at, 0s)
+  Superseded {
+    record: @record,
+    lifetime: if @is_repeated_by(next.content) { 0s } else { run_time },
+  }
 }
 
-pub fn Entry.newest(self) -> Record? {
+// A deleted name keeps its file and its last number, so that no number is given out twice.
+pub type Entry = live(Newest) | deleted(u32, Number)
+
+pub fn find_newest(edit device: any Device, directory: Directory, name: Str) -> Record {
+  directory.find(edit device, name, Entry.decode)?.newest()?.record else fail Problem.no_such_file
+}
+
+pub fn Entry.newest(self) -> Newest? {
   if self is :live(newest) { newest } else { none }
 }
 
 pub fn Entry.file(self) -> u32 {
   match self {
-    :live(newest) => newest.file
+    :live(newest) => newest.record.file
     :deleted(file, _) => file
   }
 }
 
 pub fn Entry.last_number(self) -> Number {
   match self {
-    :live(newest) => newest.number
+    :live(newest) => newest.record.number
     :deleted(_, number) => number
   }
 }
 
-// Returns the record of the name's next version.
-pub fn Entry.successor(self, saved_at: Moment, content: Content) -> Record {
+// Returns the name's next version.
+pub fn Entry.successor(self, saved_at: Moment, content: Content) -> Newest {
   claim match self {
-    :live(newest) => result.file == newest.file and result.number == newest.number + 1
-    :deleted(file, number) => result.file == file and result.number == number + 1
+    :live(newest) => {
+      result.record.file == newest.record.file and result.record.number == newest.record.number + 1
+    }
+    :deleted(file, number) => result.record.file == file and result.record.number == number + 1
   }
 
-  Record { file: @file(), number: @last_number() + 1, saved_at, content }
+  run_started_at = match self {
+    :live(newest) if newest.is_repeated_by(content) => newest.run_started_at
+    :live(_) | :deleted(_, _) => saved_at
+  }
+
+  record = Record { file: @file(), number: @last_number() + 1, saved_at, content }
+  Newest { record, run_started_at }
 }
 
+// A run's start follows the record, unless it's the record's own time. Earlier releases never wrote
+// one, so each of their newest versions starts a run.
 pub fn Entry.bytes(self) -> List<u8> {
   claim Entry.decode(result) == self
 
   match self {
-    :live(newest) => newest.bytes().list()
+    :live(newest) => {
+      var bytes = newest.record.bytes().list()
+      if newest.run_started_at != newest.record.saved_at {
+        bytes.put_le64(u64.wrap(newest.run_started_at.micros()))
+      }
+
+      bytes
+    }
     :deleted(file, number) => {
       var bytes = List.filled(deleted_size, u8(0))
       bytes.store_le32(0, file)
@@ -59,6 +102,16 @@ pub fn Entry.bytes(self) -> List<u8> {
 }
 
 pub fn Entry.decode(bytes: [u8]) -> Entry? {
-  if bytes.size != deleted_size { return :live(try Record.decode(bytes)) }
-  :deleted(bytes.load_le32(0), try Number.of(try bytes.le_i64(4)))
+  if bytes.size == deleted_size {
+    return :deleted(bytes.load_le32(0), try Number.of(try bytes.le_i64(4)))
+  }
+
+  record = try Record.decode(bytes.first_items(record_size))
+  if bytes.size == record_size {
+    return :live(Newest { record, run_started_at: record.saved_at })
+  }
+
+  if bytes.size != record_size + 8 { return none }
+  run_started_at = try Moment.checked_from_micros(try bytes.le_i64(record_size))
+  :live(Newest { record, run_started_at })
 }

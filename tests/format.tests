@@ -53,12 +53,17 @@ fn expect_version(
   expect volume.read(name, number) == bytes
 }
 
+// The gear changes at every thirtieth save. The first release didn't know that the rest make runs.
+fn gear_lifetime(number: Int, has_runs: Bool) -> Duration? {
+  if number == 90 { return none }
+  if not has_runs { return 1s * (2 * number + 1) }
+  if number % 30 != 29 { return 0s }
+  1s * ((number + 1).pow(2) - max(number - 29, 1).pow(2))
+}
+
 test "a disk from the first release reads as it was saved, and so does one from today" {
-  var volume = if each(true, false) {
-    stored_volume(first_sample)
-  } else {
-    remounted(write_sample())
-  }
+  has_runs = each(false, true)
+  var volume = if not has_runs { stored_volume(first_sample) } else { remounted(write_sample()) }
 
   long_names = ["v", "w", "x", "y", "z"].map(long_name)
   names: List<Text> = ["gear", "plan"] + long_names + ["écrou"]
@@ -72,7 +77,7 @@ test "a disk from the first release reads as it was saved, and so does one from 
   expect_version(edit volume, "écrou", 1, "M8".repeat(3000), start)
   for number in 1..=90 {
     saved_at = start + 1s * (number * number)
-    lifetime = if number < 90 { some(1s * (2 * number + 1)) } else { none }
+    lifetime = gear_lifetime(number, has_runs)
     bytes = "{number / 30} teeth"
     expect_version(edit volume, "gear", number, bytes, saved_at, lifetime, number == 2)
   }

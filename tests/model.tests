@@ -2,7 +2,7 @@
 // told how large the directory is, since layout/directory.tests checks that.
 
 import random
-import versionfs { Problem, Version }
+import versionfs { Problem, SimulatedDisk, Version, Volume }
 import ./helpers { Shape, TestVolume, drawing, new_volume, noon, remounted, shape_of }
 
 // A file has a block for each letter, and may lack the end of its last one.
@@ -81,7 +81,8 @@ fn Model.newest_file(self, name: Str) -> File? {
   @kept.last_where(each => each.version.name == name)?.file
 }
 
-fn Model.save(edit self, name: Str, file: File, now: Moment) -> Outcome {
+// `roomy` is the shape that the directory would have afterward, on a disk with room to spare.
+fn Model.save(edit self, name: Str, file: File, now: Moment, roomy: Shape) -> Outcome {
   var next = copy self, predecessor: Kept? = none
   is_unchanged = @newest_file(name)?.bytes() == file.bytes()
   for edit each in next.kept {
@@ -100,6 +101,7 @@ fn Model.save(edit self, name: Str, file: File, now: Moment) -> Outcome {
   next.kept.push(Kept { version, file, blocks })
 
   headroom = if predecessor is none { @shape.directory_height + 2 } else { 0 }
+  if is_unchanged { next.shape = roomy }
   var thinned = List<Version>()
   for victim in @eligible() {
     if next.free_blocks() >= headroom { break }
@@ -143,6 +145,8 @@ fn Pair.take_step(edit self, step: Step) {
   match step {
     :save(name, file, minutes) => {
       @now += 1m * minutes
+      is_unchanged = @model.newest_file(name)?.bytes() == file.bytes()
+      roomy = if is_unchanged { @shape_with_room(name, file) } else { @model.shape }
       actual = {
         saved = @volume.save(name, file.bytes(), @now)
         Outcome.saved(saved.number, saved.new_blocks, saved.thinned)
@@ -150,7 +154,7 @@ fn Pair.take_step(edit self, step: Step) {
         :refused(problem)
       }
 
-      expect actual == @model.save(name, file, @now)
+      expect actual == @model.save(name, file, @now, roomy)
     }
     :autosave(name, minutes) => {
       if @model.newest_file(name) is some(file) { @take_step(:save(name, file, minutes)) }
@@ -180,6 +184,14 @@ fn Pair.take_step(edit self, step: Step) {
   }
 
   @model.shape = shape_of(@volume)
+}
+
+// Tries a save on a larger copy of the disk, to see whether it splits the directory.
+fn Pair.shape_with_room(self, name: Str, file: File) -> Shape {
+  larger = SimulatedDisk.from_image(@volume.device.image + drawing([0; 16]))
+  var volume = Volume.mount(larger else panic("whole blocks"))
+  volume.save(name, file.bytes(), @now)
+  shape_of(volume)
 }
 
 fn Pair.check(edit self) {
@@ -296,6 +308,13 @@ test "it agrees while long names come and go, and deepen the directory of a full
   names = List.filled_by(24, i => i.zero_pad(985))
   steps = random_steps(each(0..4), 300, names, 10, (edit rng) => random_file(edit rng, 2))
   expect compare(each(32, 48), steps).shape.directory_height == 3
+}
+
+test "it agrees while autosaves split the directory of a full disk" {
+  // Four slots with these names fill a block, and have no room for the start of a run.
+  names = List.filled_by(16, i => i.zero_pad(983))
+  steps = random_steps(each(0..4), 200, names, 2, (edit rng) => random_file(edit rng, 1))
+  expect compare(each(20, 28), steps).shape.directory_height >= 2
 }
 
 test "it agrees while a large file grows and shrinks across two levels of index" {

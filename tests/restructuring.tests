@@ -19,7 +19,9 @@ fn interrupt(volume: TestVolume, change: Change) -> Shape {
 // to this many events. The first two gears have a block each. A journal block holds 88 events.
 fn with_journal(block_count: u32, gears: Int, event_count: Int) -> TestVolume {
   var volume = new_volume(block_count)
-  volume.save("axle", "", noon)
+
+  // Its lifetime will be zero, so only this puts it last to thin.
+  volume.save("axle", "", noon + 1h)
   for i in 0..gears {
     apply(edit volume, :save("gear", ["a", "b", ""][min(i, 2)], noon))
   }

@@ -1,0 +1,18 @@
+import ./content
+
+test "an entry reads back" (entry: Entry) { expect Entry.decode(entry.bytes()) == entry }
+
+test "bytes that no entry has are refused" (record: Record) {
+  expect Entry.decode(record.bytes().list() + List.filled(each(1, 7, 8, 9), u8(0x7f))) is none
+}
+
+test "a clock that went backward gives a lifetime of zero" {
+  record = Record { file: 0, number: 1, saved_at: Moment.epoch(), content: content.empty }
+  next = Record {
+    ..record,
+    saved_at: record.saved_at - 1h,
+    content: Content { ..content.empty, size: 1 },
+  }
+
+  expect Newest { record, run_started_at: record.saved_at }.replaced_by(next).lifetime == 0s
+}
