@@ -1,6 +1,9 @@
 // Saves that change nothing.
 
-import ./helpers { TestVolume, drawing, legacy_volume, new_volume, numbers, remounted }
+import versionfs { SimulatedDisk, Volume }
+import ./helpers {
+  TestVolume, drawing, legacy_volume, new_volume, numbers, remounted, shape_of, with_damage,
+}
 
 fn at(seconds: Int) -> Moment { Moment.from_seconds(seconds) }
 
@@ -74,6 +77,81 @@ test "on an earlier release's disk, lifetimes stay, and the newest version start
   expect lifetimes(edit volume) == [60, 0, 540, none]
   for number in 1..=3 { expect volume.read("gear", number) == same.bytes }
   expect volume.read("gear", 4) == changed.bytes
+}
+
+test "a run carries on after all of its earlier versions are thinned" {
+  var volume = new_volume(12)
+  save_all(edit volume, [("A", 0), ("A", 60), ("A", 120)], false)
+  expect volume.save("axle", drawing("ab"), at(130)).thinned.size == 2
+  volume.delete("axle")
+
+  volume = remounted(volume)
+  volume.save("gear", "B", at(500))
+  expect numbers(edit volume, "gear") == [3, 4] and lifetimes(edit volume) == [500, none]
+}
+
+test "a run carries on through a power cut at any step of an autosave" {
+  var volume = new_volume(64)
+  for i in 0..each(1, 2) { volume.save("gear", "A", at(60 * i)) }
+
+  var disk: SimulatedDisk = volume.unmount()
+  disk.cut_power_after(each(1..=7), u64(each(0..8)))
+  volume = Volume.mount(disk)
+  expect volume.save("gear", "A", at(120)) fails :device_failed(_)
+  disk = volume.unmount()
+  disk.restore_power()
+
+  volume = Volume.mount(disk)
+  last = volume.save("gear", "B", at(500)).number - 1
+  expect lifetimes(edit volume) == List.filled(last - 1, some(0)) + [500, none]
+}
+
+test "the same bytes count as a change if the newest version is damaged" {
+  var volume = new_volume(64)
+  same = "A".repeat(5000)
+  save_all(edit volume, [(same, 0), (same, 60)], false)
+  volume = with_damage(volume, each(2, 3, 4))  // These are its data and its index.
+
+  save_all(edit volume, [(same, 100), (same, 110), ("B", 130)], each(false, true))
+  expect lifetimes(edit volume) == [0, 100, 0, 30, none]
+  expect volume.read("gear", 3) == same.bytes
+}
+
+test "on a full disk, an autosave thins nothing, and its run can be pinned and deleted" {
+  var volume = new_volume(10)
+  save_all(edit volume, [("A", 0), ("B", 100), ("C", 200)], false)
+  expect volume.free_blocks() == 0
+  expect volume.save("gear", "C", at(300)).thinned.is_empty()
+  volume.pin("gear", 4)
+  volume.unpin("gear", 4)
+  expect volume.delete("gear") succeeds
+}
+
+test "an autosave that splits the directory needs just the blocks that the split takes" {
+  // These names fill the root, which needs a sibling and a parent, and one more block held back.
+  names = ["a", "b", "c", "d"].map(letter => letter.repeat(983))
+  spare = each(2, 3)
+  var volume = new_volume(u32(7 + spare))
+  for name in names { volume.save(name, "", at(0)) }
+  volume.save(names[0], "", at(0))
+  expect volume.free_blocks() == spare and shape_of(volume).directory_height == 1
+
+  volume.pin(names[0], 1)
+  if spare == 2 {
+    expect volume.save(names[1], "", at(60)) fails :full
+  } else {
+    expect volume.save(names[1], "", at(60)).thinned.is_empty()
+    expect volume.free_blocks() == 0 and shape_of(volume).directory_height == 2
+  }
+}
+
+test "mounting and reading the newest version takes four reads during a run" {
+  var volume = new_volume(64)
+  for i in 0..200 { volume.save("gear", "A", at(60 * i)) }
+
+  var cold = remounted(volume)
+  expect cold.read("gear") == "A".bytes
+  expect cold.device.reads - volume.device.reads == 4
 }
 
 // What can happen while a drawing stands. An autosave's clock may say anything.

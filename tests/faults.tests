@@ -20,6 +20,8 @@ const workload: List<Change> = [
   :save("gear", "klmnop", noon + 8m),
   :delete("axle"),
   :save("axle", "z", noon + 10m),
+  :save("gear", "klmnop", noon + 11m),
+  :save("gear", "klmnoq", noon + 12m),
 ]
 
 fn disk_before(position: Int) -> SimulatedDisk {

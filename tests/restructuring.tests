@@ -75,3 +75,11 @@ test "a save can be interrupted while a deleted name's return splits the directo
   expect shape_of(volume).directory_height == 1
   expect interrupt(volume, :save(long_name(0), "x", noon)).directory_height == 2
 }
+
+test "an autosave can be interrupted while the start of its run splits the directory" {
+  var volume = new_volume(10)
+  for position in 0..4 { volume.save(position.zero_pad(983), "", noon) }
+
+  expect shape_of(volume).directory_height == 1
+  expect interrupt(volume, :save("0".repeat(983), "", noon + 1m)).directory_height == 2
+}

@@ -1,5 +1,6 @@
 // Carries on from a disk that an earlier release wrote, so that old and new blocks mix.
 
+import ../layout/blocks
 import ./helpers { drawing, legacy_volume, remounted, with_damage }
 
 test "an old index can read well again after its blocks were rewritten with the same bytes" {
@@ -22,4 +23,20 @@ test "an old index can read well again after its blocks were rewritten with the 
 
   for each_name in volume.names() { volume.delete(each_name) }
   expect volume.free_blocks() == 64 - 4
+}
+
+test "a save on an old disk gives every block that it writes the new checksum" {
+  var volume = legacy_volume()
+  before = copy volume.device.image
+  expect volume.save("gear", drawing("ABA"), Moment.from_seconds(120)).new_blocks == 2
+
+  // The pointers to those blocks are in the superblock, the directory and the index.
+  image = volume.device.image
+  written =
+    List.filled_by(62, i => 2 + i).filter(at => image.chunk(at, 4096) != before.chunk(at, 4096))
+  expect written.size == 4
+  for address in written {
+    checksum = blocks.checksum(image.chunk(address, 4096))
+    expect image.contains(concat([u32(address).le_bytes(), checksum.le_bytes()]))
+  }
 }
