@@ -1,10 +1,15 @@
 // Guards the disk format. golden/VERSNFS1.disk.gz is what `write_sample` left on a disk in the
-// format's first release. People have disks like it, so never write it again to make a test pass.
+// format's first release. People have disks like those in golden/, so never write one again to make
+// a test pass.
 
 import versionfs { SimulatedDisk, Version, Volume, block_size }
 import ./helpers { drawing, remounted, stored_volume }
 
 const first_sample: [u8] = embed "golden/VERSNFS1.disk.gz"
+
+// The first VERSNFS2 release saved `drawing("ABA")` as "gear" on a `legacy_volume`, at 120 s and at
+// 180 s. So it has both kinds of checksum, and a run that's still going.
+const second_sample: [u8] = embed "golden/VERSNFS2.disk.gz"
 
 const start = Moment.from_ms(-1_234_567)  // This is before 1970, so it's stored as negative.
 
@@ -104,4 +109,18 @@ test "either copy of that disk's superblock is enough, and it remembers the disk
 
   var volume = Volume.mount(disk)
   expect volume.read("gear") == "3 teeth".bytes
+}
+
+test "a disk from the second format's first release reads as it was saved, and its run goes on" {
+  var volume = stored_volume(second_sample)
+  volume.save("gear", "", Moment.from_seconds(600))
+  for i, (letters, seconds, lifetime) in [
+    ("AAA", 0, 60s),
+    ("AAA", 60, 60s),
+    ("ABA", 120, 0s),
+    ("ABA", 180, 480s),
+  ] {
+    saved_at = Moment.from_seconds(seconds)
+    expect_version(edit volume, "gear", i + 1, drawing(letters), saved_at, lifetime)
+  }
 }
