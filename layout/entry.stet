@@ -115,3 +115,14 @@ pub fn Entry.decode(bytes: [u8]) -> Entry? {
   run_started_at = try Moment.checked_from_micros(try bytes.le_i64(record_size))
   :live(Newest { record, run_started_at })
 }
+
+// Saving unchanged bytes never shortens the time that they're credited with, whatever the clock
+// says at that save.
+pub proof fn autosave_costs_nothing(newest: Newest, autosaved_at: Moment, change: Record) {
+  require change.content != newest.record.content
+
+  claim Entry.live(newest)
+      .successor(autosaved_at, newest.record.content)
+      .replaced_by(change).lifetime
+    == newest.replaced_by(change).lifetime
+}
