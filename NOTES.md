@@ -1,19 +1,7 @@
 # Notes
 
 ## Open questions
-- **Should a damaged index stop changes?** We say no. But the blocks under it are then reused, so
-  its version is lost even if it's pinned and the damage passes.
-- **Does a version's lifetime grow when its successor is thinned?** We say no. It's the time from
-  its save to the next save under that name, and is fixed from then on. Otherwise a hasty save
-  would come to look like a landmark just by outlasting its neighbors.
-- **What if the clock goes backward?** The save is accepted, and the version that it replaces gets
-  a lifetime of zero, so a landmark can be thinned early unless it's pinned. Refusing the save
-  seemed worse: one date far in the future would lock the file.
-- **Is thinning per file or per disk?** Per disk, so saving one file can thin another's history.
-- **May a save thin the version that it replaces?** No, since that's the newest until the save is
-  done. So a save's changed blocks have to fit beside it.
-- **Can a file be deleted?** SPEC.md doesn't say. We allow it unless a version is pinned, since a
-  disk full of newest versions could otherwise never be cleared.
+None.
 
 ## Rules that must always hold
 1. Every version that survives reads back exactly as I saved it. If the disk has damaged it, I get
@@ -29,13 +17,21 @@
 9. Saving unchanged bytes never shortens the time that they're credited with having stood.
 
 ## Other rules
+- A lifetime is fixed once it's given, and doesn't grow when the next version is thinned.
+- A save is accepted even if the clock has gone backward. A lifetime that would be negative is zero,
+  so a landmark can then be thinned early unless it's pinned.
+- Thinning is per disk, so saving one file can thin another's history.
+- A save never thins the version that it replaces, so its changed blocks have to fit beside that.
+- A file can be deleted unless one of its versions is pinned.
+- A damaged index doesn't stop changes. The blocks under it are reused, so its version is then lost,
+  even if it's pinned.
 - Of versions with equal lifetimes, the earliest saved is thinned first, by its own time and not its
   run's. After that it's the one whose name was first used, and then the lowest number.
 - A block is shared only if the predecessor has the same bytes at the same offset. So inserting
   bytes rewrites the rest of the file.
 - A version is thinned in its turn even if its neighbors share all of its blocks.
 - Saving a new or deleted name needs a few free blocks beyond its data (the directory's height plus
-  two), in case the directory splits. Thinning makes that room even if no split follows.
+  two), in case the directory splits. It may thin to make that room even if no split follows.
 - The first unchanged save of a run makes the name's entry 8 bytes longer. In the rare case that
   this splits the directory, the save needs just the blocks that the split takes, and can thin or be
   `:full` for them.
