@@ -76,6 +76,10 @@ fn deep_file() {
     verify(volume.save("plant", bytes, Moment.epoch()).new_blocks == 4)
   })
 
+  timed("save it unchanged", 1, _ => {
+    verify(volume.save("plant", bytes, Moment.epoch() + 1m).new_blocks == 0)
+  })
+
   timed("read 1 MiB of it", bytes.size.ceil_div(1 << 20), i => {
     verify(volume.read_range("plant", 2, i << 20, 1 << 20) == bytes.chunk_up_to(i, 1 << 20))
   })
