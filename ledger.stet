@@ -44,6 +44,15 @@ pub type Ledger {
     if succeeds { @keeps_pins_of(old self) }
   }
 
+  // Only a save can start a run, so a pin doesn't.
+  claim every pub method except [save] {
+    every name: Text {
+      if @catalog.get(name) is some(:live(newest)) {
+        newest.run_started_at == (old @catalog).get(name)?.newest()?.run_started_at
+      }
+    }
+  }
+
 // A surviving version, whether or not it's the newest.
 pub spec fn Ledger.record(self, name: Str, number: Int) -> Record? {
   known = try @catalog.get(name)
