@@ -68,7 +68,7 @@ version and the unchanged saves after it make a *run*.
 | Part | In layout/ | Blocks |
 |-|-|-|
 | A superblock, which commits each change | superblock.stet | 2, as it's mirrored |
-| A B+ tree from each name to its newest version | directory.stet | 1 for the first 80 or so short names, with 1 more held back for each level |
+| A B+ tree from each name to its newest version | directory.stet | 1 for the first 70 or 80 short names, with 1 more held back for each level |
 | A journal of the older versions | journal.stet | 3 for every 88 versions, counting what's held back to compact it |
 | A tree of each version's bytes | content.stet | Its changed blocks, and an index block for each group of 512 that has one. A one-block file has no index |
 
@@ -118,8 +118,12 @@ Numbers
 
 Thinning
 - A save keeps every other name's newest version, and the version that it replaces.
-- The version that it replaces gets the time between the two saves as its lifetime, or zero if the
-  clock went backward.
+- If a save has the same size and blocks as the version that it replaces, that version gets a
+  lifetime of zero, and the run keeps its start. Otherwise it gets the time since its run's start,
+  or zero if that's negative, and a new run starts. **That a save has the same blocks just when its
+  bytes are unchanged, and can be compared, is only tested.**
+- Such a save makes no difference to the lifetime that the run ends up with, whatever its time.
+  Thinning, pins and other names' saves and deletes never move a run's start.
 - Of the versions older than that, in any file, a save leaves each as it was or removes it. It
   removes only unpinned ones, shortest-lived first, with ties as in NOTES.md.
 - Thinning stops choosing versions once it reckons that there's room, and doesn't give up while it
@@ -168,6 +172,8 @@ The prover can't follow calls through `Device`, so their number and order are al
 | One garbled read makes no difference to any of those changes | The same two files |
 | Damage to an index spoils only the versions that use it, even if it comes while mounted, or later passes | tests/damage.tests, tests/faults.tests |
 | Either copy of the superblock is enough once a call has returned, even after a power cut | layout/superblock.tests, tests/faults.tests |
-| A disk that the first release wrote still reads as it was saved, and can be saved to | tests/format.tests |
+| A lost write is noticed in files that checksum their own pages, sectors or records, in any of 13 ways | tests/lost_writes.tests |
+| Runs get their lifetimes across remounts, power cuts, thinning and damage, and an autosave only makes room for a split of the directory that does come | tests/autosave.tests, tests/model.tests |
+| A stored disk of each format still reads as it was saved, and can be saved to. Old and new blocks mix, even after damage | tests/format.tests, tests/upgrading.tests, tests/damage.tests |
 
 Run them all with `stet test --thorough --scripts`, which needs about 2 GB of memory.

@@ -27,7 +27,8 @@ devices that misbehave: damage that passes, damage while mounted, and damage aft
 
 ### For the owner to decide
 
-I tried each of these. They do what the code means to, but could hurt a user.
+I tried each of these. They do what the code means to, but could hurt a user. (The owner has since
+had the first two fixed, and accepted the rest.)
 
 - **A lost write can give wrong bytes, if a file's pages end in their own CRC-32C.** All such pages
   have the same checksum. With a device that dropped one write, a read returned a deleted file's
