@@ -8,20 +8,26 @@ None.
    an error and not the wrong bytes. That goes for a lost write too, whatever my files contain.
 2. Version numbers under a name only rise, and are never reused.
 3. Thinning never takes my newest version, or one that I pinned.
-4. Thinning takes the shortest-lived eligible version first, and stops once my save fits. A save
-   that can't fit costs me no history.
-5. Opening my newest version takes the same few reads, however long the history grows.
+4. Thinning takes the shortest-lived eligible version first, and stops once my save or restore
+   fits. One that can't fit costs me no history. A restore's source isn't eligible for that restore.
+5. Opening my newest version takes the same few reads, however long the history grows, and however
+   many restores lie behind it.
 6. A save stores only the blocks that I changed.
-7. A power cut never undoes a call that had returned, and never leaves half a version.
+7. A power cut never undoes a call that had returned, and never leaves half a version, or a restored
+   one without its origin.
 8. A disk that an earlier release wrote still reads as I saved it.
 9. Saving unchanged bytes never shortens the time that they're credited with having stood.
+10. A restored version reads back exactly as its source did, whatever is later saved, thinned or
+    deleted, for as long as it survives.
+11. A restore never stores my data a second time, and never costs me its source.
 
 ## Other rules
 - A lifetime is fixed once it's given, and doesn't grow when the next version is thinned.
 - A save is accepted even if the clock has gone backward. A lifetime that would be negative is zero,
   so a landmark can then be thinned early unless it's pinned.
 - Thinning is per disk, so saving one file can thin another's history.
-- A save never thins the version that it replaces, so its changed blocks have to fit beside that.
+- A save or a restore never thins the version that it replaces, so what it adds has to fit beside
+  that.
 - A file can be deleted unless one of its versions is pinned.
 - A damaged index doesn't stop changes. The blocks under it are reused, so its version is then lost,
   even if it's pinned.
@@ -30,14 +36,19 @@ None.
 - A block is shared only if the predecessor has the same bytes at the same offset. So inserting
   bytes rewrites the rest of the file.
 - A version is thinned in its turn even if its neighbors share all of its blocks.
-- Saving a new or deleted name needs a few free blocks beyond its data (the directory's height plus
-  two), in case the directory splits. It may thin to make that room even if no split follows.
-- The first unchanged save of a run makes the name's entry 8 bytes longer. In the rare case that
-  this splits the directory, the save needs just the blocks that the split takes, and can thin or be
-  `:full` for them.
+- Saving or restoring to a new or deleted name needs a few free blocks beyond its data (the
+  directory's height plus two), in case the directory splits. It may thin to make that room even if
+  no split follows.
+- The first unchanged save of a run makes the name's entry 8 bytes longer, and an origin makes it 12
+  longer. In the rare case that this splits the directory, the save or restore needs just the blocks
+  that the split takes, and can thin or be `:full` for them.
+- A restored version's origin is always its own source, even if the restore is an unchanged save, or
+  the source has an origin itself. So restoring the newest version over itself replaces its origin.
 - Pinning, unpinning and deleting work on a full disk, and never thin.
-- If an index is damaged after the history has loaded, the first save or delete that would remove
-  its version fails with `:damaged`, and changes nothing. Trying again works.
+- If an index is damaged after the history has loaded, the first save, restore or delete that would
+  remove its version fails with `:damaged`, and changes nothing. Trying again works.
+- If an index was damaged when the history loaded, and has read well since, the first restore from
+  its version fails with `:damaged`, and changes nothing. Trying again works if it's all still sound.
 - If a damaged index reads well again, it gets back its blocks only if they're all still sound.
   Loading the history may have to read all data to find that out. If they had been held back,
   `free_blocks` is negative until a save or a delete makes room, and any change may be `:full`.
