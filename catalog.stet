@@ -1,10 +1,9 @@
 // What the directory holds for each name, kept in memory while the ledger is loaded. Version
 // numbers are given out from here, so that the rule about them doesn't rest on the device.
 
-import ./history { VersionId }
 import ./layout/content { Content }
 import ./layout/entry { Entry, Newest }
-import ./layout/record { Record }
+import ./layout/record { Record, VersionId }
 
 data File { name: Text, entry: Entry }
 

@@ -2,10 +2,7 @@
 // newest version is in the directory and never here, which keeps it out of thinning's reach.
 
 import sorted { SortedMap }
-import ./layout/record { Record }
-
-// A file, and a version number under it.
-pub type VersionId = (u32, Int)
+import ./layout/record { Record, VersionId }
 
 pub data Superseded { record: Record, lifetime: Duration }
 

@@ -6,13 +6,13 @@
 
 import ./catalog { Catalog }
 import ./disk/device { Device }
-import ./history { Event, History, Superseded, VersionId }
+import ./history { Event, History, Superseded }
 import ./layout/blocks { Pointer }
 import ./layout/content { Content, Draft }
 import ./layout/directory { Directory, max_name_size }
 import ./layout/entry { Entry, Newest }
 import ./layout/journal
-import ./layout/record { Record }
+import ./layout/record { Record, VersionId }
 import ./layout/space { Space }
 import ./layout/superblock { Superblock }
 import ./problem { Problem }

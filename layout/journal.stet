@@ -9,22 +9,22 @@ import ./blocks { Pointer, nowhere, pointer_size }
 import ./record { Record, record_size }
 import ./space { Space }
 
-// An event is a tag, and then a record and a lifetime, or else an id.
+// An event takes a slot. It's a tag, and then a record and a lifetime, or else an id.
 const put_tag: u8 = 1
 const remove_tag: u8 = 2
 const lifetime_offset = 1 + record_size
-const event_size = lifetime_offset + 8
-const events_per_block = (block_size - pointer_size) / event_size
+const slot_size = lifetime_offset + 8
+const slots_per_block = (block_size - pointer_size) / slot_size
 
-pub data Journal { last: Pointer = nowhere, event_count: Size = 0 }
+pub data Journal { last: Pointer = nowhere, slot_count: Size = 0 }
 
-fn blocks_for(event_count: Size) -> Int { event_count.ceil_div(events_per_block) }
+fn blocks_for(slot_count: Size) -> Int { slot_count.ceil_div(slots_per_block) }
 
-pub fn Journal.block_count(self) -> Int { blocks_for(@event_count) }
+pub fn Journal.block_count(self) -> Int { blocks_for(@slot_count) }
 
-// The most blocks that the journal of this many versions needs at once. It may grow to twice its
-// least size, and its replacement is written before it's freed.
-pub fn allowance(version_count: Size) -> Int { 3 * blocks_for(version_count) }
+// The most blocks that the journal needs at once, if its versions take this many slots. It may grow
+// to twice its least size, and its replacement is written before it's freed.
+pub fn allowance(live_slots: Size) -> Int { 3 * blocks_for(live_slots) }
 
 // Returns the pointers to the journal's blocks, oldest first.
 pub fn Journal.chain(self, edit device: any Device) -> List<Pointer> {
@@ -41,8 +41,8 @@ pub fn Journal.replay(self, edit device: any Device) -> History {
   var history = History.new()
   for position, pointer in @chain(edit device) {
     block = blocks.read(edit device, pointer)
-    for slot in 0..min(events_per_block, @event_count - position * events_per_block) {
-      bytes = block[pointer_size..].chunk(slot, event_size)
+    for slot in 0..min(slots_per_block, @slot_count - position * slots_per_block) {
+      bytes = block[pointer_size..].chunk(slot, slot_size)
       history.apply(decode(bytes) else fail Problem.damaged(pointer.address))
     }
   }
@@ -70,21 +70,22 @@ pub fn Journal.record(
   Journal {}.append(edit device, edit space, history.all().map(version => Event.put(version)))
 }
 
-// How many blocks `record` writes for this many events, if they leave this many versions.
-pub fn Journal.blocks_to_record(self, event_count: Size, version_count: Size) -> Int {
-  if event_count == 0 { return 0 }
-  if not @can_append(event_count, version_count) { return blocks_for(version_count) }
-  blocks_for(@event_count % events_per_block + event_count)
+// How many blocks `record` writes for events that take `new_slots`, if the versions that they leave
+// take `live_slots`.
+pub fn Journal.blocks_to_record(self, new_slots: Size, live_slots: Size) -> Int {
+  if new_slots == 0 { return 0 }
+  if not @can_append(new_slots, live_slots) { return blocks_for(live_slots) }
+  blocks_for(@slot_count % slots_per_block + new_slots)
 }
 
-fn Journal.can_append(self, event_count: Size, version_count: Size) -> Bool {
-  blocks_for(@event_count + event_count) <= 2 * blocks_for(version_count)
+fn Journal.can_append(self, new_slots: Size, live_slots: Size) -> Bool {
+  blocks_for(@slot_count + new_slots) <= 2 * blocks_for(live_slots)
 }
 
 fn Journal.append(self, edit device: any Device, edit space: Space, events: [Event]) -> Journal {
   var last = @last, done = 0
   while done < events.size {
-    first_slot = (@event_count + done) % events_per_block
+    first_slot = (@slot_count + done) % slots_per_block
     var block = blocks.blank()
     if first_slot == 0 {
       last.store(edit block, 0)
@@ -94,22 +95,22 @@ fn Journal.append(self, edit device: any Device, edit space: Space, events: [Eve
       space.release(last.address)
     }
 
-    count = min(events_per_block - first_slot, events.size - done)
+    count = min(slots_per_block - first_slot, events.size - done)
     for i in 0..count {
-      block[pointer_size..].chunk(first_slot + i, event_size).copy_from(encode(events[done + i]))
+      block[pointer_size..].chunk(first_slot + i, slot_size).copy_from(encode(events[done + i]))
     }
 
     last = space.store(edit device, block)
     done += count
   }
 
-  Journal { last, event_count: @event_count + events.size }
+  Journal { last, slot_count: @slot_count + events.size }
 }
 
-fn encode(event: Event) -> [u8; event_size] {
+fn encode(event: Event) -> [u8; slot_size] {
   claim decode(result) == event
 
-  var bytes = [u8(0); event_size]
+  var bytes = [u8(0); slot_size]
   match event {
     :put(version) => {
       bytes[0] = put_tag
@@ -127,7 +128,7 @@ fn encode(event: Event) -> [u8; event_size] {
 }
 
 fn decode(bytes: [u8]) -> Event? {
-  require bytes.size == event_size
+  require bytes.size == slot_size
 
   if bytes[0] == remove_tag { return :remove((bytes.load_le32(1), try bytes.le_i64(5))) }
   if bytes[0] != put_tag { return none }

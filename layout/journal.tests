@@ -39,13 +39,13 @@ test "a journal replays to its history, within its allowance" (batches: Batches)
 }
 
 test "a journal is rewritten when its blocks are exactly full, and when it empties" {
-  count = u8(events_per_block + each(-1, 0, 1))
+  count = u8(slots_per_block + each(-1, 0, 1))
   put = Batch { is_put: true, first: 0, count }
   record_and_replay([put, put, Batch { ..put, count: 1 }, put, put, Batch { ..put, is_put: false }])
 }
 
 test "an unknown event counts as damage" {
   var disk = SimulatedDisk.new(3), space = Space.new(3)
-  journal = Journal { last: space.store(edit disk, blocks.blank()), event_count: 1 }
+  journal = Journal { last: space.store(edit disk, blocks.blank()), slot_count: 1 }
   expect journal.replay(edit disk) fails :damaged(2)
 }

@@ -7,6 +7,9 @@ pub const record_size = 37
 
 pub type Number = Int where it >= 1
 
+// A file, and a version number under it.
+pub type VersionId = (u32, Int)
+
 pub data Record {
   file: u32,  // Stands for the name. Names are numbered from 0 as they're first used.
   number: Number,

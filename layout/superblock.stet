@@ -92,7 +92,7 @@ fn Superblock.encode(self) -> List<u8> {
   @directory.root.store(edit block, 16)
   block.store_le64(24, u64(@directory.height))
   @journal.last.store(edit block, 32)
-  block.store_le64(40, u64(@journal.event_count))
+  block.store_le64(40, u64(@journal.slot_count))
   block.store_le32(48, @block_count)
   block.store_le32(checksum_offset, blocks.checksum(block[..checksum_offset]))
   block
@@ -109,10 +109,10 @@ fn decode(block: [u8], address: u32) -> Superblock? {
   if not is_sound(block) { return none }
 
   height = try Height.of(try block.le_i64(24))
-  event_count = try Size.of(try block.le_i64(40))
+  slot_count = try Size.of(try block.le_i64(40))
   Superblock {
     directory: Directory { root: Pointer.load(block, 16), height },
-    journal: Journal { last: Pointer.load(block, 32), event_count },
+    journal: Journal { last: Pointer.load(block, 32), slot_count },
     sequence: block.load_le64(8),
     block_count: block.load_le32(48),
     sound_copy: address,

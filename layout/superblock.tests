@@ -1,8 +1,8 @@
 import ../disk/simulated { SimulatedDisk }
 
-// These tests tell commits apart by their journal's count of events.
-fn commit_count(edit disk: SimulatedDisk, event_count: Size) {
-  _ = load(edit disk).commit(edit disk, Directory {}, Journal { event_count })
+// These tests tell commits apart by their journal's count of slots.
+fn commit_count(edit disk: SimulatedDisk, slot_count: Size) {
+  _ = load(edit disk).commit(edit disk, Directory {}, Journal { slot_count })
 }
 
 fn formatted() -> SimulatedDisk {
@@ -31,12 +31,12 @@ test "a second power cut can't undo what survived the first" {
     disk.cut_power_after(first_steps, u64(seed / 16))
     expect commit_count(edit disk, 1) fails :device_failed(_)
     disk.restore_power()
-    survivor = load(edit disk).journal.event_count
+    survivor = load(edit disk).journal.slot_count
 
     disk.cut_power_after(second_steps, u64(seed % 16))
     expect commit_count(edit disk, 2) fails :device_failed(_)
     disk.restore_power()
-    expect [survivor, 2].has(load(edit disk).journal.event_count)
+    expect [survivor, 2].has(load(edit disk).journal.slot_count)
   }
 }
 
@@ -50,7 +50,7 @@ test "both copies are durable by the time a commit returns" {
     disk.restore_power()
 
     disk.damage(u32(seed % 2))
-    expect load(edit disk).journal.event_count == 1
+    expect load(edit disk).journal.slot_count == 1
   }
 }
 
@@ -59,7 +59,7 @@ test "the later copy wins if the other missed a write" {
   stale = copy disk.image[..block_size]
   commit_count(edit disk, 1)
   disk.write_block(each(0, 1), stale)
-  expect load(edit disk).journal.event_count == 1
+  expect load(edit disk).journal.slot_count == 1
 }
 
 // tests/format.tests can't see the sequence, since its disk's copies agree.

@@ -41,13 +41,13 @@ pub fn numbers(edit volume: TestVolume, name: Str) -> List<Int> {
 }
 
 // What the package's users can't see of a disk.
-pub data Shape { journal_events: Int, directory_blocks: Int, directory_height: Int }
+pub data Shape { journal_slots: Int, directory_blocks: Int, directory_height: Int }
 
 pub fn shape_of(volume: TestVolume) -> Shape {
   var disk: SimulatedDisk = copy volume.device
   current = superblock.load(edit disk)
   Shape {
-    journal_events: current.journal.event_count,
+    journal_slots: current.journal.slot_count,
     directory_blocks: current.directory.each(edit disk, Entry.decode, (_, _) => {}).size,
     directory_height: current.directory.height,
   }

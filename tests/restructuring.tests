@@ -28,7 +28,7 @@ fn with_journal(block_count: u32, gears: Int, event_count: Int) -> TestVolume {
 
   volume.save("axle", "", noon + 1h)
   for _ in gears..event_count { volume.unpin("gear", 1) }
-  expect shape_of(volume).journal_events == event_count and volume.free_blocks() == 0
+  expect shape_of(volume).journal_slots == event_count and volume.free_blocks() == 0
   volume
 }
 
@@ -36,15 +36,15 @@ test "a pin, a save or a delete can be interrupted while it rewrites the journal
   (change, versions_left) =
     each((Change.pin("gear", 2), 3), (Change.save("gear", "", noon), 4), (Change.delete("axle"), 2))
 
-  expect interrupt(with_journal(9, 3, 176), change).journal_events == versions_left
+  expect interrupt(with_journal(9, 3, 176), change).journal_slots == versions_left
 }
 
 test "a save that thins can be interrupted while either of its commits rewrites the journal" {
-  expect interrupt(with_journal(9, 3, each(175, 176)), :save("gear", "c", noon)).journal_events == 3
+  expect interrupt(with_journal(9, 3, each(175, 176)), :save("gear", "c", noon)).journal_slots == 3
 }
 
 test "a rewrite can be interrupted when the new journal has several blocks" {
-  expect interrupt(with_journal(12, 90, 352), :pin("gear", 2)).journal_events == 90
+  expect interrupt(with_journal(12, 90, 352), :pin("gear", 2)).journal_slots == 90
 }
 
 // Only three names of this size fit in a leaf.
