@@ -6,7 +6,7 @@ import ./layout/record { Record, VersionId }
 
 pub data Superseded { record: Record, lifetime: Duration }
 
-pub fn Superseded.id(self) -> VersionId { (@record.file, @record.number) }
+pub fn Superseded.id(self) -> VersionId { @record.id() }
 
 // Thinning takes the least rank first: the shortest-lived, and of those the earliest saved.
 type Rank = (Duration, Moment, VersionId)
@@ -23,7 +23,17 @@ pub spec fn Event.id(self) -> VersionId {
   }
 }
 
-pub type History { versions: SortedMap<VersionId, Superseded>, queue: SortedMap<Rank, ()> }
+// How many of the journal's slots an event takes.
+pub fn Event.slots(self) -> Size {
+  if self is :put(version) { version.record.slots() } else { 1 }
+}
+
+pub type History {
+  pub readonly slots: Size = 0,  // How many of the journal's slots its versions take.
+  versions: SortedMap<VersionId, Superseded>,
+  queue: SortedMap<Rank, ()>,
+}
+  claim @slots == @versions.entries().sum(entry => entry.value.record.slots())
   claim @versions.is_valid() and @queue.is_valid()
   claim every entry in @versions.entries() { entry.key == entry.value.id() }
 
@@ -43,8 +53,6 @@ pub fn History.new() -> History {
 
   History { versions: SortedMap.new(), queue: SortedMap.new() }
 }
-
-pub fn History.count(self) -> Size { @versions.size }
 
 pub fn History.get(self, id: VersionId) -> Superseded? {
   claim if result is some(version) { version.id() == id }
@@ -93,8 +101,15 @@ pub fn History.apply(edit self, event: Event) {
     :remove(id) => @versions.remove(id)
   }
 
-  if replaced is some(version) { _ = @queue.remove(version.rank()) }
-  if event is :put(version) and not version.record.is_pinned { _ = @queue.put(version.rank(), ()) }
+  if replaced is some(version) {
+    _ = @queue.remove(version.rank())
+    @slots -= version.record.slots()
+  }
+
+  if event is :put(version) {
+    if not version.record.is_pinned { _ = @queue.put(version.rank(), ()) }
+    @slots += version.record.slots()
+  }
 }
 
 // Each version is as one of the events left it, or as it was if none of them names it.

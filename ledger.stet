@@ -129,18 +129,19 @@ fn count_references(
 
 // The blocks that saves can use. Enough are held back to rewrite the journal and one name's entry,
 // so a change that adds nothing works even on a full disk.
-pub fn Ledger.free_blocks(self) -> Int { @spare_blocks(@history.count()) }
+pub fn Ledger.free_blocks(self) -> Int { @spare_blocks(@history.slots) }
 
-// What `free_blocks` would be with the releases settled, and this many versions in the history.
-fn Ledger.spare_blocks(self, version_count: Size) -> Int {
-  journal_room = journal.allowance(version_count) - @superblock.journal.block_count()
+// What `free_blocks` would be with the releases settled, and a history that takes this many slots.
+fn Ledger.spare_blocks(self, live_slots: Size) -> Int {
+  journal_room = journal.allowance(live_slots) - @superblock.journal.block_count()
   @space.free_count + @space.freeing_count - journal_room - @superblock.directory.height
 }
 
-// Whether an entry and this many events can be written, if they leave this many versions. Blocks
-// are held back for that, but an index that reads well again after damage can reclaim some of them.
-fn Ledger.can_commit(self, event_count: Size, version_count: Size) -> Bool {
-  journal_blocks = @superblock.journal.blocks_to_record(event_count, version_count)
+// Whether an entry and `new_slots` of events can be written, if they remove versions that took
+// `freed_slots`. Blocks are held back for that, but an index that reads well again after damage can
+// reclaim some of them.
+fn Ledger.can_commit(self, new_slots: Size, freed_slots: Size = 0) -> Bool {
+  journal_blocks = @superblock.journal.blocks_to_record(new_slots, @history.slots - freed_slots)
   @space.free_count >= @superblock.directory.height + journal_blocks
 }
 
@@ -159,7 +160,11 @@ pub fn Ledger.save(
   predecessor = @newest(edit device, name)
   draft = Draft.new(edit device, @space, bytes, predecessor?.record.content else content.empty)
   entry_blocks = @room_for_entry(edit device, name, draft, now)
-  need = Need { blocks: draft.new_blocks() + entry_blocks, versions: Int(predecessor is not none) }
+  need = Need {
+    blocks: draft.new_blocks() + entry_blocks,
+    slots: predecessor?.record.slots() else 0,
+  }
+
   thinned = @make_room(edit device, need)
 
   // allow(slow-guard): counting the draft's blocks costs far less than checksumming them did.
@@ -227,13 +232,15 @@ fn Ledger.newest(self, edit device: any Device, name: Str) -> Newest? {
   found?.newest()
 }
 
-// What a save has to find room for: some blocks, and some more versions in the journal.
-data Need { blocks: Int, versions: Size }
+// What a save has to find room for: some blocks, and some more slots in the journal.
+data Need { blocks: Int, slots: Size }
 
-// Whether there's room, now that this many versions have been released.
-fn Ledger.has_room(self, need: Need, released: Size) -> Bool {
-  @spare_blocks(@history.count() + need.versions - released) >= need.blocks
+// Whether there's room, now that versions which took this many slots have been released.
+fn Ledger.has_room(self, need: Need, freed_slots: Size) -> Bool {
+  @spare_blocks(@history.slots + need.slots - freed_slots) >= need.blocks
 }
+
+fn slots_of(versions: [Superseded]) -> Size { versions.sum(version => version.record.slots()) }
 
 // Thins the history until there's room. If no amount of thinning would do, nothing is thinned.
 fn Ledger.make_room(edit self, edit device: any Device, need: Need) -> List<Version> {
@@ -244,8 +251,8 @@ fn Ledger.make_room(edit self, edit device: any Device, need: Need) -> List<Vers
   if @has_room(need, 0) { return [] }
 
   chosen = @release_until_room(edit device, need)
-  versions_left = @history.count() - chosen.size
-  if not @has_room(need, chosen.size) or not @can_commit(chosen.size, versions_left) {
+  freed_slots = slots_of(chosen)
+  if not @has_room(need, freed_slots) or not @can_commit(chosen.size, freed_slots) {
     @space.cancel_releases()
     fail Problem.full
   }
@@ -265,18 +272,20 @@ fn Ledger.release_until_room(edit self, edit device: any Device, need: Need) -> 
   claim if succeeds { @history.starts_thinning_with(result) }
 
   // It only gives up when no eligible version is left.
-  claim if succeeds and not @has_room(need, result.size) {
+  claim if succeeds and not @has_room(need, slots_of(result)) {
     every id: VersionId {
       if @history.get(id) is some(version) { version.record.is_pinned or result.has(version) }
     }
   }
 
-  var chosen = List<Superseded>()
-  while not @has_room(need, chosen.size) and @history.next_to_thin(chosen.last()) is some(version) {
+  var chosen = List<Superseded>(), freed_slots: Size = 0
+  while not @has_room(need, freed_slots) and @history.next_to_thin(chosen.last()) is some(version) {
     // What has been chosen is always the start of the order of thinning.
     invariant @is_only_releasing_since(old self) and @history.starts_thinning_with(chosen)
+    invariant freed_slots == slots_of(chosen)
 
     @release_one(edit device, need, version, edit chosen)
+    freed_slots += version.record.slots()
   }
 
   chosen
@@ -290,7 +299,7 @@ fn Ledger.release_one(
   edit chosen: List<Superseded>,
 ) {
   // Thinning stops once the save fits.
-  proved require not @has_room(need, chosen.size)
+  proved require not @has_room(need, slots_of(chosen))
 
   claim @is_only_releasing_since(old self)
   claim if fails problem { not problem.is_refusal() }
@@ -334,12 +343,12 @@ pub fn Ledger.set_pinned(
 
   var newest = @newest(edit device, name) else fail Problem.no_such_file
   if number == newest.record.number {
-    if not @can_commit(0, @history.count()) { fail Problem.full }
+    if not @can_commit(0) { fail Problem.full }
     newest.record.is_pinned = is_pinned
     @commit_entry(edit device, name, :live(newest), [])
   } else {
     var older = @history.get((newest.record.file, number)) else fail Problem.no_such_version
-    if not @can_commit(1, @history.count()) { fail Problem.full }
+    if not @can_commit(older.record.slots()) { fail Problem.full }
     older.record.is_pinned = is_pinned
     @commit(edit device, @superblock.directory, [:put(older)])
   }
@@ -360,7 +369,7 @@ pub fn Ledger.delete(edit self, edit device: any Device, name: Str) {
   older = @history.of_file(newest.file)
   records = older.map(version => version.record) + [newest]
   if records.any(each => each.is_pinned) { fail Problem.pinned }
-  if not @can_commit(older.size, @history.count() - older.size) { fail Problem.full }
+  if not @can_commit(older.size, slots_of(older)) { fail Problem.full }
 
   for each in records { each.content.release(edit device, edit @space) }
   events = older.map(version => Event.remove(version.id()))

@@ -6,9 +6,10 @@ import ../history { Superseded }
 import ../problem { Problem }
 import ./content { Content }
 import ./directory { Directory }
-import ./record { Number, Record, record_size }
+import ./record { Number, Record, decode_id, encode_id, id_size, record_size }
 
 const deleted_size = 12
+const run_start_size = 8
 
 // A run is a version and the unchanged saves after it. Its start is kept with its latest version,
 // since the earlier ones may be thinned.
@@ -79,7 +80,8 @@ pub fn Entry.successor(self, saved_at: Moment, content: Content) -> Newest {
 }
 
 // A run's start follows the record, unless it's the record's own time. Earlier releases never wrote
-// one, so each of their newest versions starts a run.
+// one, so each of their newest versions starts a run. Any origin comes last, and an entry's size
+// says which of the two it has.
 pub fn Entry.bytes(self) -> List<u8> {
   claim Entry.decode(result) == self
 
@@ -90,6 +92,7 @@ pub fn Entry.bytes(self) -> List<u8> {
         bytes.put_le64(u64.wrap(newest.run_started_at.micros()))
       }
 
+      if newest.record.origin is some(origin) { bytes.extend(encode_id(origin)) }
       bytes
     }
     :deleted(file, number) => {
@@ -106,12 +109,14 @@ pub fn Entry.decode(bytes: [u8]) -> Entry? {
     return :deleted(bytes.load_le32(0), try Number.of(try bytes.le_i64(4)))
   }
 
-  record = try Record.decode(bytes.first_items(record_size))
-  if bytes.size == record_size {
+  has_origin = bytes.size >= record_size + id_size
+  end = if has_origin { bytes.size - id_size } else { bytes.size }
+  record = try Record.decode(bytes.first_items(record_size), decode_id(bytes[end..]))
+  if end == record_size {
     return :live(Newest { record, run_started_at: record.saved_at })
   }
 
-  if bytes.size != record_size + 8 { return none }
+  if end != record_size + run_start_size { return none }
   run_started_at = try Moment.checked_from_micros(try bytes.le_i64(record_size))
   :live(Newest { record, run_started_at })
 }

@@ -6,12 +6,14 @@ import ../disk/device { Device, block_size }
 import ../history { Event, History, Superseded }
 import ../problem { Problem }
 import ./blocks { Pointer, nowhere, pointer_size }
-import ./record { Record, record_size }
+import ./record { Record, decode_id, encode_id, id_size, record_size }
 import ./space { Space }
 
-// An event takes a slot. It's a tag, and then a record and a lifetime, or else an id.
+// An event takes a slot. It's a tag, and then a record and a lifetime, or else an id. A version
+// with an origin has that in a second slot, which may be in the next block.
 const put_tag: u8 = 1
 const remove_tag: u8 = 2
+const put_with_origin_tag: u8 = 3
 const lifetime_offset = 1 + record_size
 const slot_size = lifetime_offset + 8
 const slots_per_block = (block_size - pointer_size) / slot_size
@@ -38,15 +40,18 @@ pub fn Journal.chain(self, edit device: any Device) -> List<Pointer> {
 }
 
 pub fn Journal.replay(self, edit device: any Device) -> History {
-  var history = History.new()
+  var history = History.new(), bytes = List<u8>()
   for position, pointer in @chain(edit device) {
     block = blocks.read(edit device, pointer)
     for slot in 0..min(slots_per_block, @slot_count - position * slots_per_block) {
-      bytes = block[pointer_size..].chunk(slot, slot_size)
+      bytes.extend(block[pointer_size..].chunk(slot, slot_size))
+      if bytes[0] == put_with_origin_tag and bytes.size == slot_size { continue }
       history.apply(decode(bytes) else fail Problem.damaged(pointer.address))
+      bytes.clear()
     }
   }
 
+  if not bytes.is_empty() { fail Problem.damaged(@last.address) }
   history
 }
 
@@ -64,7 +69,8 @@ pub fn Journal.record(
   if events.is_empty() { return self }
   for event in events { history.apply(event) }
 
-  if @can_append(events.size, history.count()) { return @append(edit device, edit space, events) }
+  new_slots = events.sum(event => event.slots())
+  if @can_append(new_slots, history.slots) { return @append(edit device, edit space, events) }
 
   for pointer in @chain(edit device) { space.release(pointer.address) }
   Journal {}.append(edit device, edit space, history.all().map(version => Event.put(version)))
@@ -83,8 +89,12 @@ fn Journal.can_append(self, new_slots: Size, live_slots: Size) -> Bool {
 }
 
 fn Journal.append(self, edit device: any Device, edit space: Space, events: [Event]) -> Journal {
+  var bytes = List<u8>()
+  for event in events { bytes.extend(encode(event)[..event.slots() * slot_size]) }
+
+  new_slots = bytes.size / slot_size
   var last = @last, done = 0
-  while done < events.size {
+  while done < new_slots {
     first_slot = (@slot_count + done) % slots_per_block
     var block = blocks.blank()
     if first_slot == 0 {
@@ -95,45 +105,49 @@ fn Journal.append(self, edit device: any Device, edit space: Space, events: [Eve
       space.release(last.address)
     }
 
-    count = min(slots_per_block - first_slot, events.size - done)
-    for i in 0..count {
-      block[pointer_size..].chunk(first_slot + i, slot_size).copy_from(encode(events[done + i]))
-    }
+    count = min(slots_per_block - first_slot, new_slots - done)
+    part = bytes[done * slot_size..(done + count) * slot_size]
+    block[pointer_size + first_slot * slot_size..][..part.size].copy_from(part)
 
     last = space.store(edit device, block)
     done += count
   }
 
-  Journal { last, slot_count: @slot_count + events.size }
+  Journal { last, slot_count: @slot_count + new_slots }
 }
 
-fn encode(event: Event) -> [u8; slot_size] {
-  claim decode(result) == event
+// Returns two slots, of which most events only need the first.
+fn encode(event: Event) -> [u8; 2 * slot_size] {
+  claim decode(result[..event.slots() * slot_size]) == event
 
-  var bytes = [u8(0); slot_size]
+  var bytes = [u8(0); 2 * slot_size]
   match event {
     :put(version) => {
       bytes[0] = put_tag
       bytes[1..lifetime_offset].copy_from(version.record.bytes())
       bytes.store_le64(lifetime_offset, u64.wrap(version.lifetime.micros()))
+      if version.record.origin is some(origin) {
+        bytes[0] = put_with_origin_tag
+        bytes[slot_size..slot_size + id_size].copy_from(encode_id(origin))
+      }
     }
-    :remove((file, number)) => {
+    :remove(id) => {
       bytes[0] = remove_tag
-      bytes.store_le32(1, file)
-      bytes.store_le64(5, u64.wrap(number))
+      bytes[1..1 + id_size].copy_from(encode_id(id))
     }
   }
 
   bytes
 }
 
+// Reads an event from just the slots that it takes.
 fn decode(bytes: [u8]) -> Event? {
-  require bytes.size == slot_size
+  require bytes.size >= slot_size
 
-  if bytes[0] == remove_tag { return :remove((bytes.load_le32(1), try bytes.le_i64(5))) }
-  if bytes[0] != put_tag { return none }
+  if bytes[0] == remove_tag { return :remove(try decode_id(bytes[1..])) }
+  if bytes[0] != put_tag and bytes[0] != put_with_origin_tag { return none }
   :put(Superseded {
-    record: try Record.decode(bytes[1..lifetime_offset]),
+    record: try Record.decode(bytes[1..lifetime_offset], decode_id(bytes[slot_size..])),
     lifetime: try Duration.checked_from_micros(try bytes.le_i64(lifetime_offset)),
   })
 }

@@ -1,31 +1,34 @@
 import ../disk/simulated { SimulatedDisk }
 import ./content
 
-// Each batch puts or removes a run of versions, which can span several blocks.
-data Batch { is_put: Bool, first: u8, count: u8 }
+// Each batch puts or removes a run of versions, which can span several blocks. With a
+// `source`, two versions in three have an origin.
+data Batch { is_put: Bool, first: u8, count: u8, source: u32? = none }
 type Batches = List<Batch> where it.size <= 16
 
 fn Batch.events(self) -> List<Event> {
   List.filled_by(@count, i => {
     number = @first + i + 1
-    record = Record { file: 7, number, saved_at: Moment.epoch(), content: content.empty }
+    origin = if i % 3 == 0 { none } else { @source.map(file => (file, i)) }
+    record = Record { file: 7, number, saved_at: Moment.epoch(), content: content.empty, origin }
     if @is_put { Event.put(Superseded { record, lifetime: 1s * i }) } else { :remove((7, number)) }
   })
 }
 
 // Records batches on a disk that has no more than the journal's allowance.
 fn record_and_replay(batches: [Batch]) {
-  var disk = SimulatedDisk.new(20), journal = Journal {}, history = History.new()
+  var disk = SimulatedDisk.new(38), journal = Journal {}, history = History.new()
   for batch in batches {
     var expected = copy history
     for event in batch.events() { expected.apply(event) }
 
-    var space = Space.new(20)
+    var space = Space.new(38)
     for pointer in journal.chain(edit disk) { space.refer(pointer) }
-    room = allowance(max(history.count(), expected.count()))
+    room = allowance(max(history.slots, expected.slots))
     while space.free_count + journal.block_count() > room { _ = space.allocate(0) }
 
-    writes = disk.writes + journal.blocks_to_record(batch.count, expected.count())
+    new_slots = batch.events().sum(event => event.slots())
+    writes = disk.writes + journal.blocks_to_record(new_slots, expected.slots)
     journal = journal.record(edit disk, edit space, edit history, batch.events())
     expect disk.writes == writes
     space.settle()
@@ -48,4 +51,17 @@ test "an unknown event counts as damage" {
   var disk = SimulatedDisk.new(3), space = Space.new(3)
   journal = Journal { last: space.store(edit disk, blocks.blank()), slot_count: 1 }
   expect journal.replay(edit disk) fails :damaged(2)
+}
+
+test "an origin can be in the block after its version" {
+  plain = Batch { is_put: true, first: 0, count: u8(slots_per_block - each(1, 2, 3)) }
+  record_and_replay([plain, Batch { is_put: true, first: 100, count: 3, source: 9 }])
+}
+
+test "a journal that ends between a version and its origin counts as damaged" {
+  var disk = SimulatedDisk.new(3), space = Space.new(3)
+  events = Batch { is_put: true, first: 0, count: 2, source: 9 }.events()
+  whole = Journal {}.append(edit disk, edit space, events)
+  expect whole.slot_count == 3
+  expect Journal { ..whole, slot_count: 2 }.replay(edit disk) fails :damaged(2)
 }

@@ -3,7 +3,9 @@
 import ./blocks { Pointer }
 import ./content { Content, FileSize }
 
+// A record's origin is stored apart from the rest, so that one with none takes no room for it.
 pub const record_size = 37
+pub const id_size = 12
 
 pub type Number = Int where it >= 1
 
@@ -16,10 +18,18 @@ pub data Record {
   saved_at: Moment,
   content: Content,
   is_pinned: Bool = false,
+  origin: VersionId? = none,  // The version that it was restored from, which may be gone.
+}
+
+pub fn Record.id(self) -> VersionId { (@file, @number) }
+
+// How many of the journal's slots it takes, once it's been replaced.
+pub fn Record.slots(self) -> Size {
+  if @origin is none { 1 } else { 2 }
 }
 
 pub fn Record.bytes(self) -> [u8; record_size] {
-  claim Record.decode(result) == self
+  claim Record.decode(result, @origin) == self
 
   var bytes = [u8(0); record_size]
   bytes.store_le32(0, @file)
@@ -31,7 +41,7 @@ pub fn Record.bytes(self) -> [u8; record_size] {
   bytes
 }
 
-pub fn Record.decode(bytes: [u8]) -> Record? {
+pub fn Record.decode(bytes: [u8], origin: VersionId?) -> Record? {
   claim never panics
 
   if bytes.size != record_size or bytes[36] > 1 { return none }
@@ -41,5 +51,18 @@ pub fn Record.decode(bytes: [u8]) -> Record? {
     saved_at: try Moment.checked_from_micros(try bytes.le_i64(12)),
     content: Content { size: try FileSize.of(try bytes.le_i64(20)), root: Pointer.load(bytes, 28) },
     is_pinned: bytes[36] == 1,
+    origin,
   }
 }
+
+pub fn encode_id(id: VersionId) -> [u8; id_size] {
+  claim decode_id(result) == id
+
+  var bytes = [u8(0); id_size]
+  bytes.store_le32(0, id.0)
+  bytes.store_le64(4, u64.wrap(id.1))
+  bytes
+}
+
+// Reads the id that these bytes start with.
+pub fn decode_id(bytes: [u8]) -> VersionId? { (try bytes.le32(0), try bytes.le_i64(4)) }
