@@ -122,11 +122,24 @@ pub spec fn History.is_after(self, earlier: History, events: [Event]) -> Bool {
   }
 }
 
-// Returns the version that thinning takes after `previous`, or the first if that's none.
-pub fn History.next_to_thin(self, previous: Superseded?) -> Superseded? {
-  claim if result is some(next) { @is_eligible(next) and next.goes_after(previous) }
+// Returns the version that thinning takes after `previous`, or the first if that's none. `spared`
+// is the source of the restore that needs the room.
+pub fn History.next_to_thin(self, previous: Superseded?, spared: VersionId?) -> Superseded? {
+  claim if result is some(next) { @is_eligible(next, spared) and next.goes_after(previous) }
 
   // It passes over no eligible version.
+  claim every id: VersionId {
+    if @get(id) is some(other) and @is_eligible(other, spared) and other.goes_after(previous) {
+      result is some(next) and (other == next or other.goes_after(next))
+    }
+  }
+
+  first = try @next_unpinned(previous)
+  if first.id() == spared { @next_unpinned(first) } else { first }
+}
+
+fn History.next_unpinned(self, previous: Superseded?) -> Superseded? {
+  claim if result is some(next) { @is_eligible(next, none) and next.goes_after(previous) }
   claim every id: VersionId {
     if @get(id) is some(other) and not other.record.is_pinned and other.goes_after(previous) {
       result is some(next) and (other == next or other.goes_after(next))
@@ -139,8 +152,8 @@ pub fn History.next_to_thin(self, previous: Superseded?) -> Superseded? {
   @get(id) else panic("the queue only ranks versions that exist")
 }
 
-pub spec fn History.is_eligible(self, version: Superseded) -> Bool {
-  @get(version.id()) == version and not version.record.is_pinned
+pub spec fn History.is_eligible(self, version: Superseded, spared: VersionId?) -> Bool {
+  @get(version.id()) == version and not version.record.is_pinned and version.id() != spared
 }
 
 // The order of thinning, as SPEC.md and NOTES.md give it.
@@ -153,24 +166,26 @@ pub spec fn Superseded.goes_after(self, previous: Superseded?) -> Bool {
 }
 
 // These are the eligible versions that go no later than the last of them.
-pub spec fn History.starts_thinning_with(self, chosen: [Superseded]) -> Bool {
+pub spec fn History.starts_thinning_with(self, chosen: [Superseded], spared: VersionId?) -> Bool {
   every version in chosen {
-    @is_eligible(version) and not version.goes_after(chosen.last())
+    @is_eligible(version, spared) and not version.goes_after(chosen.last())
   }
     and every id: VersionId {
-      if @get(id) is some(other) and not other.record.is_pinned {
+      if @get(id) is some(other) and @is_eligible(other, spared) {
         chosen.has(other) or other.goes_after(chosen.last())
       }
     }
 }
 
-// Each of the earlier versions is just as it was, or else it's gone, it wasn't pinned, and every
-// unpinned one that's left comes later in the order of thinning.
-pub spec fn History.is_thinned_from(self, earlier: History) -> Bool {
+// Each of the earlier versions is just as it was, or else it's gone, it wasn't pinned or spared,
+// and every eligible one that's left comes later in the order of thinning.
+pub spec fn History.is_thinned_from(self, earlier: History, spared: VersionId?) -> Bool {
   every id: VersionId {
     if earlier.get(id) is some(taken) and @get(id) != taken {
-      @get(id) is none and not taken.record.is_pinned and every other_id: VersionId {
-        if earlier.get(other_id) is some(kept) and @is_eligible(kept) { kept.goes_after(taken) }
+      @get(id) is none and earlier.is_eligible(taken, spared) and every other_id: VersionId {
+        if earlier.get(other_id) is some(kept) and @is_eligible(kept, spared) {
+          kept.goes_after(taken)
+        }
       }
     }
   }

@@ -12,9 +12,9 @@ fn history_of(versions: [Superseded]) -> History {
   history
 }
 
-fn History.first_thinned(self, count: Int) -> List<VersionId>? {
+fn History.first_thinned(self, count: Int, spared: VersionId? = none) -> List<VersionId>? {
   var chosen = List<Superseded>()
-  for _ in 0..count { chosen.push(try @next_to_thin(chosen.last())) }
+  for _ in 0..count { chosen.push(try @next_to_thin(chosen.last(), spared)) }
   chosen.map(each => each.id())
 }
 
@@ -39,4 +39,12 @@ test "a removed version is neither listed nor offered" {
   history.apply(:remove((1, 2)))
   expect history.of_file(1) == [version(1, 1, 2s), version(1, 3, 3s)]
   expect history.first_thinned(1) == [(1, 1)]
+}
+
+test "a spared version is passed over, wherever it comes in the order" {
+  history = history_of([version(0, 1, 1s), version(0, 2, 1m), version(0, 3, 1h)])
+  expect history.first_thinned(2, (0, 1)) == [(0, 2), (0, 3)]
+  expect history.first_thinned(2, (0, 2)) == [(0, 1), (0, 3)]
+  expect history.first_thinned(3, (0, each(1..=3))) is none
+  expect history.first_thinned(3, (1, 1)) == history.first_thinned(3)
 }

@@ -153,7 +153,7 @@ pub fn Ledger.save(
   now: Moment,
 ) -> Saved {
   claim if succeeds { @has_saved(old self, name, now, result) }
-  claim @history.is_thinned_from(old @history)
+  claim @history.is_thinned_from(old @history, none)
 
   if not 1 <= name.size <= max_name_size { fail Problem.bad_name }
 
@@ -232,8 +232,9 @@ fn Ledger.newest(self, edit device: any Device, name: Str) -> Newest? {
   found?.newest()
 }
 
-// What a save has to find room for: some blocks, and some more slots in the journal.
-data Need { blocks: Int, slots: Size }
+// What a save has to find room for: some blocks, and some more slots in the journal. It
+// mustn't come from the version that's `spared`.
+data Need { blocks: Int, slots: Size, spared: VersionId? = none }
 
 // Whether there's room, now that versions which took this many slots have been released.
 fn Ledger.has_room(self, need: Need, freed_slots: Size) -> Bool {
@@ -244,7 +245,7 @@ fn slots_of(versions: [Superseded]) -> Size { versions.sum(version => version.re
 
 // Thins the history until there's room. If no amount of thinning would do, nothing is thinned.
 fn Ledger.make_room(edit self, edit device: any Device, need: Need) -> List<Version> {
-  claim identical(@catalog, old @catalog) and @history.is_thinned_from(old @history)
+  claim identical(@catalog, old @catalog) and @history.is_thinned_from(old @history, need.spared)
   claim if fails problem and problem.is_refusal() { @is_unchanged_from(old self) }
   claim if (old self).has_room(need, 0) { succeeds and identical(self, old self) }
 
@@ -269,19 +270,23 @@ fn Ledger.make_room(edit self, edit device: any Device, need: Need) -> List<Vers
 fn Ledger.release_until_room(edit self, edit device: any Device, need: Need) -> List<Superseded> {
   claim @is_only_releasing_since(old self)
   claim if fails problem { not problem.is_refusal() }
-  claim if succeeds { @history.starts_thinning_with(result) }
+  claim if succeeds { @history.starts_thinning_with(result, need.spared) }
 
   // It only gives up when no eligible version is left.
   claim if succeeds and not @has_room(need, slots_of(result)) {
     every id: VersionId {
-      if @history.get(id) is some(version) { version.record.is_pinned or result.has(version) }
+      if @history.get(id) is some(version) {
+        version.record.is_pinned or id == need.spared or result.has(version)
+      }
     }
   }
 
   var chosen = List<Superseded>(), freed_slots: Size = 0
-  while not @has_room(need, freed_slots) and @history.next_to_thin(chosen.last()) is some(version) {
+  while not @has_room(need, freed_slots)
+      and @history.next_to_thin(chosen.last(), need.spared) is some(version) {
     // What has been chosen is always the start of the order of thinning.
-    invariant @is_only_releasing_since(old self) and @history.starts_thinning_with(chosen)
+    invariant @is_only_releasing_since(old self)
+      and @history.starts_thinning_with(chosen, need.spared)
     invariant freed_slots == slots_of(chosen)
 
     @release_one(edit device, need, version, edit chosen)

@@ -88,6 +88,56 @@ fn Subtree.read_into(self, edit device: any Device, start: Size, edit out: [u8])
   }
 }
 
+// Fails unless all of the bytes can be read. It only holds a piece of them at a time.
+pub fn Content.check_readable(self, edit device: any Device) {
+  for start in 0..@size by span(1) { _ = @read(edit device, start, min(start + span(1), @size)) }
+}
+
+// Fails if one of its index blocks has been written off. The blocks under that may read well, but
+// nothing stops them from being reused.
+pub fn Content.check_counted(self, edit device: any Device, space: Space) {
+  var pending = [self].filter_map(each => each.tree())
+  while pending.pop() is some(tree) {
+    if space.is_written_off(tree.pointer.address) { fail Problem.damaged(tree.pointer.address) }
+    if tree.level > 1 { pending.append(tree.children(edit device, space)) }
+  }
+}
+
+// Whether it has the same size and bytes as content that has passed both of those checks. As in a
+// draft, what's damaged or written off counts as different.
+pub fn Content.has_bytes_of(self, edit device: any Device, space: Space, sound: Content) -> Bool {
+  claim if succeeds and result { @size == sound.size }
+  claim if succeeds and self == sound { result }
+
+  if @size != sound.size { return false }
+  (some(own), some(other)) = (@tree(), sound.tree()) else return true
+  own.has_bytes_of(edit device, space, other)
+}
+
+fn Subtree.has_bytes_of(self, edit device: any Device, space: Space, sound: Subtree) -> Bool
+    fails Problem {
+  claim if fails problem { not problem.is_refusal() }
+  claim if succeeds and self == sound { result }
+
+  if self == sound { return true }
+
+  // The checksums can't settle it, as the same bytes can have one of each kind.
+  if @level == 0 {
+    block = blocks.read(edit device, @pointer) catch :damaged(_) { return false }
+    return block == blocks.read(edit device, sound.pointer)
+  }
+
+  own = @children_to_share(edit device, space)
+  others = sound.children(edit device, space)
+  if own.size != others.size { return false }
+  for slot, child in own {
+    // allow(may-not-terminate): each call is a level lower, and there are at most five levels.
+    if not child.has_bytes_of(edit device, space, others[slot]) { return false }
+  }
+
+  true
+}
+
 // Counts a version's use of its blocks. A damaged index block is written off, since failing here
 // would let one spoiled version stop every later save.
 pub fn Content.refer(self, edit device: any Device, edit space: Space) {

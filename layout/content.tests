@@ -137,3 +137,45 @@ test "a size that the disk can't hold is refused before memory is taken for it" 
   var rig = Rig.new(3)
   expect rig.read(Content { size: 1 << 44, root: nowhere }) fails :damaged(_)
 }
+
+test "contents are compared by their size and bytes, whichever blocks they're in" {
+  var rig = Rig.new(1600), bytes = noise(each(1, block_size, block_size + 1, full_index + 1))
+  (first, _) = rig.save(bytes)
+  predecessor = each(empty, first)
+  (twin, _) = rig.save(bytes, predecessor)
+  expect twin.has_bytes_of(edit rig.disk, rig.space, first)
+
+  match each(0, 1, 2) {
+    0 => bytes[0] ^= 1
+    1 => bytes[bytes.size - 1] ^= 1
+    else => bytes.push(0)
+  }
+
+  (changed, _) = rig.save(bytes, predecessor)
+  expect not changed.has_bytes_of(edit rig.disk, rig.space, first)
+  expect not empty.has_bytes_of(edit rig.disk, rig.space, first)
+}
+
+test "damage to any block stops a content from being readable, or the same as another" {
+  var rig = Rig.new(1100)
+  bytes = noise(full_index + 1)
+  (first, _) = rig.save(bytes)
+  (second, _) = rig.save(bytes)
+  address: u32 = each(2, 513, 514, 515, 516, 517)  // The indexes are 514, 516 and 517.
+  expect first.check_readable(edit rig.disk) succeeds
+
+  rig.disk.damage(address, block_size - 1)
+  expect first.check_readable(edit rig.disk) fails Problem.damaged(address)
+  expect not first.has_bytes_of(edit rig.disk, rig.space, second)
+}
+
+test "a content isn't counted, or the same as another, if an index at any level is written off" {
+  var rig = Rig.new(1100)
+  bytes = noise(full_index + 1)
+  (first, _) = rig.save(bytes)
+  (second, _) = rig.save(bytes)
+  rig.space.write_off(each(514, 516, 517))
+  expect first.check_counted(edit rig.disk, rig.space) fails :damaged(_)
+  expect second.check_counted(edit rig.disk, rig.space) succeeds
+  expect not first.has_bytes_of(edit rig.disk, rig.space, second)
+}
