@@ -34,15 +34,21 @@ pub fn Catalog.is_superseded(self, id: VersionId) -> Bool {
   @files.get(id.0) is some(file) and id.1 < file.entry.last_number()
 }
 
-pub fn Catalog.next_version(self, name: Str, saved_at: Moment, content: Content) -> Newest {
+pub fn Catalog.next_version(
+  self,
+  name: Str,
+  saved_at: Moment,
+  content: Content,
+  source: VersionId?,
+) -> Newest {
   claim result.record.number == @last_number(name) + 1 and @accepts(name, :live(result))
   claim result.record.saved_at == saved_at and result.record.content == content
   claim not result.record.is_pinned
 
   match @get(name) {
-    some(known) => known.successor(saved_at, content)
+    some(known) => known.successor(saved_at, content, source)
     none => {
-      record = Record { file: u32(@next_id), number: 1, saved_at, content }
+      record = Record { file: u32(@next_id), number: 1, saved_at, content, origin: source }
       Newest { record, run_started_at: saved_at }
     }
   }

@@ -44,8 +44,8 @@ pub type Ledger {
     if succeeds { @keeps_pins_of(old self) }
   }
 
-  // Only a save can start a run, so a pin doesn't.
-  claim every pub method except [save] {
+  // Only a save or a restore can start a run, so a pin doesn't.
+  claim every pub method except [save, restore] {
     every name: Text {
       if @catalog.get(name) is some(:live(newest)) {
         newest.run_started_at == (old @catalog).get(name)?.newest()?.run_started_at
@@ -152,24 +152,82 @@ pub fn Ledger.save(
   bytes: [u8],
   now: Moment,
 ) -> Saved {
-  claim if succeeds { @has_saved(old self, name, now, result) }
+  claim if succeeds { @has_saved(old self, name, now, none, result) }
   claim @history.is_thinned_from(old @history, none)
 
-  if not 1 <= name.size <= max_name_size { fail Problem.bad_name }
-
+  check_name(name)
   predecessor = @newest(edit device, name)
   draft = Draft.new(edit device, @space, bytes, predecessor?.record.content else content.empty)
-  entry_blocks = @room_for_entry(edit device, name, draft, now)
+  @add_version(edit device, name, predecessor, draft, now, none)
+}
+
+pub fn check_name(name: Str) {
+  if not 1 <= name.size <= max_name_size { fail Problem.bad_name }
+}
+
+// The caller has to have checked that the source can be read.
+pub fn Ledger.restore(
+  edit self,
+  edit device: any Device,
+  name: Str,
+  number: Int,
+  target: Str,
+  now: Moment,
+) -> Saved {
+  claim if succeeds { @has_restored(old self, name, number, target, now, result) }
+
+  newest = @newest(edit device, name)?.record else fail Problem.no_such_file
+  found = if number == newest.number {
+    some(newest)
+  } else {
+    @history.get((newest.file, number))?.record
+  }
+
+  source = found else fail Problem.no_such_version
+  check_name(target)
+  source.content.check_counted(edit device, @space)
+
+  predecessor = @newest(edit device, target)
+  var shared = source.content
+  if predecessor?.record.content is some(replaced)
+      and replaced.has_bytes_of(edit device, @space, source.content) {
+    shared = replaced
+  }
+
+  @add_version(edit device, target, predecessor, Draft.sharing(shared), now, source.id())
+}
+
+// Makes room for a draft, and commits it as a name's next version. A restore gives its `source`.
+fn Ledger.add_version(
+  edit self,
+  edit device: any Device,
+  name: Str,
+  predecessor: Newest?,
+  draft: Draft,
+  now: Moment,
+  source: VersionId?,
+) -> Saved {
+  proved require predecessor == @catalog.get(name)?.newest()
+
+  claim if succeeds { @has_saved(old self, name, now, source, result) }
+  claim @history.is_thinned_from(old @history, source)
+  claim if fails problem and problem.is_refusal() { @is_unchanged_from(old self) }
+  claim if succeeds and draft.shared_content() is some(shared) {
+    result.new_blocks == 0 and @record(name, result.number)?.content == shared
+  }
+
+  entry_blocks = @room_for_entry(edit device, name, draft, now, source)
   need = Need {
     blocks: draft.new_blocks() + entry_blocks,
     slots: predecessor?.record.slots() else 0,
+    spared: source,
   }
 
   thinned = @make_room(edit device, need)
 
   // allow(slow-guard): counting the draft's blocks costs far less than checksumming them did.
   written = draft.write(edit device, edit @space)
-  newest = @catalog.next_version(name, now, written)
+  newest = @catalog.next_version(name, now, written, source)
   var events = List<Event>()
   if predecessor is some(replaced) { events.push(:put(replaced.replaced_by(newest.record))) }
   @commit_entry(edit device, name, :live(newest), events)
@@ -184,13 +242,15 @@ fn Ledger.room_for_entry(
   name: Str,
   draft: Draft,
   now: Moment,
+  source: VersionId?,
 ) -> Int {
   // The entry of a new or deleted name grows, and may split a node at each level.
   some(:live(replaced)) = @catalog.get(name) else return @superblock.directory.height + 2
 
-  // Any other only grows when an unchanged save adds the start of its run.
+  // Any other only grows when a restore adds an origin, or an unchanged save adds the start of its
+  // run. Neither has new blocks.
   shared = draft.shared_content() else return 0
-  value = Entry.live(@catalog.next_version(name, now, shared)).bytes()
+  value = Entry.live(@catalog.next_version(name, now, shared, source)).bytes()
   if value.size <= Entry.live(replaced).bytes().size { return 0 }
 
   growth = @superblock.directory.growth(edit device, name, value)
@@ -200,11 +260,21 @@ fn Ledger.room_for_entry(
 // The name has a new newest version, whose number is the one returned and is one more than its
 // last. The version that it replaced is in the history, and other names keep their newest versions.
 // The new version starts a run, unless it has the same content as the one that it replaced.
-pub spec fn Ledger.has_saved(self, earlier: Ledger, name: Str, now: Moment, saved: Saved) -> Bool {
+// Its origin is its source, if it has one. If not, it only has an origin that it carries on with a
+// run.
+pub spec fn Ledger.has_saved(
+  self,
+  earlier: Ledger,
+  name: Str,
+  now: Moment,
+  source: VersionId?,
+  saved: Saved,
+) -> Bool {
   saved.number == earlier.catalog.last_number(name) + 1
     and @catalog.get(name) is some(:live(newest))
     and newest.record.number == saved.number
     and newest.record.saved_at == now
+    and not newest.record.is_pinned
     and every other: Text {
       other == name or @catalog.get(other) == earlier.catalog.get(other)
     }
@@ -212,14 +282,40 @@ pub spec fn Ledger.has_saved(self, earlier: Ledger, name: Str, now: Moment, save
       @history.get((replaced.record.file, replaced.record.number)) is some(older)
         and older.record == replaced.record
         and if newest.record.content == replaced.record.content {
-          older.lifetime == 0s and newest.run_started_at == replaced.run_started_at
+          older.lifetime == 0s
+            and newest.run_started_at == replaced.run_started_at
+            and newest.record.origin == (source else replaced.record.origin)
         } else {
           older.lifetime.micros() == max(now.micros() - replaced.run_started_at.micros(), 0)
             and newest.run_started_at == now
+            and newest.record.origin == source
         }
     } else {
-      newest.run_started_at == now
+      newest.run_started_at == now and newest.record.origin == source
     }
+}
+
+// The target has a new version, as from a save that spared the source. The source is just as it
+// was. The new version has its size, and either its very blocks or those of the version that it
+// replaced.
+pub spec fn Ledger.has_restored(
+  self,
+  earlier: Ledger,
+  name: Str,
+  number: Int,
+  target: Str,
+  now: Moment,
+  saved: Saved,
+) -> Bool {
+  earlier.record(name, number) is some(source)
+    and @has_saved(earlier, target, now, (source.file, number), saved)
+    and @history.is_thinned_from(earlier.history, (source.file, number))
+    and @record(name, number) == source
+    and saved.new_blocks == 0
+    and @record(target, saved.number) is some(restored)
+    and restored.content.size == source.content.size
+    and (restored.content == source.content
+      or restored.content == earlier.catalog.get(target)?.newest()?.record.content)
 }
 
 // Returns a name's newest version. Reading it from the directory finds any damage there before
@@ -234,7 +330,7 @@ fn Ledger.newest(self, edit device: any Device, name: Str) -> Newest? {
 
 // What a save has to find room for: some blocks, and some more slots in the journal. It
 // mustn't come from the version that's `spared`.
-data Need { blocks: Int, slots: Size, spared: VersionId? = none }
+data Need { blocks: Int, slots: Size, spared: VersionId? }
 
 // Whether there's room, now that versions which took this many slots have been released.
 fn Ledger.has_room(self, need: Need, freed_slots: Size) -> Bool {

@@ -6,12 +6,12 @@ import ./layout/directory { max_name_size }
 pub type Problem =
   | bad_name
   | no_such_file
-  | no_such_version             // It was never saved, or it's gone.
-  | pinned                      // A file can't be deleted while one of its versions is pinned.
-  | full                        // The save wouldn't fit, even with every eligible version thinned.
-  | not_formatted               // Neither copy of the superblock is sound.
-  | truncated                   // The device has fewer blocks than it used to.
-  | damaged(u32)                // The block at this address doesn't hold what was written to it.
+  | no_such_version  // It was never saved, or it's gone.
+  | pinned  // A file can't be deleted while one of its versions is pinned.
+  | full  // The change wouldn't fit, even with every eligible version thinned.
+  | not_formatted  // Neither copy of the superblock is sound.
+  | truncated  // The device has fewer blocks than it used to.
+  | damaged(u32)  // The block at this address doesn't hold what was written to it.
   | device_failed(DeviceFault)  // A change may or may not have taken effect.
 
 // Whether the request was turned down before anything had changed.

@@ -14,6 +14,9 @@ pub data Version {
   is_pinned: Bool,
 }
 
+// The version that another was restored from. It may have been thinned or deleted since.
+pub data Origin { name: Text, number: Int }
+
 pub fn describe(name: Str, record: Record, lifetime: Duration?) -> Version {
   Version {
     name,

@@ -28,6 +28,7 @@ pub const block_size = device.block_size
 pub const max_name_size = directory.max_name_size
 pub trait Device = device.Device
 pub type DeviceFault = device.DeviceFault
+pub type Origin = version.Origin
 pub type Problem = problem.Problem
 pub type Saved = ledger.Saved
 pub type SimulatedDisk = simulated.SimulatedDisk
@@ -87,7 +88,7 @@ pub fn Volume.save(edit self, name: Str, bytes: [u8], now: Moment) -> ignorable 
 
   claim if succeeds and old @state is :loaded(earlier) {
     @state is :loaded(later)
-      and later.has_saved(earlier, name, now, result)
+      and later.has_saved(earlier, name, now, none, result)
       and later.history.is_thinned_from(earlier.history, none)
   }
 
@@ -96,6 +97,39 @@ pub fn Volume.save(edit self, name: Str, bytes: [u8], now: Moment) -> ignorable 
   }
 
   @with_ledger((edit loaded, edit disk) => loaded.save(edit disk, name, bytes, now))
+}
+
+// Gives `target` its next version, which has the bytes of a version of `name`, and shares their
+// blocks. That source is the newest if there's no number, and with no target it goes back under its
+// own name. It thins as a save does, but never takes the source.
+pub fn Volume.restore(
+  edit self,
+  name: Str,
+  now: Moment,
+  number: Int? = none,
+  target: Str? = none,
+) -> ignorable Saved fails Problem {
+  (source, _) = @find(name, number)
+  target_name = target else name
+  ledger.check_name(target_name)
+
+  // Damage that's found here leaves the ledger loaded, as in a read. Loading it again would give
+  // away the blocks under a damaged index, though the damage may pass.
+  source.content.check_readable(edit @device)
+  @with_ledger(
+    (edit loaded, edit disk) => loaded.restore(edit disk, name, source.number, target_name, now)
+  )
+}
+
+// Says what a version was restored from, or what the newest was if there's no number. A saved
+// version has no origin, unless it's an unchanged save of one that has.
+pub fn Volume.origin(edit self, name: Str, number: Int? = none) -> Origin? fails Problem {
+  (found, _) = @find(name, number)
+  (file, source_number) = try found.origin
+  @with_ledger((edit loaded, edit _) => {
+    source_name = loaded.catalog.name_of(file) else panic("a name is never forgotten")
+    some(Origin { name: source_name, number: source_number })
+  })
 }
 
 // Returns the bytes of a version, or of the newest if there's no number.

@@ -235,6 +235,13 @@ pub fn Draft.new(
   Draft { size, root: draft(edit device, space, edit scratch, bytes, level_for(size), before) }
 }
 
+// A draft of what's on the disk already.
+pub fn Draft.sharing(content: Content) -> Draft {
+  claim result.shared_content() == content and result.new_blocks() == 0
+
+  Draft { size: content.size, root: :shared(content.root) }
+}
+
 // `before` is the predecessor's subtree at the same offset. It has a different level only if the
 // file has grown or shrunk by one.
 fn draft(
@@ -320,7 +327,9 @@ pub fn Draft.write(self, edit device: any Device, edit space: Space) -> Content 
     result.size == @size and (@size == 0 or space.counts_more_than(old space, result.root))
   }
 
-  if @size == 0 { return empty }
+  claim if succeeds and @shared_content() is some(shared) { result == shared }
+
+  if @size == 0 { return @shared_content() else empty }
   Content { size: @size, root: @root.write(edit device, edit space) }
 }
 
@@ -328,6 +337,7 @@ fn Node.write(self, edit device: any Device, edit space: Space) -> Pointer fails
   // Each pointer that goes into an index block has been counted, whether it's new or shared.
   claim space.keeps_blocks_of(old space)
   claim if succeeds { space.counts_more_than(old space, result) }
+  claim if succeeds and self is :shared(pointer) { result == pointer }
   claim if fails problem { not problem.is_refusal() }
 
   match self {

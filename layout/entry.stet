@@ -6,7 +6,7 @@ import ../history { Superseded }
 import ../problem { Problem }
 import ./content { Content }
 import ./directory { Directory }
-import ./record { Number, Record, decode_id, encode_id, id_size, record_size }
+import ./record { Number, Record, VersionId, decode_id, encode_id, id_size, record_size }
 
 const deleted_size = 12
 const run_start_size = 8
@@ -16,7 +16,7 @@ const run_start_size = 8
 pub data Newest { record: Record, run_started_at: Moment }
 
 // A save shares every block that it finds to be the same. So it has the very same content just when
-// it's unchanged, and the newest version was sound enough to compare.
+// it's unchanged, and the newest version was sound enough to compare. So does a restore.
 fn Newest.is_repeated_by(self, content: Content) -> Bool { content == @record.content }
 
 // Gives a version its lifetime. A run's whole time goes to its last version.
@@ -61,8 +61,8 @@ pub fn Entry.last_number(self) -> Number {
   }
 }
 
-// Returns the name's next version.
-pub fn Entry.successor(self, saved_at: Moment, content: Content) -> Newest {
+// Returns the name's next version. It has a `source` if it's being restored.
+pub fn Entry.successor(self, saved_at: Moment, content: Content, source: VersionId?) -> Newest {
   claim match self {
     :live(newest) => {
       result.record.file == newest.record.file and result.record.number == newest.record.number + 1
@@ -70,12 +70,15 @@ pub fn Entry.successor(self, saved_at: Moment, content: Content) -> Newest {
     :deleted(file, number) => result.record.file == file and result.record.number == number + 1
   }
 
-  run_started_at = match self {
-    :live(newest) if newest.is_repeated_by(content) => newest.run_started_at
-    :live(_) | :deleted(_, _) => saved_at
+  repeated = if self is :live(newest) and newest.is_repeated_by(content) {
+    some(newest)
+  } else {
+    none
   }
 
-  record = Record { file: @file(), number: @last_number() + 1, saved_at, content }
+  run_started_at = repeated?.run_started_at else saved_at
+  origin = source else repeated?.record.origin
+  record = Record { file: @file(), number: @last_number() + 1, saved_at, content, origin }
   Newest { record, run_started_at }
 }
 
@@ -122,12 +125,17 @@ pub fn Entry.decode(bytes: [u8]) -> Entry? {
 }
 
 // Saving unchanged bytes never shortens the time that they're credited with, whatever the clock
-// says at that save.
-pub proof fn autosave_costs_nothing(newest: Newest, autosaved_at: Moment, change: Record) {
+// says at that save. Nor does restoring them.
+pub proof fn autosave_costs_nothing(
+  newest: Newest,
+  autosaved_at: Moment,
+  source: VersionId?,
+  change: Record,
+) {
   require change.content != newest.record.content
 
   claim Entry.live(newest)
-      .successor(autosaved_at, newest.record.content)
+      .successor(autosaved_at, newest.record.content, source)
       .replaced_by(change).lifetime
     == newest.replaced_by(change).lifetime
 }

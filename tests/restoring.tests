@@ -1,0 +1,180 @@
+// Going back to a version, and starting a new drawing from one.
+
+import versionfs { Origin, Problem, Saved }
+import ./helpers { TestVolume, drawing, new_volume, remounted, stored_volume, with_damage }
+
+// Every answer has to be the same if the disk is remounted before each call.
+type Desk { volume: TestVolume, remounts: Bool }
+
+fn Desk.new(block_count: u32 = 64) -> Desk {
+  Desk { volume: new_volume(block_count), remounts: each(false, true) }
+}
+
+fn Desk.open(edit self) -> edit TestVolume fails Problem {
+  if @remounts { @volume = remounted(@volume) }
+  @volume
+}
+
+fn Desk.save(edit self, name: Str, bytes: [u8], seconds: Int) -> ignorable Saved {
+  @open().save(name, bytes, Moment.from_seconds(seconds))
+}
+
+fn Desk.restore(edit self, name: Str, number: Int?, target: Str?, seconds: Int) -> ignorable Saved {
+  @open().restore(name, Moment.from_seconds(seconds), number, target)
+}
+
+fn Desk.numbers(edit self, name: Str) -> List<Int> {
+  @open().versions(name).map(version => version.number)
+}
+
+fn Desk.lifetimes(edit self, name: Str) -> List<Int?> {
+  @open().versions(name).map(version => version.lifetime?.seconds())
+}
+
+fn Desk.origins(edit self, name: Str) -> List<Origin?> {
+  @numbers(name).map(number => @open().origin(name, number))
+}
+
+fn origin(name: Str, number: Int) -> Origin? { Origin { name, number } }
+
+// The answer from a restore that thinned nothing.
+fn only_numbered(number: Int) -> Saved { Saved { number, new_blocks: 0, thinned: [] } }
+
+test "going back works on a disk with no room to save the bytes again" {
+  var desk = Desk(520), bytes = List.filled(1_000_000, u8('A'))
+  desk.save("gear", bytes, 0)
+  desk.open().pin("gear", 1)
+  desk.save("gear", "B".repeat(1_000_000), 100)
+  expect desk.save("gear", bytes, 160) fails :full
+
+  expect desk.restore("gear", 1, none, 160) == only_numbered(3)
+  expect desk.open().read("gear") == bytes
+  expect not desk.open().version("gear").is_pinned
+  expect desk.open().version("gear").saved_at == Moment.from_seconds(160)
+
+  bytes[0] = 'X'
+  expect desk.save("gear", bytes, 200).new_blocks == 2
+  expect desk.origins("gear") == [none, none, origin("gear", 1), none]
+  expect desk.lifetimes("gear") == [100, 60, 40, none]
+}
+
+test "a new drawing outlasts the file that it came from" {
+  var desk = Desk()
+  desk.save("gear", drawing("AAA"), 0)
+  desk.save("gear", drawing("BBB"), 10)
+  expect desk.restore("gear", 1, "pinion", 20) == only_numbered(1)
+  desk.open().pin("pinion", 1)
+  desk.open().delete("gear")
+
+  for i in 0..40 { desk.save("axle", drawing([u8(i); 3]), 30 + i) }
+  expect desk.numbers("axle").size < 40
+  expect desk.open().read("pinion") == drawing("AAA")
+  expect desk.open().origin("pinion") == origin("gear", 1)
+
+  desk.open().unpin("pinion", 1)
+  for name in ["pinion", "axle"] { desk.open().delete(name) }
+  expect desk.open().free_blocks() == 60
+}
+
+test "restoring the newest version's bytes from other blocks carries on its run" {
+  var desk = Desk()
+  for (text, seconds) in [("A", 0), ("B", 100), ("A", 110)] { desk.save("gear", text, seconds) }
+  desk.restore("gear", 1, none, 200)
+  desk.save("gear", "A", 260)
+  desk.save("gear", "C", 500)
+  expect desk.lifetimes("gear") == [100, 10, 0, 0, 390, none]
+  expect desk.origins("gear") == [none, none, none, origin("gear", 1), origin("gear", 1), none]
+}
+
+test "the target can be deleted or in use, and the source's run is left alone" {
+  var desk = Desk()
+  desk.save("gear", "A", 0)
+  for seconds in [5, 6] { desk.save("axle", "X", seconds) }
+  desk.open().delete("axle")
+  expect desk.restore("gear", none, "axle", 50) == only_numbered(3)
+  desk.save("cam", "Z", 60)
+  expect desk.restore("axle", 3, "cam", 90) == only_numbered(2)
+  desk.save("gear", "B", 300)
+
+  expect desk.open().read("cam", 2) == "A".bytes
+  expect desk.origins("cam") == [none, origin("axle", 3)]
+  expect desk.origins("axle") == [origin("gear", 1)]
+  expect desk.lifetimes("cam") == [30, none] and desk.lifetimes("gear") == [300, none]
+}
+
+fn full_desk() -> Desk {
+  var desk = Desk(51)
+  for (letter, seconds) in [("A", 0), ("B", 300), ("C", 310), ("D", 410)] {
+    desk.save("gear", drawing(letter.repeat(10)), seconds)
+  }
+
+  expect desk.open().free_blocks() == 0
+  desk
+}
+
+test "thinning passes over the source, though it's the shortest-lived" {
+  var desk = full_desk()
+  expect desk.restore("gear", 2, "pinion", 500).thinned.map(version => version.number) == [3]
+  expect desk.numbers("gear") == [1, 2, 4]
+  expect desk.open().read("pinion") == drawing("B".repeat(10))
+}
+
+test "a restore is refused sooner than thin its source" {
+  var desk = full_desk()
+  for number in [1, 3] { desk.open().pin("gear", number) }
+  expect desk.restore("gear", 2, "pinion", 500) fails :full
+  expect desk.numbers("gear") == [1, 2, 3, 4] and desk.open().names() == ["gear"]
+}
+
+// Version 1 has its data in blocks 2 to 4, and version 2 has its own in 7 to 9.
+fn damaged_desk(address: u32) -> Desk {
+  var desk = Desk()
+  desk.save("gear", drawing("AAA"), 0)
+  desk.save("gear", drawing("BBB"), 60)
+  desk.volume = with_damage(desk.volume, address)
+  desk
+}
+
+test "a damaged source is refused, and uses no number" {
+  var desk = damaged_desk(4)
+  expect desk.restore("gear", 1, none, 100) fails :damaged(4)
+  expect desk.open().version("gear").number == 2
+  expect desk.save("gear", "C", 120).number == 3
+}
+
+test "a sound version can be restored over a damaged one" {
+  var desk = damaged_desk(each(7, 8, 9))
+  expect desk.open().read("gear") fails :damaged(_)
+  expect desk.restore("gear", 1, none, 100) == only_numbered(3)
+  expect desk.open().read("gear") == drawing("AAA")
+  expect desk.lifetimes("gear") == [60, 40, none]
+}
+
+test "a missing file comes before a missing version, and that before a bad name" {
+  var desk = Desk()
+  desk.save("gear", "A", 0)
+  expect desk.restore("axle", 1, "", 10) fails :no_such_file
+  expect desk.restore("gear", 2, "", 10) fails :no_such_version
+  expect desk.restore("gear", 1, "x".repeat(each(0, 1025)), 10) fails :bad_name
+
+  (first, second) = ("x".repeat(1024), "y".repeat(1024))
+  expect desk.restore("gear", 1, first, 10) == only_numbered(1)
+  expect desk.restore(first, 1, second, 20) == only_numbered(1)
+  expect desk.open().origin(second) == origin(first, 1)
+}
+
+// The last release without restores saved "gear" as "A" at 0 s and as "B" at 60 s, on 512 blocks.
+const two_saves: [u8] = embed "golden/VERSNFS2-two-saves.disk.gz"
+
+test "after a thousand restores on an earlier release's disk, the newest still takes four reads" {
+  var desk = Desk { volume: stored_volume(two_saves), remounts: each(false, true) }
+  expect desk.origins("gear") == [none, none]
+  for i in 0..1000 {
+    expect desk.restore("gear", 1 + i % 2, none, 100 + i) == only_numbered(3 + i)
+  }
+
+  expect desk.open().origin("gear", 1002) == origin("gear", 2)
+  var cold = remounted(desk.volume)
+  expect cold.read("gear") == "B".bytes
+  expect cold.device.reads - desk.volume.device.reads == 4
+}
