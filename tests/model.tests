@@ -2,7 +2,7 @@
 // told how large the directory is, since layout/directory.tests checks that.
 
 import random
-import versionfs { Problem, SimulatedDisk, Version, Volume }
+import versionfs { Origin, Problem, Saved, SimulatedDisk, Version, Volume }
 import ./helpers { Shape, TestVolume, drawing, new_volume, noon, remounted, shape_of }
 
 // A file has a block for each letter, and may lack the end of its last one.
@@ -29,7 +29,7 @@ data Place { span: Int, first: Int }
 
 // A block is known by its place in the file, and the version that wrote it.
 data Block { file: Int, place: Place, written_by: Int }
-data Kept { version: Version, file: File, blocks: Map<Place, Block> }
+data Kept { version: Version, file: File, blocks: Map<Place, Block>, origin: Origin? }
 
 type Model {
   block_count: Int,
@@ -44,9 +44,10 @@ type Outcome = done | saved(Int, Int, List<Version>) | refused(Problem)
 // The overhead is as README.md gives it.
 fn Model.free_blocks(self) -> Int {
   in_files = Set.of(@kept.flat_map(each => each.blocks.values())).size
-  older = @kept.count(each => each.version.lifetime is not none)
+  older = @kept.filter(each => each.version.lifetime is not none)
+  slots = older.size + older.count(each => each.origin is not none)
   in_directory = @shape.directory_blocks + @shape.directory_height
-  @block_count - 2 - in_directory - 3 * older.ceil_div(88) - in_files
+  @block_count - 2 - in_directory - 3 * slots.ceil_div(88) - in_files
 }
 
 // A block is shared if the predecessor has one in its place, which leads to the same data.
@@ -81,8 +82,16 @@ fn Model.newest_file(self, name: Str) -> File? {
   @kept.last_where(each => each.version.name == name)?.file
 }
 
-// `roomy` is the shape that the directory would have afterward, on a disk with room to spare.
-fn Model.save(edit self, name: Str, file: File, now: Moment, roomy: Shape) -> Outcome {
+// `roomy` is the shape that the directory would have afterward, on a disk with room to spare. A
+// restore is a save of its `source`'s file.
+fn Model.save(
+  edit self,
+  name: Str,
+  file: File,
+  now: Moment,
+  roomy: Shape,
+  source: Kept? = none,
+) -> Outcome {
   var next = copy self, predecessor: Kept? = none
   is_unchanged = @newest_file(name)?.bytes() == file.bytes()
   for edit each in next.kept {
@@ -95,15 +104,22 @@ fn Model.save(edit self, name: Str, file: File, now: Moment, roomy: Shape) -> Ou
   if not is_unchanged { next.run_starts[name] = now }
   next.save_counts.increment(name)
   number = next.save_counts[name]
-  blocks = blocks_of(next.save_counts.position(name) else 0, number, file.runs(), predecessor)
+  id = next.save_counts.position(name) else 0
+  var blocks = blocks_of(id, number, file.runs(), predecessor)
+  var origin = if is_unchanged { predecessor?.origin } else { none }
+  if source is some(restored) {
+    origin = Origin { name: restored.version.name, number: restored.version.number }
+    if not is_unchanged { blocks = restored.blocks }
+  }
+
   size = file.size()
   version = Version { name, number, size, saved_at: now, lifetime: none, is_pinned: false }
-  next.kept.push(Kept { version, file, blocks })
+  next.kept.push(Kept { version, file, blocks, origin })
 
   headroom = if predecessor is none { @shape.directory_height + 2 } else { 0 }
-  if is_unchanged { next.shape = roomy }
+  if predecessor is not none { next.shape = roomy }
   var thinned = List<Version>()
-  for victim in @eligible() {
+  for victim in @eligible().filter(each => each != source?.version) {
     if next.free_blocks() >= headroom { break }
     next.kept.retain(each => each.version != victim)
     thinned.push(victim)
@@ -111,7 +127,26 @@ fn Model.save(edit self, name: Str, file: File, now: Moment, roomy: Shape) -> Ou
 
   if next.free_blocks() < headroom { return :refused(:full) }
   self = next
-  :saved(number, blocks.count((_, block) => block.written_by == number), thinned)
+  :saved(
+    number,
+    blocks.count((_, block) => (block.file, block.written_by) == (id, number)),
+    thinned,
+  )
+}
+
+fn Model.restore(
+  edit self,
+  name: Str,
+  number: Int?,
+  target: Str,
+  now: Moment,
+  roomy: Shape,
+) -> Outcome {
+  own = @kept.filter(each => each.version.name == name)
+  if own.is_empty() { return :refused(:no_such_file) }
+  found = own.last_where(each => number is none or each.version.number == number)
+  source = found else return :refused(:no_such_version)
+  @save(target, source.file, now, roomy, source)
 }
 
 fn Model.set_pinned(edit self, name: Str, number: Int, is_pinned: Bool) -> Outcome {
@@ -135,6 +170,7 @@ type SavesAgo = Int where 0 <= it <= 4
 type Step =
   | save(Text, File, Minutes)
   | autosave(Text, Minutes)  // Saves the newest version's bytes again.
+  | restore(Text, SavesAgo?, Text?, Minutes)
   | set_pinned(Text, SavesAgo, Bool)
   | delete(Text)
   | remount
@@ -146,15 +182,27 @@ fn Pair.take_step(edit self, step: Step) {
     :save(name, file, minutes) => {
       @now += 1m * minutes
       is_unchanged = @model.newest_file(name)?.bytes() == file.bytes()
-      roomy = if is_unchanged { @shape_with_room(name, file) } else { @model.shape }
-      actual = {
-        saved = @volume.save(name, file.bytes(), @now)
-        Outcome.saved(saved.number, saved.new_blocks, saved.thinned)
-      } catch problem {
+      roomy = if is_unchanged {
+        @shape_with_room((edit volume) => volume.save(name, file.bytes(), @now))
+      } else {
+        @model.shape
+      }
+
+      actual = outcome_of(@volume.save(name, file.bytes(), @now)) catch problem {
         :refused(problem)
       }
 
       expect actual == @model.save(name, file, @now, roomy)
+    }
+    :restore(name, saves_ago, target, minutes) => {
+      @now += 1m * minutes
+      number = saves_ago.map(ago => (@model.save_counts.get(name) else 0) - ago)
+      roomy = @shape_with_room((edit volume) => volume.restore(name, @now, number, target))
+      actual = outcome_of(@volume.restore(name, @now, number, target)) catch problem {
+        :refused(problem)
+      }
+
+      expect actual == @model.restore(name, number, target else name, @now, roomy)
     }
     :autosave(name, minutes) => {
       if @model.newest_file(name) is some(file) { @take_step(:save(name, file, minutes)) }
@@ -186,11 +234,13 @@ fn Pair.take_step(edit self, step: Step) {
   @model.shape = shape_of(@volume)
 }
 
-// Tries a save on a larger copy of the disk, to see whether it splits the directory.
-fn Pair.shape_with_room(self, name: Str, file: File) -> Shape {
+fn outcome_of(saved: Saved) -> Outcome { :saved(saved.number, saved.new_blocks, saved.thinned) }
+
+// Tries a change on a larger copy of the disk, to see whether it splits the directory.
+fn Pair.shape_with_room(self, change: fn(edit TestVolume) -> Saved fails Problem) -> Shape {
   larger = SimulatedDisk.from_image(@volume.device.image + drawing([0; 16]))
   var volume = Volume.mount(larger else panic("whole blocks"))
-  volume.save(name, file.bytes(), @now)
+  _ = change(edit volume) catch :no_such_file | :no_such_version {}
   shape_of(volume)
 }
 
@@ -201,6 +251,7 @@ fn Pair.check(edit self) {
   for each in @model.kept {
     (name, number, bytes) = (each.version.name, each.version.number, each.file.bytes())
     expect @volume.read(name, number) == bytes
+    expect @volume.origin(name, number) == each.origin
 
     offset = bytes.size * (number % 4) / 3
     expect @volume.read_range(name, number, offset, 5000)
@@ -238,6 +289,7 @@ type SmallDisk = u32 where 2 <= it <= 32
 type SmallStep =
   | save(Name, Letters, Shortfall, Minutes)
   | autosave(Name, Minutes)
+  | restore(Name, SavesAgo?, Name?, Minutes)
   | set_pinned(Name, SavesAgo, Bool)
   | delete(Name)
   | remount
@@ -248,6 +300,9 @@ fn SmallStep.step(self) -> Step {
       :save(file.name, File { letters: letters.map(letter => u8(letter)), shortfall }, minutes)
     }
     :autosave(file, minutes) => :autosave(file.name, minutes)
+    :restore(file, saves_ago, target, minutes) => {
+      :restore(file.name, saves_ago, target.map(each => Text(each.name)), minutes)
+    }
     :set_pinned(file, saves_ago, is_pinned) => :set_pinned(file.name, saves_ago, is_pinned)
     :delete(file) => :delete(file.name)
     :remount => :remount
@@ -288,6 +343,17 @@ fn random_steps(
   })
 }
 
+// Follows about this share of the steps with a restore.
+fn with_restores(steps: [Step], names: [Text], share: F64) -> List<Step> {
+  var rng = random.new(u64(steps.size))
+  steps.flat_map(step => {
+    target = if rng.chance(0.5) { some(names[rng.below(names.size)]) } else { none }
+    saves_ago = SavesAgo.of(rng.below(6))
+    restore = Step.restore(names[rng.below(names.size)], saves_ago, target, rng.below(8) - 1)
+    if rng.chance(share) { [step, restore] } else { [step] }
+  })
+}
+
 fn random_shortfall(edit rng: random.Rng) -> Shortfall {
   [0, 0, 1, 4095, rng.below(4096)][rng.below(5)]
 }
@@ -300,14 +366,16 @@ fn random_file(edit rng: random.Rng, most_blocks: Size) -> File {
 test "it still agrees after a long run that's mostly saves" {
   names: List<Text> = ["axle", "cam", "gear"]
   steps = random_steps(each(0..4), 500, names, 1, (edit rng) => random_file(edit rng, 5))
-  expect compare(each(24, 60), steps).shape.directory_blocks == 1
+  expect compare(each(24, 60), with_restores(steps, names, each(0.0, 0.5))).shape.directory_blocks
+    == 1
 }
 
 test "it agrees while long names come and go, and deepen the directory of a full disk" {
   // Four slots with these names just overfill a block, unless one of them is deleted.
   names = List.filled_by(24, i => i.zero_pad(985))
   steps = random_steps(each(0..4), 300, names, 10, (edit rng) => random_file(edit rng, 2))
-  expect compare(each(32, 48), steps).shape.directory_height == 3
+  expect compare(each(32, 48), with_restores(steps, names, each(0.0, 0.5))).shape.directory_height
+    == 3
 }
 
 test "it agrees while autosaves split the directory of a full disk" {
@@ -315,6 +383,21 @@ test "it agrees while autosaves split the directory of a full disk" {
   names = List.filled_by(16, i => i.zero_pad(983))
   steps = random_steps(each(0..4), 200, names, 2, (edit rng) => random_file(edit rng, 1))
   expect compare(each(20, 28), steps).shape.directory_height >= 2
+}
+
+test "it agrees while origins split the directory of a full disk" {
+  // Four slots with these names fit in a block, but not once two have an origin.
+  names = List.filled_by(16, i => i.zero_pad(978))
+  steps = random_steps(each(0..4), 150, names, 2, (edit rng) => random_file(edit rng, 1))
+  expect compare(each(20, 28), with_restores(steps, names, 0.8)).shape.directory_height >= 2
+}
+
+test "it agrees while origins fill the journal of a full disk" {
+  names: List<Text> = ["axle", "gear"]
+  steps = random_steps(each(0..4), 200, names, 0, (edit rng) => random_file(edit rng, 0))
+  model = compare(each(8, 11), with_restores(steps, names, 0.8))
+  expect model.kept.count(each => each.origin is not none) >= 40
+  expect model.kept.size < model.save_counts.values().sum()
 }
 
 test "it agrees while a large file grows and shrinks across two levels of index" {
@@ -326,6 +409,6 @@ test "it agrees while a large file grows and shrinks across two levels of index"
   })
 
   // Some versions were thinned.
-  model = compare(1600, steps)
+  model = compare(1600, with_restores(steps, ["plan"], each(0.0, 0.4)))
   expect model.kept.size < model.save_counts["plan"]
 }
