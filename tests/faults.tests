@@ -52,6 +52,41 @@ test "a change isn't affected if any one of its reads is garbled" {
   garble_each_read(disk_before(position), workload[position])
 }
 
+// These carry on from the workload. Among them are restores to a name that's new, deleted and in
+// use, of an older version and the newest, and of bytes that the target has in other blocks.
+const restores: List<Change> = [
+  :restore("gear", 6, "cam", noon + 13m),
+  :restore("gear", 6, "gear", noon + 14m),
+  :save("gear", "klmnop", noon + 15m),
+  :save("axle", "y", noon + 16m),
+  :save("cam", "y", noon + 17m),
+  :pin("cam", 1),
+  :restore("axle", 4, "cam", noon + 18m),
+  :delete("axle"),
+  :restore("cam", 3, "axle", noon + 19m),
+  :restore("gear", 9, "gear", noon + 20m),
+  :delete("gear"),
+]
+
+test "a restore, and what follows it, can be interrupted in any of those ways" {
+  position = each(0..restores.size)
+  var volume = Volume.mount(disk_before(workload.size))
+  for change in restores[..position] { apply(edit volume, change) }
+
+  for seed in 0..8 {
+    cut_power_at_each_step(volume.device, restores[position], u64(seed))
+  }
+
+  fail_each_call(volume.device, restores[position])
+  garble_each_read(volume.device, restores[position])
+}
+
+test "some of those restores thin" {
+  var volume = Volume.mount(disk_before(workload.size))
+  thinning = restores.filter(change => apply(edit volume, change).size > 0)
+  expect thinning.any(change => change is :restore(_, _, _, _))
+}
+
 test "a save that failed, but was then seen, isn't undone by a power cut" {
   var disk = disk_before(1)
   seed = u64(each(0..4))
@@ -75,13 +110,13 @@ test "whichever block is damaged, a read gives the saved bytes or names that blo
   disk.damage(address, each(0, 20, 4095))
 
   var volume = Volume.mount(disk)
-  for (version, bytes) in contents(edit sound) {
-    found = volume.read(version.name, version.number) catch problem {
+  for held in contents(edit sound) {
+    found = volume.read(held.version.name, held.version.number) catch problem {
       expect problem == :damaged(address)
       continue
     }
 
-    expect found == bytes
+    expect found == held.bytes
   }
 }
 
@@ -96,7 +131,7 @@ test "a version whose index is damaged doesn't stop saves, and is thinned in its
   later = [drawing("ab"), drawing("cd"), drawing("ef")]
   for bytes in later { volume.save("gear", bytes, noon) }
   volume = remounted(volume)
-  expect contents(edit volume).map(((_, bytes)) => bytes) == later
+  expect contents(edit volume).map(held => held.bytes) == later
 }
 
 test "an index block that reads well again, after its blocks were reused, can't spoil other files" {

@@ -1,16 +1,23 @@
 // Interrupts a change at each of its steps, and checks what the volume holds afterward.
 
 import random
-import versionfs { Device, DeviceFault, SimulatedDisk, Version, Volume }
+import versionfs { Device, DeviceFault, Origin, SimulatedDisk, Version, Volume }
 import ./helpers { drawing }
 
-// A save has a name, the letters of its drawing, and a time.
-pub type Change = save(Text, Text, Moment) | pin(Text, Int) | unpin(Text, Int) | delete(Text)
+// A save has a name, the letters of its drawing, and a time. A restore has a name, a number, a
+// target and a time.
+pub type Change =
+  | save(Text, Text, Moment)
+  | restore(Text, Int, Text, Moment)
+  | pin(Text, Int)
+  | unpin(Text, Int)
+  | delete(Text)
 
 // Makes a change, and returns what it thinned.
 pub fn apply<D: Device>(edit volume: Volume<D>, change: Change) -> ignorable List<Version> {
   match change {
     :save(name, letters, now) => return volume.save(name, drawing(letters), now).thinned
+    :restore(name, number, target, now) => return volume.restore(name, now, number, target).thinned
     :pin(name, number) => volume.pin(name, number)
     :unpin(name, number) => volume.unpin(name, number)
     :delete(name) => volume.delete(name)
@@ -19,9 +26,14 @@ pub fn apply<D: Device>(edit volume: Volume<D>, change: Change) -> ignorable Lis
   []
 }
 
-pub fn contents<D: Device>(edit volume: Volume<D>) -> List<(Version, List<u8>)> {
+pub data Held { version: Version, bytes: List<u8>, origin: Origin? }
+
+pub fn contents<D: Device>(edit volume: Volume<D>) -> List<Held> {
   versions = volume.names().flat_map(name => volume.versions(name))
-  versions.map(version => (version, volume.read(version.name, version.number)))
+  versions.map(version => {
+    bytes = volume.read(version.name, version.number)
+    Held { version, bytes, origin: volume.origin(version.name, version.number) }
+  })
 }
 
 // An interrupted change has been done, or not done, or has only thinned. If it wasn't done, trying
@@ -34,7 +46,7 @@ fn check_recovery<D: Device>(edit interrupted: Volume<D>, start: SimulatedDisk, 
 
   found = contents(edit interrupted)
   if found != after {
-    expect found == before or found == before.filter(((version, _)) => not thinned.has(version))
+    expect found == before or found == before.filter(held => not thinned.has(held.version))
     apply(edit interrupted, change)
     expect contents(edit interrupted) == after
   }
@@ -43,7 +55,7 @@ fn check_recovery<D: Device>(edit interrupted: Volume<D>, start: SimulatedDisk, 
 }
 
 // Whatever a volume has shown its user, either copy of the superblock is enough to show it again.
-fn check_mirrored(disk: SimulatedDisk, shown: [(Version, List<u8>)]) {
+fn check_mirrored(disk: SimulatedDisk, shown: [Held]) {
   for address in 0..2 {
     var damaged = copy disk
     damaged.damage(u32(address))

@@ -41,3 +41,21 @@ test "pins can be changed on a full disk" {
   expect stored_pins(volume) == [false, false]
   expect volume.free_blocks() == 0
 }
+
+test "so can the pins of restored versions, whose origins fill the journal's room" {
+  var volume = new_volume(9)
+  volume.save("gear", "first", noon)
+  volume.save("gear", "second", noon)
+  for _ in 0..44 { volume.restore("gear", noon, 1) }
+  expect volume.free_blocks() == 0 and volume.versions("gear").size == 46
+
+  number = each(3, 46)
+  for _ in 0..100 {
+    volume.pin("gear", number)
+    volume.unpin("gear", number)
+  }
+
+  volume = remounted(volume)
+  expect volume.origin("gear", number)?.number == 1 and volume.free_blocks() == 0
+  expect volume.delete("gear") succeeds
+}

@@ -83,3 +83,19 @@ test "an autosave can be interrupted while the start of its run splits the direc
   expect shape_of(volume).directory_height == 1
   expect interrupt(volume, :save("0".repeat(983), "", noon + 1m)).directory_height == 2
 }
+
+test "a restore can be interrupted while it rewrites the journal, or its origin crosses a block" {
+  (slots_before, slots_after) = each((86, 89), (174, 6))
+  var volume = with_journal(9, 3, slots_before)
+  volume.restore("gear", noon, 1)
+  expect interrupt(volume, :restore("gear", 2, "gear", noon)).journal_slots == slots_after
+}
+
+test "a restore can be interrupted while its origin splits the directory" {
+  var volume = new_volume(10)
+  for position in 0..4 { volume.save(position.zero_pad(983), "", noon) }
+
+  change = Change.restore(1.zero_pad(983), 1, 0.zero_pad(983), noon)
+  expect shape_of(volume).directory_height == 1
+  expect interrupt(volume, change).directory_height == 2
+}
