@@ -2,7 +2,7 @@
 // versions that use those blocks may suffer.
 
 import random
-import versionfs { SimulatedDisk, Volume, block_size }
+import versionfs { Saved, SimulatedDisk, Volume, block_size }
 import ../layout/entry
 import ../layout/superblock
 import ./helpers { TestVolume, drawing, legacy_volume, new_volume, noon, remounted, with_damage }
@@ -14,15 +14,37 @@ type Trial {
   volume: TestVolume,
   rng: random.Rng,
   letters: [u8; 2] = [0, 1],  // What the blocks of files are filled with.
+  restores: Bool = false,
   kept: List<Kept> = [],
   damaged: List<Damage> = [],
 }
 
-// Versions often share their first blocks. They never share the last, so each has its own index.
+// Versions often share their first blocks. They never share the last, so each has its own
+// index, which only its restores share.
 fn Trial.save(edit self, name: Str) {
   var bytes = List.filled(@rng.below(4) * block_size, @letters[@rng.below(2)])
   bytes.extend(@rng.bytes(16))
   saved = @volume.save(name, bytes, noon + 1m * @rng.below(9)) catch :full { return }
+  @keep(name, bytes, saved)
+}
+
+// A restore that succeeds has to read back, even if its source had been spoiled for a while.
+fn Trial.restore(edit self, target: Str) {
+  source = copy (@rng.choice(@kept) else return)
+  saved = @volume.restore(
+    source.name,
+    noon + 1m * @rng.below(9),
+    source.number,
+    target,
+  ) catch problem {
+    expect problem == :full or (problem is :damaged(_) and source.is_spoiled)
+    return
+  }
+
+  @keep(target, source.bytes, saved)
+}
+
+fn Trial.keep(edit self, name: Str, bytes: [u8], saved: Saved) {
   @kept.retain(
     each => not saved.thinned.any(it => (it.name, it.number) == (each.name, each.number))
   )
@@ -40,9 +62,11 @@ fn Trial.unpin(edit self) {
 }
 
 fn Trial.damage_newest(edit self, name: Str) {
-  edit newest = @kept.last_where(each => each.name == name) else return
+  newest = @kept.last_where(each => each.name == name) else return
   if newest.is_spoiled or newest.bytes.size <= block_size { return }
-  newest.is_spoiled = true
+  for edit each in @kept {
+    if each.bytes == newest.bytes { each.is_spoiled = true }
+  }
 
   var disk: SimulatedDisk = copy @volume.device
   directory = superblock.load(edit disk).directory
@@ -82,6 +106,7 @@ fn Trial.run(edit self, steps: Size) {
       4 => @delete(name)
       5 => @unpin()
       6 => @volume = remounted(@volume)
+      7 | 8 if @restores => @restore(name)
       else => @save(name)
     }
 
@@ -95,6 +120,17 @@ test "damage to an index spoils only its own version, whether or not it passes" 
   trial.run(150)
 }
 
+test "the same goes for an index that restores share" {
+  seed = each(0..200)
+  var trial = Trial {
+    volume: new_volume(u32(14 + seed % 8)),
+    rng: random.new(u64(seed)),
+    restores: true,
+  }
+
+  trial.run(150)
+}
+
 test "the same goes for an earlier release's index, while new saves repeat its bytes" {
   volume = with_damage(legacy_volume(), 5)
   var trial = Trial {
@@ -102,6 +138,7 @@ test "the same goes for an earlier release's index, while new saves repeat its b
     volume,
     rng: random.new(u64(each(0..200))),
     letters: ['A', 'B'],
+    restores: each(false, true),
     kept: [1, 2].map(number => {
       Kept { name: "gear", number, bytes: drawing("AAA"), is_spoiled: true }
     }),

@@ -1,7 +1,8 @@
 // Going back to a version, and starting a new drawing from one.
 
-import versionfs { Origin, Problem, Saved }
-import ./helpers { TestVolume, drawing, new_volume, remounted, stored_volume, with_damage }
+import versionfs { Origin, Problem, Saved, Volume }
+import ./helpers { TestVolume, drawing, new_volume, noon, remounted, stored_volume, with_damage }
+import ./interrupting { RottingDisk, damaged_after_loading }
 
 // Every answer has to be the same if the disk is remounted before each call.
 type Desk { volume: TestVolume, remounts: Bool }
@@ -148,6 +149,77 @@ test "a sound version can be restored over a damaged one" {
   expect desk.restore("gear", 1, none, 100) == only_numbered(3)
   expect desk.open().read("gear") == drawing("AAA")
   expect desk.lifetimes("gear") == [60, 40, none]
+}
+
+test "that counts as a change, even if the damaged one had the same bytes" {
+  var desk = Desk()
+  for (name, seconds) in [("axle", 0), ("gear", 10), ("gear", 20)] {
+    desk.save(name, drawing("AAA"), seconds)
+  }
+
+  desk.volume = with_damage(desk.volume, each(7, 9, 10))  // The gear's data, and its index.
+  desk.restore("axle", 1, "gear", 100)
+  desk.save("gear", "B", 130)
+  expect desk.open().read("gear", 3) == drawing("AAA")
+  expect desk.lifetimes("gear") == [0, 90, 30, none]
+}
+
+test "damage to a shared block spoils both files, and a save over it has no origin" {
+  var desk = Desk()
+  desk.save("gear", drawing("AAA"), 0)
+  desk.restore("gear", 1, "pinion", 10)
+  desk.volume = with_damage(desk.volume, 3)
+  expect desk.open().read(each("gear", "pinion")) fails :damaged(3)
+
+  desk.save("pinion", drawing("AAA"), 20)
+  expect desk.origins("pinion") == [origin("gear", 1), none]
+}
+
+test "a bad name comes before damage, and that before a full disk" {
+  var desk = full_desk()
+  for number in 1..=3 { desk.open().pin("gear", number) }
+  desk.volume = with_damage(desk.volume, 2)
+  expect desk.restore("gear", 1, "", 500) fails :bad_name
+  expect desk.restore("gear", 1, "pinion", 500) fails :damaged(2)
+}
+
+test "a restore that finds its source's index damaged doesn't give its blocks away" {
+  var volume = new_volume(32)
+  volume.save("gear", drawing("abc"), noon)
+  var rotting = damaged_after_loading(volume.unmount(), 5)
+  expect rotting.restore("gear", noon, target: "pinion") fails :damaged(5)
+  rotting.save("axle", drawing("xyz"), noon)
+
+  volume = with_damage(Volume.mount(rotting.unmount().disk), 5)
+  expect volume.read("gear") == drawing("abc")
+}
+
+// Returns a volume that wrote off an index as it loaded its history, just before the damage passed.
+fn healed_after_loading(take volume: TestVolume, address: u32) -> Volume<RottingDisk> {
+  damaged_after_loading(with_damage(volume, address).unmount(), address)
+}
+
+test "a restore doesn't share the blocks under an index that was damaged until just now" {
+  var volume = new_volume(32)
+  volume.save("gear", drawing("abc"), noon)
+  var healed = healed_after_loading(volume, 5)
+  expect healed.read("gear") == drawing("abc")
+
+  // Trying again counts those blocks.
+  expect healed.restore("gear", noon, target: "pinion") fails :damaged(5)
+  expect healed.restore("gear", noon, target: "pinion") == only_numbered(1)
+  healed.delete("gear")
+  healed.save("axle", drawing("x".repeat(20)), noon)
+  expect healed.read("pinion") == drawing("abc")
+}
+
+test "nor does it if they belong to the version that it replaces" {
+  var volume = new_volume(32)
+  for name in ["gear", "axle"] { volume.save(name, drawing("abc"), noon) }
+  var healed = healed_after_loading(volume, 5)
+  healed.restore("axle", noon, target: "gear")
+  healed.save("cam", drawing("x".repeat(15)), noon)
+  expect healed.read("gear") == drawing("abc")
 }
 
 test "a missing file comes before a missing version, and that before a bad name" {

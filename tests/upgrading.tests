@@ -40,3 +40,14 @@ test "a save on an old disk gives every block that it writes the new checksum" {
     expect image.contains(concat([u32(address).le_bytes(), checksum.le_bytes()]))
   }
 }
+
+test "a restore knows the same bytes under either kind of checksum" {
+  var volume = legacy_volume()
+  volume.save("axle", drawing("AAA"), Moment.from_seconds(60))
+  (source, target) = each(("gear", "axle"), ("axle", "gear"))
+  number = volume.restore(source, Moment.from_seconds(120), target: target).number
+  volume.save(target, "B", Moment.from_seconds(600))
+  expect volume.version(target, number - 1).lifetime == 0s
+  expect volume.version(target, number).lifetime == 540s
+  expect volume.read(target, number) == drawing("AAA")
+}
