@@ -2,7 +2,7 @@
 // format's first release. People have disks like those in golden/, so never write one again to make
 // a test pass.
 
-import versionfs { SimulatedDisk, Version, Volume, block_size }
+import versionfs { Origin, SimulatedDisk, Version, Volume, block_size }
 import ./helpers { drawing, remounted, stored_volume }
 
 const first_sample: [u8] = embed "golden/VERSNFS1.disk.gz"
@@ -10,6 +10,12 @@ const first_sample: [u8] = embed "golden/VERSNFS1.disk.gz"
 // The first VERSNFS2 release saved `drawing("ABA")` as "gear" on a `legacy_volume`, at 120 s and at
 // 180 s. So it has both kinds of checksum, and a run that's still going.
 const second_sample: [u8] = embed "golden/VERSNFS2.disk.gz"
+
+// The first release with restores took VERSNFS2-two-saves.disk.gz, and restored "gear" 1 to
+// "pinion" at 100 s. Then it restored that to "axle" 50 times, a second apart from 200 s on. So
+// there's an entry with an origin, one that also has a run, and an origin that crosses a block of
+// the journal.
+const origins_sample: [u8] = embed "golden/VERSNFS2-origins.disk.gz"
 
 const start = Moment.from_ms(-1_234_567)  // This is before 1970, so it's stored as negative.
 
@@ -122,5 +128,17 @@ test "a disk from the second format's first release reads as it was saved, and i
   ] {
     saved_at = Moment.from_seconds(seconds)
     expect_version(edit volume, "gear", i + 1, drawing(letters), saved_at, lifetime)
+  }
+}
+
+test "a disk from the first release with restores has its origins, and its run goes on" {
+  var volume = stored_volume(origins_sample)
+  volume.save("axle", "", Moment.from_seconds(600))
+  expect_version(edit volume, "pinion", 1, "A", Moment.from_seconds(100))
+  expect volume.origin("pinion") == Origin { name: "gear", number: 1 }
+  for number in 1..=50 {
+    lifetime = if number == 50 { 400s } else { 0s }
+    expect_version(edit volume, "axle", number, "A", Moment.from_seconds(199 + number), lifetime)
+    expect volume.origin("axle", number) == Origin { name: "pinion", number: 1 }
   }
 }
