@@ -80,6 +80,10 @@ fn deep_file() {
     verify(volume.save("plant", bytes, Moment.epoch() + 1m).new_blocks == 0)
   })
 
+  timed("restore its first version", 1, _ => {
+    verify(volume.restore("plant", Moment.epoch() + 2m, 1).new_blocks == 0)
+  })
+
   timed("read 1 MiB of it", bytes.size.ceil_div(1 << 20), i => {
     verify(volume.read_range("plant", 2, i << 20, 1 << 20) == bytes.chunk_up_to(i, 1 << 20))
   })

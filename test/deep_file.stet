@@ -57,6 +57,12 @@ fn main() {
   bytes[gibibyte / 2] ^= 1
   verify("so is the first", reads_as(edit volume, 1, bytes[..gibibyte]))
 
+  restored = volume.restore("plant", start + 6h, 3)
+  verify("a restore takes nothing", restored.new_blocks == 0 and restored.thinned.is_empty())
+  volume = Volume.mount(volume.unmount())
+  bytes[gibibyte / 2] ^= 1
+  verify("it reads as its source", reads_as(edit volume, restored.number, bytes))
+
   volume.delete("plant")
   verify("deleting frees every block", volume.free_blocks() == volume.device.block_count() - 4)
 }
