@@ -170,17 +170,20 @@ pub fn Ledger.restore(
   edit self,
   edit device: any Device,
   name: Str,
-  number: Int,
+  number: Int?,
   target: Str,
   now: Moment,
 ) -> Saved {
-  claim if succeeds { @has_restored(old self, name, number, target, now, result) }
+  claim if succeeds {
+    @has_restored(old self, name, number else (old @catalog).last_number(name), target, now, result)
+  }
 
   newest = @newest(edit device, name)?.record else fail Problem.no_such_file
-  found = if number == newest.number {
+  wanted = number else newest.number
+  found = if wanted == newest.number {
     some(newest)
   } else {
-    @history.get((newest.file, number))?.record
+    @history.get((newest.file, wanted))?.record
   }
 
   source = found else fail Problem.no_such_version

@@ -109,6 +109,22 @@ pub fn Volume.restore(
   number: Int? = none,
   target: Str? = none,
 ) -> ignorable Saved fails Problem {
+  claim if succeeds and old @state is :loaded(earlier) {
+    @state is :loaded(later)
+      and later.has_restored(
+        earlier,
+        name,
+        number else earlier.catalog.last_number(name),
+        target else name,
+        now,
+        result,
+      )
+  }
+
+  claim if fails problem and problem.is_refusal() and old @state is :loaded(earlier) {
+    @state is :loaded(later) and later.is_unchanged_from(earlier)
+  }
+
   (source, _) = @find(name, number)
   target_name = target else name
   ledger.check_name(target_name)
@@ -117,7 +133,7 @@ pub fn Volume.restore(
   // away the blocks under a damaged index, though the damage may pass.
   source.content.check_readable(edit @device)
   @with_ledger(
-    (edit loaded, edit disk) => loaded.restore(edit disk, name, source.number, target_name, now)
+    (edit loaded, edit disk) => loaded.restore(edit disk, name, number, target_name, now)
   )
 }
 
