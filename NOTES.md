@@ -48,10 +48,12 @@ None.
 - If an index is damaged after the history has loaded, the first save, restore or delete that would
   remove its version fails with `:damaged`, and changes nothing. Trying again works.
 - If an index was damaged when the history loaded, and has read well since, the first restore from
-  its version fails with `:damaged`, and changes nothing. Trying again works if it's all still sound.
+  its version fails with `:damaged`, and changes nothing. Trying again works if it's all still
+  sound.
 - If a damaged index reads well again, it gets back its blocks only if they're all still sound.
   Loading the history may have to read all data to find that out. If they had been held back,
-  `free_blocks` is negative until a save or a delete makes room, and any change may be `:full`.
+  `free_blocks` is negative until a save, a restore or a delete makes room, and any change may be
+  `:full`.
 - A deleted name keeps a small directory entry for good, to remember its last number.
 - A device may grow between mounts. One that has shrunk is refused as `:truncated`.
 - Mounting rewrites a superblock that's torn, damaged or out of date. If that write fails, the disk

@@ -20,6 +20,9 @@ fn main() {
   volume = Volume.mount(volume.unmount())
   Console.print(volume.read("gear.dwg").utf8_lossy())     // 25 teeth
   Console.print(volume.read("gear.dwg", 1).utf8_lossy())  // 24 teeth
+
+  volume.restore("gear.dwg", Clock.now(), number: 1)  // Go back to it, as version 3.
+  volume.restore("gear.dwg", Clock.now(), target: "pinion.dwg")  // Start a new drawing from that.
 }
 ```
 
@@ -30,6 +33,8 @@ demo/main.stet plays out a week of saves on a small disk: `stet build demo/main.
 | `Volume.format(device)`, `Volume.mount(device)` | Start an empty file system, or open an existing one. |
 | `unmount()` | Gives the device back. Every change is already durable when its call returns. |
 | `save(name, bytes, now)` | Stores the next version. Returns its `number`, its `new_blocks` and what it `thinned`. |
+| `restore(name, now, number, target)` | Gives `target` its next version, with the bytes of that version of `name`, and returns what `save` does. The number defaults to the newest, and the target to `name`. |
+| `origin(name)`, `origin(name, number)` | Return the `name` and `number` that a version was restored from, or none. |
 | `read(name)`, `read(name, number)` | Return the bytes of the newest version, or of any that survives. |
 | `read_range(name, number, offset, size)` | Returns part of a version. |
 | `version(name)`, `version(name, number)`, `versions(name)` | Describe versions: number, size, time, lifetime and pin. |
@@ -63,20 +68,36 @@ version and the unchanged saves after it make a *run*.
 - On a disk from an earlier release, lifetimes stay as they were given, and each newest version
   starts a run at its own time.
 
+## Restoring
+
+A restore shares its source's blocks, so it stores no data, however large the file. The target may
+be in use, new or deleted, and its new version isn't pinned. Files that share blocks are still
+pinned and deleted separately, but damage to a block spoils every version that uses it.
+
+- For lifetimes and runs, it counts as a save of the source's bytes. If the target's newest version
+  has those already, it's an unchanged save, and shares that version's blocks instead.
+- The new version's *origin* is its source. Unchanged saves keep it, and other saves have none. It
+  stays when the source is thinned or deleted, and doesn't protect the source from that.
+- It needs room only for its records, and a new or deleted name's headroom. It thins for that as a
+  save does, but passes over its source.
+- It reads all of the source first, 2 MiB at a time, to be sure that it's sound.
+- It fails with the first that applies of `:no_such_file`, `:no_such_version`, `:bad_name` for the
+  target, `:damaged` and `:full`. It then thins nothing, and uses no number.
+
 ## On the disk
 
 | Part | In layout/ | Blocks |
 |-|-|-|
 | A superblock, which commits each change | superblock.stet | 2, as it's mirrored |
 | A B+ tree from each name to its newest version | directory.stet | 1 for the first 70 or 80 short names, with 1 more held back for each level |
-| A journal of the older versions | journal.stet | 3 for every 88 versions, counting what's held back to compact it |
+| A journal of the older versions | journal.stet | 3 for every 88 versions, counting what's held back to compact it. One with an origin counts as two |
 | A tree of each version's bytes | content.stet | Its changed blocks, and an index block for each group of 512 that has one. A one-block file has no index |
 
 Finding the newest version takes one read for each level of the directory, and none in the journal.
 So mounting a disk with a few files and reading a one-block file takes four reads, whether it has
 one version or 200,000. The first call after a mount that changes something, or asks about older
-versions or free space, loads the history. That reads the directory, the journal and every index
-block, and takes up to 16 bytes of memory for each block of the device.
+versions, free space or a restored version's origin, loads the history. That reads the directory,
+the journal and every index block, and takes up to 16 bytes of memory for each block of the device.
 
 Every block is checksummed, and counts as damaged if it fails that check twice in a row. Damage to a
 file's data or index spoils only the versions that use that block. If the journal is damaged, only
@@ -88,14 +109,16 @@ checksums themselves. It has 32 bits, and misses about one bad block in two bill
 It's no defense against forgery, of a disk or of a page that's built to match another's checksum, so
 don't mount a disk that someone may have forged.
 
-A disk from an earlier release mounts as it is, and new saves share its blocks. Those blocks keep
-their CRC-32C, which can't tell apart two pages that each end in their own CRC-32C. Every block
-that's written from now on has the new checksum, so an earlier release can't mount a disk once this
-one has changed it, and calls it `:not_formatted`.
+A disk from an earlier release mounts as it is, and new saves and restores share its blocks. Its
+versions have no origin. Blocks from the first format, VERSNFS1, keep their CRC-32C, which can't
+tell apart two pages that each end in their own CRC-32C. Every block that's written from now on has
+the new checksum, so a VERSNFS1 release can't mount a disk once this one has changed it, and calls
+it `:not_formatted`. A VERSNFS2 release without restores can use a disk until its first restore.
+After that it reports each record with an origin as `:damaged`, and refuses all changes.
 
 bench/main.stet needs about 2 GB of memory. On one core, it measured about 0.3 µs to read the newest
 of 200,000 small versions, 3 µs to save a small file on a full disk, 60 µs to save a 1 MiB drawing
-with one change, and 30 ms to load a history of 200,000 versions.
+with one change, 30 ms to load a history of 200,000 versions, and 0.25 s to restore a 1 GiB file.
 
 ## What's proved, and what's tested
 
@@ -113,8 +136,8 @@ calls that don't panic. They all rely on three things that are only tested:
 ### Proved
 
 Numbers
-- `save` returns the new version's number, which is one more than the last under that name, even
-  after a delete. No call lowers a name's last number.
+- A save or a restore returns the new version's number, which is one more than the last under that
+  name, even after a delete. No call lowers a name's last number.
 
 Thinning
 - A save keeps every other name's newest version, and the version that it replaces.
@@ -123,7 +146,7 @@ Thinning
   or zero if that's negative, and a new run starts. **That a save has the same blocks just when its
   bytes are unchanged, and can be compared, is only tested.**
 - Such a save makes no difference to the lifetime that the run ends up with, whatever its time.
-  Thinning, pins and other names' saves and deletes never move a run's start.
+  Thinning, pins, and saves, restores and deletes that change other names never move a run's start.
 - Of the versions older than that, in any file, a save leaves each as it was or removes it. It
   removes only unpinned ones, shortest-lived first, with ties as in NOTES.md.
 - Thinning stops choosing versions once it reckons that there's room, and doesn't give up while it
@@ -131,8 +154,21 @@ Thinning
   that were chosen, and lists them in `thinned`.
 - A call that's refused, such as a save that can't fit, changes no version and uses no number.
 
+Restores
+- All of that holds for a restore too, as a save to its target, except that thinning passes over its
+  source. The source survives with its blocks, time, pin and origin, and it keeps its lifetime and
+  its run unless it's the version replaced.
+- The new version has the given time and the source's size, and isn't pinned. It has the source's
+  very blocks, or else those of the version that it replaces, and no new ones. **That it takes the
+  latter just when they hold the same bytes, and that a damaged source is refused, are only
+  tested.**
+- The new version's record has the source as its origin. A saved one has the origin of the version
+  that it replaces if it has the same size and blocks, and otherwise none. No later call changes a
+  surviving version's origin. That `origin` reports it, under the right name, is only tested.
+
 Pins and deletes
-- `pin` pins the version that it names. No save or delete removes or alters a pinned version.
+- `pin` pins the version that it names. No save, restore or delete removes or alters a pinned
+  version.
 - Setting or clearing a pin changes nothing else about any version.
 - A delete removes all of one name's versions, and no others.
 
@@ -164,16 +200,17 @@ The prover can't follow calls through `Device`, so their number and order are al
 
 | What | Where |
 |-|-|
-| Every surviving version reads back as it was saved, a save takes just its changed blocks, and none leaks. Whole volumes are compared with a plain list of versions, across remounts, with partial blocks, two levels of index and three of directory | tests/model.tests |
+| Every surviving version reads back as it was saved or restored, with its origin. A save takes just its changed blocks, and none leaks. Whole volumes are compared with a plain list of versions, across remounts, with partial blocks, two levels of index and three of directory | tests/model.tests |
 | The same for one file with three levels of index. Four levels, for files over 512 GiB, have never been run | test/deep_file.stet |
-| The number of reads to open the newest version doesn't grow with the history | tests/saving.tests |
-| After a power cut or a device fault at any step of a sample change, it has happened in full or not at all, except that a save may already have done its thinning | tests/faults.tests |
+| The number of reads to open the newest version doesn't grow with the history | tests/saving.tests, tests/restoring.tests |
+| After a power cut or a device fault at any step of a sample change, it has happened in full or not at all, except that a save or a restore may already have done its thinning | tests/faults.tests |
 | The same while the journal is rewritten, or the directory splits | tests/restructuring.tests |
 | One garbled read makes no difference to any of those changes | The same two files |
 | Damage to an index spoils only the versions that use it, even if it comes while mounted, or later passes | tests/damage.tests, tests/faults.tests |
 | Either copy of the superblock is enough once a call has returned, even after a power cut | layout/superblock.tests, tests/faults.tests |
 | A lost write is noticed in files that checksum their own pages, sectors or records, in any of 13 ways | tests/lost_writes.tests |
 | Runs get their lifetimes across remounts, power cuts, thinning and damage, and an autosave only makes room for a split of the directory that does come | tests/autosave.tests, tests/model.tests |
+| A restore's failures come in order, it never shares blocks that are damaged or may be reused, and restored versions can be pinned and deleted on a full disk | tests/restoring.tests, tests/damage.tests, tests/pinning.tests |
 | A stored disk of each format still reads as it was saved, and can be saved to. Old and new blocks mix, even after damage | tests/format.tests, tests/upgrading.tests, tests/damage.tests |
 
 Run them all with `stet test --thorough --scripts`, which needs about 2 GB of memory.
