@@ -1,15 +1,20 @@
 # Notes
 
 ## Open questions
-None.
+- **What should a rename do if the new name has already used the file's numbers?** Say that "gear"
+  was deleted at version 5, and "draft" has versions 1 to 3. The ticket lets me rename to any name
+  that no file has now, and keeps my numbers, but "gear" 1 would then mean a second drawing, against
+  rule 2. The rule wins for now, so just these renames are refused, with `:numbers_used`. The
+  alternatives are to renumber the versions, or to relax rule 2.
 
 ## Rules that must always hold
 1. Every version that survives reads back exactly as I saved it. If the disk has damaged it, I get
    an error and not the wrong bytes. That goes for a lost write too, whatever my files contain.
-2. Version numbers under a name only rise, and are never reused.
+2. Version numbers under a name only rise, and are never reused, even after a delete or a rename.
 3. Thinning never takes my newest version, or one that I pinned.
-4. Thinning takes the shortest-lived eligible version first, and stops once my save or restore
-   fits. One that can't fit costs me no history. A restore's source isn't eligible for that restore.
+4. Thinning takes the shortest-lived eligible version first, and stops once my save, restore or
+   rename fits. One that can't be done costs me no history. A restore's source isn't eligible for
+   that restore.
 5. Opening my newest version takes the same few reads, however long the history grows, and however
    many restores lie behind it.
 6. A save stores only the blocks that I changed.
@@ -20,6 +25,11 @@ None.
 10. A restored version reads back exactly as its source did, whatever is later saved, thinned or
     deleted, for as long as it survives.
 11. A restore never stores my data a second time, and never costs me its source.
+12. After a rename, each surviving version reads back exactly as before, under the new name, with
+    its number, time, lifetime, pin and origin.
+13. After a power cut, a file that I was renaming is whole under just one of its two names, except
+    that the rename may have done its thinning.
+14. An origin always gives the name that its source had when I restored it.
 
 ## Other rules
 - A lifetime is fixed once it's given, and doesn't grow when the next version is thinned.
@@ -32,29 +42,39 @@ None.
 - A damaged index doesn't stop changes. The blocks under it are reused, so its version is then lost,
   even if it's pinned.
 - Of versions with equal lifetimes, the earliest saved is thinned first, by its own time and not its
-  run's. After that it's the one whose name was first used, and then the lowest number.
+  run's. After that it's the one whose name was first used, and then the lowest number. A renamed
+  file keeps its place in that order, and the next drawing under its old name goes last.
 - A block is shared only if the predecessor has the same bytes at the same offset. So inserting
   bytes rewrites the rest of the file.
 - A version is thinned in its turn even if its neighbors share all of its blocks.
 - Saving or restoring to a new or deleted name needs a few free blocks beyond its data (the
   directory's height plus two), in case the directory splits. It may thin to make that room even if
-  no split follows.
+  no split follows. A name whose file was renamed counts as deleted for this.
+- A rename needs twice the directory's height plus one free blocks, since it writes two entries.
+  That's 3 on a disk with a few files, as for a new name. It may thin the file that it's renaming.
+- A file can take a name that's been used before if all of its surviving versions have higher
+  numbers than that name's last. It can also go back to a name of its own, if no other drawing has
+  had that since, as each number then means what it did. Otherwise the rename fails with
+  `:numbers_used`, which comes after a name in use and before a full disk.
+- The next drawing under a renamed file's old name carries on from that name's last number.
+- A rename doesn't read the file's data, so a damaged file can be renamed.
 - The first unchanged save of a run makes the name's entry 8 bytes longer, and an origin makes it 12
   longer. In the rare case that this splits the directory, the save or restore needs just the blocks
   that the split takes, and can thin or be `:full` for them.
 - A restored version's origin is always its own source, even if the restore is an unchanged save, or
   the source has an origin itself. So restoring the newest version over itself replaces its origin.
 - Pinning, unpinning and deleting work on a full disk, and never thin.
-- If an index is damaged after the history has loaded, the first save, restore or delete that would
-  remove its version fails with `:damaged`, and changes nothing. Trying again works.
+- If an index is damaged after the history has loaded, the first change that would remove its
+  version fails with `:damaged`, and changes nothing. Trying again works.
 - If an index was damaged when the history loaded, and has read well since, the first restore from
   its version fails with `:damaged`, and changes nothing. Trying again works if it's all still
   sound.
 - If a damaged index reads well again, it gets back its blocks only if they're all still sound.
   Loading the history may have to read all data to find that out. If they had been held back,
-  `free_blocks` is negative until a save, a restore or a delete makes room, and any change may be
-  `:full`.
-- A deleted name keeps a small directory entry for good, to remember its last number.
+  `free_blocks` is negative until a save, a restore, a rename or a delete makes room, and any change
+  may be `:full`.
+- A name whose file is deleted or renamed keeps a small directory entry for good, to remember its
+  last number.
 - A device may grow between mounts. One that has shrunk is refused as `:truncated`.
 - Mounting rewrites a superblock that's torn, damaged or out of date. If that write fails, the disk
   still mounts, with one good copy.
