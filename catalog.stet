@@ -3,22 +3,37 @@
 
 import ./layout/content { Content }
 import ./layout/entry { Entry, Newest }
-import ./layout/record { Record, VersionId }
+import ./layout/record { Number, OriginId, Record, VersionId }
 
-data File { name: Text, entry: Entry }
+data Name { text: Text, entry: Entry }
+data File { name_id: u32, last_number: Number }
 
-pub type Catalog { ids: Map<Text, u32> = Map(), files: Map<u32, File> = Map(), next_id: Size = 0 }
-  // Each name has a file of its own.
-  claim every name, id in @ids { @files.get(id)?.name == name }
-  claim every id, file in @files {
-    id < @next_id and file.entry.file() == id and @ids.get(file.name) == id
+pub type Catalog {
+  ids: Map<Text, u32> = Map(),
+  names: Map<u32, Name> = Map(),
+  files: Map<u32, File> = Map(),
+  next_id: Size = 0,  // No name or file has this id, or any higher.
+}
+  // Each name has an id of its own.
+  claim every name, id in @ids { @names.get(id)?.text == name }
+  claim every id, name in @names {
+    id < @next_id and name.entry.name_id() == id and @ids.get(name.text) == id
   }
+
+  // Each name has a file of its own.
+  claim every id, name in @names {
+    @files.get(name.entry.file()) == File { name_id: id, last_number: name.entry.last_number() }
+  }
+
+  claim every id, _ in @files { id < @next_id }
 
 pub fn Catalog.new() -> Catalog { Catalog {} }
 
-pub fn Catalog.get(self, name: Str) -> Entry? { @files.get(try @ids.get(name))?.entry }
+pub fn Catalog.get(self, name: Str) -> Entry? { @names.get(try @ids.get(name))?.entry }
 
-pub fn Catalog.name_of(self, file: u32) -> Str? { @files.get(file)?.name }
+pub fn Catalog.name_of(self, name_id: u32) -> Str? { @names.get(name_id)?.text }
+
+pub fn Catalog.name_of_file(self, file: u32) -> Str? { @name_of(try @files.get(file)?.name_id) }
 
 // The last number that was given out under a name, or 0 if there's been none.
 pub spec fn Catalog.last_number(self, name: Str) -> Int { @get(name)?.last_number() else 0 }
@@ -31,7 +46,7 @@ pub fn Catalog.is_superseded(self, id: VersionId) -> Bool {
     }
   }
 
-  @files.get(id.0) is some(file) and id.1 < file.entry.last_number()
+  @files.get(id.0) is some(file) and id.1 < file.last_number
 }
 
 pub fn Catalog.next_version(
@@ -39,7 +54,7 @@ pub fn Catalog.next_version(
   name: Str,
   saved_at: Moment,
   content: Content,
-  source: VersionId?,
+  source: OriginId?,
 ) -> Newest {
   claim result.record.number == @last_number(name) + 1 and @accepts(name, :live(result))
   claim result.record.saved_at == saved_at and result.record.content == content
@@ -49,16 +64,21 @@ pub fn Catalog.next_version(
     some(known) => known.successor(saved_at, content, source)
     none => {
       record = Record { file: u32(@next_id), number: 1, saved_at, content, origin: source }
-      Newest { record, run_started_at: saved_at }
+      Newest { name_id: record.file, record, run_started_at: saved_at }
     }
   }
 }
 
-// A name has to keep its file and not go back on its numbers, and a new name needs a new file.
+// A name has to keep its id and its file, and not go back on its numbers. A new name needs new
+// ones.
 pub fn Catalog.accepts(self, name: Str, entry: Entry) -> Bool {
   match @get(name) {
-    some(known) => entry.file() == known.file() and entry.last_number() >= known.last_number()
-    none => not @files.has(entry.file())
+    some(known) => {
+      entry.name_id() == known.name_id()
+        and entry.file() == known.file()
+        and entry.last_number() >= known.last_number()
+    }
+    none => not @names.has(entry.name_id()) and not @files.has(entry.file())
   }
 }
 
@@ -68,9 +88,11 @@ pub fn Catalog.put(edit self, name: Str, entry: Entry) {
   claim @is_after(old self, name, entry)
   claim @is_superseded((entry.file(), entry.last_number() - 1))
 
-  if not @ids.has(name) { @ids[name] = entry.file() }
-  @files[entry.file()] = File { name, entry }
-  @next_id = max(@next_id, Int(entry.file()) + 1)
+  name_id = entry.name_id()
+  if not @ids.has(name) { @ids[name] = name_id }
+  @names[name_id] = Name { text: name, entry }
+  @files[entry.file()] = File { name_id, last_number: entry.last_number() }
+  @next_id = max(@next_id, Int(max(name_id, entry.file())) + 1)
 }
 
 // One name has a new entry, the others are as they were, and no version has become the newest

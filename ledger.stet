@@ -12,7 +12,7 @@ import ./layout/content { Content, Draft }
 import ./layout/directory { Directory, max_name_size }
 import ./layout/entry { Entry, Newest }
 import ./layout/journal
-import ./layout/record { Record, VersionId }
+import ./layout/record { OriginId, Record, VersionId }
 import ./layout/space { Space }
 import ./layout/superblock { Superblock }
 import ./problem { Problem }
@@ -158,7 +158,7 @@ pub fn Ledger.save(
   check_name(name)
   predecessor = @newest(edit device, name)
   draft = Draft.new(edit device, @space, bytes, predecessor?.record.content else content.empty)
-  @add_version(edit device, name, predecessor, draft, now, none)
+  @add_version(edit device, name, predecessor, draft, now, none, none)
 }
 
 pub fn check_name(name: Str) {
@@ -178,7 +178,7 @@ pub fn Ledger.restore(
     @has_restored(old self, name, number else (old @catalog).last_number(name), target, now, result)
   }
 
-  newest = @newest(edit device, name)?.record else fail Problem.no_such_file
+  Newest { name_id, record: newest, .. } = @newest(edit device, name) else fail Problem.no_such_file
   wanted = number else newest.number
   found = if wanted == newest.number {
     some(newest)
@@ -197,10 +197,12 @@ pub fn Ledger.restore(
     shared = replaced
   }
 
-  @add_version(edit device, target, predecessor, Draft.sharing(shared), now, source.id())
+  draft = Draft.sharing(shared)
+  @add_version(edit device, target, predecessor, draft, now, (name_id, wanted), source.id())
 }
 
-// Makes room for a draft, and commits it as a name's next version. A restore gives its `source`.
+// Makes room for a draft, and commits it as a name's next version. A restore gives its `source`,
+// and has that version `spared` from thinning.
 fn Ledger.add_version(
   edit self,
   edit device: any Device,
@@ -208,12 +210,13 @@ fn Ledger.add_version(
   predecessor: Newest?,
   draft: Draft,
   now: Moment,
-  source: VersionId?,
+  source: OriginId?,
+  spared: VersionId?,
 ) -> Saved {
   proved require predecessor == @catalog.get(name)?.newest()
 
   claim if succeeds { @has_saved(old self, name, now, source, result) }
-  claim @history.is_thinned_from(old @history, source)
+  claim @history.is_thinned_from(old @history, spared)
   claim if fails problem and problem.is_refusal() { @is_unchanged_from(old self) }
   claim if succeeds and draft.shared_content() is some(shared) {
     result.new_blocks == 0 and @record(name, result.number)?.content == shared
@@ -223,7 +226,7 @@ fn Ledger.add_version(
   need = Need {
     blocks: draft.new_blocks() + entry_blocks,
     slots: predecessor?.record.slots() else 0,
-    spared: source,
+    spared,
   }
 
   thinned = @make_room(edit device, need)
@@ -245,7 +248,7 @@ fn Ledger.room_for_entry(
   name: Str,
   draft: Draft,
   now: Moment,
-  source: VersionId?,
+  source: OriginId?,
 ) -> Int {
   // The entry of a new or deleted name grows, and may split a node at each level.
   some(:live(replaced)) = @catalog.get(name) else return @superblock.directory.height + 2
@@ -270,7 +273,7 @@ pub spec fn Ledger.has_saved(
   earlier: Ledger,
   name: Str,
   now: Moment,
-  source: VersionId?,
+  source: OriginId?,
   saved: Saved,
 ) -> Bool {
   saved.number == earlier.catalog.last_number(name) + 1
@@ -311,7 +314,8 @@ pub spec fn Ledger.has_restored(
   saved: Saved,
 ) -> Bool {
   earlier.record(name, number) is some(source)
-    and @has_saved(earlier, target, now, (source.file, number), saved)
+    and earlier.catalog.get(name) is some(known)
+    and @has_saved(earlier, target, now, (known.name_id(), number), saved)
     and @history.is_thinned_from(earlier.history, (source.file, number))
     and @record(name, number) == source
     and saved.new_blocks == 0
@@ -360,7 +364,7 @@ fn Ledger.make_room(edit self, edit device: any Device, need: Need) -> List<Vers
   // This is a commit of its own, since the blocks can't be reused while a superblock leads to them.
   @commit(edit device, @superblock.directory, chosen.map(version => Event.remove(version.id())))
   chosen.map(version => {
-    name = @catalog.name_of(version.record.file) else panic("every version's file has a name")
+    name = @catalog.name_of_file(version.record.file) else panic("every version's file has a name")
     describe(name, version.record, version.lifetime)
   })
 }
@@ -469,15 +473,15 @@ pub fn Ledger.delete(edit self, edit device: any Device, name: Str) {
     }
   }
 
-  newest = @newest(edit device, name)?.record else fail Problem.no_such_file
-  older = @history.of_file(newest.file)
-  records = older.map(version => version.record) + [newest]
+  newest = @newest(edit device, name) else fail Problem.no_such_file
+  older = @history.of_file(newest.record.file)
+  records = older.map(version => version.record) + [newest.record]
   if records.any(each => each.is_pinned) { fail Problem.pinned }
   if not @can_commit(older.size, slots_of(older)) { fail Problem.full }
 
   for each in records { each.content.release(edit device, edit @space) }
   events = older.map(version => Event.remove(version.id()))
-  @commit_entry(edit device, name, :deleted(newest.file, newest.number), events)
+  @commit_entry(edit device, name, :deleted(newest.vacancy()), events)
 }
 
 fn Ledger.commit_entry(

@@ -24,9 +24,11 @@ test "a journal is refused if it would let thinning take the newest version" {
   expect Ledger.load(edit disk) fails :damaged(_)
 }
 
-test "a directory is refused if two names have one file" {
+test "a directory is refused if two names have one file, or one id" {
   var (ledger, disk) = with_one_save()
-  value = Entry.live(Newest { record: empty_record(0, 1), run_started_at: Moment.epoch() }).bytes()
+  (name_id, file): (u32, u32) = each((0, 0), (1, 0), (0, 1))
+  newest = Newest { name_id, record: empty_record(file, 1), run_started_at: Moment.epoch() }
+  value = Entry.live(newest).bytes()
   updated = ledger.superblock.directory.put(edit disk, edit ledger.space, "axle", value)
   _ = ledger.superblock.commit(edit disk, updated, ledger.superblock.journal)
   expect Ledger.load(edit disk) fails :damaged(_)

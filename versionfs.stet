@@ -141,9 +141,9 @@ pub fn Volume.restore(
 // version has no origin, unless it's an unchanged save of one that has.
 pub fn Volume.origin(edit self, name: Str, number: Int? = none) -> Origin? fails Problem {
   (found, _) = @find(name, number)
-  (file, source_number) = try found.origin
+  (name_id, source_number) = try found.origin
   @with_ledger((edit loaded, edit _) => {
-    source_name = loaded.catalog.name_of(file) else panic("a name is never forgotten")
+    source_name = loaded.catalog.name_of(name_id) else panic("a name is never forgotten")
     some(Origin { name: source_name, number: source_number })
   })
 }

@@ -6,14 +6,18 @@ import ../history { Superseded }
 import ../problem { Problem }
 import ./content { Content }
 import ./directory { Directory }
-import ./record { Number, Record, VersionId, decode_id, encode_id, id_size, record_size }
+import ./record { Number, OriginId, Record, decode_id, encode_id, id_size, record_size }
 
 const deleted_size = 12
 const run_start_size = 8
 
+// A trailer is a name's id and a tag. No entry without one has the size of an entry with one.
+const trailer_size = 5
+const name_id_tag: u8 = 1
+
 // A run is a version and the unchanged saves after it. Its start is kept with its latest version,
 // since the earlier ones may be thinned.
-pub data Newest { record: Record, run_started_at: Moment }
+pub data Newest { name_id: u32, record: Record, run_started_at: Moment }
 
 // A save shares every block that it finds to be the same. So it has the very same content just when
 // it's unchanged, and the newest version was sound enough to compare. So does a restore.
@@ -36,8 +40,15 @@ pub fn Newest.replaced_by(self, next: Record) -> Superseded {
   }
 }
 
-// A deleted name keeps its file and its last number, so that no number is given out twice.
-pub type Entry = live(Newest) | deleted(u32, Number)
+// A name that no file has now keeps its last number, so that no number is given out twice.
+pub data Vacancy { name_id: u32, file: u32, last_number: Number }
+
+pub fn Newest.vacancy(self) -> Vacancy {
+  Vacancy { name_id: @name_id, file: @record.file, last_number: @record.number }
+}
+
+// Origins refer to a name by its id, which it keeps for good. It starts as its first file's id.
+pub type Entry = live(Newest) | deleted(Vacancy)
 
 pub fn find_newest(edit device: any Device, directory: Directory, name: Str) -> Record {
   directory.find(edit device, name, Entry.decode)?.newest()?.record else fail Problem.no_such_file
@@ -47,27 +58,36 @@ pub fn Entry.newest(self) -> Newest? {
   if self is :live(newest) { newest } else { none }
 }
 
+pub fn Entry.name_id(self) -> u32 {
+  match self {
+    :live(newest) => newest.name_id
+    :deleted(vacancy) => vacancy.name_id
+  }
+}
+
 pub fn Entry.file(self) -> u32 {
   match self {
     :live(newest) => newest.record.file
-    :deleted(file, _) => file
+    :deleted(vacancy) => vacancy.file
   }
 }
 
 pub fn Entry.last_number(self) -> Number {
   match self {
     :live(newest) => newest.record.number
-    :deleted(_, number) => number
+    :deleted(vacancy) => vacancy.last_number
   }
 }
 
 // Returns the name's next version. It has a `source` if it's being restored.
-pub fn Entry.successor(self, saved_at: Moment, content: Content, source: VersionId?) -> Newest {
+pub fn Entry.successor(self, saved_at: Moment, content: Content, source: OriginId?) -> Newest {
   claim match self {
     :live(newest) => {
       result.record.file == newest.record.file and result.record.number == newest.record.number + 1
     }
-    :deleted(file, number) => result.record.file == file and result.record.number == number + 1
+    :deleted(vacancy) => {
+      result.record.file == vacancy.file and result.record.number == vacancy.last_number + 1
+    }
   }
 
   repeated = if self is :live(newest) and newest.is_repeated_by(content) {
@@ -79,15 +99,26 @@ pub fn Entry.successor(self, saved_at: Moment, content: Content, source: Version
   run_started_at = repeated?.run_started_at else saved_at
   origin = source else repeated?.record.origin
   record = Record { file: @file(), number: @last_number() + 1, saved_at, content, origin }
-  Newest { record, run_started_at }
+  Newest { name_id: @name_id(), record, run_started_at }
 }
 
-// A run's start follows the record, unless it's the record's own time. Earlier releases never wrote
-// one, so each of their newest versions starts a run. Any origin comes last, and an entry's size
-// says which of the two it has.
+// A name's id is only stored if it isn't its file's, which it always was in earlier releases.
 pub fn Entry.bytes(self) -> List<u8> {
   claim Entry.decode(result) == self
 
+  var bytes = @body()
+  if @name_id() != @file() {
+    bytes.put_le32(@name_id())
+    bytes.push(name_id_tag)
+  }
+
+  bytes
+}
+
+// A run's start follows the record, unless it's the record's own time. Earlier releases never wrote
+// one, so each of their newest versions starts a run. Any origin comes last, and the body's size
+// says which of the two it has.
+fn Entry.body(self) -> List<u8> {
   match self {
     :live(newest) => {
       var bytes = newest.record.bytes().list()
@@ -98,30 +129,39 @@ pub fn Entry.bytes(self) -> List<u8> {
       if newest.record.origin is some(origin) { bytes.extend(encode_id(origin)) }
       bytes
     }
-    :deleted(file, number) => {
+    :deleted(vacancy) => {
       var bytes = List.filled(deleted_size, u8(0))
-      bytes.store_le32(0, file)
-      bytes.store_le64(4, u64(number))
+      bytes.store_le32(0, vacancy.file)
+      bytes.store_le64(4, u64(vacancy.last_number))
       bytes
     }
   }
 }
 
 pub fn Entry.decode(bytes: [u8]) -> Entry? {
+  if decode_body(bytes, try bytes.le32(0)) is some(entry) { return entry }
+
+  end = bytes.size - trailer_size
+  if end < 0 or bytes.last() != name_id_tag { return none }
+  decode_body(bytes[..end], bytes.load_le32(end))
+}
+
+fn decode_body(bytes: [u8], name_id: u32) -> Entry? {
   if bytes.size == deleted_size {
-    return :deleted(bytes.load_le32(0), try Number.of(try bytes.le_i64(4)))
+    last_number = try Number.of(try bytes.le_i64(4))
+    return :deleted(Vacancy { name_id, file: bytes.load_le32(0), last_number })
   }
 
   has_origin = bytes.size >= record_size + id_size
   end = if has_origin { bytes.size - id_size } else { bytes.size }
   record = try Record.decode(bytes.first_items(record_size), decode_id(bytes[end..]))
   if end == record_size {
-    return :live(Newest { record, run_started_at: record.saved_at })
+    return :live(Newest { name_id, record, run_started_at: record.saved_at })
   }
 
   if end != record_size + run_start_size { return none }
   run_started_at = try Moment.checked_from_micros(try bytes.le_i64(record_size))
-  :live(Newest { record, run_started_at })
+  :live(Newest { name_id, record, run_started_at })
 }
 
 // Saving unchanged bytes never shortens the time that they're credited with, whatever the clock
@@ -129,7 +169,7 @@ pub fn Entry.decode(bytes: [u8]) -> Entry? {
 pub proof fn autosave_costs_nothing(
   newest: Newest,
   autosaved_at: Moment,
-  source: VersionId?,
+  source: OriginId?,
   change: Record,
 ) {
   require change.content != newest.record.content

@@ -12,13 +12,16 @@ pub type Number = Int where it >= 1
 // A file, and a version number under it.
 pub type VersionId = (u32, Int)
 
+// A name's id, and a version number under that name.
+pub type OriginId = (u32, Int)
+
 pub data Record {
-  file: u32,  // Stands for the name. Names are numbered from 0 as they're first used.
+  file: u32,  // Stands for the drawing, whatever its name. A later file has a higher id.
   number: Number,
   saved_at: Moment,
   content: Content,
   is_pinned: Bool = false,
-  origin: VersionId? = none,  // The version that it was restored from, which may be gone.
+  origin: OriginId? = none,  // What its source was called at the restore. That may be gone.
 }
 
 pub fn Record.id(self) -> VersionId { (@file, @number) }
@@ -41,7 +44,7 @@ pub fn Record.bytes(self) -> [u8; record_size] {
   bytes
 }
 
-pub fn Record.decode(bytes: [u8], origin: VersionId?) -> Record? {
+pub fn Record.decode(bytes: [u8], origin: OriginId?) -> Record? {
   claim never panics
 
   if bytes.size != record_size or bytes[36] > 1 { return none }
