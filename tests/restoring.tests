@@ -1,42 +1,9 @@
 // Going back to a version, and starting a new drawing from one.
 
-import versionfs { Origin, Problem, Saved, Volume }
+import versionfs { Saved, Volume }
+import ./desk { Desk, origin }
 import ./helpers { TestVolume, drawing, new_volume, noon, remounted, stored_volume, with_damage }
 import ./interrupting { RottingDisk, damaged_after_loading }
-
-// Every answer has to be the same if the disk is remounted before each call.
-type Desk { volume: TestVolume, remounts: Bool }
-
-fn Desk.new(block_count: u32 = 64) -> Desk {
-  Desk { volume: new_volume(block_count), remounts: each(false, true) }
-}
-
-fn Desk.open(edit self) -> edit TestVolume fails Problem {
-  if @remounts { @volume = remounted(@volume) }
-  @volume
-}
-
-fn Desk.save(edit self, name: Str, bytes: [u8], seconds: Int) -> ignorable Saved {
-  @open().save(name, bytes, Moment.from_seconds(seconds))
-}
-
-fn Desk.restore(edit self, name: Str, number: Int?, target: Str?, seconds: Int) -> ignorable Saved {
-  @open().restore(name, Moment.from_seconds(seconds), number, target)
-}
-
-fn Desk.numbers(edit self, name: Str) -> List<Int> {
-  @open().versions(name).map(version => version.number)
-}
-
-fn Desk.lifetimes(edit self, name: Str) -> List<Int?> {
-  @open().versions(name).map(version => version.lifetime?.seconds())
-}
-
-fn Desk.origins(edit self, name: Str) -> List<Origin?> {
-  @numbers(name).map(number => @open().origin(name, number))
-}
-
-fn origin(name: Str, number: Int) -> Origin? { Origin { name, number } }
 
 // The answer from a restore that thinned nothing.
 fn only_numbered(number: Int) -> Saved { Saved { number, new_blocks: 0, thinned: [] } }
