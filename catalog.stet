@@ -20,9 +20,11 @@ pub type Catalog {
     id < @next_id and name.entry.name_id() == id and @ids.get(name.text) == id
   }
 
-  // Each name has a file of its own.
+  // Each name has a file of its own, unless that's been renamed.
   claim every id, name in @names {
-    @files.get(name.entry.file()) == File { name_id: id, last_number: name.entry.last_number() }
+    name.entry is :renamed(_)
+      or @files.get(name.entry.file())
+        == File { name_id: id, last_number: name.entry.last_number() }
   }
 
   claim every id, _ in @files { id < @next_id }
@@ -37,6 +39,9 @@ pub fn Catalog.name_of_file(self, file: u32) -> Str? { @name_of(try @files.get(f
 
 // The last number that was given out under a name, or 0 if there's been none.
 pub spec fn Catalog.last_number(self, name: Str) -> Int { @get(name)?.last_number() else 0 }
+
+// The id of a name, or the one that it would be given next.
+pub fn Catalog.id_for(self, name: Str) -> u32 { @ids.get(name) else u32(@next_id) }
 
 // Whether a later version of the same file has been saved.
 pub fn Catalog.is_superseded(self, id: VersionId) -> Bool {
@@ -60,38 +65,44 @@ pub fn Catalog.next_version(
   claim result.record.saved_at == saved_at and result.record.content == content
   claim not result.record.is_pinned
 
-  match @get(name) {
-    some(known) => known.successor(saved_at, content, source)
-    none => {
-      record = Record { file: u32(@next_id), number: 1, saved_at, content, origin: source }
-      Newest { name_id: record.file, record, run_started_at: saved_at }
-    }
+  known = @get(name)
+  if known is some(entry) and entry is not :renamed(_) {
+    return entry.successor(saved_at, content, source)
   }
+
+  number = (known?.last_number() else 0) + 1
+  record = Record { file: u32(@next_id), number, saved_at, content, origin: source }
+  Newest { name_id: @id_for(name), record, run_started_at: saved_at }
 }
 
-// A name has to keep its id and its file, and not go back on its numbers. A new name needs new
-// ones.
+// A name has to keep its id and not go back on its numbers, and a new name needs a new id. Nor may
+// a file go back on its numbers, or have two names.
 pub fn Catalog.accepts(self, name: Str, entry: Entry) -> Bool {
-  match @get(name) {
-    some(known) => {
-      entry.name_id() == known.name_id()
-        and entry.file() == known.file()
-        and entry.last_number() >= known.last_number()
-    }
-    none => not @names.has(entry.name_id()) and not @files.has(entry.file())
+  suits_name = match @get(name) {
+    some(known) => entry.name_id() == known.name_id() and entry.last_number() >= known.last_number()
+    none => not @names.has(entry.name_id())
   }
+
+  if entry is :renamed(_) { return suits_name }
+  file = @files.get(entry.file()) else return suits_name
+  suits_name
+    and entry.last_number() >= file.last_number
+    and (file.name_id == entry.name_id() or @names.get(file.name_id)?.entry is some(:renamed(_)))
 }
 
 pub fn Catalog.put(edit self, name: Str, entry: Entry) {
   proved require @accepts(name, entry)
 
   claim @is_after(old self, name, entry)
-  claim @is_superseded((entry.file(), entry.last_number() - 1))
+  claim entry is :renamed(_) or @is_superseded((entry.file(), entry.last_number() - 1))
 
   name_id = entry.name_id()
   if not @ids.has(name) { @ids[name] = name_id }
   @names[name_id] = Name { text: name, entry }
-  @files[entry.file()] = File { name_id, last_number: entry.last_number() }
+  if entry is not :renamed(_) {
+    @files[entry.file()] = File { name_id, last_number: entry.last_number() }
+  }
+
   @next_id = max(@next_id, Int(max(name_id, entry.file())) + 1)
 }
 

@@ -56,6 +56,7 @@ pub type Ledger {
 // A surviving version, whether or not it's the newest.
 pub spec fn Ledger.record(self, name: Str, number: Int) -> Record? {
   known = try @catalog.get(name)
+  if known is :renamed(_) { return none }
   if known is :live(newest) and newest.record.number == number { return newest.record }
   @history.get((known.file(), number))?.record
 }
@@ -250,7 +251,7 @@ fn Ledger.room_for_entry(
   now: Moment,
   source: OriginId?,
 ) -> Int {
-  // The entry of a new or deleted name grows, and may split a node at each level.
+  // The entry of a name that no file has now grows, and may split a node at each level.
   some(:live(replaced)) = @catalog.get(name) else return @superblock.directory.height + 2
 
   // Any other only grows when a restore adds an origin, or an unchanged save adds the start of its
@@ -335,7 +336,7 @@ fn Ledger.newest(self, edit device: any Device, name: Str) -> Newest? {
   found?.newest()
 }
 
-// What a save has to find room for: some blocks, and some more slots in the journal. It
+// What a change has to find room for: some blocks, and some more slots in the journal. It
 // mustn't come from the version that's `spared`.
 data Need { blocks: Int, slots: Size, spared: VersionId? }
 
@@ -482,6 +483,36 @@ pub fn Ledger.delete(edit self, edit device: any Device, name: Str) {
   for each in records { each.content.release(edit device, edit @space) }
   events = older.map(version => Event.remove(version.id()))
   @commit_entry(edit device, name, :deleted(newest.vacancy()), events)
+}
+
+// The history knows a file by its id and not its name, so only the two entries change.
+pub fn Ledger.rename(
+  edit self,
+  edit device: any Device,
+  name: Str,
+  new_name: Str,
+) -> List<Version> {
+  newest = @newest(edit device, name) else fail Problem.no_such_file
+  check_name(new_name)
+  if @newest(edit device, new_name) is not none { fail Problem.name_in_use }
+  if @catalog.get(new_name) is some(former) {
+    oldest = @history.of_file(newest.record.file).first()?.record else newest.record
+    if not former.has_numbers_for(newest.record, oldest.number) { fail Problem.numbers_used }
+  }
+
+  // The old entry shrinks, which takes the blocks that are held back. They aren't free again until
+  // the commit, so the new one needs its own path, a split at each level and a new root.
+  need = Need { blocks: 2 * @superblock.directory.height + 1, slots: 0, spared: none }
+  thinned = @make_room(edit device, need)
+
+  left = Entry.renamed(newest.vacancy())
+  moved = Entry.live(Newest { ..newest, name_id: @catalog.id_for(new_name) })
+  @catalog.put(name, left)
+  @catalog.put(new_name, moved)
+  halfway = @superblock.directory.put(edit device, edit @space, name, left.bytes())
+  updated = halfway.put(edit device, edit @space, new_name, moved.bytes())
+  @commit(edit device, updated, [])
+  thinned
 }
 
 fn Ledger.commit_entry(

@@ -7,6 +7,8 @@ pub type Problem =
   | bad_name
   | no_such_file
   | no_such_version  // It was never saved, or it's gone.
+  | name_in_use  // A file can't be renamed to a name that a file has now, even its own.
+  | numbers_used  // Nor to one whose numbers would then fall, or be given to a second drawing.
   | pinned  // A file can't be deleted while one of its versions is pinned.
   | full  // The change wouldn't fit, even with every eligible version thinned.
   | not_formatted  // Neither copy of the superblock is sound.
@@ -17,6 +19,7 @@ pub type Problem =
 // Whether the request was turned down before anything had changed.
 pub table Problem.is_refusal(self) -> Bool {
   :bad_name or :no_such_file or :no_such_version or :pinned or :full => true
+  :name_in_use or :numbers_used                                      => true
   :not_formatted or :truncated or :damaged(_) or :device_failed(_)   => false
 }
 
@@ -26,6 +29,8 @@ Problem is Shown {
       :bad_name => "a name must have 1 to {max_name_size} bytes"
       :no_such_file => "there's no such file"
       :no_such_version => "there's no such version"
+      :name_in_use => "a file already has that name"
+      :numbers_used => "that name's version numbers have already reached this file's"
       :pinned => "a version of the file is pinned"
       :full => "the disk is full"
       :not_formatted => "the disk isn't formatted, or both of its superblocks are damaged"

@@ -14,7 +14,8 @@ pub data Version {
   is_pinned: Bool,
 }
 
-// The version that another was restored from. It may have been thinned or deleted since.
+// The version that another was restored from, under the name that it had then. It may have been
+// thinned, deleted or renamed since.
 pub data Origin { name: Text, number: Int }
 
 pub fn describe(name: Str, record: Record, lifetime: Duration?) -> Version {

@@ -197,6 +197,13 @@ pub fn Volume.delete(edit self, name: Str) fails Problem {
   @with_ledger((edit loaded, edit disk) => loaded.delete(edit disk, name))
 }
 
+// Moves every surviving version of a file to a name that no file has now, and changes nothing else
+// about them. It thins as a save does, and returns what it thinned under the names from before. It
+// fails with `:numbers_used` if the new name's numbers would fall, or be given to a second drawing.
+pub fn Volume.rename(edit self, name: Str, new_name: Str) -> ignorable List<Version> fails Problem {
+  @with_ledger((edit loaded, edit disk) => loaded.rename(edit disk, name, new_name))
+}
+
 // Lists the files, in byte order.
 pub fn Volume.names(edit self) -> List<Text> fails Problem {
   var names = List<Text>()

@@ -14,6 +14,7 @@ const run_start_size = 8
 // A trailer is a name's id and a tag. No entry without one has the size of an entry with one.
 const trailer_size = 5
 const name_id_tag: u8 = 1
+const renamed_tag: u8 = 2
 
 // A run is a version and the unchanged saves after it. Its start is kept with its latest version,
 // since the earlier ones may be thinned.
@@ -48,7 +49,8 @@ pub fn Newest.vacancy(self) -> Vacancy {
 }
 
 // Origins refer to a name by its id, which it keeps for good. It starts as its first file's id.
-pub type Entry = live(Newest) | deleted(Vacancy)
+// A `renamed` name only remembers its file in case that comes back.
+pub type Entry = live(Newest) | deleted(Vacancy) | renamed(Vacancy)
 
 pub fn find_newest(edit device: any Device, directory: Directory, name: Str) -> Record {
   directory.find(edit device, name, Entry.decode)?.newest()?.record else fail Problem.no_such_file
@@ -61,31 +63,40 @@ pub fn Entry.newest(self) -> Newest? {
 pub fn Entry.name_id(self) -> u32 {
   match self {
     :live(newest) => newest.name_id
-    :deleted(vacancy) => vacancy.name_id
+    :deleted(vacancy) | :renamed(vacancy) => vacancy.name_id
   }
 }
 
 pub fn Entry.file(self) -> u32 {
   match self {
     :live(newest) => newest.record.file
-    :deleted(vacancy) => vacancy.file
+    :deleted(vacancy) | :renamed(vacancy) => vacancy.file
   }
 }
 
 pub fn Entry.last_number(self) -> Number {
   match self {
     :live(newest) => newest.record.number
-    :deleted(vacancy) => vacancy.last_number
+    :deleted(vacancy) | :renamed(vacancy) => vacancy.last_number
   }
+}
+
+// Whether a file can move to this name without its numbers falling, or being reused. If that file
+// was the last to have it, the numbers that they have in common still mean the same versions.
+pub fn Entry.has_numbers_for(self, newest: Record, oldest_number: Int) -> Bool {
+  is_returning = self is :renamed(vacancy) and vacancy.file == newest.file
+  if is_returning { newest.number >= @last_number() } else { oldest_number > @last_number() }
 }
 
 // Returns the name's next version. It has a `source` if it's being restored.
 pub fn Entry.successor(self, saved_at: Moment, content: Content, source: OriginId?) -> Newest {
+  proved require self is not :renamed(_)
+
   claim match self {
     :live(newest) => {
       result.record.file == newest.record.file and result.record.number == newest.record.number + 1
     }
-    :deleted(vacancy) => {
+    :deleted(vacancy) | :renamed(vacancy) => {
       result.record.file == vacancy.file and result.record.number == vacancy.last_number + 1
     }
   }
@@ -102,14 +113,14 @@ pub fn Entry.successor(self, saved_at: Moment, content: Content, source: OriginI
   Newest { name_id: @name_id(), record, run_started_at }
 }
 
-// A name's id is only stored if it isn't its file's, which it always was in earlier releases.
+// Only a rename leads to a trailer. Without one, a name has its file's id, as in earlier releases.
 pub fn Entry.bytes(self) -> List<u8> {
   claim Entry.decode(result) == self
 
   var bytes = @body()
-  if @name_id() != @file() {
+  if self is :renamed(_) or @name_id() != @file() {
     bytes.put_le32(@name_id())
-    bytes.push(name_id_tag)
+    bytes.push(if self is :renamed(_) { renamed_tag } else { name_id_tag })
   }
 
   bytes
@@ -129,7 +140,7 @@ fn Entry.body(self) -> List<u8> {
       if newest.record.origin is some(origin) { bytes.extend(encode_id(origin)) }
       bytes
     }
-    :deleted(vacancy) => {
+    :deleted(vacancy) | :renamed(vacancy) => {
       var bytes = List.filled(deleted_size, u8(0))
       bytes.store_le32(0, vacancy.file)
       bytes.store_le64(4, u64(vacancy.last_number))
@@ -142,8 +153,10 @@ pub fn Entry.decode(bytes: [u8]) -> Entry? {
   if decode_body(bytes, try bytes.le32(0)) is some(entry) { return entry }
 
   end = bytes.size - trailer_size
-  if end < 0 or bytes.last() != name_id_tag { return none }
-  decode_body(bytes[..end], bytes.load_le32(end))
+  if end < 0 { return none }
+  body = try decode_body(bytes[..end], bytes.load_le32(end))
+  if bytes.last() == name_id_tag { return body }
+  if bytes.last() == renamed_tag and body is :deleted(vacancy) { :renamed(vacancy) } else { none }
 }
 
 fn decode_body(bytes: [u8], name_id: u32) -> Entry? {

@@ -1,6 +1,6 @@
 // A volume for the cases in tickets, which give their times in seconds.
 
-import versionfs { Origin, Problem, Saved }
+import versionfs { Origin, Problem, Saved, Version }
 import ./helpers { TestVolume, new_volume, remounted }
 
 // Every answer has to be the same if the disk is remounted before each call.
@@ -27,6 +27,10 @@ pub fn Desk.restore(
   seconds: Int,
 ) -> ignorable Saved {
   @open().restore(name, Moment.from_seconds(seconds), number, target)
+}
+
+pub fn Desk.rename(edit self, name: Str, new_name: Str) -> ignorable List<Version> {
+  @open().rename(name, new_name)
 }
 
 pub fn Desk.numbers(edit self, name: Str) -> List<Int> {

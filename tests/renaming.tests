@@ -1,0 +1,184 @@
+// Renaming a drawing, with its history.
+
+import ./desk { Desk, origin }
+import ./helpers { drawing }
+import ./interrupting { contents }
+
+test "a file keeps its versions and its pin, and the next save follows on" {
+  var desk = Desk()
+  for (text, seconds) in [("A", 0), ("B", 100), ("C", 130)] { desk.save("draft", text, seconds) }
+  desk.open().pin("draft", 1)
+  expect desk.open().free_blocks() == 54
+  expect desk.rename("draft", "gear").is_empty()
+  expect desk.open().free_blocks() == 54
+
+  expect desk.open().names() == ["gear"]
+  expect desk.open().read("draft", each(none, 1, 3)) fails :no_such_file
+  for i, text in ["A", "B", "C"] { expect desk.open().read("gear", i + 1) == text.bytes }
+  expect desk.open().versions("gear").map(version => version.is_pinned) == [true, false, false]
+  expect desk.save("gear", "D", 200).number == 4
+  expect desk.lifetimes("gear") == [100, 30, 70, none]
+}
+
+test "a rename doesn't end a run" {
+  var desk = Desk()
+  for seconds in [0, 60] { desk.save("draft", "A", seconds) }
+  desk.rename("draft", "gear")
+  saved = desk.save("gear", "A", 120)
+  expect saved.number == 3 and saved.new_blocks == 0
+  desk.save("gear", "B", 500)
+  expect desk.lifetimes("gear") == [0, 0, 500, none]
+}
+
+test "an origin gives the name that its source had at the restore" {
+  var desk = Desk()
+  desk.save("draft", "A", 0)
+  desk.save("draft", "B", 10)
+  desk.restore("draft", 1, none, 20)
+  desk.restore("draft", 2, "pinion", 30)
+  desk.rename("draft", "gear")
+  expect desk.origins("gear") == [none, none, origin("draft", 1)]
+  expect desk.origins("pinion") == [origin("draft", 2)]
+  expect desk.restore("gear", 2, none, 40).number == 4
+  expect desk.open().origin("gear", 4) == origin("gear", 2)
+
+  // That still holds when the old name has another drawing, and both move again.
+  desk.restore("gear", 1, "draft", 50)
+  desk.restore("draft", 4, none, 60)
+  desk.rename("gear", "axle")
+  desk.rename("draft", "cam")
+  expect desk.origins("axle") == [none, none, origin("draft", 1), origin("gear", 2)]
+  expect desk.origins("cam") == [origin("gear", 1), origin("draft", 4)]
+}
+
+test "a missing file comes before a bad name, and a name in use is refused" {
+  var desk = Desk()
+  desk.save("gear", "A", 0)
+  desk.save("axle", "B", 10)
+  before = contents(edit desk.open())
+  expect desk.rename("cam", "") fails :no_such_file
+  expect desk.rename("gear", "x".repeat(each(0, 1025))) fails :bad_name
+  expect desk.rename("gear", each("axle", "gear")) fails :name_in_use
+  expect contents(edit desk.open()) == before
+
+  desk.rename("gear", "x".repeat(1024))
+  expect desk.open().read("x".repeat(1024)) == "A".bytes
+}
+
+fn full_desk() -> Desk {
+  var desk = Desk(51)
+  for (letter, seconds) in [("A", 0), ("B", 300), ("C", 310), ("D", 410)] {
+    desk.save("draft", drawing(letter.repeat(10)), seconds)
+  }
+
+  expect desk.open().free_blocks() == 0
+  desk
+}
+
+test "a rename thins for its records, and reports that under the old name" {
+  var desk = full_desk()
+  shortest_lived = desk.open().version("draft", 2)
+  expect desk.rename("draft", "gear") == [shortest_lived]
+  expect desk.numbers("gear") == [1, 3, 4]
+
+  // From then on, it's thinned under the new one.
+  next = desk.open().version("gear", 3)
+  expect desk.save("draft", drawing("x".repeat(10)), 500).thinned == [next]
+}
+
+test "a rename that can't fit changes nothing" {
+  var desk = full_desk()
+  for number in 1..=3 { desk.open().pin("draft", number) }
+  expect desk.rename("draft", "") fails :bad_name
+  expect desk.rename("draft", "draft") fails :name_in_use
+  expect desk.rename("draft", "gear") fails :full
+  expect desk.numbers("draft") == [1, 2, 3, 4] and desk.open().names() == ["draft"]
+}
+
+test "the old name can have another drawing, whose numbers carry on" {
+  var desk = Desk()
+  for seconds in [0, 60] { desk.save("draft", "A", seconds) }
+  desk.rename("draft", "gear")
+  expect desk.save("draft", "A", 100).number == 3
+  desk.save("draft", "X", 110)
+  desk.save("gear", "B", 200)
+  expect desk.numbers("draft") == [3, 4] and desk.lifetimes("draft") == [10, none]
+  expect desk.open().read("draft", 1) fails :no_such_version
+
+  desk.open().delete("draft")
+  expect desk.lifetimes("gear") == [0, 200, none]
+  expect desk.open().read("gear", 2) == "A".bytes
+}
+
+// Leaves "draft" with versions 3 and 4, and "gear" with no file but with this last number.
+fn desk_with_used_name(last_number: Int) -> Desk {
+  var desk = Desk()
+  for seconds in 0..last_number { desk.save("gear", "X", seconds) }
+  if each(true, false) { desk.open().delete("gear") } else { desk.rename("gear", "scrap") }
+
+  for seconds in [10, 20] { desk.save("draft", "Y", seconds) }
+  desk.open().delete("draft")
+  desk.save("draft", "A", 30)
+  desk.save("draft", "B", 40)
+  desk
+}
+
+test "a file can take a used name whose numbers are all below its own" {
+  var desk = desk_with_used_name(each(1, 2))
+  desk.rename("draft", "gear")
+  expect desk.numbers("gear") == [3, 4] and desk.open().read("gear", 3) == "A".bytes
+  expect desk.save("gear", "C", 50).number == 5
+}
+
+test "a rename never reuses a name's numbers, or lowers them" {
+  last_number = each(3, 4, 5)
+  var desk = desk_with_used_name(last_number)
+  before = contents(edit desk.open())
+  expect desk.rename("draft", "gear") fails :numbers_used
+  expect contents(edit desk.open()) == before
+  expect desk.save("gear", "C", 50).number == last_number + 1
+}
+
+test "that refusal thins nothing, and comes before a full disk" {
+  var desk = full_desk()
+  desk.restore("draft", 4, "gear", 500)
+  desk.open().delete("gear")
+  desk.save("axle", drawing("x".repeat(7)), 510)
+  desk.save("axle", drawing("y".repeat(2)), 520)
+  expect desk.open().free_blocks() == 0
+  if each(true, false) {
+    for held in contents(edit desk.open()) {
+      desk.open().pin(held.version.name, held.version.number)
+    }
+  }
+
+  before = contents(edit desk.open())
+  expect desk.rename("draft", "gear") fails :numbers_used
+  expect contents(edit desk.open()) == before
+}
+
+test "a file can go back to a name of its own, however far it has gone" {
+  var desk = Desk()
+  for (text, seconds) in [("A", 0), ("B", 10)] { desk.save("draft", text, seconds) }
+  desk.rename("draft", "gaer")
+  desk.rename("gaer", "gear")
+  desk.save("gaer", "X", 20)
+  if each(true, false) { desk.save("gear", "C", 30) }
+
+  kept = desk.numbers("gear")
+  desk.rename("gear", "draft")
+  expect desk.numbers("draft") == kept and desk.open().read("draft", 1) == "A".bytes
+  desk.rename("draft", "gear")
+  expect desk.save("gear", "D", 40).number == kept.size + 1
+}
+
+test "but not once another drawing has had that name" {
+  var desk = Desk()
+  desk.save("draft", "A", 0)
+  desk.rename("draft", "gear")
+  desk.save("draft", "X", 10)
+  if each(true, false) { desk.open().delete("draft") } else { desk.rename("draft", "axle") }
+
+  for seconds in 20..23 { desk.save("gear", "B", seconds) }
+  expect desk.rename("gear", "draft") fails :numbers_used
+}
