@@ -4,6 +4,7 @@
 
 import versionfs { Origin, SimulatedDisk, Version, Volume, block_size }
 import ./helpers { drawing, remounted, stored_volume }
+import ./interrupting { Held, contents }
 
 const first_sample: [u8] = embed "golden/VERSNFS1.disk.gz"
 
@@ -16,6 +17,11 @@ const second_sample: [u8] = embed "golden/VERSNFS2.disk.gz"
 // there's an entry with an origin, one that also has a run, and an origin that crosses a block of
 // the journal.
 const origins_sample: [u8] = embed "golden/VERSNFS2-origins.disk.gz"
+
+// The first release with renames took that disk, and renamed "axle" to "shaft" and "gear" to
+// "wheel". It restored "wheel" 2 to "gear" at 300 s, renamed "pinion" to "scrap", and deleted that.
+// So there are live, deleted and renamed entries with trailers.
+const renames_sample: [u8] = embed "golden/VERSNFS2-renames.disk.gz"
 
 const start = Moment.from_ms(-1_234_567)  // This is before 1970, so it's stored as negative.
 
@@ -141,4 +147,30 @@ test "a disk from the first release with restores has its origins, and its run g
     expect_version(edit volume, "axle", number, "A", Moment.from_seconds(199 + number), lifetime)
     expect volume.origin("axle", number) == Origin { name: "pinion", number: 1 }
   }
+}
+
+test "every file on each earlier release's disk can be renamed" {
+  var volume = stored_volume([first_sample, second_sample, origins_sample][each(0..3)])
+  before = contents(edit volume)
+  for name in volume.names() { expect volume.rename(name, "new {name}").is_empty() }
+
+  volume = remounted(volume)
+  expect contents(edit volume) == before.map(held => {
+    Held { ..held, version: Version { ..held.version, name: "new {held.version.name}" } }
+  })
+}
+
+test "a disk from the first release with renames has its files, origins and numbers" {
+  var volume = stored_volume(renames_sample)
+  expect volume.names() == ["gear", "shaft", "wheel"]
+  expect_version(edit volume, "wheel", 1, "A", Moment.epoch(), 60s)
+  expect_version(edit volume, "gear", 3, "B", Moment.from_seconds(300))
+  expect volume.origin("gear") == Origin { name: "wheel", number: 2 }
+  expect volume.origin("shaft", each(1, 50)) == Origin { name: "pinion", number: 1 }
+  expect volume.save(each("pinion", "scrap"), "", start).number == 2
+
+  expect volume.rename("wheel", "axle") fails :numbers_used
+  volume.rename("shaft", "axle")
+  volume.save("axle", "", Moment.from_seconds(600))
+  expect_version(edit volume, "axle", 50, "A", Moment.from_seconds(249), 400s)
 }

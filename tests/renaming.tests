@@ -1,7 +1,8 @@
 // Renaming a drawing, with its history.
 
+import versionfs { Volume }
 import ./desk { Desk, origin }
-import ./helpers { drawing }
+import ./helpers { drawing, remounted, stored_volume }
 import ./interrupting { contents }
 
 test "a file keeps its versions and its pin, and the next save follows on" {
@@ -181,4 +182,24 @@ test "but not once another drawing has had that name" {
 
   for seconds in 20..23 { desk.save("gear", "B", seconds) }
   expect desk.rename("gear", "draft") fails :numbers_used
+}
+
+// The last release without renames saved "draft" 1,000 times, a second apart, on 2,000 blocks. Each
+// version is its own number in digits.
+const thousand_saves: [u8] = embed "golden/VERSNFS2-thousand-saves.disk.gz"
+
+test "a long history from an earlier release is renamed, and its newest still takes four reads" {
+  var volume = stored_volume(thousand_saves)
+  expect volume.rename("draft", "gear").is_empty()
+  expect volume.device.writes == 4  // One for each entry, and the superblock's copies.
+
+  remounts = each(false, true)
+  for number in 1..=1000 {
+    if remounts { volume = Volume.mount(volume.unmount()) }
+    expect volume.read("gear", number) == "{number}".bytes
+  }
+
+  var cold = remounted(volume)
+  expect cold.read("gear") == "1000".bytes
+  expect cold.device.reads - volume.device.reads == 4
 }
