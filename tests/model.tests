@@ -29,17 +29,20 @@ data Place { span: Int, first: Int }
 
 // A block is known by its place in the file, and the version that wrote it.
 data Block { file: Int, place: Place, written_by: Int }
-data Kept { version: Version, file: File, blocks: Map<Place, Block>, origin: Origin? }
+data Kept { version: Version, drawing: Int, file: File, blocks: Map<Place, Block>, origin: Origin? }
 
 type Model {
   block_count: Int,
   shape: Shape,
   kept: List<Kept> = [],
-  save_counts: Map<Text, Int> = Map(),
+  save_counts: Map<Text, Int> = Map(),  // A renamed file brings its count with it.
+  drawing_count: Int = 0,
+  drawings: Map<Text, Int> = Map(),  // What each name has, or deleted. They're numbered in order.
+  renamed_from: Map<Text, Int> = Map(),  // The drawing that left each name, until another comes.
   run_starts: Map<Text, Moment> = Map(),  // When each name's newest bytes were first saved.
 }
 
-type Outcome = done | saved(Int, Int, List<Version>) | refused(Problem)
+type Outcome = done | saved(Int, Int, List<Version>) | renamed(List<Version>) | refused(Problem)
 
 // The overhead is as README.md gives it.
 fn Model.free_blocks(self) -> Int {
@@ -72,10 +75,12 @@ fn blocks_of(file: Int, number: Int, runs: [(u8, Int)], predecessor: Kept?) -> M
 
 // The versions that are neither newest nor pinned, shortest-lived first. NOTES.md settles ties.
 fn Model.eligible(self) -> List<Version> {
-  versions = @kept.map(each => each.version)
-  versions.filter(each => each.lifetime is not none and not each.is_pinned).sorted_by(each => {
-    (each.lifetime else 0s, each.saved_at, @save_counts.position(each.name) else 0, each.number)
+  older = @kept.filter(each => each.version.lifetime is not none and not each.version.is_pinned)
+  ranked = older.sorted_by(each => {
+    (each.version.lifetime else 0s, each.version.saved_at, each.drawing, each.version.number)
   })
+
+  ranked.map(each => each.version)
 }
 
 fn Model.newest_file(self, name: Str) -> File? {
@@ -104,7 +109,13 @@ fn Model.save(
   if not is_unchanged { next.run_starts[name] = now }
   next.save_counts.increment(name)
   number = next.save_counts[name]
-  id = next.save_counts.position(name) else 0
+  if not @drawings.has(name) {
+    next.drawings[name] = @drawing_count
+    next.drawing_count += 1
+    _ = next.renamed_from.swap_remove(name)
+  }
+
+  id = next.drawings[name]
   var blocks = blocks_of(id, number, file.runs(), predecessor)
   var origin = if is_unchanged { predecessor?.origin } else { none }
   if source is some(restored) {
@@ -114,7 +125,7 @@ fn Model.save(
 
   size = file.size()
   version = Version { name, number, size, saved_at: now, lifetime: none, is_pinned: false }
-  next.kept.push(Kept { version, file, blocks, origin })
+  next.kept.push(Kept { version, drawing: id, file, blocks, origin })
 
   headroom = if predecessor is none { @shape.directory_height + 2 } else { 0 }
   if predecessor is not none { next.shape = roomy }
@@ -149,6 +160,37 @@ fn Model.restore(
   @save(target, source.file, now, roomy, source)
 }
 
+fn Model.rename(edit self, name: Str, new_name: Str) -> Outcome {
+  oldest = @kept.first_where(each => each.version.name == name) else return :refused(:no_such_file)
+  if @newest_file(new_name) is not none { return :refused(:name_in_use) }
+  if oldest.version.number <= (@save_counts.get(new_name) else 0)
+      and @renamed_from.get(new_name) != oldest.drawing {
+    return :refused(:numbers_used)
+  }
+
+  headroom = 2 * @shape.directory_height + 1
+  var next = copy self, thinned = List<Version>()
+  for victim in @eligible() {
+    if next.free_blocks() >= headroom { break }
+    next.kept.retain(each => each.version != victim)
+    thinned.push(victim)
+  }
+
+  if next.free_blocks() < headroom { return :refused(:full) }
+  for edit each in next.kept {
+    if each.version.name == name { each.version.name = new_name }
+  }
+
+  next.save_counts[new_name] = @save_counts[name]
+  next.run_starts[new_name] = @run_starts[name]
+  next.drawings[new_name] = oldest.drawing
+  next.renamed_from[name] = oldest.drawing
+  _ = next.drawings.swap_remove(name)
+  _ = next.renamed_from.swap_remove(new_name)
+  self = next
+  :renamed(thinned)
+}
+
 fn Model.set_pinned(edit self, name: Str, number: Int, is_pinned: Bool) -> Outcome {
   if not @kept.any(each => each.version.name == name) { return :refused(:no_such_file) }
   at = @kept.find_where(each => each.version.name == name and each.version.number == number)
@@ -171,11 +213,18 @@ type Step =
   | save(Text, File, Minutes)
   | autosave(Text, Minutes)  // Saves the newest version's bytes again.
   | restore(Text, SavesAgo?, Text?, Minutes)
+  | rename(Text, Text)
   | set_pinned(Text, SavesAgo, Bool)
   | delete(Text)
   | remount
 
-type Pair { volume: TestVolume, model: Model, now: Moment = noon }
+type Pair {
+  volume: TestVolume,
+  model: Model,
+  now: Moment = noon,
+  meanings: Map<(Text, Int), Int> = Map(),  // The drawing that each name and number has stood for.
+  highest: Map<Text, Int> = Map(),
+}
 
 fn Pair.take_step(edit self, step: Step) {
   match step {
@@ -206,6 +255,10 @@ fn Pair.take_step(edit self, step: Step) {
     }
     :autosave(name, minutes) => {
       if @model.newest_file(name) is some(file) { @take_step(:save(name, file, minutes)) }
+    }
+    :rename(name, new_name) => {
+      actual = Outcome.renamed(@volume.rename(name, new_name)) catch problem { :refused(problem) }
+      expect actual == @model.rename(name, new_name)
     }
     :set_pinned(name, saves_ago, is_pinned) => {
       number = (@model.save_counts.get(name) else 0) - saves_ago
@@ -259,6 +312,17 @@ fn Pair.check(edit self) {
   }
 }
 
+// Whatever the rule for renames says, a name's numbers mustn't fall, or stand for a second drawing.
+fn Pair.check_numbers(edit self) {
+  for each in @model.kept {
+    (name, number) = (each.version.name, each.version.number)
+    if not @meanings.has((name, number)) { expect number > (@highest.get(name) else 0) }
+    expect @meanings.get_or_insert((name, number), each.drawing) == each.drawing
+    @highest[name] = max(@highest.get(name) else 0, number)
+    if each.version.lifetime is none { expect number == @highest[name] }
+  }
+}
+
 // Returns the model as it was after the last step.
 fn compare(block_count: u32, steps: [Step]) -> Model {
   volume = new_volume(block_count)
@@ -266,6 +330,7 @@ fn compare(block_count: u32, steps: [Step]) -> Model {
   for step in steps {
     pair.take_step(step)
     pair.check()
+    pair.check_numbers()
   }
 
   // If any block's count of references is still off, emptying the disk leaks it or panics.
@@ -290,6 +355,7 @@ type SmallStep =
   | save(Name, Letters, Shortfall, Minutes)
   | autosave(Name, Minutes)
   | restore(Name, SavesAgo?, Name?, Minutes)
+  | rename(Name, Name)
   | set_pinned(Name, SavesAgo, Bool)
   | delete(Name)
   | remount
@@ -303,6 +369,7 @@ fn SmallStep.step(self) -> Step {
     :restore(file, saves_ago, target, minutes) => {
       :restore(file.name, saves_ago, target.map(each => Text(each.name)), minutes)
     }
+    :rename(file, new_name) => :rename(file.name, new_name.name)
     :set_pinned(file, saves_ago, is_pinned) => :set_pinned(file.name, saves_ago, is_pinned)
     :delete(file) => :delete(file.name)
     :remount => :remount
@@ -354,6 +421,21 @@ fn with_restores(steps: [Step], names: [Text], share: F64) -> List<Step> {
   })
 }
 
+// Follows about this share of the steps with a rename, and some of those with its undoing.
+fn with_renames(steps: [Step], names: [Text], share: F64) -> List<Step> {
+  var rng = random.new(u64(steps.size))
+  steps.flat_map(step => {
+    (name, new_name) = (names[rng.below(names.size)], names[rng.below(names.size)])
+    var followed: List<Step> = [step]
+    if rng.chance(share) {
+      followed.push(:rename(name, new_name))
+      if rng.chance(0.3) { followed.push(:rename(new_name, name)) }
+    }
+
+    followed
+  })
+}
+
 fn random_shortfall(edit rng: random.Rng) -> Shortfall {
   [0, 0, 1, 4095, rng.below(4096)][rng.below(5)]
 }
@@ -398,6 +480,20 @@ test "it agrees while origins fill the journal of a full disk" {
   model = compare(each(8, 11), with_restores(steps, names, 0.8))
   expect model.kept.count(each => each.origin is not none) >= 40
   expect model.kept.size < model.save_counts.values().sum()
+}
+
+test "it agrees while files are renamed on a full disk, among names that have been used" {
+  names = List.filled_by(8, i => "part {i}")
+  steps = random_steps(each(0..4), 200, names[..3], 4, (edit rng) => random_file(edit rng, 2))
+  model = compare(each(20, 40), with_renames(with_restores(steps, names[..3], 0.3), names, 0.8))
+  expect model.drawing_count > 6
+}
+
+test "it agrees while renames deepen the directory of a full disk" {
+  names = List.filled_by(24, i => i.zero_pad(980))
+  steps = random_steps(each(0..4), 150, names[..8], 6, (edit rng) => random_file(edit rng, 1))
+  model = compare(each(28, 40), with_renames(with_restores(steps, names[..8], 0.3), names, 0.8))
+  expect model.drawing_count > 8 and model.shape.directory_height == 3
 }
 
 test "it agrees while a large file grows and shrinks across two levels of index" {
