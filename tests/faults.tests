@@ -87,6 +87,39 @@ test "some of those restores thin" {
   expect thinning.any(change => change is :restore(_, _, _, _))
 }
 
+// These carry on from the workload too. They rename to a name that's new, the file's own and
+// deleted.
+const renames: List<Change> = [
+  :pin("gear", 7),
+  :rename("gear", "cam"),
+  :save("gear", "q", noon + 14m),
+  :restore("cam", 7, "cam", noon + 15m),
+  :rename("gear", "pinion"),
+  :rename("pinion", "gear"),
+  :delete("axle"),
+  :rename("gear", "axle"),
+  :delete("axle"),
+]
+
+test "a rename, and what follows it, can be interrupted in any of those ways" {
+  position = each(0..renames.size)
+  var volume = Volume.mount(disk_before(workload.size))
+  for change in renames[..position] { apply(edit volume, change) }
+
+  for seed in 0..8 {
+    cut_power_at_each_step(volume.device, renames[position], u64(seed))
+  }
+
+  fail_each_call(volume.device, renames[position])
+  garble_each_read(volume.device, renames[position])
+}
+
+test "some of those renames thin" {
+  var volume = Volume.mount(disk_before(workload.size))
+  thinning = renames.filter(change => apply(edit volume, change).size > 0)
+  expect thinning.any(change => change is :rename(_, _))
+}
+
 test "a save that failed, but was then seen, isn't undone by a power cut" {
   var disk = disk_before(1)
   seed = u64(each(0..4))

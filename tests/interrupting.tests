@@ -9,6 +9,7 @@ import ./helpers { drawing }
 pub type Change =
   | save(Text, Text, Moment)
   | restore(Text, Int, Text, Moment)
+  | rename(Text, Text)
   | pin(Text, Int)
   | unpin(Text, Int)
   | delete(Text)
@@ -18,6 +19,7 @@ pub fn apply<D: Device>(edit volume: Volume<D>, change: Change) -> ignorable Lis
   match change {
     :save(name, letters, now) => return volume.save(name, drawing(letters), now).thinned
     :restore(name, number, target, now) => return volume.restore(name, now, number, target).thinned
+    :rename(name, new_name) => return volume.rename(name, new_name)
     :pin(name, number) => volume.pin(name, number)
     :unpin(name, number) => volume.unpin(name, number)
     :delete(name) => volume.delete(name)

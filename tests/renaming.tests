@@ -2,8 +2,8 @@
 
 import versionfs { Volume }
 import ./desk { Desk, origin }
-import ./helpers { drawing, remounted, stored_volume }
-import ./interrupting { contents }
+import ./helpers { drawing, new_volume, noon, remounted, stored_volume, with_damage }
+import ./interrupting { contents, damaged_after_loading }
 
 test "a file keeps its versions and its pin, and the next save follows on" {
   var desk = Desk()
@@ -182,6 +182,37 @@ test "but not once another drawing has had that name" {
 
   for seconds in 20..23 { desk.save("gear", "B", seconds) }
   expect desk.rename("gear", "draft") fails :numbers_used
+}
+
+test "a damaged file can be renamed, and reads again if the damage passes" {
+  var desk = Desk()
+  desk.save("draft", drawing("ABC"), 0)
+  desk.volume = with_damage(desk.volume, 3)
+  desk.rename("draft", "gear")
+  expect desk.open().read("gear") fails :damaged(3)
+  desk.volume = with_damage(desk.volume, 3)
+  expect desk.open().read("gear") == drawing("ABC")
+}
+
+test "a rename that meets damage in either name's part of the directory writes nothing" {
+  names = List.filled_by(6, i => i.zero_pad(985))
+  var volume = new_volume(20)
+  for name in names[..5] { volume.save(name, "", noon) }
+  for i in 0..16 { volume.save(names[0], "take {i}", noon) }
+  expect volume.free_blocks() == 0
+
+  // The rename would thin. Its names are in different leaves, under one root.
+  var refusals = 0
+  for address in u32(2)..20 {
+    var rotting = damaged_after_loading(volume.device, address)
+    listed = rotting.names() catch :damaged(_) { [] }
+    if not listed.is_empty() { continue }
+    expect rotting.rename(names[0], names[5]) fails :damaged(_)
+    expect rotting.device.disk.writes == volume.device.writes
+    refusals += 1
+  }
+
+  expect refusals == 3
 }
 
 // The last release without renames saved "draft" 1,000 times, a second apart, on 2,000 blocks. Each

@@ -1,7 +1,7 @@
 // Interrupts the rare changes that replace many blocks at once: those that rewrite the journal, and
 // those that split the directory. Each case checks that its change really does that.
 
-import ./helpers { Shape, TestVolume, new_volume, noon, remounted, shape_of }
+import ./helpers { Shape, TestVolume, drawing, new_volume, noon, remounted, shape_of }
 import ./interrupting { Change, apply, cut_power_at_each_step, fail_each_call, garble_each_read }
 
 // Interrupts a change in every way, and returns the shape that it leaves if it isn't interrupted.
@@ -98,4 +98,35 @@ test "a restore can be interrupted while its origin splits the directory" {
   change = Change.restore(1.zero_pad(983), 1, 0.zero_pad(983), noon)
   expect shape_of(volume).directory_height == 1
   expect interrupt(volume, change).directory_height == 2
+}
+
+test "a rename can be interrupted while it splits the directory, with no block to spare" {
+  (name_count, needed, added_blocks, added_levels) = each((3, 3, 2, 1), (5, 5, 1, 0), (11, 5, 3, 1))
+
+  // The old entry shrinks, so the new name has to be longer to overfill a leaf that has both.
+  change = Change.rename(long_name(0), long_name(name_count).pad_end(1024))
+  volume = with_long_names(name_count, needed)
+  before = shape_of(volume)
+  after = interrupt(volume, change)
+  expect after.directory_blocks - before.directory_blocks == added_blocks
+  expect after.directory_height - before.directory_height == added_levels
+}
+
+test "a new name's headroom isn't enough for a rename that splits two levels" {
+  var volume = with_long_names(11, 4)
+  expect volume.rename(long_name(0), long_name(11)) fails :full
+  expect volume.save(long_name(11), "", noon).number == 1
+}
+
+// Returns a disk with just this many blocks free. It has no journal, since the blocks that are held
+// back for one could hide a shortfall.
+fn with_long_names(name_count: Int, free_blocks: Int) -> TestVolume {
+  var roomy = new_volume(32)
+  for position in 0..name_count { roomy.save(long_name(position), "", noon) }
+
+  var volume = new_volume(32)
+  volume.save(long_name(0), drawing("x".repeat(roomy.free_blocks() - free_blocks - 1)), noon)
+  for position in 1..name_count { volume.save(long_name(position), "", noon) }
+  expect volume.free_blocks() == free_blocks
+  volume
 }
