@@ -37,6 +37,9 @@ fn long_history() {
   timed("read the oldest, which loads the history", 1, _ => {
     verify(volume.read("gear", 1) == "take 1".bytes)
   })
+
+  timed("rename them all", 1, _ => verify(volume.rename("gear", "cam").is_empty()))
+  timed("rename them back", 1, _ => verify(volume.rename("cam", "gear").is_empty()))
 }
 
 fn thinning(label: Str, size: Size, block_count: u32, saves: Int) {
@@ -61,6 +64,7 @@ fn many_names() {
   })
 
   timed("read one of those", count, i => verify(volume.read("parts/{i}.dwg") == "part {i}".bytes))
+  timed("rename one of those", count, i => { volume.rename("parts/{i}.dwg", "approved/{i}.dwg") })
   verify(volume.names().size == count)
 }
 

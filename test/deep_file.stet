@@ -63,6 +63,12 @@ fn main() {
   bytes[gibibyte / 2] ^= 1
   verify("it reads as its source", reads_as(edit volume, restored.number, bytes))
 
+  volume.rename("plant", "works")
+  volume = Volume.mount(volume.unmount())
+  verify("a rename moves it", volume.names() == ["works"])
+  volume.rename("works", "plant")
+  verify("it reads the same afterward", reads_as(edit volume, restored.number, bytes))
+
   volume.delete("plant")
   verify("deleting frees every block", volume.free_blocks() == volume.device.block_count() - 4)
 }
