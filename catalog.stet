@@ -31,7 +31,11 @@ pub type Catalog {
 
 pub fn Catalog.new() -> Catalog { Catalog {} }
 
-pub fn Catalog.get(self, name: Str) -> Entry? { @names.get(try @ids.get(name))?.entry }
+pub fn Catalog.get(self, name: Str) -> Entry? {
+  claim if result is some(entry) { @name_of(entry.name_id()) == name }
+
+  @names.get(try @ids.get(name))?.entry
+}
 
 pub fn Catalog.name_of(self, name_id: u32) -> Str? { @names.get(name_id)?.text }
 
@@ -112,4 +116,18 @@ pub spec fn Catalog.is_after(self, earlier: Catalog, name: Str, entry: Entry) ->
   @get(name) == entry
     and every other: Text { other == name or @get(other) == earlier.get(other) }
     and every id: VersionId { @is_superseded(id) or not earlier.is_superseded(id) }
+}
+
+// The new name, which had no file, has the old one's newest version and its run. The old name only
+// keeps its last number, and the others are as they were.
+pub spec fn Catalog.has_moved(self, earlier: Catalog, name: Str, new_name: Str) -> Bool {
+  earlier.get(name) is some(:live(was))
+    and earlier.get(new_name)?.newest() is none
+    and @get(new_name) is some(:live(newest))
+    and newest.record == was.record
+    and newest.run_started_at == was.run_started_at
+    and @get(name) == Entry.renamed(was.vacancy())
+    and every other: Text {
+      other == name or other == new_name or @get(other) == earlier.get(other)
+    }
 }

@@ -86,6 +86,18 @@ pub fn History.of_file(self, file: u32) -> List<Superseded> {
   found
 }
 
+// Returns the lowest number of one file's versions, if it has any here.
+pub fn History.oldest_number(self, file: u32) -> Int? {
+  claim if result is some(oldest) { @get((file, oldest)) is not none }
+  claim every number: Int {
+    if @get((file, number)) is not none { result is some(oldest) and oldest <= number }
+  }
+
+  var rest = @versions.iter().at_least((file, 0))
+  (found_file, number) = (try rest.next()).key
+  if found_file == file { number } else { none }
+}
+
 pub fn History.apply(edit self, event: Event) {
   // An event changes the one version that it names.
   claim every id: VersionId {

@@ -39,6 +39,7 @@ test "a removed version is neither listed nor offered" {
   history.apply(:remove((1, 2)))
   expect history.of_file(1) == [version(1, 1, 2s), version(1, 3, 3s)]
   expect history.first_thinned(1) == [(1, 1)]
+  expect history.oldest_number(1) == 1 and history.oldest_number(3) is none
 }
 
 test "a spared version is passed over, wherever it comes in the order" {

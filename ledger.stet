@@ -39,13 +39,23 @@ pub type Ledger {
     }
   }
 
-  // Nothing loses or alters a pinned version, until it's unpinned.
-  claim every pub method except [set_pinned] {
+  // A name keeps its id, so an origin always gives the name that it did at first.
+  claim every method {
+    every name: Text {
+      if (old @catalog).get(name) is some(known) {
+        @catalog.get(name)?.name_id() == known.name_id()
+      }
+    }
+  }
+
+  // Nothing loses or alters a pinned version, until it's unpinned. A rename claims that it moves
+  // it.
+  claim every pub method except [set_pinned, rename] {
     if succeeds { @keeps_pins_of(old self) }
   }
 
-  // Only a save or a restore can start a run, so a pin doesn't.
-  claim every pub method except [save, restore] {
+  // Only a save or a restore can start a run, so a pin doesn't. A rename claims that it moves one.
+  claim every pub method except [save, restore, rename] {
     every name: Text {
       if @catalog.get(name) is some(:live(newest)) {
         newest.run_started_at == (old @catalog).get(name)?.newest()?.run_started_at
@@ -288,6 +298,7 @@ pub spec fn Ledger.has_saved(
     and if earlier.catalog.get(name) is some(:live(replaced)) {
       @history.get((replaced.record.file, replaced.record.number)) is some(older)
         and older.record == replaced.record
+        and newest.record.file == replaced.record.file
         and if newest.record.content == replaced.record.content {
           older.lifetime == 0s
             and newest.run_started_at == replaced.run_started_at
@@ -351,6 +362,10 @@ fn slots_of(versions: [Superseded]) -> Size { versions.sum(version => version.re
 fn Ledger.make_room(edit self, edit device: any Device, need: Need) -> List<Version> {
   claim identical(@catalog, old @catalog) and @history.is_thinned_from(old @history, need.spared)
   claim if fails problem and problem.is_refusal() { @is_unchanged_from(old self) }
+  claim every id: VersionId {
+    @history.get(id) is none or @history.get(id) == (old @history).get(id)
+  }
+
   claim if (old self).has_room(need, 0) { succeeds and identical(self, old self) }
 
   if @has_room(need, 0) { return [] }
@@ -492,18 +507,50 @@ pub fn Ledger.rename(
   name: Str,
   new_name: Str,
 ) -> List<Version> {
+  claim if succeeds { @has_renamed(old self, name, new_name) }
+  claim @history.is_thinned_from(old @history, none)
+
+  // It brings no number that the new name has reached, unless the file is coming straight back.
+  claim if succeeds and (old @catalog).get(new_name) is some(former) {
+    every number: Int {
+      if @record(new_name, number) is some(moved) {
+        number > former.last_number() or (former is :renamed(_) and former.file() == moved.file)
+      }
+    }
+  }
+
   newest = @newest(edit device, name) else fail Problem.no_such_file
   check_name(new_name)
   if @newest(edit device, new_name) is not none { fail Problem.name_in_use }
   if @catalog.get(new_name) is some(former) {
-    oldest = @history.of_file(newest.record.file).first()?.record else newest.record
-    if not former.has_numbers_for(newest.record, oldest.number) { fail Problem.numbers_used }
+    oldest_number = @history.oldest_number(newest.record.file) else newest.record.number
+    if not former.has_numbers_for(newest.record, oldest_number) { fail Problem.numbers_used }
   }
 
   // The old entry shrinks, which takes the blocks that are held back. They aren't free again until
   // the commit, so the new one needs its own path, a split at each level and a new root.
   need = Need { blocks: 2 * @superblock.directory.height + 1, slots: 0, spared: none }
   thinned = @make_room(edit device, need)
+  @commit_rename(edit device, name, new_name, newest)
+  thinned
+}
+
+// Both entries go in one commit, so a power cut leaves the file under just one name.
+fn Ledger.commit_rename(
+  edit self,
+  edit device: any Device,
+  name: Str,
+  new_name: Str,
+  newest: Newest,
+) {
+  proved require @catalog.get(name) == Entry.live(newest)
+  proved require if @catalog.get(new_name) is some(former) {
+    former is not :live(_) and former.last_number() <= newest.record.number
+  }
+
+  claim @catalog.has_moved(old @catalog, name, new_name)
+  claim every id: VersionId { @history.get(id) == (old @history).get(id) }
+  claim if fails problem { not problem.is_refusal() }
 
   left = Entry.renamed(newest.vacancy())
   moved = Entry.live(Newest { ..newest, name_id: @catalog.id_for(new_name) })
@@ -512,7 +559,25 @@ pub fn Ledger.rename(
   halfway = @superblock.directory.put(edit device, edit @space, name, left.bytes())
   updated = halfway.put(edit device, edit @space, new_name, moved.bytes())
   @commit(edit device, updated, [])
-  thinned
+}
+
+// The file has moved with its versions. Thinning is all that has happened to those, or to any
+// other.
+pub spec fn Ledger.has_renamed(self, earlier: Ledger, name: Str, new_name: Str) -> Bool {
+  @catalog.has_moved(earlier.catalog, name, new_name)
+    and @history.is_thinned_from(earlier.history, none)
+    and @has_versions_of(earlier, name, new_name)
+    and every other: Text {
+      other == name or other == new_name or @has_versions_of(earlier, other, other)
+    }
+}
+
+// `new_name` has just the versions that `name` had, less any unpinned ones that were thinned.
+spec fn Ledger.has_versions_of(self, earlier: Ledger, name: Str, new_name: Str) -> Bool {
+  every number: Int {
+    @record(new_name, number) == earlier.record(name, number)
+      or (@record(new_name, number) is none and earlier.record(name, number)?.is_pinned == false)
+  }
 }
 
 fn Ledger.commit_entry(
@@ -522,7 +587,7 @@ fn Ledger.commit_entry(
   value: Entry,
   events: [Event],
 ) {
-  proved require @catalog.accepts(name, value)
+  proved require @catalog.accepts(name, value) and value is not :renamed(_)
   proved require every event in events {
     event is :remove(_) or event.id() == (value.file(), value.last_number() - 1)
   }

@@ -52,8 +52,8 @@ pub unique type Volume<D: Device> { pub readonly device: D, state: State }
     }
   }
 
-  // No other call loses or alters a pinned version.
-  claim every pub method except [pin, unpin] {
+  // No other call loses or alters a pinned version. A rename claims that it moves it.
+  claim every pub method except [pin, unpin, rename] {
     if old @state is :loaded(earlier) and @state is :loaded(later) { later.keeps_pins_of(earlier) }
   }
 
@@ -201,6 +201,14 @@ pub fn Volume.delete(edit self, name: Str) fails Problem {
 // about them. It thins as a save does, and returns what it thinned under the names from before. It
 // fails with `:numbers_used` if the new name's numbers would fall, or be given to a second drawing.
 pub fn Volume.rename(edit self, name: Str, new_name: Str) -> ignorable List<Version> fails Problem {
+  claim if succeeds and old @state is :loaded(earlier) {
+    @state is :loaded(later) and later.has_renamed(earlier, name, new_name)
+  }
+
+  claim if fails problem and problem.is_refusal() and old @state is :loaded(earlier) {
+    @state is :loaded(later) and later.is_unchanged_from(earlier)
+  }
+
   @with_ledger((edit loaded, edit disk) => loaded.rename(edit disk, name, new_name))
 }
 

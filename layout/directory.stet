@@ -85,6 +85,8 @@ pub fn Directory.put(
 ) -> Directory {
   require 1 <= name.size <= max_name_size, value.size <= 255
 
+  claim if fails problem { not problem.is_refusal() }
+
   slot = Slot { name: name.bytes, value }
   if @height == 0 {
     return Directory { root: space.store(edit device, encode([slot])), height: 1 }
