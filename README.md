@@ -23,6 +23,7 @@ fn main() {
 
   volume.restore("gear.dwg", Clock.now(), number: 1)  // Go back to it, as version 3.
   volume.restore("gear.dwg", Clock.now(), target: "pinion.dwg")  // Start a new drawing from that.
+  volume.rename("pinion.dwg", "P-1042.dwg")  // Its history goes with it.
 }
 ```
 
@@ -34,6 +35,7 @@ demo/main.stet plays out a week of saves on a small disk: `stet build demo/main.
 | `unmount()` | Gives the device back. Every change is already durable when its call returns. |
 | `save(name, bytes, now)` | Stores the next version. Returns its `number`, its `new_blocks` and what it `thinned`. |
 | `restore(name, now, number, target)` | Gives `target` its next version, with the bytes of that version of `name`, and returns what `save` does. The number defaults to the newest, and the target to `name`. |
+| `rename(name, new_name)` | Moves all of a file's versions to a name that no file has now. Returns what it thinned. |
 | `origin(name)`, `origin(name, number)` | Return the `name` and `number` that a version was restored from, or none. |
 | `read(name)`, `read(name, number)` | Return the bytes of the newest version, or of any that survives. |
 | `read_range(name, number, offset, size)` | Returns part of a version. |
@@ -62,8 +64,8 @@ version and the unchanged saves after it make a *run*.
 
 - A version that an unchanged save replaces gets a lifetime of zero, since its bytes live on.
 - When different bytes are saved, the run's last version gets the time since the run's first save.
-- A run carries on through remounts, power cuts, pins and the thinning of its earlier versions. A
-  delete ends it, and going back to an older version's bytes starts a new one.
+- A run carries on through remounts, power cuts, pins, renames and the thinning of its earlier
+  versions. A delete ends it, and going back to an older version's bytes starts a new one.
 - If the newest version is too damaged to compare, the save counts as a change.
 - On a disk from an earlier release, lifetimes stay as they were given, and each newest version
   starts a run at its own time.
@@ -83,6 +85,22 @@ pinned and deleted separately, but damage to a block spoils every version that u
 - It reads all of the source first, 2 MiB at a time, to be sure that it's sound.
 - It fails with the first that applies of `:no_such_file`, `:no_such_version`, `:bad_name` for the
   target, `:damaged` and `:full`. It then thins nothing, and uses no number.
+
+## Renaming
+
+Each surviving version keeps its number, bytes, time, lifetime, pin and origin. A rename isn't a
+save, so the next save follows on from the newest version. It only writes two directory entries,
+however large the file or long its history.
+
+- The old name is free for another drawing, whose numbers carry on from where it stopped.
+- Origins don't change. Each gives the name that its source had at the restore.
+- Numbers under a name never fall and are never reused. So if the new name has been used before, the
+  file's versions must all have higher numbers than its last, unless this file was the last to have
+  it. A rename can therefore be undone, until another drawing takes the old name.
+- It needs twice the directory's height plus one free blocks, which is 3 with a few files. It thins
+  for those as a save does, and lists what it took under the names from before.
+- It fails with the first that applies of `:no_such_file`, `:bad_name`, `:name_in_use`,
+  `:numbers_used` and `:full`. It then thins nothing, and changes nothing.
 
 ## On the disk
 
@@ -114,11 +132,13 @@ versions have no origin. Blocks from the first format, VERSNFS1, keep their CRC-
 tell apart two pages that each end in their own CRC-32C. Every block that's written from now on has
 the new checksum, so a VERSNFS1 release can't mount a disk once this one has changed it, and calls
 it `:not_formatted`. A VERSNFS2 release without restores can use a disk until its first restore.
-After that it reports each record with an origin as `:damaged`, and refuses all changes.
+After that it reports each record with an origin as `:damaged`, and refuses all changes. A release
+without renames does the same with the names that a rename has touched.
 
 bench/main.stet needs about 2 GB of memory. On one core, it measured about 0.3 µs to read the newest
 of 200,000 small versions, 3 µs to save a small file on a full disk, 60 µs to save a 1 MiB drawing
-with one change, 30 ms to load a history of 200,000 versions, and 0.25 s to restore a 1 GiB file.
+with one change, 30 ms to load a history of 200,000 versions, 0.25 s to restore a 1 GiB file, and
+12 µs to rename one of 100,000 files.
 
 ## What's proved, and what's tested
 
@@ -137,7 +157,7 @@ calls that don't panic. They all rely on three things that are only tested:
 
 Numbers
 - A save or a restore returns the new version's number, which is one more than the last under that
-  name, even after a delete. No call lowers a name's last number.
+  name, even after a delete or a rename. No call lowers a name's last number.
 
 Thinning
 - A save keeps every other name's newest version, and the version that it replaces.
@@ -146,7 +166,8 @@ Thinning
   or zero if that's negative, and a new run starts. **That a save has the same blocks just when its
   bytes are unchanged, and can be compared, is only tested.**
 - Such a save makes no difference to the lifetime that the run ends up with, whatever its time.
-  Thinning, pins, and saves, restores and deletes that change other names never move a run's start.
+  Thinning, pins, renames, and saves, restores and deletes that change other names never move a
+  run's start.
 - Of the versions older than that, in any file, a save leaves each as it was or removes it. It
   removes only unpinned ones, shortest-lived first, with ties as in NOTES.md.
 - Thinning stops choosing versions once it reckons that there's room, and doesn't give up while it
@@ -165,6 +186,17 @@ Restores
 - The new version's record has the source as its origin. A saved one has the origin of the version
   that it replaces if it has the same size and blocks, and otherwise none. No later call changes a
   surviving version's origin. That `origin` reports it, under the right name, is only tested.
+
+Renames
+- The new name had no file. It gets the old name's newest version with its run, and every older one
+  that wasn't thinned, each with its number, blocks, time, lifetime, pin and origin. It gets no
+  others, and the old name is left with none.
+- Other files only lose what's thinned. Thinning takes only unpinned, older versions, shortest-lived
+  first. That the list returned is right is only tested.
+- Every version that arrives has a higher number than the new name's last, unless that name is
+  recorded as having been left by this same file. **That another drawing is never taken for the
+  same file, and which failure a rename gives, are only tested.**
+- No call changes which name an origin refers to.
 
 Pins and deletes
 - `pin` pins the version that it names. No save, restore or delete removes or alters a pinned
@@ -191,8 +223,8 @@ writes a superblock, and the one that allocates a block and then writes it.
 
 - Each block that a read uses has to match its checksum.
 - A change fails with `:damaged` unless the directory has the entry that the volume remembers for
-  that name. Loading the history fails if two names have one file, or if the journal has a version
-  that isn't older than its name's last.
+  that name. Loading the history fails if two names have one id, or both hold one file, or if the
+  journal has a version that isn't older than its file's last.
 
 ### Only tested
 
@@ -200,10 +232,10 @@ The prover can't follow calls through `Device`, so their number and order are al
 
 | What | Where |
 |-|-|
-| Every surviving version reads back as it was saved or restored, with its origin. A save takes just its changed blocks, and none leaks. Whole volumes are compared with a plain list of versions, across remounts, with partial blocks, two levels of index and three of directory | tests/model.tests |
+| Every surviving version reads back as it was saved or restored, with its origin, through any renames. A save takes just its changed blocks, and none leaks. Whole volumes are compared with a plain list of versions, across remounts, with partial blocks, two levels of index and three of directory | tests/model.tests |
 | The same for one file with three levels of index. Four levels, for files over 512 GiB, have never been run | test/deep_file.stet |
-| The number of reads to open the newest version doesn't grow with the history | tests/saving.tests, tests/restoring.tests |
-| After a power cut or a device fault at any step of a sample change, it has happened in full or not at all, except that a save or a restore may already have done its thinning | tests/faults.tests |
+| The number of reads to open the newest version doesn't grow with the history | tests/saving.tests, tests/restoring.tests, tests/renaming.tests |
+| After a power cut or a device fault at any step of a sample change, it has happened in full or not at all, except that a save, a restore or a rename may already have done its thinning | tests/faults.tests |
 | The same while the journal is rewritten, or the directory splits | tests/restructuring.tests |
 | One garbled read makes no difference to any of those changes | The same two files |
 | Damage to an index spoils only the versions that use it, even if it comes while mounted, or later passes | tests/damage.tests, tests/faults.tests |
@@ -211,6 +243,7 @@ The prover can't follow calls through `Device`, so their number and order are al
 | A lost write is noticed in files that checksum their own pages, sectors or records, in any of 13 ways | tests/lost_writes.tests |
 | Runs get their lifetimes across remounts, power cuts, thinning and damage, and an autosave only makes room for a split of the directory that does come | tests/autosave.tests, tests/model.tests |
 | A restore's failures come in order, it never shares blocks that are damaged or may be reused, and restored versions can be pinned and deleted on a full disk | tests/restoring.tests, tests/damage.tests, tests/pinning.tests |
-| A stored disk of each format still reads as it was saved, and can be saved to. Old and new blocks mix, even after damage | tests/format.tests, tests/upgrading.tests, tests/damage.tests |
+| A rename's failures come in order, the room that it asks for is enough, and no name's numbers fall or stand for a second drawing | tests/renaming.tests, tests/restructuring.tests, tests/model.tests |
+| A stored disk of each format still reads as it was saved, can be saved to, and can have its files renamed. Old and new blocks mix, even after damage | tests/format.tests, tests/upgrading.tests, tests/damage.tests |
 
 Run them all with `stet test --thorough --scripts`, which needs about 2 GB of memory.
