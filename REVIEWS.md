@@ -48,3 +48,49 @@ had the first two fixed, and accepted the rest.)
   good.
 - **Memory grows with the device, and not just the history.** The first save on an empty 1 TiB
   device took 1 GB.
+
+## 2027-01-08, a second review, after restores and renames
+
+I called the package from another project, and compared it with a model of my own over 6,000 random
+runs of saves, restores, renames, pins and deletes. They had small disks, long names, many ties, a
+clock that steps back, remounts and power cuts. In 9,000 more, index blocks were damaged and
+sometimes recovered, and I compared only bytes, numbers, times and pins. I also tried odd names, a
+disk's image saved as a file, and 200,000 renames of a file with 30,000 versions (2 s). I saw no
+wrong bytes, reused number or panic, and nothing wrong on a disk that had never been damaged.
+
+### Bug
+
+1. **Once damage to an index has passed, a sound disk can refuse every change for good.** It takes a
+   narrow set of events, and loses no data. Times are in seconds, and the disk has 32 blocks.
+   - Save "filler" as 13 blocks of "x" at 0, "axle" as "sketch" at 0, and "axle" as 9 blocks of "a"
+     at 86,400. Delete "filler". Unmount, `damage(27)`, which is the axle's index, and mount.
+   - For n from 1 to 830, save "24 teeth" at 86,400 + 60n, to "cam" if n is odd and otherwise to
+     "gear". Unmount, `damage(27)` again to undo it, and mount. All 707 surviving versions read.
+   - Now save an empty "gear". It should thin and succeed, as README.md says, since 704 versions are
+     eligible. It fails with `:full`, and so does a save or a restore of any of the three files. Yet
+     renaming "gear", which needs more room, thins and succeeds (tried on a copy).
+   - Now pin and unpin "axle" 1 by turns. The 280th call fails with `:full`. From then on, so does
+     every save, restore and rename, and deleting "cam" or "gear", even after a remount. "axle" is
+     left pinned, so it can't be deleted either. Only growing the device got me out.
+
+   NOTES.md warns that any change may be `:full` here, but only "until a save, a restore, a rename
+   or a delete makes room". One of those should always be able to.
+
+### For the owner to decide
+
+I tried each of these. They do what NOTES.md says, but could hurt a user.
+
+- **A mistaken rename spoils a part number, even if it's undone.** Rename "pinion", which has one
+  version, to "P-1042" and straight back. Renaming the right drawing, with versions 1 to 50, to
+  "P-1042" then fails with `:numbers_used`. That lasts until its version 1 is thinned, so for good
+  if that's pinned. The same happens if I'd restored a drawing to its part number, as I did before
+  renames, and delete that copy to rename it properly. The ticket doesn't list this failure. It's
+  the open question in NOTES.md.
+- **Names that are gone fill the disk for good, and cost landmarks.** On 64 blocks, I saved "gear"
+  ten times, a day apart, and then saved and deleted empty files with names like
+  "~lock.000001.tmp". After 3,681 of them the next was `:full`, and all nine landmarks had been
+  thinned. With every file deleted, 4 blocks of 62 were free. Names left by renames stay too, and
+  200,000 of them took opening the newest version from four reads to six.
+- **A rename on a full disk costs a landmark, though it ends up using no more room.** With four
+  ten-block versions a day apart on 51 blocks, it thinned one, and left 11 blocks free. The ticket
+  asks for this, but there's no way to ask first what a rename would take.
