@@ -149,7 +149,7 @@ calls that don't panic. They all rely on three things that are only tested:
 - **That the disk agrees with those records.** That covers the bytes that `read` returns, and what
   comes back after a remount, a power cut, damage or a device fault.
 - **That a call succeeds when it should.** The proofs say what a call does if it succeeds, or if
-  it's refused.
+  it's refused. REVIEWS.md has a case where changes are wrongly refused, after damage has passed.
 - **That `Volume` passes each call on correctly.** Most rules are proved one layer below it, in
   ledger.stet.
 
@@ -159,50 +159,54 @@ Numbers
 - A save or a restore returns the new version's number, which is one more than the last under that
   name, even after a delete or a rename. No call lowers a name's last number.
 
-Thinning
-- A save keeps every other name's newest version, and the version that it replaces.
-- If a save has the same size and blocks as the version that it replaces, that version gets a
-  lifetime of zero, and the run keeps its start. Otherwise it gets the time since its run's start,
-  or zero if that's negative, and a new run starts. **That a save has the same blocks just when its
-  bytes are unchanged, and can be compared, is only tested.**
-- Such a save makes no difference to the lifetime that the run ends up with, whatever its time.
-  Thinning, pins, renames, and saves, restores and deletes that change other names never move a
-  run's start.
-- Of the versions older than that, in any file, a save leaves each as it was or removes it. It
-  removes only unpinned ones, shortest-lived first, with ties as in NOTES.md.
-- Thinning stops choosing versions once it reckons that there's room, and doesn't give up while it
-  could take another. The reckoning is only tested. So is that a save removes just the versions
-  that were chosen, and lists them in `thinned`.
+Saves and lifetimes
+- A save keeps the version that it replaces, and every other name's newest version.
+- An unchanged save gives the version that it replaces a lifetime of zero, and carries its run on.
+  Any other save gives it the time since its run began, or zero if that's negative, and starts a new
+  run. **The proofs take "unchanged" to mean the same size and blocks. That this matches having the
+  same bytes is only tested.**
+- An unchanged save makes no difference to the lifetime that its run ends up with, whatever its
+  time. Nor is a run's start moved by thinning, a pin, a rename or a change to another file.
+
+Thinning, for a save, a restore or a rename
+- Each older version, in any file, is either left as it was or removed. Only unpinned ones are
+  removed, shortest-lived first, and of those the earliest saved. The rest of NOTES.md's order for
+  ties is only tested.
+- It stops choosing versions once it reckons that there's room, and doesn't give up while it could
+  take another. **That it takes no more than the call needs, and lists just what it took, is only
+  tested.**
 - A call that's refused, such as a save that can't fit, changes no version and uses no number.
+  Failing on damage or a device fault isn't a refusal.
 
 Restores
-- All of that holds for a restore too, as a save to its target, except that thinning passes over its
-  source. The source survives with its blocks, time, pin and origin, and it keeps its lifetime and
-  its run unless it's the version replaced.
-- The new version has the given time and the source's size, and isn't pinned. It has the source's
-  very blocks, or else those of the version that it replaces, and no new ones. **That it takes the
-  latter just when they hold the same bytes, and that a damaged source is refused, are only
+- The rules for saves hold for a restore too, as a save to its target.
+- The source is never thinned for it, and keeps its blocks, time, pin and origin. It also keeps its
+  lifetime and its run, unless it's the version replaced.
+- The new version has the given time and the source's size, and isn't pinned. It has no new blocks,
+  but shares those of the source or of the version that it replaces. **That it shares the latter's
+  just when they hold the same bytes, and that a damaged source can't be restored, are only
   tested.**
-- The new version's record has the source as its origin. A saved one has the origin of the version
-  that it replaces if it has the same size and blocks, and otherwise none. No later call changes a
-  surviving version's origin. That `origin` reports it, under the right name, is only tested.
+- The new version has the source as its origin. An unchanged save keeps the origin of the version
+  that it replaces, and any other save has none. No later call changes a surviving version's origin.
+  That `origin` reports it, under the right name, is only tested.
 
 Renames
 - The new name had no file. It gets the old name's newest version with its run, and every older one
   that wasn't thinned, each with its number, blocks, time, lifetime, pin and origin. It gets no
   others, and the old name is left with none.
-- Other files only lose what's thinned. Thinning takes only unpinned, older versions, shortest-lived
-  first. That the list returned is right is only tested.
-- Every version that arrives has a higher number than the new name's last, unless that name is
-  recorded as having been left by this same file. **That another drawing is never taken for the
+- Other files only lose what's thinned.
+- Every version that moves has a higher number than the new name's last, unless the records say
+  that this same file was the last to have that name. **That another drawing is never taken for the
   same file, and which failure a rename gives, are only tested.**
 - No call changes which name an origin refers to.
 
 Pins and deletes
-- `pin` pins the version that it names. No save, restore or delete removes or alters a pinned
-  version.
-- Setting or clearing a pin changes nothing else about any version.
-- A delete removes all of one name's versions, and no others.
+- `pin` pins the version that it names. No save, restore or delete removes a pinned version, or
+  changes its blocks, time, pin or origin.
+- Setting or clearing a pin adds or removes no version, and changes no other pin. A delete removes
+  all of one name's versions, and no others.
+- Neither changes a surviving version's blocks, time or origin. **That they leave lifetimes alone,
+  and so the order of thinning, is only tested.**
 
 Blocks
 - A block that's counted as in use is never handed out again, until a commit has freed it. A commit
