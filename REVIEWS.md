@@ -94,3 +94,55 @@ I tried each of these. They do what NOTES.md says, but could hurt a user.
 - **A rename on a full disk costs a landmark, though it ends up using no more room.** With four
   ten-block versions a day apart on 51 blocks, it thinned one, and left 11 blocks free. The ticket
   asks for this, but there's no way to ask first what a rename would take.
+
+## 2027-01-08, a third review, of other devices and earlier releases' disks
+
+I called the package from another project, mostly through devices of my own. I found nothing wrong
+in these:
+
+- A `Device` over a real file.
+- 9,000 random runs on a device with a write cache, where any read, write or flush could fail, often
+  several in a row and during recovery. They also had torn writes, garbled reads, power cuts and a
+  device that grew. I compared each call with the same call on a sound copy of the disk.
+- 750 small, random disks, written by five earlier commits back to the first release. Each read as
+  it was saved, and then took saves, restores, renames, pins and deletes, or refused them as full.
+- A file of just over 4 GiB, which I saved, changed, cut short, restored, renamed and read back.
+
+### Bug
+
+1. **One dead block under a file's data goes on to cost every file on the disk.** README.md tells a
+   `Device` to return zeros for a block that's lost for good, so mine does that for one block,
+   whatever is written to it. Times are in seconds, and the disk has 64 blocks.
+   - Save "scrap" as "sketch" at 0 and "gear" as "24 teeth" at 60, and pin "gear" 1. Unmount, make
+     block 2 dead, and mount. Reading "scrap" fails with `:damaged(2)`, as it should. Delete it.
+     "gear" still reads.
+   - Save "gear" as "24 teeth" at 120. That succeeds as version 2, with 56 blocks free.
+   - Both versions of "gear" should read. README.md says that damage to a file's data "spoils only
+     the versions that use that block", and a save that returns is durable. Instead both reads fail
+     with `:damaged(2)`, and so do `names()` and the next save, even after a remount. There's no
+     repair tool, so the pinned version is lost. If that save had been of a new "axle", it would
+     have succeeded too, and left that version unreadable.
+
+   It doesn't take a delete. On 256 blocks I pinned "axle", saved a three-block "gear" 400 times,
+   and then killed one block. I tried each of the 251 whose loss still let the history load and the
+   axle read. After 200 more saves of "gear", the axle was lost in 52 of those cases. After 1,000,
+   it was lost in 147.
+
+   The owner has accepted that damage to the directory loses its names. But the directory was sound
+   when this block died, and in the first case the package had already reported the block as
+   damaged. The tests miss it because writing to a block cures `SimulatedDisk.damage`.
+
+### For the owner to decide
+
+I tried each of these. They take an unusual caller, but could hurt a user.
+
+- **1,089 allowed names can make `save` panic.** They have to be chosen for it, so it matters only
+  if strangers can name files. On 32,768 blocks, save empty files, with each name padded with "." to
+  1,024 bytes. Start with a name of just 1,010 dots. Then for r from 0 to 31, and j from 0 to
+  2r + 2, the name is "98" r times and then 99 - j, but padded to only 1,010 bytes if j is 1. The
+  last save panics at layout/directory.stet:98, whose limit of 32 levels a comment calls "ample but
+  not proved". Before that, those empty files take over 11,000 blocks.
+- **Two programs that mount one disk lose saves without warning.** Nothing stops it if the `Device`
+  is a file. With "gear" at version 1, both mounted and listed its versions. Each then saved it, and
+  each was given version 2. Only the second's bytes were there afterward. A `Volume` is meant to own
+  its device, but README.md doesn't tell a `Device`'s author to lock it.
