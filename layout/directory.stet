@@ -19,7 +19,7 @@ pub type Height = Int where 0 <= it <= 32
 // `height` is the number of blocks from the root to any leaf, and is 0 while there are no names.
 pub data Directory { root: Pointer = nowhere, height: Height = 0 }
 
-data Slot { name: [u8], value: [u8] }
+data Slot { name: [u8], value: [u8] } where name.size <= max_name_size and value.size <= 255
 
 // A node as it was written, which is two nodes if it overflowed.
 data Written { first: [u8; pointer_size], second: Sibling? }
@@ -172,6 +172,9 @@ fn with_slot(take slots: List<Slot>, slot: Slot) -> List<Slot> {
 
 // Returns where a node's second half starts, or none if it all fits in one block.
 fn split_point(slots: [Slot]) -> Int? {
+  // Halves with one slot each would let the tree grow a level without holding any more names.
+  claim if result is some(middle) { 2 <= middle <= slots.size - 2 }
+
   total = slots.sum(slot => slot.size())
   if 2 + total <= block_size { return none }
 

@@ -1,3 +1,4 @@
+import random
 import ../disk/simulated { SimulatedDisk }
 
 fn as_text(value: [u8]) -> Text? { value.utf8() }
@@ -33,6 +34,13 @@ fn compare_with_map(names: [Text]) -> Height {
   nodes = directory.each(edit disk, as_text, (name, value) => listed.push((name, value)))
   expect listed == model.into_list().sorted()
   expect nodes.size + space.free_count == 398
+
+  // Every node but the root leads to two or more of something, so the tree is in proportion.
+  for pointer in nodes.filter(each => each != directory.root) {
+    expect parse(blocks.read(edit disk, pointer), pointer).size >= 2
+  }
+
+  expect nodes.size <= listed.size and 2.pow(directory.height) <= 2 * max(listed.size, 1)
   directory.height
 }
 
@@ -44,6 +52,15 @@ test "the longest names make a deep tree, in whatever order they come" {
   stride = each(1, 99, 37)
   names = List.filled_by(100, i => (i * stride % 100).zero_pad(max_name_size))
   expect compare_with_map(names + names) >= 4
+}
+
+test "the tree stays in proportion to its names, whatever their lengths and order" {
+  var rng = random.new(u64(each(0..40)))
+  least_size = each(3, 700, 1000)
+  names = List.filled_by(150, i => "{i}".pad_end(least_size + rng.below(1025 - least_size)))
+  for ordered in [names, names.sorted(), names.sorted().reversed()] {
+    _ = compare_with_map(ordered)
+  }
 }
 
 test "a malformed node is refused, even with the right checksum" {
