@@ -13,7 +13,7 @@ import ./space { Space }
 // With longer names, half of an overfull node might not fit in a block.
 pub const max_name_size = 1024
 
-// This is ample but not proved, since with long names a split can leave a branch with one child.
+// Every branch has two or more children, so a taller tree wouldn't fit on any device.
 pub type Height = Int where 0 <= it <= 32
 
 // `height` is the number of blocks from the root to any leaf, and is 0 while there are no names.
@@ -184,7 +184,7 @@ fn split_point(slots: [Slot]) -> Int? {
     middle += 1
   }
 
-  middle
+  min(middle, slots.size - 2)
 }
 
 fn write_node(edit device: any Device, edit space: Space, slots: [Slot]) -> Written {
