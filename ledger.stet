@@ -262,7 +262,11 @@ fn Ledger.room_for_entry(
   source: OriginId?,
 ) -> Int {
   // The entry of a name that no file has now grows, and may split a node at each level.
-  some(:live(replaced)) = @catalog.get(name) else return @superblock.directory.height + 2
+  some(:live(replaced)) = @catalog.get(name) else {
+    first = Entry.live(@catalog.next_version(name, now, content.empty, source))
+    @superblock.directory.check_height(edit device, name, first.bytes())
+    return @superblock.directory.height + 2
+  }
 
   // Any other only grows when a restore adds an origin, or an unchanged save adds the start of its
   // run. Neither has new blocks.
@@ -270,6 +274,7 @@ fn Ledger.room_for_entry(
   value = Entry.live(@catalog.next_version(name, now, shared, source)).bytes()
   if value.size <= Entry.live(replaced).bytes().size { return 0 }
 
+  @superblock.directory.check_height(edit device, name, value)
   growth = @superblock.directory.growth(edit device, name, value)
   growth.blocks + growth.levels
 }
@@ -526,6 +531,9 @@ pub fn Ledger.rename(
     oldest_number = @history.oldest_number(newest.record.file) else newest.record.number
     if not former.has_numbers_for(newest.record, oldest_number) { fail Problem.numbers_used }
   }
+
+  moved = Entry.live(Newest { ..newest, name_id: @catalog.id_for(new_name) })
+  @superblock.directory.check_height(edit device, new_name, moved.bytes())
 
   // The old entry shrinks, which takes the blocks that are held back. They aren't free again until
   // the commit, so the new one needs its own path, a split at each level and a new root.

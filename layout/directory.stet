@@ -13,8 +13,11 @@ import ./space { Space }
 // With longer names, half of an overfull node might not fit in a block.
 pub const max_name_size = 1024
 
-// Every branch has two or more children, so a taller tree wouldn't fit on any device.
-pub type Height = Int where 0 <= it <= 32
+// With two or more children for each branch, a taller tree wouldn't fit on any device. But earlier
+// releases could leave a branch with one.
+const max_height = 32
+
+pub type Height = Int where 0 <= it <= max_height
 
 // `height` is the number of blocks from the root to any leaf, and is 0 while there are no names.
 pub data Directory { root: Pointer = nowhere, height: Height = 0 }
@@ -134,6 +137,11 @@ pub fn Directory.growth(self, edit device: any Device, name: Str, value: [u8]) -
   slot = Slot { name: name.bytes, value }
   levels = Int(split_below(edit device, @root, @height, slot, edit splits) is not none)
   Growth { blocks: splits + levels, levels }
+}
+
+// Refuses a value that would split a node, if the tree has no room for the level that could follow.
+pub fn Directory.check_height(self, edit device: any Device, name: Str, value: [u8]) {
+  if @height == max_height and @growth(edit device, name, value).blocks > 0 { fail Problem.full }
 }
 
 // Counts the nodes that `put_below` would split, and returns the sibling that this one would get.
