@@ -1,7 +1,10 @@
 // Disks that are short, because an index has taken back blocks that were being held back.
 
+import random
+import versionfs { Problem, block_size }
 import ./desk { Desk }
-import ./helpers { drawing, with_damage }
+import ./helpers { TestVolume, drawing, new_volume, noon, remounted, with_damage }
+import ./interrupting { Change, apply, contents }
 
 fn healed_desk() -> Desk {
   var desk = Desk(32)
@@ -51,4 +54,96 @@ test "pins and unpins don't use up the way out" {
   expect desk.save("gear", "", 200_000).number == 416
   expect desk.open().unpin("axle", 1) succeeds
   expect desk.open().delete("cam") succeeds
+}
+
+// Hides a large "axle" at the end of a disk by damaging its index, and saves "gear" for as long as
+// that leaves the axle alone. Then the damage passes. These shares of the saves are changed, and
+// pinned.
+fn short_volume(edit rng: random.Rng, changed_share: F64, pinned_share: F64) -> TestVolume {
+  (block_count, axle_size) = (40 + rng.below(30), 4 + rng.below(6))
+  index = u32(block_count - 5)
+  var volume = new_volume(u32(block_count))
+  volume.save("filler", drawing("x".repeat(index - axle_size - 4)), noon)
+  volume.save("axle", drawing("a".repeat(axle_size)), noon)
+  volume.delete("filler")
+  volume = with_damage(volume, index)
+  expect volume.read("axle") fails Problem.damaged(index)
+
+  var revision = 0
+  for _ in 0..100 {
+    var next = remounted(volume)
+    for _ in 0..20 {
+      if rng.chance(changed_share) { revision += 1 }
+      saved = next.save("gear", "{revision}", noon + 1m * revision) catch :full { break }
+      if rng.chance(pinned_share) { next.pin("gear", saved.number) }
+    }
+
+    if next.device.image.chunk(index - axle_size, block_size) != drawing("a") { break }
+    volume = next
+  }
+
+  with_damage(volume, index)
+}
+
+test "whatever the shortfall, a save, a restore or a rename thins its way out" {
+  var rng = random.new(u64(each(0..12)))
+  var volume = short_volume(edit rng, each(0.0, 0.02, 0.1), 0.01)
+  expect volume.free_blocks() < 0
+
+  before = contents(edit volume)
+  for change in [
+    Change.save("gear", "", noon),
+    :save("cam", "", noon),
+    :restore("axle", 1, "gear", noon),
+    :rename("axle", "cam"),
+  ] {
+    var trial = remounted(volume)
+    thinned = apply(edit trial, change)
+    expect trial.free_blocks() >= 0
+    for held in before.filter(each => each.version.name == "gear") {
+      found = trial.read("gear", held.version.number) catch :no_such_version {
+        expect thinned.has(held.version) and not held.version.is_pinned
+        continue
+      }
+
+      expect found == held.bytes
+    }
+  }
+}
+
+fn can_save(volume: TestVolume) -> Bool {
+  var trial = remounted(volume)
+  _ = trial.save("gear", "", noon) catch :full { return false }
+  true
+}
+
+test "no pins or unpins leave a short disk unable to save" {
+  var rng = random.new(u64(each(0..12)))
+  var volume = short_volume(edit rng, each(0.0, 0.05), each(0.0, 0.3))
+  pin_share = each(0.5, 1.0)
+  could_save = can_save(volume)
+  versions = volume.versions("gear")
+  for step in 0..1500 {
+    number = versions[step % versions.size].number
+    change = if rng.chance(pin_share) { Change.pin("gear", number) } else { :unpin("gear", number) }
+    _ = apply(edit volume, change) catch :full { continue }
+  }
+
+  expect can_save(volume) or not could_save
+}
+
+test "if everything on a short disk is pinned, unpinning or deleting makes a way out" {
+  var rng = random.new(u64(each(0..12)))
+  var volume = short_volume(edit rng, each(0.0, 0.05), 1.0)
+  expect volume.free_blocks() < 0 and not can_save(volume)
+  if each(true, false) {
+    volume.delete("axle")
+    expect volume.unpin("gear", 1) succeeds
+  } else {
+    for version in volume.versions("gear") {
+      volume.unpin("gear", version.number) catch :full { break }
+    }
+
+    expect can_save(volume)
+  }
 }
