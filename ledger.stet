@@ -11,6 +11,7 @@ import ./layout/blocks { Pointer }
 import ./layout/content { Content, Draft }
 import ./layout/directory { Directory, max_name_size }
 import ./layout/entry { Entry, Newest }
+import ./layout/forecast { Forecast }
 import ./layout/journal
 import ./layout/record { OriginId, Record, VersionId }
 import ./layout/space { Space }
@@ -152,8 +153,26 @@ fn Ledger.spare_blocks(self, live_slots: Size) -> Int {
 // `freed_slots`. Blocks are held back for that, but an index that reads well again after damage can
 // reclaim some of them.
 fn Ledger.can_commit(self, new_slots: Size, freed_slots: Size = 0) -> Bool {
-  journal_blocks = @superblock.journal.blocks_to_record(new_slots, @history.slots - freed_slots)
-  @space.free_count >= @superblock.directory.height + journal_blocks
+  room = @space.free_count - @superblock.directory.height
+  room >= @superblock.journal.blocks_to_record(new_slots, @history.slots - freed_slots, room)
+}
+
+// Whether an entry and a whole journal of this many slots could be written. While that's so, any
+// thinning can be recorded.
+fn Ledger.can_rewrite(self, live_slots: Size, extra_blocks: Int = 0) -> Bool {
+  @space.free_count + extra_blocks >= @superblock.directory.height + journal.blocks_for(live_slots)
+}
+
+// Whether thinning could make room to save an empty file, without taking the `spared` version.
+fn Ledger.has_way_out(edit self, edit device: any Device, spared: VersionId?) -> Bool {
+  claim if succeeds { @is_unchanged_from(old self) }
+  claim @is_only_releasing_since(old self)
+  claim if fails problem { not problem.is_refusal() }
+
+  need = Need { blocks: 0, slots: 2, spared }
+  plan = @release_until_room(edit device, need, none)
+  @space.cancel_releases()
+  @is_enough(plan, need)
 }
 
 pub fn Ledger.save(
@@ -363,6 +382,12 @@ fn Ledger.has_room(self, need: Need, freed_slots: Size) -> Bool {
 
 fn slots_of(versions: [Superseded]) -> Size { versions.sum(version => version.record.slots()) }
 
+// A power cut between the commits of a thinning can leave the journal overgrown. There may then be
+// no room to rewrite it as part of a change.
+fn Ledger.is_ready_for(self, need: Need) -> Bool {
+  @has_room(need, 0) and not @superblock.journal.is_overgrown(@history.slots)
+}
+
 // Thins the history until there's room. If no amount of thinning would do, nothing is thinned.
 fn Ledger.make_room(edit self, edit device: any Device, need: Need) -> List<Version> {
   claim identical(@catalog, old @catalog) and @history.is_thinned_from(old @history, need.spared)
@@ -371,53 +396,73 @@ fn Ledger.make_room(edit self, edit device: any Device, need: Need) -> List<Vers
     @history.get(id) is none or @history.get(id) == (old @history).get(id)
   }
 
-  claim if (old self).has_room(need, 0) { succeeds and identical(self, old self) }
+  claim if (old self).is_ready_for(need) { succeeds and identical(self, old self) }
 
-  if @has_room(need, 0) { return [] }
+  var thinned = List<Version>()
+  while not @is_ready_for(need) {
+    var plan = @release_until_room(edit device, need, none)
+    if not @is_enough(plan, need) {
+      @space.cancel_releases()
+      fail Problem.full
+    }
 
-  chosen = @release_until_room(edit device, need)
-  freed_slots = slots_of(chosen)
-  if not @has_room(need, freed_slots) or not @can_commit(chosen.size, freed_slots) {
-    @space.cancel_releases()
-    fail Problem.full
+    count = plan.forecast.first_commit()
+    if count < plan.chosen.size {
+      @space.cancel_releases()
+      plan = @release_until_room(edit device, need, count)
+    }
+
+    // This is a commit of its own, since the blocks can't be reused while a superblock leads to
+    // them.
+    events = plan.chosen.map(version => Event.remove(version.id()))
+    @commit(edit device, @superblock.directory, events)
+    for version in plan.chosen {
+      name =
+        @catalog.name_of_file(version.record.file) else panic("every version's file has a name")
+      thinned.push(describe(name, version.record, version.lifetime))
+    }
   }
 
-  // This is a commit of its own, since the blocks can't be reused while a superblock leads to them.
-  @commit(edit device, @superblock.directory, chosen.map(version => Event.remove(version.id())))
-  chosen.map(version => {
-    name = @catalog.name_of_file(version.record.file) else panic("every version's file has a name")
-    describe(name, version.record, version.lifetime)
-  })
+  thinned
 }
 
-// Releases the blocks of one version after another, and returns those versions.
-fn Ledger.release_until_room(edit self, edit device: any Device, need: Need) -> List<Superseded> {
+// The versions that have been released so far, and the slots that they take.
+data Plan { chosen: List<Superseded>, freed_slots: Size, forecast: Forecast }
+
+// Whether removing those versions would make room, and could be recorded.
+fn Ledger.is_enough(self, plan: Plan, need: Need) -> Bool {
+  @has_room(need, plan.freed_slots) and plan.forecast.is_recordable()
+}
+
+// Releases the blocks of one version after another, until that's enough or it has taken `most`.
+fn Ledger.release_until_room(edit self, edit device: any Device, need: Need, most: Size?) -> Plan {
   claim @is_only_releasing_since(old self)
   claim if fails problem { not problem.is_refusal() }
-  claim if succeeds { @history.starts_thinning_with(result, need.spared) }
+  claim if succeeds { @history.starts_thinning_with(result.chosen, need.spared) }
 
   // It only gives up when no eligible version is left.
-  claim if succeeds and not @has_room(need, slots_of(result)) {
+  claim if succeeds and most is none and not @is_enough(result, need) {
     every id: VersionId {
       if @history.get(id) is some(version) {
-        version.record.is_pinned or id == need.spared or result.has(version)
+        version.record.is_pinned or id == need.spared or result.chosen.has(version)
       }
     }
   }
 
-  var chosen = List<Superseded>(), freed_slots: Size = 0
-  while not @has_room(need, freed_slots)
-      and @history.next_to_thin(chosen.last(), need.spared) is some(version) {
+  forecast = Forecast.new(@superblock.journal, @history.slots, @space.free_count)
+  var plan = Plan { chosen: [], freed_slots: 0, forecast }
+  while not @is_enough(plan, need)
+      and plan.chosen.size != most
+      and @history.next_to_thin(plan.chosen.last(), need.spared) is some(version) {
     // What has been chosen is always the start of the order of thinning.
     invariant @is_only_releasing_since(old self)
-      and @history.starts_thinning_with(chosen, need.spared)
-    invariant freed_slots == slots_of(chosen)
+      and @history.starts_thinning_with(plan.chosen, need.spared)
+    invariant plan.freed_slots == slots_of(plan.chosen)
 
-    @release_one(edit device, need, version, edit chosen)
-    freed_slots += version.record.slots()
+    @release_one(edit device, need, version, edit plan)
   }
 
-  chosen
+  plan
 }
 
 fn Ledger.release_one(
@@ -425,17 +470,21 @@ fn Ledger.release_one(
   edit device: any Device,
   need: Need,
   version: Superseded,
-  edit chosen: List<Superseded>,
+  edit plan: Plan,
 ) {
-  // Thinning stops once the save fits.
-  proved require not @has_room(need, slots_of(chosen))
+  // Thinning stops once the save fits, and the removals can be recorded.
+  proved require plan.freed_slots == slots_of(plan.chosen) and not @is_enough(plan, need)
 
   claim @is_only_releasing_since(old self)
   claim if fails problem { not problem.is_refusal() }
-  claim if succeeds { chosen == old chosen + [version] }
+  claim if succeeds {
+    plan.chosen == old plan.chosen + [version] and plan.freed_slots == slots_of(plan.chosen)
+  }
 
   version.record.content.release(edit device, edit @space)
-  chosen.push(version)
+  plan.chosen.push(version)
+  plan.freed_slots += version.record.slots()
+  plan.forecast.remove(version.record.slots(), @space.freeing_count)
 }
 
 // Nothing has changed, except for releases that can still be taken back.
@@ -477,10 +526,24 @@ pub fn Ledger.set_pinned(
     @commit_entry(edit device, name, :live(newest), [])
   } else {
     var older = @history.get((newest.record.file, number)) else fail Problem.no_such_version
-    if not @can_commit(older.record.slots()) { fail Problem.full }
+    if not @can_set_pin(edit device, older.record, is_pinned) { fail Problem.full }
     older.record.is_pinned = is_pinned
     @commit(edit device, @superblock.directory, [:put(older)])
   }
+}
+
+// An older version's pin takes room in the journal, which a disk that's short may need for its way
+// out.
+fn Ledger.can_set_pin(edit self, edit device: any Device, older: Record, is_pinned: Bool) -> Bool {
+  if @can_rewrite(@history.slots) {
+    return not is_pinned or @free_blocks() >= 0 or @has_way_out(edit device, older.id())
+  }
+
+  // If there's no way out, an unpin may open one.
+  older.is_pinned
+    and not is_pinned
+    and @can_commit(older.slots())
+    and not @has_way_out(edit device, none)
 }
 
 pub fn Ledger.delete(edit self, edit device: any Device, name: Str) {
@@ -500,7 +563,18 @@ pub fn Ledger.delete(edit self, edit device: any Device, name: Str) {
   if records.any(each => each.is_pinned) { fail Problem.pinned }
   if not @can_commit(older.size, slots_of(older)) { fail Problem.full }
 
+  // If the way out needs the journal's room, the delete has to free enough for a rewrite.
+  live_slots = @history.slots - slots_of(older)
+  is_in_the_way =
+    not older.is_empty() and not @can_rewrite(live_slots) and @has_way_out(edit device, none)
+
   for each in records { each.content.release(edit device, edit @space) }
+  most_written = journal.blocks_for(older.size)
+  if is_in_the_way and not @can_rewrite(live_slots, @space.freeing_count - most_written) {
+    @space.cancel_releases()
+    fail Problem.full
+  }
+
   events = older.map(version => Event.remove(version.id()))
   @commit_entry(edit device, name, :deleted(newest.vacancy()), events)
 }

@@ -20,9 +20,22 @@ const slots_per_block = (block_size - pointer_size) / slot_size
 
 pub data Journal { last: Pointer = nowhere, slot_count: Size = 0 }
 
-fn blocks_for(slot_count: Size) -> Int { slot_count.ceil_div(slots_per_block) }
+pub fn blocks_for(slot_count: Size) -> Int { slot_count.ceil_div(slots_per_block) }
 
 pub fn Journal.block_count(self) -> Int { blocks_for(@slot_count) }
+
+// An append leaves these blocks as they are, and writes all that follow.
+pub fn Journal.full_blocks(self) -> Int { @slot_count / slots_per_block }
+
+// What it would be like after an append.
+pub fn Journal.grown_by(self, new_slots: Size) -> Journal {
+  Journal { ..self, slot_count: @slot_count + new_slots }
+}
+
+// Whether it's due to be replaced, if its versions take this many slots.
+pub fn Journal.is_overgrown(self, live_slots: Size) -> Bool {
+  @block_count() > 2 * blocks_for(live_slots)
+}
 
 // The most blocks that the journal needs at once, if its versions take this many slots. It may grow
 // to twice its least size, and its replacement is written before it's freed.
@@ -66,11 +79,12 @@ pub fn Journal.record(
 ) -> Journal {
   claim history.is_after(old history, events)
 
-  if events.is_empty() { return self }
   for event in events { history.apply(event) }
 
   new_slots = events.sum(event => event.slots())
-  if @can_append(new_slots, history.slots) { return @append(edit device, edit space, events) }
+  if not @should_rewrite(new_slots, history.slots, space.free_count) {
+    return @append(edit device, edit space, events)
+  }
 
   for pointer in @chain(edit device) { space.release(pointer.address) }
   Journal {}.append(edit device, edit space, history.all().map(version => Event.put(version)))
@@ -78,14 +92,18 @@ pub fn Journal.record(
 
 // How many blocks `record` writes for events that take `new_slots`, if the versions that they leave
 // take `live_slots`.
-pub fn Journal.blocks_to_record(self, new_slots: Size, live_slots: Size) -> Int {
-  if new_slots == 0 { return 0 }
-  if not @can_append(new_slots, live_slots) { return blocks_for(live_slots) }
-  blocks_for(@slot_count % slots_per_block + new_slots)
+pub fn Journal.blocks_to_record(self, new_slots: Size, live_slots: Size, free_count: Int) -> Int {
+  if @should_rewrite(new_slots, live_slots, free_count) { return blocks_for(live_slots) }
+  if new_slots == 0 { 0 } else { @grown_by(new_slots).block_count() - @full_blocks() }
 }
 
-fn Journal.can_append(self, new_slots: Size, live_slots: Size) -> Bool {
-  blocks_for(@slot_count + new_slots) <= 2 * blocks_for(live_slots)
+// It's usually rewritten when it would be overgrown. On a disk that's short, that has to come
+// sooner if an append would leave no room for it, and has to wait if there's none now.
+pub fn Journal.should_rewrite(self, new_slots: Size, live_slots: Size, free_count: Int) -> Bool {
+  grown = @grown_by(new_slots)
+  to_spare = free_count - blocks_for(live_slots)
+  to_spare >= 0
+    and (grown.is_overgrown(live_slots) or grown.block_count() - @block_count() > to_spare)
 }
 
 fn Journal.append(self, edit device: any Device, edit space: Space, events: [Event]) -> Journal {

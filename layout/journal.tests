@@ -28,7 +28,7 @@ fn record_and_replay(batches: [Batch]) {
     while space.free_count + journal.block_count() > room { _ = space.allocate(0) }
 
     new_slots = batch.events().sum(event => event.slots())
-    writes = disk.writes + journal.blocks_to_record(new_slots, expected.slots)
+    writes = disk.writes + journal.blocks_to_record(new_slots, expected.slots, space.free_count)
     journal = journal.record(edit disk, edit space, edit history, batch.events())
     expect disk.writes == writes
     space.settle()
@@ -45,6 +45,22 @@ test "a journal is rewritten when its blocks are exactly full, and when it empti
   count = u8(slots_per_block + each(-1, 0, 1))
   put = Batch { is_put: true, first: 0, count }
   record_and_replay([put, put, Batch { ..put, count: 1 }, put, put, Batch { ..put, is_put: false }])
+}
+
+test "a journal that has room to be rewritten keeps that room, and one that hasn't is appended to" {
+  var disk = SimulatedDisk.new(12), space = Space.new(12), history = History.new()
+  events = Batch { is_put: true, first: 0, count: 100 }.events()
+  var journal = Journal {}.record(edit disk, edit space, edit history, events)
+  has_room = each(true, false)
+  while space.free_count > if has_room { 2 } else { 1 } { _ = space.allocate(0) }
+
+  for _ in 0..77 {
+    journal = journal.record(edit disk, edit space, edit history, events[..1])
+    space.settle()
+  }
+
+  expect (journal.slot_count, space.free_count) == if has_room { (100, 2) } else { (177, 0) }
+  expect journal.replay(edit disk).all() == history.all()
 }
 
 test "an unknown event counts as damage" {

@@ -6,8 +6,9 @@ import ./desk { Desk }
 import ./helpers { TestVolume, drawing, new_volume, noon, remounted, with_damage }
 import ./interrupting { Change, apply, contents }
 
+// Only the calls after the damage has passed may remount, as that changes which blocks are reused.
 fn healed_desk() -> Desk {
-  var desk = Desk(32)
+  var desk = Desk { volume: new_volume(32), remounts: false }
   desk.save("filler", drawing("x".repeat(13)), 0)
   desk.save("axle", "sketch", 0)
   desk.save("axle", drawing("a".repeat(9)), 86_400)
@@ -20,6 +21,7 @@ fn healed_desk() -> Desk {
   }
 
   desk.volume = with_damage(desk.volume, 27)
+  desk.remounts = each(false, true)
   expect desk.open().free_blocks() == -9
   desk
 }
@@ -88,7 +90,7 @@ fn short_volume(edit rng: random.Rng, changed_share: F64, pinned_share: F64) -> 
 test "whatever the shortfall, a save, a restore or a rename thins its way out" {
   var rng = random.new(u64(each(0..12)))
   var volume = short_volume(edit rng, each(0.0, 0.02, 0.1), 0.01)
-  expect volume.free_blocks() < 0
+  expect volume.free_blocks() <= 0
 
   before = contents(edit volume)
   for change in [
@@ -146,4 +148,12 @@ test "if everything on a short disk is pinned, unpinning or deleting makes a way
 
     expect can_save(volume)
   }
+}
+
+test "a delete on a short disk is refused, or leaves a way out" {
+  var rng = random.new(u64(each(0..12)))
+  var volume = short_volume(edit rng, each(0.0, 0.05), each(0.0, 0.3))
+  could_save = can_save(volume)
+  volume.delete(each("axle", "gear")) catch :full | :pinned {}
+  expect can_save(volume) or not could_save
 }
