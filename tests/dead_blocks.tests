@@ -2,7 +2,8 @@
 
 import versionfs { Problem, Saved, Volume }
 import ./dead_disk { DeadDisk, with_dead }
-import ./helpers { drawing, new_volume }
+import ./helpers { drawing, new_volume, noon }
+import ./interrupting { Change, apply }
 
 // Every answer has to be the same if the disk is remounted before each call.
 data Bench { volume: Volume<DeadDisk>, remounts: Bool }
@@ -110,5 +111,49 @@ test "whichever block of a new disk is dead, every save succeeds and reads back"
   expect bench.open().read("axle") == "shaft".bytes
   for version in bench.open().versions("gear") {
     expect bench.open().read("gear", version.number) == numbered_gear(version.number)
+  }
+}
+
+const workload: List<Change> = [
+  :save("gear", "abc", noon),
+  :save("gear", "abd", noon + 1m),
+  :pin("gear", 2),
+  :save("axle", "x", noon + 3m),
+  :save("gear", "efd", noon + 4m),
+  :rename("axle", "cam"),
+  :save("gear", "ghij", noon + 5m),
+  :unpin("gear", 2),
+  :save("cam", "xyz", noon + 7m),
+  :save("gear", "ghij", noon + 8m),
+  :restore("cam", 2, "axle", noon + 9m),
+  :delete("cam"),
+  :save("gear", "klmnop", noon + 10m),
+  :save("gear", "q", noon + 11m),
+]
+
+fn spoiled_count(edit volume: Volume<DeadDisk>) -> Int {
+  volume.names().flat_map(name => volume.versions(name)).count(version => {
+    _ = volume.read(version.name, version.number) catch :damaged(_) { return true }
+    false
+  })
+}
+
+test "whichever block dies, and whenever, no later change spoils anything more" {
+  var bench = Bench(26)
+  position = each(0..workload.size)
+  for change in workload[..position] { apply(edit bench.open(), change) }
+  bench.kill([u32(each(0..26))])
+
+  // If it held the directory or the journal, there are no more changes.
+  var spoiled = spoiled_count(edit bench.open()) catch :damaged(_) { return }
+  for change in workload[position..] {
+    _ = apply(edit bench.open(), change) catch problem {
+      expect change is :restore(_, _, _, _) and problem is :damaged(_) and spoiled > 0
+      continue
+    }
+
+    if change is :save(name, letters, _) { expect bench.open().read(name) == drawing(letters) }
+    expect spoiled_count(edit bench.open()) <= spoiled
+    spoiled = spoiled_count(edit bench.open())
   }
 }

@@ -2,7 +2,11 @@
 
 import versionfs { Device, SimulatedDisk, Volume, block_size }
 
-pub data DeadDisk { disk: SimulatedDisk, dead: Set<u32> = Set() }
+pub data DeadDisk {
+  disk: SimulatedDisk,
+  dead: Set<u32> = Set(),
+  met: Set<u32> = Set(),  // Those that have lost a write since the mount, other than superblocks.
+}
 
 pub DeadDisk is Device {
   fn block_count(self) -> u32 { @disk.block_count() }
@@ -12,7 +16,10 @@ pub DeadDisk is Device {
     if @dead.has(address) { block.fill(0) }
   }
 
-  fn write_block(edit self, address: u32, block: [u8]) { @disk.write_block(address, block) }
+  fn write_block(edit self, address: u32, block: [u8]) {
+    if address >= 2 and @dead.has(address) and block.any(byte => byte != 0) { @met.add(address) }
+    @disk.write_block(address, block)
+  }
 
   fn flush(edit self) { @disk.flush() }
 }

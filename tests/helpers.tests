@@ -1,5 +1,5 @@
 import gzip
-import versionfs { SimulatedDisk, Volume, block_size }
+import versionfs { Device, SimulatedDisk, Volume, block_size }
 import ../layout/entry { Entry }
 import ../layout/superblock
 
@@ -43,8 +43,8 @@ pub fn numbers(edit volume: TestVolume, name: Str) -> List<Int> {
 // What the package's users can't see of a disk.
 pub data Shape { journal_slots: Int, directory_blocks: Int, directory_height: Int }
 
-pub fn shape_of(volume: TestVolume) -> Shape {
-  var disk: SimulatedDisk = copy volume.device
+pub fn shape_of<D: Device + Copy>(volume: Volume<D>) -> Shape {
+  var disk = copy volume.device
   current = superblock.load(edit disk)
   Shape {
     journal_slots: current.journal.slot_count,

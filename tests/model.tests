@@ -3,7 +3,8 @@
 
 import random
 import versionfs { Origin, Problem, Saved, SimulatedDisk, Version, Volume }
-import ./helpers { Shape, TestVolume, drawing, new_volume, noon, remounted, shape_of }
+import ./dead_disk { DeadDisk, with_dead }
+import ./helpers { Shape, TestVolume, drawing, new_volume, noon, shape_of }
 
 // A file has a block for each letter, and may lack the end of its last one.
 type Shortfall = Int where 0 <= it < 4096
@@ -33,6 +34,7 @@ data Kept { version: Version, drawing: Int, file: File, blocks: Map<Place, Block
 
 type Model {
   block_count: Int,
+  dead_count: Int = 0,  // The dead blocks that have been met since the mount.
   shape: Shape,
   kept: List<Kept> = [],
   save_counts: Map<Text, Int> = Map(),  // A renamed file brings its count with it.
@@ -50,7 +52,7 @@ fn Model.free_blocks(self) -> Int {
   older = @kept.filter(each => each.version.lifetime is not none)
   slots = older.size + older.count(each => each.origin is not none)
   in_directory = @shape.directory_blocks + @shape.directory_height
-  @block_count - 2 - in_directory - 3 * slots.ceil_div(88) - in_files
+  @block_count - @dead_count - 2 - in_directory - 3 * slots.ceil_div(88) - in_files
 }
 
 // A block is shared if the predecessor has one in its place, which leads to the same data.
@@ -219,7 +221,7 @@ type Step =
   | remount
 
 type Pair {
-  volume: TestVolume,
+  volume: Volume<DeadDisk>,
   model: Model,
   now: Moment = noon,
   meanings: Map<(Text, Int), Int> = Map(),  // The drawing that each name and number has stood for.
@@ -241,7 +243,7 @@ fn Pair.take_step(edit self, step: Step) {
         :refused(problem)
       }
 
-      expect actual == @model.save(name, file, @now, roomy)
+      expect @reconciled(actual) == @model.save(name, file, @now, roomy)
     }
     :restore(name, saves_ago, target, minutes) => {
       @now += 1m * minutes
@@ -251,14 +253,16 @@ fn Pair.take_step(edit self, step: Step) {
         :refused(problem)
       }
 
-      expect actual == @model.restore(name, number, target else name, @now, roomy)
+      source = (Text(name), number else 0)
+      expect @reconciled(actual, source)
+        == @model.restore(name, number, target else name, @now, roomy)
     }
     :autosave(name, minutes) => {
       if @model.newest_file(name) is some(file) { @take_step(:save(name, file, minutes)) }
     }
     :rename(name, new_name) => {
       actual = Outcome.renamed(@volume.rename(name, new_name)) catch problem { :refused(problem) }
-      expect actual == @model.rename(name, new_name)
+      expect @reconciled(actual) == @model.rename(name, new_name)
     }
     :set_pinned(name, saves_ago, is_pinned) => {
       number = (@model.save_counts.get(name) else 0) - saves_ago
@@ -269,7 +273,7 @@ fn Pair.take_step(edit self, step: Step) {
         :refused(problem)
       }
 
-      expect actual == @model.set_pinned(name, number, is_pinned)
+      expect @is_excused(actual) or actual == @model.set_pinned(name, number, is_pinned)
     }
     :delete(name) => {
       actual = {
@@ -279,19 +283,40 @@ fn Pair.take_step(edit self, step: Step) {
         :refused(problem)
       }
 
-      expect actual == @model.delete(name)
+      expect @is_excused(actual) or actual == @model.delete(name)
     }
-    :remount => @volume = remounted(@volume)
+    :remount => @volume = with_dead(@volume.device, [])
   }
 
+  @model.dead_count = @volume.device.met.size
   @model.shape = shape_of(@volume)
+}
+
+// A change has to end as if it had known all along of the dead blocks that it met. But one that
+// can't be done may have thinned, and then fails as damaged and not as full.
+fn Pair.reconciled(edit self, actual: Outcome, spared: (Text, Int)? = none) -> Outcome {
+  @model.dead_count = @volume.device.met.size
+  :refused(:damaged(address)) = actual else return actual
+
+  listed = @volume.names().flat_map(name => @volume.versions(name))
+  eligible = @model.eligible().filter(version => (version.name, version.number) != spared)
+  thinned = eligible.first_items(@model.kept.size - listed.size)
+  expect @volume.device.met.has(address) and not thinned.is_empty()
+  @model.kept.retain(each => not thinned.has(each.version))
+  :refused(:full)
+}
+
+// A pin, an unpin or a delete may be refused on a disk that dead blocks have left short.
+fn Pair.is_excused(edit self, actual: Outcome) -> Bool {
+  @model.dead_count = @volume.device.met.size
+  actual == :refused(:full) and @model.free_blocks() < 0
 }
 
 fn outcome_of(saved: Saved) -> Outcome { :saved(saved.number, saved.new_blocks, saved.thinned) }
 
 // Tries a change on a larger copy of the disk, to see whether it splits the directory.
 fn Pair.shape_with_room(self, change: fn(edit TestVolume) -> Saved fails Problem) -> Shape {
-  larger = SimulatedDisk.from_image(@volume.device.image + drawing([0; 16]))
+  larger = SimulatedDisk.from_image(@volume.device.disk.image + drawing([0; 16]))
   var volume = Volume.mount(larger else panic("whole blocks"))
   _ = change(edit volume) catch :no_such_file | :no_such_version {}
   shape_of(volume)
@@ -300,7 +325,7 @@ fn Pair.shape_with_room(self, change: fn(edit TestVolume) -> Saved fails Problem
 fn Pair.check(edit self) {
   listed = @volume.names().flat_map(name => @volume.versions(name))
   expect listed == @model.kept.map(each => each.version).sorted_by(version => version.name)
-  expect 0 <= @volume.free_blocks() == @model.free_blocks()
+  expect -@model.dead_count <= @volume.free_blocks() == @model.free_blocks()
   for each in @model.kept {
     (name, number, bytes) = (each.version.name, each.version.number, each.file.bytes())
     expect @volume.read(name, number) == bytes
@@ -324,8 +349,8 @@ fn Pair.check_numbers(edit self) {
 }
 
 // Returns the model as it was after the last step.
-fn compare(block_count: u32, steps: [Step]) -> Model {
-  volume = new_volume(block_count)
+fn compare(block_count: u32, steps: [Step], dead: [u32] = []) -> Model {
+  volume = with_dead(DeadDisk { disk: new_volume(block_count).unmount() }, dead)
   var pair = Pair { model: Model { block_count, shape: shape_of(volume) }, volume }
   for step in steps {
     pair.take_step(step)
@@ -494,6 +519,21 @@ test "it agrees while renames deepen the directory of a full disk" {
   steps = random_steps(each(0..4), 150, names[..8], 6, (edit rng) => random_file(edit rng, 1))
   model = compare(each(28, 40), with_renames(with_restores(steps, names[..8], 0.3), names, 0.8))
   expect model.drawing_count > 8 and model.shape.directory_height == 3
+}
+
+test "it agrees whichever blocks are dead, from one to a third of the disk" {
+  seed = each(0..60)
+  var rng = random.new(u64(seed))
+  block_count = 14 + rng.below(24)
+  dead =
+    List.filled_by([1, 2, 3, block_count / 3][seed % 4], _ => u32(1 + rng.below(block_count - 1)))
+  names = List.filled_by(6, i => i.zero_pad([1, 980][seed / 4 % 2]))
+  steps = random_steps(seed, 120, names[..3], 2, (edit draws) => random_file(edit draws, 4))
+  _ = compare(
+    u32(block_count),
+    with_renames(with_restores(steps, names[..3], 0.3), names, 0.2),
+    dead,
+  )
 }
 
 test "it agrees while a large file grows and shrinks across two levels of index" {
