@@ -96,8 +96,11 @@ fn read_unchecked(edit device: any Device, address: u32, edit block: [u8]) {
   device.read_block(address, edit block) catch fault { fail Problem.device_failed(fault) }
 }
 
-pub fn write(edit device: any Device, address: u32, block: [u8]) {
+// Writes a block, and returns whether it reads back. A dead one doesn't.
+pub fn write(edit device: any Device, address: u32, block: [u8]) -> Bool {
   device.write_block(address, block) catch fault { fail Problem.device_failed(fault) }
+  var kept = [u8(0); block_size]
+  read_expecting(edit device, address, edit kept, bytes => bytes == block)
 }
 
 pub fn flush(edit device: any Device) {

@@ -78,8 +78,9 @@ test "a range that spans two index blocks reads only what leads to it" {
   var rig = Rig.new(600)
   bytes = noise(full_index + 9)
   (content, _) = rig.save(bytes)
+  reads_before = rig.disk.reads
   expect content.read(edit rig.disk, full_index - 3, bytes.size) == bytes[full_index - 3..]
-  expect rig.disk.reads == 5
+  expect rig.disk.reads - reads_before == 5
 }
 
 test "different blocks with the same checksum aren't shared" {

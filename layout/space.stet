@@ -3,6 +3,9 @@
 //
 // A block that's released isn't free until `settle`. Up to then the superblock on the device may
 // still lead to it, so it mustn't be overwritten.
+//
+// A block that doesn't keep what's written to it is dead. It's given a reference that's never
+// released, so it isn't handed out again.
 
 import ../disk/device { Device, block_size }
 import ../problem { Problem }
@@ -17,6 +20,7 @@ spec fn Usage.is_freeing(self) -> Bool { 0 < @releases and @releases == @referen
 pub type Space {
   pub readonly free_count: Int,
   pub readonly freeing_count: Int = 0,  // How many more blocks `settle` would free.
+  pub readonly dead: List<u32> = [],    // In the order that they were met.
   usage: List<Usage>,
   candidates: List<u32>,     // Every free block, among others that have since been referred to.
   released: List<u32> = [],  // The blocks that have releases.
@@ -211,7 +215,7 @@ pub fn Space.allocate(edit self, checksum: u32) -> Pointer {
   never
 }
 
-// Writes a block to a free address.
+// Writes a block to a free address that keeps it. It fails if dead blocks have used up the room.
 pub fn Space.store(edit self, edit device: any Device, block: [u8]) -> Pointer {
   require block.size == block_size
 
@@ -231,7 +235,10 @@ pub fn Space.store_with_checksum(
     (old self).references(result.address) == 0 and @references(result.address) == 1
   }
 
-  pointer = @allocate(checksum)
-  blocks.write(edit device, pointer.address, block)
-  pointer
+  loop {
+    if @free_count == 0 and @dead.last() is some(address) { fail Problem.damaged(address) }
+    pointer = @allocate(checksum)
+    if blocks.write(edit device, pointer.address, block) { return pointer }
+    @dead.push(pointer.address)
+  }
 }

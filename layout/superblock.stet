@@ -49,7 +49,9 @@ pub fn load(edit device: any Device) -> Superblock {
 
   if copies.count(found => found.sequence == latest.sequence) < first_address {
     // A device that can't be written can still be read, and the next load tries again.
-    write_copy(edit device, 1 - latest.sound_copy, latest.encode()) catch :device_failed(_) {}
+    _ = write_copy(edit device, 1 - latest.sound_copy, latest.encode()) catch :device_failed(_) {
+      false
+    }
   }
 
   latest
@@ -74,15 +76,19 @@ pub fn Superblock.commit(
 
   // Their blocks have to be durable before anything points to them.
   blocks.flush(edit device)
-  for address in [1 - @sound_copy, @sound_copy] { write_copy(edit device, address, block) }
+  is_first_kept = write_copy(edit device, 1 - @sound_copy, block)
+  is_second_kept = write_copy(edit device, @sound_copy, block)
+  if not is_first_kept and not is_second_kept { fail Problem.damaged(@sound_copy) }
   next
 }
 
-fn write_copy(edit device: any Device, address: u32, block: [u8]) {
+// Returns false if that copy is dead.
+fn write_copy(edit device: any Device, address: u32, block: [u8]) -> Bool {
   require address < first_address
 
-  blocks.write(edit device, address, block)
+  is_kept = blocks.write(edit device, address, block)
   blocks.flush(edit device)
+  is_kept
 }
 
 fn Superblock.encode(self) -> List<u8> {

@@ -1,6 +1,6 @@
 // A dead block should cost only what was in it when it died.
 
-import versionfs { Problem, Saved, Volume }
+import versionfs { Problem, Saved, SimulatedDisk, Volume }
 import ./dead_disk { DeadDisk, with_dead }
 import ./helpers { drawing, new_volume, noon }
 import ./interrupting { Change, apply }
@@ -112,6 +112,14 @@ test "whichever block of a new disk is dead, every save succeeds and reads back"
   for version in bench.open().versions("gear") {
     expect bench.open().read("gear", version.number) == numbered_gear(version.number)
   }
+}
+
+test "a disk can be formatted with one dead copy of the superblock, but not with two" {
+  disk = SimulatedDisk.new(16)
+  var volume = Volume.format(DeadDisk { disk, dead: Set.of([u32(each(0, 1))]) })
+  volume.save("gear", "24 teeth", noon)
+  expect volume.read("gear") == "24 teeth".bytes
+  expect Volume.format(DeadDisk { disk, dead: Set.of([u32(0), 1]) }) fails :damaged(_)
 }
 
 const workload: List<Change> = [

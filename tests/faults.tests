@@ -124,7 +124,11 @@ test "a save that failed, but was then seen, isn't undone by a power cut" {
   var disk = disk_before(1)
   seed = u64(each(0..4))
   disk.cut_power_after(100, seed)  // This starts it tracking unflushed writes.
-  var volume = Volume.mount(FlakyDisk { disk, calls_until_fault: each(4..=21) })
+  var calm = Volume.mount(FlakyDisk { disk, calls_until_fault: 0 })
+  apply(edit calm, workload[1])
+  call_count = -calm.device.calls_until_fault
+
+  var volume = Volume.mount(FlakyDisk { disk, calls_until_fault: each(4..=call_count) })
   expect apply(edit volume, workload[1]) fails :device_failed(_)
   seen = contents(edit volume)
 
@@ -235,9 +239,9 @@ test "mounting only writes to mend a superblock, and works even if it can't" {
   var disk = disk_before(1)
   expect Volume.mount(copy disk).device.writes == disk.writes
 
-  // The mending write and its flush come after a flush and three reads.
+  // The mending write, its check and its flush come after a flush and three reads.
   disk.damage(each(0, 1))
-  var volume = Volume.mount(FlakyDisk { disk, calls_until_fault: each(5, 6) })
+  var volume = Volume.mount(FlakyDisk { disk, calls_until_fault: each(5, 6, 7) })
   expect volume.device.calls_until_fault == 0
   expect volume.read("gear") == drawing("abc")
 }
