@@ -16,7 +16,7 @@ fn Superseded.rank(self) -> Rank { (@lifetime, @record.saved_at, @id()) }
 // `put` adds a version, or replaces the one with its id.
 pub type Event = put(Superseded) | remove(VersionId)
 
-pub spec fn Event.id(self) -> VersionId {
+pub fn Event.id(self) -> VersionId {
   match self {
     :put(version) => version.id()
     :remove(id) => id
@@ -122,6 +122,18 @@ pub fn History.apply(edit self, event: Event) {
     if not version.record.is_pinned { _ = @queue.put(version.rank(), ()) }
     @slots += version.record.slots()
   }
+}
+
+pub fn History.apply_all(edit self, events: [Event]) {
+  claim @is_after(old self, events)
+
+  for event in events { @apply(event) }
+}
+
+// What `slots` would be after some events, which each name a different version.
+pub fn History.slots_after(self, events: [Event]) -> Size {
+  added = events.sum(event => if event is :put(_) { event.slots() } else { 0 })
+  @slots + added - events.sum(event => @get(event.id())?.record.slots() else 0)
 }
 
 // Each version is as one of the events left it, or as it was if none of them names it.

@@ -695,7 +695,8 @@ fn Ledger.commit(edit self, edit device: any Device, directory: Directory, event
     every address: u32 { @space.releases(address) == 0 }
   }
 
-  recorded = @superblock.journal.record(edit device, edit @space, edit @history, events)
+  recorded = @superblock.journal.record(edit device, edit @space, @history, events)
+  @history.apply_all(events)
   @superblock = @superblock.commit(edit device, directory, recorded)
   @space.settle()
 }

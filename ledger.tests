@@ -18,8 +18,7 @@ test "a journal is refused if it would let thinning take the newest version" {
   var (ledger, disk) = with_one_save()
   record = each(empty_record(0, 1), empty_record(0, 2), empty_record(1, 1))
   events = [Event.put(Superseded { record, lifetime: 0s })]
-  var history = History.new()
-  recorded = ledger.superblock.journal.record(edit disk, edit ledger.space, edit history, events)
+  recorded = ledger.superblock.journal.record(edit disk, edit ledger.space, History.new(), events)
   _ = ledger.superblock.commit(edit disk, ledger.superblock.directory, recorded)
   expect Ledger.load(edit disk) fails :damaged(_)
 }

@@ -68,26 +68,24 @@ pub fn Journal.replay(self, edit device: any Device) -> History {
   history
 }
 
-// Applies events to this journal's history, and returns a journal of the result. The blocks that
-// the new journal doesn't use are released.
+// Returns a journal of what this one's history would be after some events, which each name a
+// different version. The blocks that the new journal doesn't use are released.
 pub fn Journal.record(
   self,
   edit device: any Device,
   edit space: Space,
-  edit history: History,
+  history: History,
   events: [Event],
 ) -> Journal {
-  claim history.is_after(old history, events)
-
-  for event in events { history.apply(event) }
-
   new_slots = events.sum(event => event.slots())
-  if not @should_rewrite(new_slots, history.slots, space.free_count) {
+  if not @should_rewrite(new_slots, history.slots_after(events), space.free_count) {
     return @append(edit device, edit space, events)
   }
 
+  var after = copy history
+  after.apply_all(events)
   for pointer in @chain(edit device) { space.release(pointer.address) }
-  Journal {}.append(edit device, edit space, history.all().map(version => Event.put(version)))
+  Journal {}.append(edit device, edit space, after.all().map(version => Event.put(version)))
 }
 
 // How many blocks `record` writes for events that take `new_slots`, if the versions that they leave

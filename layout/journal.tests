@@ -29,7 +29,8 @@ fn record_and_replay(batches: [Batch]) {
 
     new_slots = batch.events().sum(event => event.slots())
     writes = disk.writes + journal.blocks_to_record(new_slots, expected.slots, space.free_count)
-    journal = journal.record(edit disk, edit space, edit history, batch.events())
+    journal = journal.record(edit disk, edit space, history, batch.events())
+    history.apply_all(batch.events())
     expect disk.writes == writes
     space.settle()
     expect space.free_count + journal.block_count() == room
@@ -50,12 +51,13 @@ test "a journal is rewritten when its blocks are exactly full, and when it empti
 test "a journal that has room to be rewritten keeps that room, and one that hasn't is appended to" {
   var disk = SimulatedDisk.new(12), space = Space.new(12), history = History.new()
   events = Batch { is_put: true, first: 0, count: 100 }.events()
-  var journal = Journal {}.record(edit disk, edit space, edit history, events)
+  var journal = Journal {}.record(edit disk, edit space, history, events)
+  history.apply_all(events)
   has_room = each(true, false)
   while space.free_count > if has_room { 2 } else { 1 } { _ = space.allocate(0) }
 
   for _ in 0..77 {
-    journal = journal.record(edit disk, edit space, edit history, events[..1])
+    journal = journal.record(edit disk, edit space, history, events[..1])
     space.settle()
   }
 
