@@ -1,8 +1,9 @@
 // Makes changes to a volume. The ledger is what has to be in memory for that: the catalog, the
 // history, and which blocks are in use.
 //
-// A change first checks that it has room, then writes to free blocks, and then commits. If it fails
-// with anything but a refusal, the ledger may no longer match the device, and has to be dropped.
+// A change first checks that it has room, then writes to free blocks, and then commits. If it meets
+// dead blocks, it starts again without them. If it fails with anything but a refusal, the ledger
+// may no longer match the device, and has to be dropped.
 
 import ./catalog { Catalog }
 import ./disk/device { Device }
@@ -12,7 +13,7 @@ import ./layout/content { Content, Draft }
 import ./layout/directory { Directory, max_name_size }
 import ./layout/entry { Entry, Newest }
 import ./layout/forecast { Forecast }
-import ./layout/journal
+import ./layout/journal { Journal }
 import ./layout/record { OriginId, Record, VersionId }
 import ./layout/space { Space }
 import ./layout/superblock { Superblock }
@@ -259,15 +260,37 @@ fn Ledger.add_version(
     spared,
   }
 
-  thinned = @make_room(edit device, need)
+  var thinning = Thinning {}
+  loop {
+    @make_room(edit device, need, edit thinning)
+    if @try_version(edit device, name, predecessor, draft, now, source) is some(number) {
+      return Saved { number, new_blocks: draft.new_blocks(), thinned: thinning.taken }
+    }
+  }
+}
 
-  // allow(slow-guard): counting the draft's blocks costs far less than checksumming them did.
-  written = draft.write(edit device, edit @space)
-  newest = @catalog.next_version(name, now, written, source)
-  var events = List<Event>()
-  if predecessor is some(replaced) { events.push(:put(replaced.replaced_by(newest.record))) }
-  @commit_entry(edit device, name, :live(newest), events)
-  Saved { number: newest.record.number, new_blocks: draft.new_blocks(), thinned }
+// Returns the new version's number, or none if it met dead blocks.
+fn Ledger.try_version(
+  edit self,
+  edit device: any Device,
+  name: Str,
+  predecessor: Newest?,
+  draft: Draft,
+  now: Moment,
+  source: OriginId?,
+) -> Int? {
+  (newest, events, roots) = try @space.attempt(edit device, (edit disk, edit space) => {
+    // allow(slow-guard): counting the draft's blocks costs far less than checksumming them did.
+    next = @catalog.next_version(name, now, draft.write(edit disk, edit space), source)
+    var puts = List<Event>()
+    if predecessor is some(replaced) { puts.push(:put(replaced.replaced_by(next.record))) }
+    directory = @superblock.directory.put(edit disk, edit space, name, Entry.live(next).bytes())
+    recorded = @superblock.journal.record(edit disk, edit space, @history, puts)
+    (next, puts, Roots { directory, journal: recorded })
+  })
+
+  @commit_entry(edit device, roots, name, :live(newest), events)
+  newest.record.number
 }
 
 // How many more blocks the directory needs for a save, counting one that's held back for a new
@@ -388,8 +411,11 @@ fn Ledger.is_ready_for(self, need: Need) -> Bool {
   @has_room(need, 0) and not @superblock.journal.is_overgrown(@history.slots)
 }
 
-// Thins the history until there's room. If no amount of thinning would do, nothing is thinned.
-fn Ledger.make_room(edit self, edit device: any Device, need: Need) -> List<Version> {
+// What a change has done so far to make room.
+data Thinning { taken: List<Version> = [], has_committed: Bool = false }
+
+// Thins the history until there's room. If no amount of thinning would do, no more is thinned.
+fn Ledger.make_room(edit self, edit device: any Device, need: Need, edit thinning: Thinning) {
   claim identical(@catalog, old @catalog) and @history.is_thinned_from(old @history, need.spared)
   claim if fails problem and problem.is_refusal() { @is_unchanged_from(old self) }
   claim every id: VersionId {
@@ -398,32 +424,39 @@ fn Ledger.make_room(edit self, edit device: any Device, need: Need) -> List<Vers
 
   claim if (old self).is_ready_for(need) { succeeds and identical(self, old self) }
 
-  var thinned = List<Version>()
   while not @is_ready_for(need) {
-    var plan = @release_until_room(edit device, need, none)
-    if not @is_enough(plan, need) {
-      @space.cancel_releases()
-      fail Problem.full
-    }
-
-    count = plan.forecast.first_commit()
-    if count < plan.chosen.size {
-      @space.cancel_releases()
-      plan = @release_until_room(edit device, need, count)
+    chosen = @release_next_commit(edit device, need) else {
+      if not thinning.has_committed { fail Problem.full }
+      fail Problem.damaged(@space.dead.last() else panic("only a dead block upsets a forecast"))
     }
 
     // This is a commit of its own, since the blocks can't be reused while a superblock leads to
     // them.
-    events = plan.chosen.map(version => Event.remove(version.id()))
-    @commit(edit device, @superblock.directory, events)
-    for version in plan.chosen {
-      name =
-        @catalog.name_of_file(version.record.file) else panic("every version's file has a name")
-      thinned.push(describe(name, version.record, version.lifetime))
+    if @try_events(edit device, chosen.map(version => Event.remove(version.id()))) {
+      thinning.has_committed = true
+      thinning.taken.append(chosen.map(version => @describe(version)))
     }
   }
+}
 
-  thinned
+fn Ledger.describe(self, version: Superseded) -> Version {
+  name = @catalog.name_of_file(version.record.file) else panic("every version's file has a name")
+  describe(name, version.record, version.lifetime)
+}
+
+// Releases the versions that thinning removes in its next commit. Returns none if thinning can't
+// make room.
+fn Ledger.release_next_commit(edit self, edit device: any Device, need: Need) -> List<Superseded>? {
+  plan = @release_until_room(edit device, need, none)
+  if not @is_enough(plan, need) {
+    @space.cancel_releases()
+    return none
+  }
+
+  count = plan.forecast.first_commit()
+  if count == plan.chosen.size { return plan.chosen }
+  @space.cancel_releases()
+  @release_until_room(edit device, need, count).chosen
 }
 
 // The versions that have been released so far, and the slots that they take.
@@ -521,14 +554,18 @@ pub fn Ledger.set_pinned(
 
   var newest = @newest(edit device, name) else fail Problem.no_such_file
   if number == newest.record.number {
-    if not @can_commit(0) { fail Problem.full }
     newest.record.is_pinned = is_pinned
-    @commit_entry(edit device, name, :live(newest), [])
+    loop {
+      if not @can_commit(0) { fail Problem.full }
+      if @try_entry(edit device, name, :live(newest), []) { return }
+    }
   } else {
-    var older = @history.get((newest.record.file, number)) else fail Problem.no_such_version
-    if not @can_set_pin(edit device, older.record, is_pinned) { fail Problem.full }
-    older.record.is_pinned = is_pinned
-    @commit(edit device, @superblock.directory, [:put(older)])
+    older = @history.get((newest.record.file, number)) else fail Problem.no_such_version
+    changed = Superseded { ..older, record: Record { ..older.record, is_pinned } }
+    loop {
+      if not @can_set_pin(edit device, older.record, is_pinned) { fail Problem.full }
+      if @try_events(edit device, [:put(changed)]) { return }
+    }
   }
 }
 
@@ -559,8 +596,17 @@ pub fn Ledger.delete(edit self, edit device: any Device, name: Str) {
 
   newest = @newest(edit device, name) else fail Problem.no_such_file
   older = @history.of_file(newest.record.file)
-  records = older.map(version => version.record) + [newest.record]
-  if records.any(each => each.is_pinned) { fail Problem.pinned }
+  if newest.record.is_pinned or older.any(each => each.record.is_pinned) { fail Problem.pinned }
+
+  events = older.map(version => Event.remove(version.id()))
+  loop {
+    @release_file(edit device, older, newest.record)
+    if @try_entry(edit device, name, :deleted(newest.vacancy()), events) { return }
+  }
+}
+
+// Releases all of a file's versions, unless the disk is too short to record that.
+fn Ledger.release_file(edit self, edit device: any Device, older: [Superseded], newest: Record) {
   if not @can_commit(older.size, slots_of(older)) { fail Problem.full }
 
   // If the way out needs the journal's room, the delete has to free enough for a rewrite.
@@ -568,15 +614,13 @@ pub fn Ledger.delete(edit self, edit device: any Device, name: Str) {
   is_in_the_way =
     not older.is_empty() and not @can_rewrite(live_slots) and @has_way_out(edit device, none)
 
-  for each in records { each.content.release(edit device, edit @space) }
+  for version in older { version.record.content.release(edit device, edit @space) }
+  newest.content.release(edit device, edit @space)
   most_written = journal.blocks_for(older.size)
   if is_in_the_way and not @can_rewrite(live_slots, @space.freeing_count - most_written) {
     @space.cancel_releases()
     fail Problem.full
   }
-
-  events = older.map(version => Event.remove(version.id()))
-  @commit_entry(edit device, name, :deleted(newest.vacancy()), events)
 }
 
 // The history knows a file by its id and not its name, so only the two entries change.
@@ -612,19 +656,21 @@ pub fn Ledger.rename(
   // The old entry shrinks, which takes the blocks that are held back. They aren't free again until
   // the commit, so the new one needs its own path, a split at each level and a new root.
   need = Need { blocks: 2 * @superblock.directory.height + 1, slots: 0, spared: none }
-  thinned = @make_room(edit device, need)
-  @commit_rename(edit device, name, new_name, newest)
-  thinned
+  var thinning = Thinning {}
+  loop {
+    @make_room(edit device, need, edit thinning)
+    if @try_rename(edit device, name, new_name, newest) { return thinning.taken }
+  }
 }
 
 // Both entries go in one commit, so a power cut leaves the file under just one name.
-fn Ledger.commit_rename(
+fn Ledger.try_rename(
   edit self,
   edit device: any Device,
   name: Str,
   new_name: Str,
   newest: Newest,
-) {
+) -> Bool {
   proved require @catalog.get(name) == Entry.live(newest)
   proved require if @catalog.get(new_name) is some(former) {
     former is not :live(_) and former.last_number() <= newest.record.number
@@ -636,11 +682,15 @@ fn Ledger.commit_rename(
 
   left = Entry.renamed(newest.vacancy())
   moved = Entry.live(Newest { ..newest, name_id: @catalog.id_for(new_name) })
+  directory = @space.attempt(edit device, (edit disk, edit space) => {
+    halfway = @superblock.directory.put(edit disk, edit space, name, left.bytes())
+    halfway.put(edit disk, edit space, new_name, moved.bytes())
+  }) else return false
+
   @catalog.put(name, left)
   @catalog.put(new_name, moved)
-  halfway = @superblock.directory.put(edit device, edit @space, name, left.bytes())
-  updated = halfway.put(edit device, edit @space, new_name, moved.bytes())
-  @commit(edit device, updated, [])
+  @commit(edit device, Roots { directory, journal: @superblock.journal }, [])
+  true
 }
 
 // The file has moved with its versions. Thinning is all that has happened to those, or to any
@@ -662,9 +712,43 @@ spec fn Ledger.has_versions_of(self, earlier: Ledger, name: Str, new_name: Str) 
   }
 }
 
+// Commits an entry and some events, and returns false if it met dead blocks instead.
+fn Ledger.try_entry(
+  edit self,
+  edit device: any Device,
+  name: Str,
+  value: Entry,
+  events: [Event],
+) -> Bool {
+  roots = @space.attempt(edit device, (edit disk, edit space) => {
+    directory = @superblock.directory.put(edit disk, edit space, name, value.bytes())
+    Roots {
+      directory,
+      journal: @superblock.journal.record(edit disk, edit space, @history, events),
+    }
+  }) else return false
+
+  @commit_entry(edit device, roots, name, value, events)
+  true
+}
+
+// The same, for events alone.
+fn Ledger.try_events(edit self, edit device: any Device, events: [Event]) -> Bool {
+  recorded = @space.attempt(edit device, (edit disk, edit space) => {
+    @superblock.journal.record(edit disk, edit space, @history, events)
+  }) else return false
+
+  @commit(edit device, Roots { directory: @superblock.directory, journal: recorded }, events)
+  true
+}
+
+// What a change has written. Nothing leads to it until the change is committed.
+data Roots { directory: Directory, journal: Journal }
+
 fn Ledger.commit_entry(
   edit self,
   edit device: any Device,
+  roots: Roots,
   name: Str,
   value: Entry,
   events: [Event],
@@ -679,11 +763,10 @@ fn Ledger.commit_entry(
   claim if fails problem { not problem.is_refusal() }
 
   @catalog.put(name, value)
-  updated = @superblock.directory.put(edit device, edit @space, name, value.bytes())
-  @commit(edit device, updated, events)
+  @commit(edit device, roots, events)
 }
 
-fn Ledger.commit(edit self, edit device: any Device, directory: Directory, events: [Event]) {
+fn Ledger.commit(edit self, edit device: any Device, roots: Roots, events: [Event]) {
   proved require every event in events { event is :remove(_) or @catalog.is_superseded(event.id()) }
 
   claim identical(@catalog, old @catalog) and @history.is_after(old @history, events)
@@ -695,8 +778,7 @@ fn Ledger.commit(edit self, edit device: any Device, directory: Directory, event
     every address: u32 { @space.releases(address) == 0 }
   }
 
-  recorded = @superblock.journal.record(edit device, edit @space, @history, events)
   @history.apply_all(events)
-  @superblock = @superblock.commit(edit device, directory, recorded)
+  @superblock = @superblock.commit(edit device, roots.directory, roots.journal)
   @space.settle()
 }

@@ -34,12 +34,13 @@ pub type Saved = ledger.Saved
 pub type SimulatedDisk = simulated.SimulatedDisk
 pub type Version = version.Version
 
-// Apart from the superblock, a block is only written as it's allocated, and only freed by a commit.
+// Apart from the superblock, a block is only written as it's allocated, and only freed by a commit,
+// or by taking back the attempt that allocated it.
 claim never uses blocks.write except [Space.store_with_checksum, superblock.write_copy]
-claim never uses Space.settle except [Ledger.commit]
+claim never uses Space.settle except [Ledger.commit, Space.attempt]
 
 // A version's blocks are only given up by thinning or deleting it.
-claim never uses Content.release except [Ledger.release_one, Ledger.delete]
+claim never uses Content.release except [Ledger.release_one, Ledger.release_file]
 
 // A file system, which owns its device until it's unmounted.
 pub unique type Volume<D: Device> { pub readonly device: D, state: State }

@@ -342,7 +342,7 @@ fn Node.write(self, edit device: any Device, edit space: Space) -> Pointer fails
 
   match self {
     :shared(pointer) => {
-      space.refer(pointer)
+      space.share(pointer)
       pointer
     }
     :fresh(bytes, checksum) => {

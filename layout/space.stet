@@ -24,6 +24,7 @@ pub type Space {
   usage: List<Usage>,
   candidates: List<u32>,     // Every free block, among others that have since been referred to.
   released: List<u32> = [],  // The blocks that have releases.
+  added: List<u32> = [],     // The pointers that have been counted since `attempt` began.
   written_off: Set<u32> = Set(),
   second_checksums: Map<u32, u32> = Map(),  // For the blocks that `reconcile` has found.
 }
@@ -106,6 +107,12 @@ pub fn Space.refer(edit self, pointer: Pointer) -> ignorable Bool {
   usage.references += 1
   if is_first { @free_count -= 1 }
   is_first
+}
+
+// Counts a pointer that's being written, to a block that's in use.
+pub fn Space.share(edit self, pointer: Pointer) {
+  @refer(pointer)
+  @added.push(pointer.address)
 }
 
 // Lets `refer` accept a pointer that disagrees with the one that was counted, if both are right.
@@ -238,7 +245,32 @@ pub fn Space.store_with_checksum(
   loop {
     if @free_count == 0 and @dead.last() is some(address) { fail Problem.damaged(address) }
     pointer = @allocate(checksum)
-    if blocks.write(edit device, pointer.address, block) { return pointer }
+    if blocks.write(edit device, pointer.address, block) {
+      @added.push(pointer.address)
+      return pointer
+    }
+
     @dead.push(pointer.address)
   }
+}
+
+// Writes a change's blocks. If it meets dead ones, there may not be the room that it was counting
+// on. Its pointers and all releases are then taken back, and this returns none.
+pub fn Space.attempt<D: Device, R: Owned>(
+  edit self,
+  edit device: D,
+  write: fn(edit D, edit Space) -> R fails Problem,
+) -> R? {
+  known = @dead.size
+  @added.clear()
+  written = some(write(edit device, edit self)) catch problem {
+    if problem is :damaged(address) and @dead[known..].has(address) { none } else { fail problem }
+  }
+
+  if @dead.size == known { return written }
+
+  @cancel_releases()
+  for address in @added.take() { @release(address) }
+  @settle()
+  none
 }
