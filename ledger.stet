@@ -90,8 +90,8 @@ pub data Saved {
 }
 
 // Reads the directory, the journal and every index block. It only reads the files' data if their
-// blocks don't add up.
-pub fn Ledger.load(edit device: any Device) -> Ledger {
+// blocks don't add up. `dead` has the dead blocks that have been met since the mount.
+pub fn Ledger.load(edit device: any Device, dead: [u32] = []) -> Ledger {
   current = superblock.load(edit device)
   var catalog = Catalog.new(), contents = List<Content>()
   directory_blocks = current.directory.each(edit device, Entry.decode, (name, found) => {
@@ -127,8 +127,11 @@ pub fn Ledger.load(edit device: any Device) -> Ledger {
     count_references(edit device, edit ledger.space, structure, contents)
   }
 
+  for address in dead { ledger.space.retire(address) }
   ledger
 }
+
+pub fn Ledger.dead_blocks(self) -> [u32] { @space.dead }
 
 fn count_references(
   edit device: any Device,

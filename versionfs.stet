@@ -43,7 +43,11 @@ claim never uses Space.settle except [Ledger.commit, Space.attempt]
 claim never uses Content.release except [Ledger.release_one, Ledger.release_file]
 
 // A file system, which owns its device until it's unmounted.
-pub unique type Volume<D: Device> { pub readonly device: D, state: State }
+pub unique type Volume<D: Device> {
+  pub readonly device: D,
+  state: State,
+  dead: List<u32> = [],  // The dead blocks that the last ledger to be dropped knew of.
+}
   // No call takes a name's numbers back.
   claim every pub method {
     if old @state is :loaded(earlier) and @state is :loaded(later) {
@@ -264,11 +268,11 @@ fn Volume.with_ledger<D: Device, R: Owned>(
 ) -> R {
   var loaded = match replace(edit @state, :unknown) {
     :loaded(kept) => kept
-    :mounted(_) | :unknown => Ledger.load(edit @device)
+    :mounted(_) | :unknown => Ledger.load(edit @device, @dead)
   }
 
   answer = work(edit loaded, edit @device) catch failure {
-    if failure.is_refusal() { @state = :loaded(loaded) }
+    if failure.is_refusal() { @state = :loaded(loaded) } else { @dead = loaded.dead_blocks() }
     fail failure
   }
 

@@ -222,6 +222,16 @@ pub fn Space.allocate(edit self, checksum: u32) -> Pointer {
   never
 }
 
+// Stops handing out a block that's known to be dead.
+pub fn Space.retire(edit self, address: u32) {
+  if @usage[address].references == 0 {
+    @usage[address].references = 1
+    @free_count -= 1
+  }
+
+  @dead.push(address)
+}
+
 // Writes a block to a free address that keeps it. It fails if dead blocks have used up the room.
 pub fn Space.store(edit self, edit device: any Device, block: [u8]) -> Pointer {
   require block.size == block_size

@@ -361,7 +361,11 @@ fn compare(block_count: u32, steps: [Step], dead: [u32] = []) -> Model {
   // If any block's count of references is still off, emptying the disk leaks it or panics.
   last = copy pair.model
   for each in last.kept {
-    pair.volume.unpin(each.version.name, each.version.number)
+    pair.volume.unpin(each.version.name, each.version.number) catch :full {
+      expect pair.is_excused(:refused(:full))
+      continue
+    }
+
     _ = pair.model.set_pinned(each.version.name, each.version.number, false)
   }
 
