@@ -1,7 +1,9 @@
-// Disks that are short, because an index has taken back blocks that were being held back.
+// Disks that are short, because blocks that were held back have died, or an index has taken them
+// back.
 
 import random
-import versionfs { Problem, block_size }
+import versionfs { Device, Problem, Volume, block_size }
+import ./dead_disk { DeadDisk, with_dead }
 import ./desk { Desk }
 import ./helpers { TestVolume, drawing, new_volume, noon, remounted, with_damage }
 import ./interrupting { Change, apply, contents }
@@ -113,8 +115,8 @@ test "whatever the shortfall, a save, a restore or a rename thins its way out" {
   }
 }
 
-fn can_save(volume: TestVolume) -> Bool {
-  var trial = remounted(volume)
+fn can_save<D: Device + Copy>(volume: Volume<D>) -> Bool {
+  var trial = Volume.mount(copy volume.device)
   _ = trial.save("gear", "", noon) catch :full { return false }
   true
 }
@@ -156,4 +158,97 @@ test "a delete on a short disk is refused, or leaves a way out" {
   could_save = can_save(volume)
   volume.delete(each("axle", "gear")) catch :full | :pinned {}
   expect can_save(volume) or not could_save
+}
+
+// Returns a disk that's exactly full, with this many older versions of "gear" that each have a
+// block. Its journal is padded to `slot_count`.
+fn full_volume(older_count: Int, slot_count: Int) -> TestVolume {
+  var volume = new_volume(u32(5 + older_count + 3 * older_count.ceil_div(88)))
+  for i in 0..=older_count { volume.save("gear", "take {i + 1}", noon) }
+  for _ in older_count..slot_count { volume.unpin("gear", 1) }
+  expect volume.free_blocks() == 0 and volume.versions("gear").size == older_count + 1
+  volume
+}
+
+// The blocks that nothing would miss, which on a full disk are those that are held back.
+fn unused_blocks(volume: TestVolume) -> List<u32> {
+  device = DeadDisk { disk: volume.device }
+  device.holding([])[2..].filter(address => {
+    var trial = with_dead(device, [address])
+    _ = contents(edit trial) catch :damaged(_) { return false }
+    true
+  })
+}
+
+test "whichever of the blocks that are held back are dead, pins and unpins leave a way out" {
+  volume = full_volume(3, each(3, 88, 100, 176))
+  unused = unused_blocks(volume)
+  alive = unused[each(0..unused.size)]
+  var short = with_dead(DeadDisk { disk: volume.device }, unused.filter(it => it != alive))
+  expect can_save(short)
+
+  remounts = each(false, true)
+  for step in 0..200 {
+    if remounts { short = with_dead(short.device, []) }
+    change = if step % 7 < 4 { Change.pin("gear", 1 + step % 3) } else { :unpin("gear", 1) }
+    _ = apply(edit short, change) catch :full { continue }
+    expect can_save(short)
+  }
+}
+
+test "a dead block doesn't stop the unpin that's the only way out" {
+  var volume = full_volume(3, each(3, 85, 100, 173))
+  for number in 1..=3 { volume.pin("gear", number) }
+  unused = unused_blocks(volume)
+  var short = with_dead(DeadDisk { disk: volume.device }, [unused[each(0..unused.size)]])
+  short.unpin("gear", 2)
+  expect short.free_blocks() == -1
+  expect short.save("gear", "", noon).thinned.map(version => version.number) == [2]
+}
+
+test "with one live block to spare, thinning takes several commits but no more versions" {
+  volume = full_volume(260, each(260, 263, 264, 527, 528))
+  unused = unused_blocks(volume)
+  dead = unused[each(0, 1)..][..unused.size - 1]
+  var short = with_dead(DeadDisk { disk: volume.device }, dead)
+  thinned = short.save("gear", "sold", noon).thinned
+  expect thinned.map(version => version.number) == List.filled_by(dead.size + 1, i => i + 1)
+  expect short.free_blocks() == 0
+}
+
+test "a power cut between those commits leaves a disk that gets out the same way" {
+  volume = full_volume(260, each(263, 528))
+  dead = unused_blocks(volume)[1..]
+  var calm = with_dead(DeadDisk { disk: volume.device }, dead)
+  calm.save("gear", "sold", noon)
+
+  var steps = 0
+  loop {
+    steps += 1
+    var device = DeadDisk { disk: volume.device }
+    device.disk.cut_power_after(steps, u64(steps))
+    var short = with_dead(device, dead)
+    saved = some(short.save("gear", "sold", noon)) catch :device_failed(_) { none }
+    if saved is not none { return }
+
+    device = short.unmount()
+    device.disk.restore_power()
+    short = with_dead(device, [])
+    if short.version("gear").number < 262 { short.save("gear", "sold", noon) }
+    expect contents(edit short) == contents(edit calm)
+  }
+}
+
+test "looking for dead blocks leaves those under a damaged index as they were" {
+  var volume = new_volume(20)
+  volume.save("filler", drawing("xxxxxxx"), noon)
+  volume.save("axle", drawing("a\0b\0"), noon)
+  volume.delete("filler")
+  volume = with_damage(volume, 15)
+  expect volume.read("axle") fails :damaged(15)
+
+  for _ in 0..270 { volume.save("gear", "", noon) }
+  volume.pin("gear", 1)
+  volume = with_damage(volume, 15)
+  expect volume.read("axle") == drawing("a\0b\0")
 }
