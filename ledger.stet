@@ -153,9 +153,19 @@ fn Ledger.spare_blocks(self, live_slots: Size) -> Int {
   @space.free_count + @space.freeing_count - journal_room - @superblock.directory.height
 }
 
+// Makes sure of the blocks that are held back, before something relies on them. A dead one could
+// otherwise go unnoticed until it's the last. Returns true if it finds any.
+fn Ledger.find_dead(edit self, edit device: any Device) -> ignorable Bool {
+  known = @space.dead.size
+  held_back = @space.free_count + @space.freeing_count - @free_blocks()
+  to_rewrite = @superblock.directory.height + journal.blocks_for(@history.slots)
+  @space.find_dead(edit device, max(held_back, to_rewrite))
+  @space.dead.size > known
+}
+
 // Whether an entry and `new_slots` of events can be written, if they remove versions that took
-// `freed_slots`. Blocks are held back for that, but an index that reads well again after damage can
-// reclaim some of them.
+// `freed_slots`. Blocks are held back for that, but they can die, or an index that reads well again
+// after damage can reclaim them.
 fn Ledger.can_commit(self, new_slots: Size, freed_slots: Size = 0) -> Bool {
   room = @space.free_count - @superblock.directory.height
   room >= @superblock.journal.blocks_to_record(new_slots, @history.slots - freed_slots, room)
@@ -433,6 +443,11 @@ fn Ledger.make_room(edit self, edit device: any Device, need: Need, edit thinnin
       fail Problem.damaged(@space.dead.last() else panic("only a dead block upsets a forecast"))
     }
 
+    if @find_dead(edit device) {
+      @space.cancel_releases()
+      continue
+    }
+
     // This is a commit of its own, since the blocks can't be reused while a superblock leads to
     // them.
     if @try_events(edit device, chosen.map(version => Event.remove(version.id()))) {
@@ -575,15 +590,21 @@ pub fn Ledger.set_pinned(
 // An older version's pin takes room in the journal, which a disk that's short may need for its way
 // out.
 fn Ledger.can_set_pin(edit self, edit device: any Device, older: Record, is_pinned: Bool) -> Bool {
-  if @can_rewrite(@history.slots) {
-    return not is_pinned or @free_blocks() >= 0 or @has_way_out(edit device, older.id())
-  }
+  @find_dead(edit device)
+  if older.is_pinned and not is_pinned { return @can_unpin(edit device, older) }
+  @can_rewrite(@history.slots)
+    and (not is_pinned or @free_blocks() >= 0 or @has_way_out(edit device, older.id()))
+}
 
-  // If there's no way out, an unpin may open one.
-  older.is_pinned
-    and not is_pinned
-    and @can_commit(older.slots())
-    and not @has_way_out(edit device, none)
+// An unpin can open a way out, so it's only refused if it could close one.
+fn Ledger.can_unpin(edit self, edit device: any Device, older: Record) -> Bool {
+  if @space.free_count >= journal.blocks_for(@history.slots) { return true }
+
+  // If the journal grows, that has to leave the blocks that a delete would need.
+  grows =
+    @superblock.journal.grown_by(older.slots()).block_count() > @superblock.journal.block_count()
+  fits = if grows { @can_commit(older.slots()) } else { @space.free_count > 0 }
+  fits and not @has_way_out(edit device, none)
 }
 
 pub fn Ledger.delete(edit self, edit device: any Device, name: Str) {
@@ -610,6 +631,7 @@ pub fn Ledger.delete(edit self, edit device: any Device, name: Str) {
 
 // Releases all of a file's versions, unless the disk is too short to record that.
 fn Ledger.release_file(edit self, edit device: any Device, older: [Superseded], newest: Record) {
+  if not older.is_empty() { @find_dead(edit device) }
   if not @can_commit(older.size, slots_of(older)) { fail Problem.full }
 
   // If the way out needs the journal's room, the delete has to free enough for a rewrite.
@@ -620,7 +642,8 @@ fn Ledger.release_file(edit self, edit device: any Device, older: [Superseded], 
   for version in older { version.record.content.release(edit device, edit @space) }
   newest.content.release(edit device, edit @space)
   most_written = journal.blocks_for(older.size)
-  if is_in_the_way and not @can_rewrite(live_slots, @space.freeing_count - most_written) {
+  if is_in_the_way
+      and not @can_rewrite(live_slots, @space.surely_freeing(edit device) - most_written) {
     @space.cancel_releases()
     fail Problem.full
   }

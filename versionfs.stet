@@ -34,9 +34,14 @@ pub type Saved = ledger.Saved
 pub type SimulatedDisk = simulated.SimulatedDisk
 pub type Version = version.Version
 
-// Apart from the superblock, a block is only written as it's allocated, and only freed by a commit,
-// or by taking back the attempt that allocated it.
-claim never uses blocks.write except [Space.store_with_checksum, superblock.write_copy]
+// Apart from the superblock, a block is only written as it's allocated, or tried while it's free.
+// It's only freed by a commit, or by taking back the attempt that allocated it.
+claim never uses blocks.write except [
+  Space.store_with_checksum,
+  Space.find_dead,
+  superblock.write_copy,
+]
+
 claim never uses Space.settle except [Ledger.commit, Space.attempt]
 
 // A version's blocks are only given up by thinning or deleting it.

@@ -103,6 +103,19 @@ pub fn write(edit device: any Device, address: u32, block: [u8]) -> Bool {
   read_expecting(edit device, address, edit kept, bytes => bytes == block)
 }
 
+// Whether a block reads as zeros, as a dead one does.
+pub fn is_blank(edit device: any Device, address: u32) -> Bool {
+  var block = blank()
+  read_expecting(edit device, address, edit block, bytes => bytes.all(byte => byte == 0))
+}
+
+// Whether a free block is dead. It's left as it was, since a damaged index may still lead to it.
+pub fn is_dead(edit device: any Device, address: u32) -> Bool {
+  if not is_blank(edit device, address) { return false }
+  if not write(edit device, address, List.filled(block_size, u8(0xff))) { return true }
+  not write(edit device, address, blank())
+}
+
 pub fn flush(edit device: any Device) {
   device.flush() catch fault { fail Problem.device_failed(fault) }
 }

@@ -25,6 +25,7 @@ pub type Space {
   candidates: List<u32>,     // Every free block, among others that have since been referred to.
   released: List<u32> = [],  // The blocks that have releases.
   added: List<u32> = [],     // The pointers that have been counted since `attempt` began.
+  alive: Set<u32> = Set(),   // The free blocks that `find_dead` has passed.
   written_off: Set<u32> = Set(),
   second_checksums: Map<u32, u32> = Map(),  // For the blocks that `reconcile` has found.
 }
@@ -216,6 +217,7 @@ pub fn Space.allocate(edit self, checksum: u32) -> Pointer {
     if @usage[address].references > 0 { continue }
     @usage[address] = Usage { references: 1, checksum }
     @free_count -= 1
+    @alive.swap_remove(address)
     return Pointer { address, checksum }
   }
 
@@ -230,6 +232,24 @@ pub fn Space.retire(edit self, address: u32) {
   }
 
   @dead.push(address)
+}
+
+// Retires free blocks that are dead, until `count` are known not to be, or none are left to try.
+pub fn Space.find_dead(edit self, edit device: any Device, count: Int) {
+  for position in reverse 0..@candidates.size {
+    if @alive.size >= count { return }
+    address = @candidates[position]
+    if @usage[address].references > 0 or @alive.has(address) { continue }
+    if blocks.is_dead(edit device, address) { @retire(address) } else { @alive.add(address) }
+  }
+}
+
+// How many of the blocks that `settle` would free can't be dead. This reads them all.
+pub fn Space.surely_freeing(self, edit device: any Device) -> Int {
+  @released.count(address => {
+    @usage[address].releases == @usage[address].references
+      and not blocks.is_blank(edit device, address)
+  })
 }
 
 // Writes a block to a free address that keeps it. It fails if dead blocks have used up the room.

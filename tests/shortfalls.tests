@@ -183,8 +183,8 @@ fn unused_blocks(volume: TestVolume) -> List<u32> {
 test "whichever of the blocks that are held back are dead, pins and unpins leave a way out" {
   volume = full_volume(3, each(3, 88, 100, 176))
   unused = unused_blocks(volume)
-  alive = unused[each(0..unused.size)]
-  var short = with_dead(DeadDisk { disk: volume.device }, unused.filter(it => it != alive))
+  alive = [unused[each(0..unused.size)], unused[each(0..unused.size)]]
+  var short = with_dead(DeadDisk { disk: volume.device }, unused.filter(it => not alive.has(it)))
   expect can_save(short)
 
   remounts = each(false, true)
