@@ -214,3 +214,16 @@ pub spec fn History.is_thinned_from(self, earlier: History, spared: VersionId?) 
     }
   }
 }
+
+// It has been thinned, and has gained nothing.
+pub spec fn History.is_only_thinned_from(self, earlier: History, spared: VersionId?) -> Bool {
+  @is_thinned_from(earlier, spared)
+    and every id: VersionId { @get(id) is none or @get(id) == earlier.get(id) }
+}
+
+// Thinning in two rounds keeps the same order as in one.
+pub proof fn thinned_twice(first: History, second: History, third: History, spared: VersionId?) {
+  require second.is_only_thinned_from(first, spared), third.is_only_thinned_from(second, spared)
+
+  claim third.is_only_thinned_from(first, spared)
+}

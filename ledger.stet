@@ -7,7 +7,7 @@
 
 import ./catalog { Catalog }
 import ./disk/device { Device }
-import ./history { Event, History, Superseded }
+import ./history { Event, History, Superseded, thinned_twice }
 import ./layout/blocks { Pointer }
 import ./layout/content { Content, Draft }
 import ./layout/directory { Directory, max_name_size }
@@ -156,6 +156,9 @@ fn Ledger.spare_blocks(self, live_slots: Size) -> Int {
 // Makes sure of the blocks that are held back, before something relies on them. A dead one could
 // otherwise go unnoticed until it's the last. Returns true if it finds any.
 fn Ledger.find_dead(edit self, edit device: any Device) -> ignorable Bool {
+  claim @is_unchanged_from(old self)
+  claim if fails problem { not problem.is_refusal() }
+
   known = @space.dead.size
   held_back = @space.free_count + @space.freeing_count - @free_blocks()
   to_rewrite = @superblock.directory.height + journal.blocks_for(@history.slots)
@@ -196,7 +199,7 @@ pub fn Ledger.save(
   bytes: [u8],
   now: Moment,
 ) -> Saved {
-  claim if succeeds { @has_saved(old self, name, now, none, result) }
+  claim if succeeds { @has_saved(old self, name, now, none, result.number) }
   claim @history.is_thinned_from(old @history, none)
 
   check_name(name)
@@ -259,7 +262,7 @@ fn Ledger.add_version(
 ) -> Saved {
   proved require predecessor == @catalog.get(name)?.newest()
 
-  claim if succeeds { @has_saved(old self, name, now, source, result) }
+  claim if succeeds { @has_saved(old self, name, now, source, result.number) }
   claim @history.is_thinned_from(old @history, spared)
   claim if fails problem and problem.is_refusal() { @is_unchanged_from(old self) }
   claim if succeeds and draft.shared_content() is some(shared) {
@@ -275,7 +278,9 @@ fn Ledger.add_version(
 
   var thinning = Thinning {}
   loop {
-    @make_room(edit device, need, edit thinning)
+    invariant @has_only_thinned(old self, need.spared, thinning)
+
+    @make_room(edit device, need, edit thinning, proof_only(old self))
     if @try_version(edit device, name, predecessor, draft, now, source) is some(number) {
       return Saved { number, new_blocks: draft.new_blocks(), thinned: thinning.taken }
     }
@@ -292,6 +297,19 @@ fn Ledger.try_version(
   now: Moment,
   source: OriginId?,
 ) -> Int? {
+  proved require predecessor == @catalog.get(name)?.newest()
+
+  claim if fails problem { not problem.is_refusal() }
+  claim if succeeds and result is none { @is_unchanged_from(old self) }
+  claim every id: VersionId {
+    @history.get(id) == (old @history).get(id) or id == predecessor?.record.id()
+  }
+
+  claim if succeeds and result is some(number) {
+    @has_saved(old self, name, now, source, number)
+      and if draft.shared_content() is some(shared) { @record(name, number)?.content == shared }
+  }
+
   (newest, events, roots) = try @space.attempt(edit device, (edit disk, edit space) => {
     // allow(slow-guard): counting the draft's blocks costs far less than checksumming them did.
     next = @catalog.next_version(name, now, draft.write(edit disk, edit space), source)
@@ -345,11 +363,11 @@ pub spec fn Ledger.has_saved(
   name: Str,
   now: Moment,
   source: OriginId?,
-  saved: Saved,
+  number: Int,
 ) -> Bool {
-  saved.number == earlier.catalog.last_number(name) + 1
+  number == earlier.catalog.last_number(name) + 1
     and @catalog.get(name) is some(:live(newest))
-    and newest.record.number == saved.number
+    and newest.record.number == number
     and newest.record.saved_at == now
     and not newest.record.is_pinned
     and every other: Text {
@@ -369,7 +387,11 @@ pub spec fn Ledger.has_saved(
             and newest.record.origin == source
         }
     } else {
-      newest.run_started_at == now and newest.record.origin == source
+      newest.run_started_at == now
+        and newest.record.origin == source
+        and if earlier.catalog.get(name) is some(:deleted(vacancy)) {
+          newest.record.file == vacancy.file
+        }
     }
 }
 
@@ -387,7 +409,7 @@ pub spec fn Ledger.has_restored(
 ) -> Bool {
   earlier.record(name, number) is some(source)
     and earlier.catalog.get(name) is some(known)
-    and @has_saved(earlier, target, now, (known.name_id(), number), saved)
+    and @has_saved(earlier, target, now, (known.name_id(), number), saved.number)
     and @history.is_thinned_from(earlier.history, (source.file, number))
     and @record(name, number) == source
     and saved.new_blocks == 0
@@ -427,17 +449,38 @@ fn Ledger.is_ready_for(self, need: Need) -> Bool {
 // What a change has done so far to make room.
 data Thinning { taken: List<Version> = [], has_committed: Bool = false }
 
-// Thins the history until there's room. If no amount of thinning would do, no more is thinned.
-fn Ledger.make_room(edit self, edit device: any Device, need: Need, edit thinning: Thinning) {
-  claim identical(@catalog, old @catalog) and @history.is_thinned_from(old @history, need.spared)
-  claim if fails problem and problem.is_refusal() { @is_unchanged_from(old self) }
-  claim every id: VersionId {
-    @history.get(id) is none or @history.get(id) == (old @history).get(id)
-  }
+// Nothing but thinning has happened, and not even that unless it says so.
+spec fn Ledger.has_only_thinned(
+  self,
+  earlier: Ledger,
+  spared: VersionId?,
+  thinning: Thinning,
+) -> Bool {
+  identical(@catalog, earlier.catalog)
+    and @history.is_only_thinned_from(earlier.history, spared)
+    and (thinning.has_committed or @is_unchanged_from(earlier))
+}
 
+// Thins the history until there's room. If no amount of thinning would do, no more is thinned.
+fn Ledger.make_room(
+  edit self,
+  edit device: any Device,
+  need: Need,
+  edit thinning: Thinning,
+  start: ProofOnly<Ledger>,
+) {
+  proved require @has_only_thinned(start, need.spared, thinning)
+
+  claim identical(@catalog, old @catalog)
+    and @history.is_only_thinned_from(start.history, need.spared)
+  claim if succeeds { @has_only_thinned(start, need.spared, thinning) }
+  claim if fails problem and problem.is_refusal() { @is_unchanged_from(start) }
   claim if (old self).is_ready_for(need) { succeeds and identical(self, old self) }
 
   while not @is_ready_for(need) {
+    invariant @has_only_thinned(start, need.spared, thinning) and identical(@catalog, old @catalog)
+    invariant if (old self).is_ready_for(need) { identical(self, old self) }
+
     chosen = @release_next_commit(edit device, need) else {
       if not thinning.has_committed { fail Problem.full }
       fail Problem.damaged(@space.dead.last() else panic("only a dead block upsets a forecast"))
@@ -448,13 +491,34 @@ fn Ledger.make_room(edit self, edit device: any Device, need: Need, edit thinnin
       continue
     }
 
-    // This is a commit of its own, since the blocks can't be reused while a superblock leads to
-    // them.
-    if @try_events(edit device, chosen.map(version => Event.remove(version.id()))) {
+    spec before = @history
+    is_committed = @try_removing(edit device, chosen, need.spared) catch problem {
+      proof thinned_twice(start.history, before, @history, need.spared)
+      fail problem
+    }
+
+    proof thinned_twice(start.history, before, @history, need.spared)
+    if is_committed {
       thinning.has_committed = true
       thinning.taken.append(chosen.map(version => @describe(version)))
     }
   }
+}
+
+// This is a commit of its own, since the blocks can't be reused while a superblock leads to them.
+fn Ledger.try_removing(
+  edit self,
+  edit device: any Device,
+  chosen: [Superseded],
+  spared: VersionId?,
+) -> Bool {
+  proved require @history.starts_thinning_with(chosen, spared)
+
+  claim identical(@catalog, old @catalog) and @history.is_only_thinned_from(old @history, spared)
+  claim if fails problem { not problem.is_refusal() }
+  claim if succeeds and not result { @is_taken_back_to(old self) }
+
+  @try_events(edit device, chosen.map(version => Event.remove(version.id())))
 }
 
 fn Ledger.describe(self, version: Superseded) -> Version {
@@ -465,6 +529,15 @@ fn Ledger.describe(self, version: Superseded) -> Version {
 // Releases the versions that thinning removes in its next commit. Returns none if thinning can't
 // make room.
 fn Ledger.release_next_commit(edit self, edit device: any Device, need: Need) -> List<Superseded>? {
+  claim @is_only_releasing_since(old self)
+  claim if fails problem { not problem.is_refusal() }
+  claim if succeeds {
+    match result {
+      some(chosen) => @history.starts_thinning_with(chosen, need.spared)
+      none => @is_taken_back_to(old self)
+    }
+  }
+
   plan = @release_until_room(edit device, need, none)
   if not @is_enough(plan, need) {
     @space.cancel_releases()
@@ -538,12 +611,17 @@ fn Ledger.release_one(
   plan.forecast.remove(version.record.slots(), @space.freeing_count)
 }
 
-// Nothing has changed, except for releases that can still be taken back.
+// Nothing has changed, except for dead blocks, and releases that can still be taken back.
 spec fn Ledger.is_only_releasing_since(self, earlier: Ledger) -> Bool {
   identical(@superblock, earlier.superblock)
     and identical(@catalog, earlier.catalog)
     and identical(@history, earlier.history)
-    and @space.has_references_of(earlier.space)
+    and @space.has_only_retired_since(earlier.space)
+}
+
+// The same, but with no releases at all.
+spec fn Ledger.is_taken_back_to(self, earlier: Ledger) -> Bool {
+  @is_only_releasing_since(earlier) and every address: u32 { @space.releases(address) == 0 }
 }
 
 // There's been no commit, and no release is left over that a later one would settle.
@@ -574,6 +652,8 @@ pub fn Ledger.set_pinned(
   if number == newest.record.number {
     newest.record.is_pinned = is_pinned
     loop {
+      invariant @is_unchanged_from(old self)
+
       if not @can_commit(0) { fail Problem.full }
       if @try_entry(edit device, name, :live(newest), []) { return }
     }
@@ -581,6 +661,8 @@ pub fn Ledger.set_pinned(
     older = @history.get((newest.record.file, number)) else fail Problem.no_such_version
     changed = Superseded { ..older, record: Record { ..older.record, is_pinned } }
     loop {
+      invariant @is_unchanged_from(old self)
+
       if not @can_set_pin(edit device, older.record, is_pinned) { fail Problem.full }
       if @try_events(edit device, [:put(changed)]) { return }
     }
@@ -590,6 +672,10 @@ pub fn Ledger.set_pinned(
 // An older version's pin takes room in the journal, which a disk that's short may need for its way
 // out.
 fn Ledger.can_set_pin(edit self, edit device: any Device, older: Record, is_pinned: Bool) -> Bool {
+  claim @is_only_releasing_since(old self)
+  claim if succeeds { @is_unchanged_from(old self) }
+  claim if fails problem { not problem.is_refusal() }
+
   @find_dead(edit device)
   if older.is_pinned and not is_pinned { return @can_unpin(edit device, older) }
   @can_rewrite(@history.slots)
@@ -624,6 +710,8 @@ pub fn Ledger.delete(edit self, edit device: any Device, name: Str) {
 
   events = older.map(version => Event.remove(version.id()))
   loop {
+    invariant @is_unchanged_from(old self)
+
     @release_file(edit device, older, newest.record)
     if @try_entry(edit device, name, :deleted(newest.vacancy()), events) { return }
   }
@@ -631,6 +719,9 @@ pub fn Ledger.delete(edit self, edit device: any Device, name: Str) {
 
 // Releases all of a file's versions, unless the disk is too short to record that.
 fn Ledger.release_file(edit self, edit device: any Device, older: [Superseded], newest: Record) {
+  claim @is_only_releasing_since(old self)
+  claim if fails problem and problem.is_refusal() { @is_unchanged_from(old self) }
+
   if not older.is_empty() { @find_dead(edit device) }
   if not @can_commit(older.size, slots_of(older)) { fail Problem.full }
 
@@ -684,7 +775,9 @@ pub fn Ledger.rename(
   need = Need { blocks: 2 * @superblock.directory.height + 1, slots: 0, spared: none }
   var thinning = Thinning {}
   loop {
-    @make_room(edit device, need, edit thinning)
+    invariant @has_only_thinned(old self, need.spared, thinning)
+
+    @make_room(edit device, need, edit thinning, proof_only(old self))
     if @try_rename(edit device, name, new_name, newest) { return thinning.taken }
   }
 }
@@ -702,7 +795,8 @@ fn Ledger.try_rename(
     former is not :live(_) and former.last_number() <= newest.record.number
   }
 
-  claim @catalog.has_moved(old @catalog, name, new_name)
+  claim if succeeds and result { @catalog.has_moved(old @catalog, name, new_name) }
+  claim if succeeds and not result { @is_taken_back_to(old self) }
   claim every id: VersionId { @history.get(id) == (old @history).get(id) }
   claim if fails problem { not problem.is_refusal() }
 
@@ -746,6 +840,17 @@ fn Ledger.try_entry(
   value: Entry,
   events: [Event],
 ) -> Bool {
+  proved require @catalog.accepts(name, value) and value is not :renamed(_)
+  proved require every event in events { event is :remove(_) }
+
+  claim if succeeds and result {
+    @catalog.is_after(old @catalog, name, value) and @history.is_after(old @history, events)
+  }
+
+  claim if succeeds and not result { @is_taken_back_to(old self) }
+  claim identical(@catalog, old @catalog) or @catalog.is_after(old @catalog, name, value)
+  claim if fails problem { not problem.is_refusal() }
+
   roots = @space.attempt(edit device, (edit disk, edit space) => {
     directory = @superblock.directory.put(edit disk, edit space, name, value.bytes())
     Roots {
@@ -760,6 +865,14 @@ fn Ledger.try_entry(
 
 // The same, for events alone.
 fn Ledger.try_events(edit self, edit device: any Device, events: [Event]) -> Bool {
+  proved require every event in events { event is :remove(_) or @catalog.is_superseded(event.id()) }
+
+  claim identical(@catalog, old @catalog)
+  claim @history.is_after(old @history, events)
+    or ((fails or not result) and identical(@history, old @history))
+  claim if succeeds and not result { @is_taken_back_to(old self) }
+  claim if fails problem { not problem.is_refusal() }
+
   recorded = @space.attempt(edit device, (edit disk, edit space) => {
     @superblock.journal.record(edit disk, edit space, @history, events)
   }) else return false
@@ -785,7 +898,7 @@ fn Ledger.commit_entry(
   }
 
   claim @catalog.is_after(old @catalog, name, value)
-  claim @history.is_after(old @history, events) or (fails and identical(@history, old @history))
+  claim @history.is_after(old @history, events)
   claim if fails problem { not problem.is_refusal() }
 
   @catalog.put(name, value)

@@ -98,7 +98,7 @@ pub fn Volume.save(edit self, name: Str, bytes: [u8], now: Moment) -> ignorable 
 
   claim if succeeds and old @state is :loaded(earlier) {
     @state is :loaded(later)
-      and later.has_saved(earlier, name, now, none, result)
+      and later.has_saved(earlier, name, now, none, result.number)
       and later.history.is_thinned_from(earlier.history, none)
   }
 

@@ -88,6 +88,7 @@ pub fn Directory.put(
 ) -> Directory {
   require 1 <= name.size <= max_name_size, value.size <= 255
 
+  claim space.has_only_added_since(old space)
   claim if fails problem { not problem.is_refusal() }
 
   slot = Slot { name: name.bytes, value }
@@ -108,6 +109,7 @@ fn put_below(
   height: Height,
   slot: Slot,
 ) -> Written fails Problem {
+  claim space.has_only_added_since(old space)
   claim if fails problem { not problem.is_refusal() }
 
   block = blocks.read(edit device, pointer)

@@ -77,6 +77,9 @@ pub fn Journal.record(
   history: History,
   events: [Event],
 ) -> Journal {
+  claim space.has_only_added_since(old space)
+  claim if fails problem { not problem.is_refusal() }
+
   new_slots = events.sum(event => event.slots())
   if not @should_rewrite(new_slots, history.slots_after(events), space.free_count) {
     return @append(edit device, edit space, events)

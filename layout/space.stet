@@ -47,8 +47,12 @@ pub type Space {
     }
   }
 
-  // Only `settle` lowers a count, so until then no block that was in use can be handed out.
-  claim every method except [settle] { @keeps_blocks_of(old self) }
+  // Only `settle` lowers a count, so until then no block that was in use can be handed out. The
+  // callers of `attempt` claim that it only takes back what they added.
+  claim every method except [settle, attempt, take_back] { @keeps_blocks_of(old self) }
+
+  // Whatever a change counts can be taken back.
+  claim every method except [refer, settle, attempt, take_back] { @has_only_added_since(old self) }
 
 pub spec fn Space.keeps_blocks_of(self, earlier: Space) -> Bool {
   every address: u32 { @references(address) >= earlier.references(address) }
@@ -60,6 +64,27 @@ pub spec fn Space.counts_more_than(self, earlier: Space, pointer: Pointer) -> Bo
 
 pub spec fn Space.has_references_of(self, earlier: Space) -> Bool {
   every address: u32 { @references(address) == earlier.references(address) }
+}
+
+// The counts are as they were, except for those of dead blocks.
+pub spec fn Space.has_only_retired_since(self, earlier: Space) -> Bool {
+  every address: u32 {
+    @dead.has(address)
+      or (not earlier.dead.has(address) and @references(address) == earlier.references(address))
+  }
+}
+
+// The same would be so, if the pointers in `added` were taken back.
+pub spec fn Space.has_only_added_since(self, earlier: Space) -> Bool {
+  every address: u32 {
+    @lasting(address) >= earlier.lasting(address)
+      and (@dead.has(address)
+        or (not earlier.dead.has(address) and @lasting(address) == earlier.lasting(address)))
+  }
+}
+
+spec fn Space.lasting(self, address: u32) -> Int {
+  @references(address) - @added.count(each => each == address)
 }
 
 // How many pointers to a block have been counted, including those whose release isn't settled.
@@ -217,6 +242,7 @@ pub fn Space.allocate(edit self, checksum: u32) -> Pointer {
     if @usage[address].references > 0 { continue }
     @usage[address] = Usage { references: 1, checksum }
     @free_count -= 1
+    @added.push(address)
     @alive.swap_remove(address)
     return Pointer { address, checksum }
   }
@@ -226,6 +252,10 @@ pub fn Space.allocate(edit self, checksum: u32) -> Pointer {
 
 // Stops handing out a block that's known to be dead.
 pub fn Space.retire(edit self, address: u32) {
+  require address >= first_address
+
+  claim @references(address) > 0 and @has_only_retired_since(old self)
+
   if @usage[address].references == 0 {
     @usage[address].references = 1
     @free_count -= 1
@@ -236,6 +266,9 @@ pub fn Space.retire(edit self, address: u32) {
 
 // Retires free blocks that are dead, until `count` are known not to be, or none are left to try.
 pub fn Space.find_dead(edit self, edit device: any Device, count: Int) {
+  claim @has_only_retired_since(old self)
+  claim every address: u32 { @releases(address) == (old self).releases(address) }
+
   for position in reverse 0..@candidates.size {
     if @alive.size >= count { return }
     address = @candidates[position]
@@ -246,6 +279,8 @@ pub fn Space.find_dead(edit self, edit device: any Device, count: Int) {
 
 // How many of the blocks that `settle` would free can't be dead. This reads them all.
 pub fn Space.surely_freeing(self, edit device: any Device) -> Int {
+  claim if fails problem { not problem.is_refusal() }
+
   @released.count(address => {
     @usage[address].releases == @usage[address].references
       and not blocks.is_blank(edit device, address)
@@ -275,12 +310,9 @@ pub fn Space.store_with_checksum(
   loop {
     if @free_count == 0 and @dead.last() is some(address) { fail Problem.damaged(address) }
     pointer = @allocate(checksum)
-    if blocks.write(edit device, pointer.address, block) {
-      @added.push(pointer.address)
-      return pointer
-    }
-
+    if blocks.write(edit device, pointer.address, block) { return pointer }
     @dead.push(pointer.address)
+    _ = @added.pop()
   }
 }
 
@@ -298,9 +330,26 @@ pub fn Space.attempt<D: Device, R: Owned>(
   }
 
   if @dead.size == known { return written }
+  @take_back()
+  none
+}
+
+fn Space.take_back(edit self) {
+  claim @dead == old @dead
+  claim every address: u32 {
+    @references(address) == (old self).lasting(address) and @releases(address) == 0
+  }
 
   @cancel_releases()
-  for address in @added.take() { @release(address) }
+  added = @added.take()
+  for position, address in added {
+    invariant @dead == old @dead and every other: u32 {
+      @references(other) == (old self).references(other)
+        and @releases(other) == added[..position].count(each => each == other)
+    }
+
+    @release(address)
+  }
+
   @settle()
-  none
 }
