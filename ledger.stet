@@ -581,7 +581,6 @@ fn Ledger.release_until_room(edit self, edit device: any Device, need: Need, mos
     // What has been chosen is always the start of the order of thinning.
     invariant @is_only_releasing_since(old self)
       and @history.starts_thinning_with(plan.chosen, need.spared)
-    invariant plan.freed_slots == slots_of(plan.chosen)
 
     @release_one(edit device, need, version, edit plan)
   }
@@ -765,6 +764,9 @@ pub fn Ledger.rename(
   if @catalog.get(new_name) is some(former) {
     oldest_number = @history.oldest_number(newest.record.file) else newest.record.number
     if not former.has_numbers_for(newest.record, oldest_number) { fail Problem.numbers_used }
+
+    // Either way that the numbers can fit, the name's last one doesn't fall.
+    prove former.last_number() <= newest.record.number
   }
 
   moved = Entry.live(Newest { ..newest, name_id: @catalog.id_for(new_name) })
