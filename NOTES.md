@@ -1,11 +1,13 @@
 # Notes
 
 ## Open questions
-- **What should a rename do if the new name has already used the file's numbers?** Say that "gear"
-  was deleted at version 5, and "draft" has versions 1 to 3. The ticket lets me rename to any name
-  that no file has now, and keeps my numbers, but "gear" 1 would then mean a second drawing, against
-  rule 2. The rule wins for now, so just these renames are refused, with `:numbers_used`. The
-  alternatives are to renumber the versions, or to relax rule 2.
+- **Should changes stop once a copy of the superblock is dead?** They carry on, since the ticket
+  says that one dead copy does no harm. But the other is overwritten in place, so a power cut during
+  that one write then loses the disk, against rule 7. Only a third copy would avoid both, and the
+  format has to stay the same.
+- **Should a dead block in the directory or the journal stop all changes?** It does, as other damage
+  there does, which the owner has accepted. That's more than "what was in it", but carrying on
+  without those records could reuse a number, or the blocks of a pinned version.
 
 ## Rules that must always hold
 1. Every version that survives reads back exactly as I saved it. If the disk has damaged it, I get
@@ -13,8 +15,9 @@
 2. Version numbers under a name only rise, and are never reused, even after a delete or a rename.
 3. Thinning never takes my newest version, or one that I pinned.
 4. Thinning takes the shortest-lived eligible version first, and stops once my save, restore or
-   rename fits. One that can't be done costs me no history. A restore's source isn't eligible for
-   that restore.
+   rename fits and the thinning can be recorded. One that can't be done costs me no history, unless
+   it met a dead block after it had thinned. It isn't then called full. A restore's source isn't
+   eligible for that restore.
 5. Opening my newest version takes the same few reads, however long the history grows, and however
    many restores lie behind it.
 6. A save stores only the blocks that I changed.
@@ -30,6 +33,10 @@
 13. After a power cut, a file that I was renaming is whole under just one of its two names, except
     that the rename may have done its thinning.
 14. An origin always gives the name that its source had when I restored it.
+15. A change that succeeds never leaves anything unreadable because of a block that was already
+    dead.
+16. No pin, unpin or delete leaves me unable to make room by saving.
+17. No allowed names, in any order, crash a call.
 
 ## Other rules
 - A lifetime is fixed once it's given, and doesn't grow when the next version is thinned.
@@ -63,18 +70,29 @@
   that the split takes, and can thin or be `:full` for them.
 - A restored version's origin is always its own source, even if the restore is an unchanged save, or
   the source has an origin itself. So restoring the newest version over itself replaces its origin.
-- Pinning, unpinning and deleting work on a full disk, and never thin.
+- Pinning, unpinning and deleting work on a full disk, and never thin. If it's full but not short, I
+  can pin my last eligible version. Saves are then `:full` until I unpin or delete something.
+- On a disk that's short, the *way out* is an empty save that thinning could make room for.
+  - Pinning an older version needs room to rewrite the journal and an entry, and has to leave a way
+    out. Unpinning one that isn't pinned needs that room too.
+  - Unpinning an older version needs room to rewrite the journal. Deleting a file that has older
+    versions has to leave room for that and an entry. If there's no way out to lose, either only
+    needs room for its own records.
+  - Changing a newest version's pin, or deleting a file with one version, only needs its entry's.
+- If thinning can't make up a shortfall, even an empty save is `:full` until something is deleted.
+- A block that loses a write in any way is treated as dead until the next mount. One that's given
+  zeros to hold has lost nothing, and stays in use.
+- If neither copy of the superblock keeps what's written, a change or a format fails with
+  `:damaged`.
+- If an earlier release has made the directory 32 levels tall, any change that would split one of
+  its blocks is `:full`.
 - If an index is damaged after the history has loaded, the first change that would remove its
   version fails with `:damaged`, and changes nothing. Trying again works.
 - If an index was damaged when the history loaded, and has read well since, the first restore from
   its version fails with `:damaged`, and changes nothing. Trying again works if it's all still
   sound.
 - If a damaged index reads well again, it gets back its blocks only if they're all still sound.
-  Loading the history may have to read all data to find that out. If they had been held back,
-  `free_blocks` is negative until a save, a restore, a rename or a delete makes room, and any change
-  may be `:full`.
-- A name whose file is deleted or renamed keeps a small directory entry for good, to remember its
-  last number.
+  Loading the history may have to read all data to find that out.
 - A device may grow between mounts. One that has shrunk is refused as `:truncated`.
 - Mounting rewrites a superblock that's torn, damaged or out of date. If that write fails, the disk
   still mounts, with one good copy.

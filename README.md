@@ -49,14 +49,18 @@ They all fail with a `Problem` (problem.stet). Names are flat, and have 1 to 1,0
 A `SimulatedDisk` counts its `reads` and `writes`, and can lose power or be damaged on request. To
 keep one, store its `image` and pass that to `from_image`. For other storage, implement `Device`
 (disk/device.stet). A `DeviceFault` is taken to be passing, and fails the call that meets it. So if
-a block is lost for good, return zeros for it, and it will count as damaged.
+a block is lost for good, return zeros for it, and it will count as dead.
+
+**A disk is mounted by one program at a time.** If you write a `Device` for shared storage, such as
+a file, it must lock that storage. Two programs that mount one disk can give out the same number,
+and lose each other's saves.
 
 ## Thinning
 
 A version's *lifetime* is how long its bytes stood before different ones were saved under that name.
 When a save doesn't fit, the shortest-lived versions of any file are removed until it does. Newest
 and pinned versions are never removed. If removing all the rest wouldn't be enough, the save fails
-with `:full` and removes nothing.
+with `:full` and removes nothing. Dead blocks can change that, as described below.
 
 Autosaving doesn't cost a drawing its place. A save is *unchanged* if it has the same size and bytes
 as the name's newest version. It gets the next number and its own time, and stores no new blocks. A
@@ -84,7 +88,8 @@ pinned and deleted separately, but damage to a block spoils every version that u
   save does, but passes over its source.
 - It reads all of the source first, 2 MiB at a time, to be sure that it's sound.
 - It fails with the first that applies of `:no_such_file`, `:no_such_version`, `:bad_name` for the
-  target, `:damaged` and `:full`. It then thins nothing, and uses no number.
+  target, `:damaged` and `:full`. It then uses no number, and thins nothing unless it met a dead
+  block.
 
 ## Renaming
 
@@ -102,12 +107,42 @@ however large the file or long its history.
 - It fails with the first that applies of `:no_such_file`, `:bad_name`, `:name_in_use`,
   `:numbers_used` and `:full`. It then thins nothing, and changes nothing.
 
+Three limits come with names:
+
+- A rename onto a name that has already used the file's numbers is refused, even if they were only
+  used by a mistaken rename that was then undone. Nothing is ever renumbered.
+- A name that's deleted or renamed keeps its room in the directory for good, to remember its last
+  number. Enough of them can fill a disk.
+- A rename on a full disk thins, though it may end up using no more room.
+
+## Dead blocks, and disks that are short
+
+A block is *dead* if it reads as zeros whatever is written to it. It costs what was in it when it
+died, as damage would. Every block that's written is read back, so nothing more is lost to it.
+
+- A change passes over a dead block, which stops counting as free until the next mount.
+- If that leaves a save, a restore or a rename short, it thins further, and lists all that it took.
+- A change that then can't be done uses no number. It fails with `:full` if it has thinned nothing,
+  and otherwise with `:damaged` and the dead block's address. That thinning stays done.
+- Everything works with one dead copy of the superblock. But a power cut while the other is being
+  written then loses the disk.
+
+A disk is *short* while `free_blocks` is negative. Blocks that were held back have died, or a
+damaged index has read well again and taken them back. A save, a restore or a rename thins its way
+out, in several commits if it has to, so a power cut may leave part of its thinning done. It only
+takes more versions than usual if their removal can't be recorded otherwise. Until then, a pin, an
+unpin or a delete fails with `:full` if it could use up that way out.
+
+To know where they stand, thinning and any pin or delete of an older version first try the blocks
+that are held back. That's up to two for every 88 versions, the first time after a mount, and a few
+after that.
+
 ## On the disk
 
 | Part | In layout/ | Blocks |
 |-|-|-|
 | A superblock, which commits each change | superblock.stet | 2, as it's mirrored |
-| A B+ tree from each name to its newest version | directory.stet | 1 for the first 70 or 80 short names, with 1 more held back for each level |
+| A B+ tree from each name to its newest version | directory.stet | 1 for the first 70 or 80 short names, with 1 more held back for each level. At most 1 for each name, however long |
 | A journal of the older versions | journal.stet | 3 for every 88 versions, counting what's held back to compact it. One with an origin counts as two |
 | A tree of each version's bytes | content.stet | Its changed blocks, and an index block for each group of 512 that has one. A one-block file has no index |
 
@@ -136,7 +171,7 @@ After that it reports each record with an origin as `:damaged`, and refuses all 
 without renames does the same with the names that a rename has touched.
 
 bench/main.stet needs about 2 GB of memory. On one core, it measured about 0.3 µs to read the newest
-of 200,000 small versions, 3 µs to save a small file on a full disk, 60 µs to save a 1 MiB drawing
+of 200,000 small versions, 5 µs to save a small file on a full disk, 60 µs to save a 1 MiB drawing
 with one change, 30 ms to load a history of 200,000 versions, 0.25 s to restore a 1 GiB file, and
 12 µs to rename one of 100,000 files.
 
@@ -147,9 +182,9 @@ name's last number, its versions, and which blocks are in use. They hold for any
 calls that don't panic. They all rely on three things that are only tested:
 
 - **That the disk agrees with those records.** That covers the bytes that `read` returns, and what
-  comes back after a remount, a power cut, damage or a device fault.
+  comes back after a remount, a power cut, damage, a dead block or a device fault.
 - **That a call succeeds when it should.** The proofs say what a call does if it succeeds, or if
-  it's refused. REVIEWS.md has a case where changes are wrongly refused, after damage has passed.
+  it's refused. So a short disk's way out is only tested.
 - **That `Volume` passes each call on correctly.** Most rules are proved one layer below it, in
   ledger.stet.
 
@@ -172,11 +207,13 @@ Thinning, for a save, a restore or a rename
 - Each older version, in any file, is either left as it was or removed. Only unpinned ones are
   removed, shortest-lived first, and of those the earliest saved. The rest of NOTES.md's order for
   ties is only tested.
-- It stops choosing versions once it reckons that there's room, and doesn't give up while it could
-  take another. **That it takes no more than the call needs, and lists just what it took, is only
-  tested.**
-- A call that's refused, such as a save that can't fit, changes no version and uses no number.
-  Failing on damage or a device fault isn't a refusal.
+- That order holds across all of a call's commits, if dead blocks or a short disk make it take
+  several.
+- It stops choosing versions once it reckons that there's room and that it can record them, and
+  doesn't give up while it could take another. **That it takes no more than the call needs, and
+  lists just what it took, is only tested.**
+- A call that's refused, such as a save that's `:full`, changes no version and uses no number, even
+  if it met dead blocks. Failing with `:damaged` or a device fault isn't a refusal.
 
 Restores
 - The rules for saves hold for a restore too, as a save to its target.
@@ -209,23 +246,30 @@ Pins and deletes
   and so the order of thinning, is only tested.**
 
 Blocks
-- A block that's counted as in use is never handed out again, until a commit has freed it. A commit
-  that fails frees none.
+- A block that's counted as in use is never handed out again, until a commit has freed it, or the
+  change that took it has started again. A commit that fails frees none.
+- A change that starts again after meeting dead blocks leaves every other block's count as it was.
+  **That dead blocks are noticed, and aren't used again, is only tested.**
 - The allocator knows exactly how many blocks aren't counted as in use. `free_blocks` is that less
   what's held back, which is only tested.
 - Each block that a save puts in a file is counted. **That the counts stay right through loading,
   thinning and deleting is only tested,** and exact read-back depends on it.
 
+Names
+- A split of a directory block leaves at least two entries in each half. **That the directory
+  therefore stays in proportion, and that no names crash a call, are only tested.**
+
 Reading
 - `read(name)` doesn't load the history, and finding the newest version doesn't follow the journal.
 - A version's record, a directory entry and a journal event each decode to what was encoded.
 
-The compiler also checks that only two functions call the one that writes blocks: the one that
-writes a superblock, and the one that allocates a block and then writes it.
+The compiler also checks that blocks are only written in three ways: as a superblock, as a block
+that has just been allocated, and to try whether a free block is dead.
 
 ### Checked on every call
 
 - Each block that a read uses has to match its checksum.
+- Each block that a change writes has to read back, and so does one copy of the superblock.
 - A change fails with `:damaged` unless the directory has the entry that the volume remembers for
   that name. Loading the history fails if two names have one id, or both hold one file, or if the
   journal has a version that isn't older than its file's last.
@@ -248,6 +292,9 @@ The prover can't follow calls through `Device`, so their number and order are al
 | Runs get their lifetimes across remounts, power cuts, thinning and damage, and an autosave only makes room for a split of the directory that does come | tests/autosave.tests, tests/model.tests |
 | A restore's failures come in order, it never shares blocks that are damaged or may be reused, and restored versions can be pinned and deleted on a full disk | tests/restoring.tests, tests/damage.tests, tests/pinning.tests |
 | A rename's failures come in order, the room that it asks for is enough, and no name's numbers fall or stand for a second drawing | tests/renaming.tests, tests/restructuring.tests, tests/model.tests |
+| With dead blocks, a change ends as it would on a disk without those that it has met, and spoils nothing more | tests/model.tests, tests/dead_blocks.tests |
+| A short disk thins its way out, takes no more than it has to, and can't lose that way to a pin, an unpin or a delete | tests/shortfalls.tests, layout/forecast.tests |
+| The directory stays in proportion to its names, and one that's already too tall refuses to grow | layout/directory.tests, tests/naming.tests |
 | A stored disk of each format still reads as it was saved, can be saved to, and can have its files renamed. Old and new blocks mix, even after damage | tests/format.tests, tests/upgrading.tests, tests/damage.tests |
 
 Run them all with `stet test --thorough --scripts`, which needs about 2 GB of memory.

@@ -58,7 +58,7 @@ sometimes recovered, and I compared only bytes, numbers, times and pins. I also 
 disk's image saved as a file, and 200,000 renames of a file with 30,000 versions (2 s). I saw no
 wrong bytes, reused number or panic, and nothing wrong on a disk that had never been damaged.
 
-### Bug
+### Bug, since fixed
 
 1. **Once damage to an index has passed, a sound disk can refuse every change for good.** It takes a
    narrow set of events, and loses no data. Times are in seconds, and the disk has 32 blocks.
@@ -78,7 +78,8 @@ wrong bytes, reused number or panic, and nothing wrong on a disk that had never 
 
 ### For the owner to decide
 
-I tried each of these. They do what NOTES.md says, but could hurt a user.
+I tried each of these. They do what NOTES.md says, but could hurt a user. (The owner has since
+accepted them all.)
 
 - **A mistaken rename spoils a part number, even if it's undone.** Rename "pinion", which has one
   version, to "P-1042" and straight back. Renaming the right drawing, with versions 1 to 50, to
@@ -108,7 +109,7 @@ in these:
   it was saved, and then took saves, restores, renames, pins and deletes, or refused them as full.
 - A file of just over 4 GiB, which I saved, changed, cut short, restored, renamed and read back.
 
-### Bug
+### Bug, since fixed
 
 1. **One dead block under a file's data goes on to cost every file on the disk.** README.md tells a
    `Device` to return zeros for a block that's lost for good, so mine does that for one block,
@@ -134,7 +135,8 @@ in these:
 
 ### For the owner to decide
 
-I tried each of these. They take an unusual caller, but could hurt a user.
+I tried each of these. They take an unusual caller, but could hurt a user. (The first has since been
+fixed, and README.md now has a rule for the second.)
 
 - **1,089 allowed names can make `save` panic.** They have to be chosen for it, so it matters only
   if strangers can name files. On 32,768 blocks, save empty files, with each name padded with "." to

@@ -89,7 +89,7 @@ pub fn Volume.unmount(take self) -> D { @device }
 
 // Stores bytes as the next version of a name, starting from 1. If space is short, it first thins
 // the history of any file. If that wouldn't make enough room, it fails with `:full` and thins
-// nothing.
+// nothing. If dead blocks stop it after it has thinned, it fails with `:damaged`.
 pub fn Volume.save(edit self, name: Str, bytes: [u8], now: Moment) -> ignorable Saved
     fails Problem {
   claim if succeeds {
@@ -232,7 +232,7 @@ pub fn Volume.names(edit self) -> List<Text> fails Problem {
   names
 }
 
-// How many blocks are left for saves.
+// How many blocks are left for saves. It's negative while the disk is short.
 pub fn Volume.free_blocks(edit self) -> Int fails Problem {
   @with_ledger((edit loaded, edit _) => loaded.free_blocks())
 }

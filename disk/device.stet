@@ -8,7 +8,10 @@ pub data DeviceFault { reason: Text }
 // Numbered blocks of `block_size` bytes.
 //
 // A read sees the latest write. If the power fails, each block that was written since the last
-// flush may hold anything, and the other blocks must be unharmed.
+// flush may hold anything, and the other blocks must be unharmed. A block that's lost for good
+// should read as zeros.
+//
+// A disk is mounted by one program at a time, so a device for shared storage must lock it.
 pub trait Device: Owned {
   block_count(self) -> u32
 
