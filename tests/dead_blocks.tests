@@ -1,7 +1,7 @@
 // A dead block should cost only what was in it when it died.
 
 import versionfs { Problem, Saved, SimulatedDisk, Volume }
-import ./dead_disk { DeadDisk, with_dead }
+import ./devices { DeadDisk, with_dead }
 import ./helpers { drawing, new_volume, noon }
 import ./interrupting { Change, apply }
 

@@ -1,8 +1,8 @@
 import versionfs { Device, DeviceFault, SimulatedDisk, Volume }
+import ./devices { FlakyDisk, GarblingDisk, damaged_after_loading }
 import ./helpers { drawing, new_volume, noon, remounted }
 import ./interrupting {
-  Change, FlakyDisk, GarblingDisk, apply, contents, cut_power_at_each_step, damaged_after_loading,
-  fail_each_call, garble_each_read,
+  Change, apply, contents, cut_power_at_each_step, fail_each_call, garble_each_read,
 }
 
 // On a disk of this size, several of these saves have to thin.

@@ -2,6 +2,7 @@
 
 import random
 import versionfs { Device, DeviceFault, Origin, SimulatedDisk, Version, Volume }
+import ./devices { FlakyDisk, GarblingDisk }
 import ./helpers { drawing }
 
 // A save has a name, the letters of its drawing, and a time. A restore has a name, a number, a
@@ -99,33 +100,6 @@ pub fn cut_power_at_each_step(start: SimulatedDisk, change: Change, seed: u64) {
   }
 }
 
-// A device that fails one call, and then works again. A write that fails has still been done.
-pub data FlakyDisk { disk: SimulatedDisk, calls_until_fault: Int }
-
-fn FlakyDisk.count_call(edit self) {
-  @calls_until_fault -= 1
-  if @calls_until_fault == 0 { fail DeviceFault { reason: "a loose cable" } }
-}
-
-pub FlakyDisk is Device {
-  fn block_count(self) -> u32 { @disk.block_count() }
-
-  fn read_block(edit self, address: u32, edit block: [u8]) {
-    @count_call()
-    @disk.read_block(address, edit block)
-  }
-
-  fn write_block(edit self, address: u32, block: [u8]) {
-    @disk.write_block(address, block)
-    @count_call()
-  }
-
-  fn flush(edit self) {
-    @count_call()
-    @disk.flush()
-  }
-}
-
 pub fn fail_each_call(start: SimulatedDisk, change: Change) {
   var calls_until_fault = 4  // Mounting takes three calls.
   loop {
@@ -143,23 +117,6 @@ pub fn fail_each_call(start: SimulatedDisk, change: Change) {
   }
 }
 
-// A device that gives the wrong bytes for one read, though what it holds is sound.
-pub data GarblingDisk { disk: SimulatedDisk, reads_until_garbled: Int }
-
-pub GarblingDisk is Device {
-  fn block_count(self) -> u32 { @disk.block_count() }
-
-  fn read_block(edit self, address: u32, edit block: [u8]) {
-    @disk.read_block(address, edit block)
-    @reads_until_garbled -= 1
-    if @reads_until_garbled == 0 { block[0] ^= 0xff }
-  }
-
-  fn write_block(edit self, address: u32, block: [u8]) { @disk.write_block(address, block) }
-
-  fn flush(edit self) { @disk.flush() }
-}
-
 // A change has to end just as it would have, whichever one of its reads is garbled.
 pub fn garble_each_read(start: SimulatedDisk, change: Change) {
   var calm = Volume.mount(copy start)
@@ -172,32 +129,4 @@ pub fn garble_each_read(start: SimulatedDisk, change: Change) {
     expect apply(edit volume, change) == thinned
     expect contents(edit volume) == after and volume.free_blocks() == calm.free_blocks()
   }
-}
-
-// A device on which a block becomes damaged after some number of reads.
-pub data RottingDisk { disk: SimulatedDisk, address: u32, reads_until_damage: Int }
-
-pub RottingDisk is Device {
-  fn block_count(self) -> u32 { @disk.block_count() }
-
-  fn read_block(edit self, address: u32, edit block: [u8]) {
-    @disk.read_block(address, edit block)
-    @reads_until_damage -= 1
-    if @reads_until_damage == 0 { @disk.damage(@address) }
-  }
-
-  fn write_block(edit self, address: u32, block: [u8]) { @disk.write_block(address, block) }
-
-  fn flush(edit self) { @disk.flush() }
-}
-
-// Returns a volume that has loaded its history, just before a block was damaged.
-pub fn damaged_after_loading(disk: SimulatedDisk, address: u32) -> Volume<RottingDisk> {
-  var calm = Volume.mount(copy disk)
-  _ = calm.free_blocks()
-  reads_until_damage = calm.device.reads - disk.reads
-
-  var volume = Volume.mount(RottingDisk { disk, address, reads_until_damage })
-  _ = volume.free_blocks()
-  volume
 }

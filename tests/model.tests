@@ -3,7 +3,7 @@
 
 import random
 import versionfs { Origin, Problem, Saved, SimulatedDisk, Version, Volume }
-import ./dead_disk { DeadDisk, with_dead }
+import ./devices { DeadDisk, with_dead }
 import ./helpers { Shape, TestVolume, drawing, new_volume, noon, shape_of }
 
 // A file has a block for each letter, and may lack the end of its last one.

@@ -2,8 +2,9 @@
 
 import versionfs { Volume }
 import ./desk { Desk, origin }
+import ./devices { damaged_after_loading }
 import ./helpers { drawing, new_volume, noon, remounted, stored_volume, with_damage }
-import ./interrupting { contents, damaged_after_loading }
+import ./interrupting { contents }
 
 test "a file keeps its versions and its pin, and the next save follows on" {
   var desk = Desk()

@@ -2,8 +2,8 @@
 
 import versionfs { Saved, Volume }
 import ./desk { Desk, origin }
+import ./devices { RottingDisk, damaged_after_loading }
 import ./helpers { TestVolume, drawing, new_volume, noon, remounted, stored_volume, with_damage }
-import ./interrupting { RottingDisk, damaged_after_loading }
 
 // The answer from a restore that thinned nothing.
 fn only_numbered(number: Int) -> Saved { Saved { number, new_blocks: 0, thinned: [] } }

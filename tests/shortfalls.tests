@@ -3,7 +3,7 @@
 
 import random
 import versionfs { Device, Problem, Volume, block_size }
-import ./dead_disk { DeadDisk, with_dead }
+import ./devices { DeadDisk, with_dead }
 import ./desk { Desk }
 import ./helpers { TestVolume, drawing, new_volume, noon, remounted, with_damage }
 import ./interrupting { Change, apply, contents }
