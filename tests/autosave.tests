@@ -1,93 +1,75 @@
 // Saves that change nothing.
 
 import versionfs { SimulatedDisk, Volume }
-import ./helpers {
-  TestVolume, drawing, legacy_volume, new_volume, numbers, remounted, shape_of, with_damage,
-}
+import ./desk { Desk }
+import ./helpers { drawing, legacy_volume, new_volume, remounted, shape_of }
 
 fn at(seconds: Int) -> Moment { Moment.from_seconds(seconds) }
 
-fn lifetimes(edit volume: TestVolume) -> List<Int?> {
-  volume.versions("gear").map(version => version.lifetime?.seconds())
-}
-
-// Saves each text at its time, and returns how many new blocks each took.
-fn save_all(edit volume: TestVolume, saves: [(Str, Int)], remounts: Bool) -> ignorable List<Int> {
-  saves.map(((text, seconds)) => {
-    saved = volume.save("gear", text, at(seconds))
-    if remounts { volume = remounted(volume) }
-    saved.new_blocks
-  })
-}
-
 test "a drawing that's autosaved for an hour outlives drafts that stood for two minutes" {
-  var volume = new_volume(12)
-  remounts = each(false, true)
-  save_all(edit volume, [("draft", 0)], remounts)
-  for i in 0..60 { save_all(edit volume, [("final", 300 + 60 * i)], remounts) }
-  for i in 0..10 {
-    save_all(edit volume, [("try {i + 1}", 3900 + 120 * i)], remounts)
-  }
+  var desk = Desk(12)
+  desk.save("gear", "draft", 0)
+  for i in 0..60 { desk.save("gear", "final", 300 + 60 * i) }
+  for i in 0..10 { desk.save("gear", "try {i + 1}", 3900 + 120 * i) }
 
-  expect numbers(edit volume, "gear") == [1, 61, 69, 70, 71]
-  expect lifetimes(edit volume) == [300, 3600, 120, 120, none]
-  expect volume.read("gear", 61) == "final".bytes
+  expect desk.numbers("gear") == [1, 61, 69, 70, 71]
+  expect desk.lifetimes("gear") == [300, 3600, 120, 120, none]
+  expect desk.open().read("gear", 61) == "final".bytes
 }
 
 test "an unchanged save has its own number and time, and leaves a pin where it was" {
-  var volume = new_volume(64)
-  volume.save("gear", "A", at(0))
-  volume.pin("gear", 1)
-  costs = save_all(edit volume, [("A", 60), ("A", 120), ("B", 3600)], each(false, true))
+  var desk = Desk()
+  desk.save("gear", "A", 0)
+  desk.open().pin("gear", 1)
+  costs = desk.save_all("gear", [("A", 60), ("A", 120), ("B", 3600)])
 
-  expect costs == [0, 0, 1] and numbers(edit volume, "gear") == [1, 2, 3, 4]
-  expect lifetimes(edit volume) == [0, 0, 3600, none]
-  expect volume.versions("gear").map(version => version.is_pinned) == [true, false, false, false]
-  expect volume.version("gear", 3).saved_at == at(120)
+  expect costs == [0, 0, 1] and desk.numbers("gear") == [1, 2, 3, 4]
+  expect desk.lifetimes("gear") == [0, 0, 3600, none]
+  pins = desk.open().versions("gear").map(version => version.is_pinned)
+  expect pins == [true, false, false, false]
+  expect desk.open().version("gear", 3).saved_at == at(120)
 }
 
 test "only the newest version's size and bytes make a save unchanged" {
-  var volume = new_volume(64)
+  var desk = Desk()
   saves = [("A", 0), ("B", 100), ("A", 110), ("A\0", 130), ("", 170), ("", 200), ("C", 250)]
-  save_all(edit volume, saves, each(false, true))
-  expect lifetimes(edit volume) == [100, 10, 20, 40, 0, 80, none]
+  desk.save_all("gear", saves)
+  expect desk.lifetimes("gear") == [100, 10, 20, 40, 0, 80, none]
 }
 
 test "a delete ends a run" {
-  var volume = new_volume(64)
-  remounts = each(false, true)
-  save_all(edit volume, [("A", 0), ("A", 60)], remounts)
-  volume.delete("gear")
-  save_all(edit volume, [("A", 100), ("B", 130)], remounts)
-  expect numbers(edit volume, "gear") == [3, 4] and lifetimes(edit volume) == [30, none]
+  var desk = Desk()
+  desk.save_all("gear", [("A", 0), ("A", 60)])
+  desk.open().delete("gear")
+  desk.save_all("gear", [("A", 100), ("B", 130)])
+  expect desk.numbers("gear") == [3, 4] and desk.lifetimes("gear") == [30, none]
 }
 
 test "a run is timed from its first save, wherever the clock went in between" {
-  var volume = new_volume(64)
-  saves = [("A", 100), ("A", 500), ("B", 400), ("B", 450), ("C", 300)]
-  save_all(edit volume, saves, each(false, true))
-  expect lifetimes(edit volume) == [0, 300, 0, 0, none]
+  var desk = Desk()
+  desk.save_all("gear", [("A", 100), ("A", 500), ("B", 400), ("B", 450), ("C", 300)])
+  expect desk.lifetimes("gear") == [0, 300, 0, 0, none]
 }
 
 test "on an earlier release's disk, lifetimes stay, and the newest version starts a run" {
-  var volume = legacy_volume()
+  var desk = Desk.on(legacy_volume())
   same = "A".repeat(3 * 4096)
   changed = "B{same[1..]}"
-  expect save_all(edit volume, [(same, 120), (changed, 600)], each(false, true)) == [0, 2]
-  expect lifetimes(edit volume) == [60, 0, 540, none]
-  for number in 1..=3 { expect volume.read("gear", number) == same.bytes }
-  expect volume.read("gear", 4) == changed.bytes
+  expect desk.save_all("gear", [(same, 120), (changed, 600)]) == [0, 2]
+  expect desk.lifetimes("gear") == [60, 0, 540, none]
+  for number in 1..=3 { expect desk.open().read("gear", number) == same.bytes }
+  expect desk.open().read("gear", 4) == changed.bytes
 }
 
 test "a run carries on after all of its earlier versions are thinned" {
-  var volume = new_volume(12)
-  save_all(edit volume, [("A", 0), ("A", 60), ("A", 120)], false)
-  expect volume.save("axle", drawing("ab"), at(130)).thinned.size == 2
-  volume.delete("axle")
+  var desk = Desk(12)
+  desk.save_all("gear", [("A", 0), ("A", 60), ("A", 120)])
+  expect desk.save("axle", drawing("ab"), 130).thinned.size == 2
+  desk.open().delete("axle")
 
-  volume = remounted(volume)
-  volume.save("gear", "B", at(500))
-  expect numbers(edit volume, "gear") == [3, 4] and lifetimes(edit volume) == [500, none]
+  desk.remount()
+  desk.save("gear", "B", 500)
+  expect desk.numbers("gear") == [3, 4] and desk.lifetimes("gear") == [500, none]
 }
 
 test "a run carries on through a power cut at any step of an autosave" {
@@ -101,30 +83,30 @@ test "a run carries on through a power cut at any step of an autosave" {
   disk = volume.unmount()
   disk.restore_power()
 
-  volume = Volume.mount(disk)
-  last = volume.save("gear", "B", at(500)).number - 1
-  expect lifetimes(edit volume) == List.filled(last - 1, some(0)) + [500, none]
+  var desk = Desk.on(Volume.mount(disk))
+  last = desk.save("gear", "B", 500).number - 1
+  expect desk.lifetimes("gear") == List.filled(last - 1, some(0)) + [500, none]
 }
 
 test "the same bytes count as a change if the newest version is damaged" {
-  var volume = new_volume(64)
+  var desk = Desk()
   same = "A".repeat(5000)
-  save_all(edit volume, [(same, 0), (same, 60)], false)
-  volume = with_damage(volume, each(2, 3, 4))  // These are its data and its index.
+  desk.save_all("gear", [(same, 0), (same, 60)])
+  desk.damage(each(2, 3, 4))  // These are its data and its index.
 
-  save_all(edit volume, [(same, 100), (same, 110), ("B", 130)], each(false, true))
-  expect lifetimes(edit volume) == [0, 100, 0, 30, none]
-  expect volume.read("gear", 3) == same.bytes
+  desk.save_all("gear", [(same, 100), (same, 110), ("B", 130)])
+  expect desk.lifetimes("gear") == [0, 100, 0, 30, none]
+  expect desk.open().read("gear", 3) == same.bytes
 }
 
 test "on a full disk, an autosave thins nothing, and its run can be pinned and deleted" {
-  var volume = new_volume(10)
-  save_all(edit volume, [("A", 0), ("B", 100), ("C", 200)], false)
-  expect volume.free_blocks() == 0
-  expect volume.save("gear", "C", at(300)).thinned.is_empty()
-  volume.pin("gear", 4)
-  volume.unpin("gear", 4)
-  expect volume.delete("gear") succeeds
+  var desk = Desk(10)
+  desk.save_all("gear", [("A", 0), ("B", 100), ("C", 200)])
+  expect desk.open().free_blocks() == 0
+  expect desk.save("gear", "C", 300).thinned.is_empty()
+  desk.open().pin("gear", 4)
+  desk.open().unpin("gear", 4)
+  expect desk.open().delete("gear") succeeds
 }
 
 test "an autosave that splits the directory needs just the blocks that the split takes" {

@@ -25,9 +25,9 @@ pub DeadDisk is Device {
   fn flush(edit self) { @disk.flush() }
 }
 
-// Mounts a copy of a disk, on which these blocks are dead too.
-pub fn with_dead(device: DeadDisk, addresses: [u32]) -> Volume<DeadDisk> {
-  Volume.mount(DeadDisk { disk: device.disk, dead: device.dead.union(Set.of(addresses)) })
+// Mounts a copy of a disk, on which just these blocks are dead.
+pub fn with_dead(disk: SimulatedDisk, addresses: [u32]) -> Volume<DeadDisk> {
+  Volume.mount(DeadDisk { disk, dead: Set.of(addresses) })
 }
 
 // Returns the blocks that start with these bytes, whether or not they're still in use.
@@ -35,6 +35,9 @@ pub fn DeadDisk.holding(self, bytes: [u8]) -> List<u32> {
   addresses = List.filled_by(@block_count(), address => u32(address))
   addresses.filter(address => @disk.image.chunk(address, block_size).starts_with(bytes))
 }
+
+// Mounts a copy of this disk, which has met none of its dead blocks yet.
+pub fn DeadDisk.mounted_again(self) -> Volume<DeadDisk> { with_dead(@disk, @dead.keys()) }
 
 // A device that fails one call, and then works again. A write that fails has still been done.
 pub data FlakyDisk { disk: SimulatedDisk, calls_until_fault: Int }

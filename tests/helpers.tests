@@ -36,6 +36,8 @@ pub fn drawing(letters: [u8]) -> List<u8> {
   letters.flat_map(letter => List.filled(block_size, letter))
 }
 
+pub fn ten_blocks(letter: Str) -> List<u8> { drawing(letter.repeat(10)) }
+
 pub fn numbers(edit volume: TestVolume, name: Str) -> List<Int> {
   volume.versions(name).map(version => version.number)
 }

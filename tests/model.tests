@@ -285,7 +285,7 @@ fn Pair.take_step(edit self, step: Step) {
 
       expect @is_excused(actual) or actual == @model.delete(name)
     }
-    :remount => @volume = with_dead(@volume.device, [])
+    :remount => @volume = @volume.device.mounted_again()
   }
 
   @model.dead_count = @volume.device.met.size
@@ -350,7 +350,7 @@ fn Pair.check_numbers(edit self) {
 
 // Returns the model as it was after the last step.
 fn compare(block_count: u32, steps: [Step], dead: [u32] = []) -> Model {
-  volume = with_dead(DeadDisk { disk: new_volume(block_count).unmount() }, dead)
+  volume = with_dead(new_volume(block_count).unmount(), dead)
   var pair = Pair { model: Model { block_count, shape: shape_of(volume) }, volume }
   for step in steps {
     pair.take_step(step)

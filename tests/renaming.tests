@@ -1,14 +1,14 @@
 // Renaming a drawing, with its history.
 
 import versionfs { Volume }
-import ./desk { Desk, origin }
+import ./desk { Desk, full_desk, origin }
 import ./devices { damaged_after_loading }
-import ./helpers { drawing, new_volume, noon, remounted, stored_volume, with_damage }
+import ./helpers { drawing, new_volume, noon, remounted, stored_volume }
 import ./interrupting { contents }
 
 test "a file keeps its versions and its pin, and the next save follows on" {
   var desk = Desk()
-  for (text, seconds) in [("A", 0), ("B", 100), ("C", 130)] { desk.save("draft", text, seconds) }
+  desk.save_all("draft", [("A", 0), ("B", 100), ("C", 130)])
   desk.open().pin("draft", 1)
   expect desk.open().free_blocks() == 54
   expect desk.rename("draft", "gear").is_empty()
@@ -67,18 +67,8 @@ test "a missing file comes before a bad name, and a name in use is refused" {
   expect desk.open().read("x".repeat(1024)) == "A".bytes
 }
 
-fn full_desk() -> Desk {
-  var desk = Desk(51)
-  for (letter, seconds) in [("A", 0), ("B", 300), ("C", 310), ("D", 410)] {
-    desk.save("draft", drawing(letter.repeat(10)), seconds)
-  }
-
-  expect desk.open().free_blocks() == 0
-  desk
-}
-
 test "a rename thins for its records, and reports that under the old name" {
-  var desk = full_desk()
+  var desk = full_desk("draft")
   shortest_lived = desk.open().version("draft", 2)
   expect desk.rename("draft", "gear") == [shortest_lived]
   expect desk.numbers("gear") == [1, 3, 4]
@@ -89,7 +79,7 @@ test "a rename thins for its records, and reports that under the old name" {
 }
 
 test "a rename that can't fit changes nothing" {
-  var desk = full_desk()
+  var desk = full_desk("draft")
   for number in 1..=3 { desk.open().pin("draft", number) }
   expect desk.rename("draft", "") fails :bad_name
   expect desk.rename("draft", "draft") fails :name_in_use
@@ -142,7 +132,7 @@ test "a rename never reuses a name's numbers, or lowers them" {
 }
 
 test "that refusal thins nothing, and comes before a full disk" {
-  var desk = full_desk()
+  var desk = full_desk("draft")
   desk.restore("draft", 4, "gear", 500)
   desk.open().delete("gear")
   desk.save("axle", drawing("x".repeat(7)), 510)
@@ -161,7 +151,7 @@ test "that refusal thins nothing, and comes before a full disk" {
 
 test "a file can go back to a name of its own, however far it has gone" {
   var desk = Desk()
-  for (text, seconds) in [("A", 0), ("B", 10)] { desk.save("draft", text, seconds) }
+  desk.save_all("draft", [("A", 0), ("B", 10)])
   desk.rename("draft", "gaer")
   desk.rename("gaer", "gear")
   desk.save("gaer", "X", 20)
@@ -188,10 +178,10 @@ test "but not once another drawing has had that name" {
 test "a damaged file can be renamed, and reads again if the damage passes" {
   var desk = Desk()
   desk.save("draft", drawing("ABC"), 0)
-  desk.volume = with_damage(desk.volume, 3)
+  desk.damage(3)
   desk.rename("draft", "gear")
   expect desk.open().read("gear") fails :damaged(3)
-  desk.volume = with_damage(desk.volume, 3)
+  desk.damage(3)
   expect desk.open().read("gear") == drawing("ABC")
 }
 

@@ -1,9 +1,9 @@
 // Going back to a version, and starting a new drawing from one.
 
 import versionfs { Saved, Volume }
-import ./desk { Desk, origin }
+import ./desk { Desk, full_desk, origin }
 import ./devices { RottingDisk, damaged_after_loading }
-import ./helpers { TestVolume, drawing, new_volume, noon, remounted, stored_volume, with_damage }
+import ./helpers { TestVolume, drawing, new_volume, noon, stored_volume, ten_blocks, with_damage }
 
 // The answer from a restore that thinned nothing.
 fn only_numbered(number: Int) -> Saved { Saved { number, new_blocks: 0, thinned: [] } }
@@ -46,7 +46,7 @@ test "a new drawing outlasts the file that it came from" {
 
 test "restoring the newest version's bytes from other blocks carries on its run" {
   var desk = Desk()
-  for (text, seconds) in [("A", 0), ("B", 100), ("A", 110)] { desk.save("gear", text, seconds) }
+  desk.save_all("gear", [("A", 0), ("B", 100), ("A", 110)])
   desk.restore("gear", 1, none, 200)
   desk.save("gear", "A", 260)
   desk.save("gear", "C", 500)
@@ -70,25 +70,15 @@ test "the target can be deleted or in use, and the source's run is left alone" {
   expect desk.lifetimes("cam") == [30, none] and desk.lifetimes("gear") == [300, none]
 }
 
-fn full_desk() -> Desk {
-  var desk = Desk(51)
-  for (letter, seconds) in [("A", 0), ("B", 300), ("C", 310), ("D", 410)] {
-    desk.save("gear", drawing(letter.repeat(10)), seconds)
-  }
-
-  expect desk.open().free_blocks() == 0
-  desk
-}
-
 test "thinning passes over the source, though it's the shortest-lived" {
-  var desk = full_desk()
+  var desk = full_desk("gear")
   expect desk.restore("gear", 2, "pinion", 500).thinned.map(version => version.number) == [3]
   expect desk.numbers("gear") == [1, 2, 4]
-  expect desk.open().read("pinion") == drawing("B".repeat(10))
+  expect desk.open().read("pinion") == ten_blocks("B")
 }
 
 test "a restore is refused sooner than thin its source" {
-  var desk = full_desk()
+  var desk = full_desk("gear")
   for number in [1, 3] { desk.open().pin("gear", number) }
   expect desk.restore("gear", 2, "pinion", 500) fails :full
   expect desk.numbers("gear") == [1, 2, 3, 4] and desk.open().names() == ["gear"]
@@ -99,7 +89,7 @@ fn damaged_desk(address: u32) -> Desk {
   var desk = Desk()
   desk.save("gear", drawing("AAA"), 0)
   desk.save("gear", drawing("BBB"), 60)
-  desk.volume = with_damage(desk.volume, address)
+  desk.damage(address)
   desk
 }
 
@@ -124,7 +114,7 @@ test "that counts as a change, even if the damaged one had the same bytes" {
     desk.save(name, drawing("AAA"), seconds)
   }
 
-  desk.volume = with_damage(desk.volume, each(7, 9, 10))  // The gear's data, and its index.
+  desk.damage(each(7, 9, 10))  // The gear's data, and its index.
   desk.restore("axle", 1, "gear", 100)
   desk.save("gear", "B", 130)
   expect desk.open().read("gear", 3) == drawing("AAA")
@@ -135,7 +125,7 @@ test "damage to a shared block spoils both files, and a save over it has no orig
   var desk = Desk()
   desk.save("gear", drawing("AAA"), 0)
   desk.restore("gear", 1, "pinion", 10)
-  desk.volume = with_damage(desk.volume, 3)
+  desk.damage(3)
   expect desk.open().read(each("gear", "pinion")) fails :damaged(3)
 
   desk.save("pinion", drawing("AAA"), 20)
@@ -143,9 +133,9 @@ test "damage to a shared block spoils both files, and a save over it has no orig
 }
 
 test "a bad name comes before damage, and that before a full disk" {
-  var desk = full_desk()
+  var desk = full_desk("gear")
   for number in 1..=3 { desk.open().pin("gear", number) }
-  desk.volume = with_damage(desk.volume, 2)
+  desk.damage(2)
   expect desk.restore("gear", 1, "", 500) fails :bad_name
   expect desk.restore("gear", 1, "pinion", 500) fails :damaged(2)
 }
@@ -206,14 +196,14 @@ test "a missing file comes before a missing version, and that before a bad name"
 const two_saves: [u8] = embed "golden/VERSNFS2-two-saves.disk.gz"
 
 test "after a thousand restores on an earlier release's disk, the newest still takes four reads" {
-  var desk = Desk { volume: stored_volume(two_saves), remounts: each(false, true) }
+  var desk = Desk.on(stored_volume(two_saves))
   expect desk.origins("gear") == [none, none]
   for i in 0..1000 {
     expect desk.restore("gear", 1 + i % 2, none, 100 + i) == only_numbered(3 + i)
   }
 
   expect desk.open().origin("gear", 1002) == origin("gear", 2)
-  var cold = remounted(desk.volume)
+  var cold = desk.volume.device.mounted_again()
   expect cold.read("gear") == "B".bytes
-  expect cold.device.reads - desk.volume.device.reads == 4
+  expect cold.device.disk.reads - desk.volume.device.disk.reads == 4
 }

@@ -2,27 +2,27 @@
 // back.
 
 import random
-import versionfs { Device, Problem, Volume, block_size }
-import ./devices { DeadDisk, with_dead }
+import versionfs { Device, Problem, SimulatedDisk, Volume, block_size }
+import ./devices { with_dead }
 import ./desk { Desk }
 import ./helpers { TestVolume, drawing, new_volume, noon, remounted, with_damage }
 import ./interrupting { Change, apply, contents }
 
 // Only the calls after the damage has passed may remount, as that changes which blocks are reused.
 fn healed_desk() -> Desk {
-  var desk = Desk { volume: new_volume(32), remounts: false }
+  var desk = Desk { volume: with_dead(new_volume(32).unmount(), []), remounts: false }
   desk.save("filler", drawing("x".repeat(13)), 0)
   desk.save("axle", "sketch", 0)
   desk.save("axle", drawing("a".repeat(9)), 86_400)
   desk.open().delete("filler")
 
-  desk.volume = with_damage(desk.volume, 27)
+  desk.damage(27)
   expect desk.volume.read("axle") fails :damaged(27)
   for n in 1..=830 {
     desk.save(if n % 2 == 1 { "cam" } else { "gear" }, "24 teeth", 86_400 + 60 * n)
   }
 
-  desk.volume = with_damage(desk.volume, 27)
+  desk.damage(27)
   desk.remounts = each(false, true)
   expect desk.open().free_blocks() == -9
   desk
@@ -172,9 +172,9 @@ fn full_volume(older_count: Int, slot_count: Int) -> TestVolume {
 
 // The blocks that nothing would miss, which on a full disk are those that are held back.
 fn unused_blocks(volume: TestVolume) -> List<u32> {
-  device = DeadDisk { disk: volume.device }
-  device.holding([])[2..].filter(address => {
-    var trial = with_dead(device, [address])
+  addresses = List.filled_by(volume.device.block_count(), address => u32(address))
+  addresses[2..].filter(address => {
+    var trial = with_dead(volume.device, [address])
     _ = contents(edit trial) catch :damaged(_) { return false }
     true
   })
@@ -184,12 +184,12 @@ test "whichever of the blocks that are held back are dead, pins and unpins leave
   volume = full_volume(3, each(3, 88, 100, 176))
   unused = unused_blocks(volume)
   alive = [unused[each(0..unused.size)], unused[each(0..unused.size)]]
-  var short = with_dead(DeadDisk { disk: volume.device }, unused.filter(it => not alive.has(it)))
+  var short = with_dead(volume.device, unused.filter(it => not alive.has(it)))
   expect can_save(short)
 
   remounts = each(false, true)
   for step in 0..200 {
-    if remounts { short = with_dead(short.device, []) }
+    if remounts { short = short.device.mounted_again() }
     change = if step % 7 < 4 { Change.pin("gear", 1 + step % 3) } else { :unpin("gear", 1) }
     _ = apply(edit short, change) catch :full { continue }
     expect can_save(short)
@@ -200,7 +200,7 @@ test "a dead block doesn't stop the unpin that's the only way out" {
   var volume = full_volume(3, each(3, 85, 100, 173))
   for number in 1..=3 { volume.pin("gear", number) }
   unused = unused_blocks(volume)
-  var short = with_dead(DeadDisk { disk: volume.device }, [unused[each(0..unused.size)]])
+  var short = with_dead(volume.device, [unused[each(0..unused.size)]])
   short.unpin("gear", 2)
   expect short.free_blocks() == -1
   expect short.save("gear", "", noon).thinned.map(version => version.number) == [2]
@@ -210,7 +210,7 @@ test "with one live block to spare, thinning takes several commits but no more v
   volume = full_volume(260, each(260, 263, 264, 527, 528))
   unused = unused_blocks(volume)
   dead = unused[each(0, 1)..][..unused.size - 1]
-  var short = with_dead(DeadDisk { disk: volume.device }, dead)
+  var short = with_dead(volume.device, dead)
   thinned = short.save("gear", "sold", noon).thinned
   expect thinned.map(version => version.number) == List.filled_by(dead.size + 1, i => i + 1)
   expect short.free_blocks() == 0
@@ -219,21 +219,21 @@ test "with one live block to spare, thinning takes several commits but no more v
 test "a power cut between those commits leaves a disk that gets out the same way" {
   volume = full_volume(260, each(263, 528))
   dead = unused_blocks(volume)[1..]
-  var calm = with_dead(DeadDisk { disk: volume.device }, dead)
+  var calm = with_dead(volume.device, dead)
   calm.save("gear", "sold", noon)
 
   var steps = 0
   loop {
     steps += 1
-    var device = DeadDisk { disk: volume.device }
-    device.disk.cut_power_after(steps, u64(steps))
-    var short = with_dead(device, dead)
+    var disk: SimulatedDisk = copy volume.device
+    disk.cut_power_after(steps, u64(steps))
+    var short = with_dead(disk, dead)
     saved = some(short.save("gear", "sold", noon)) catch :device_failed(_) { none }
     if saved is not none { return }
 
-    device = short.unmount()
-    device.disk.restore_power()
-    short = with_dead(device, [])
+    disk = short.unmount().disk
+    disk.restore_power()
+    short = with_dead(disk, dead)
     if short.version("gear").number < 262 { short.save("gear", "sold", noon) }
     expect contents(edit short) == contents(edit calm)
   }
