@@ -68,6 +68,37 @@ test "if it can't, it has only done its thinning, and isn't called full" {
   expect desk.save("draft", "E", 520).number == 5
 }
 
+test "a dead block in the journal stops all changes, but the newest version still reads" {
+  var desk = Desk()
+  desk.save_all("gear", [("A", 0), ("B", 60)])
+  desk.kill([6])
+  expect desk.open().names() == ["gear"] and desk.open().read("gear") == "B".bytes
+
+  expect desk.open().read("gear", 1) fails :damaged(6)
+  expect desk.save("gear", "C", 120) fails :damaged(6)
+  expect desk.restore("gear", each(none, 1), "cam", 120) fails :damaged(6)
+  expect desk.rename("gear", "cam") fails :damaged(6)
+  expect desk.open().pin("gear", 2) fails :damaged(6)
+  expect desk.open().delete("gear") fails :damaged(6)
+  expect desk.open().read("gear") == "B".bytes
+}
+
+test "a dead block that a save passes over counts as free again after a remount" {
+  var desk = Desk()
+  desk.kill([2])
+  expect desk.save("gear", "24 teeth", 0) == Saved { number: 1, new_blocks: 1, thinned: [] }
+  expect desk.volume.free_blocks() == 58
+  desk.remount()
+  expect desk.open().free_blocks() == 59 and desk.open().read("gear") == "24 teeth".bytes
+}
+
+test "a dead block can hold a block of zeros" {
+  var desk = Desk()
+  desk.kill([2])
+  desk.save("gear", drawing([0]), 0)
+  expect desk.volume.free_blocks() == 59 and desk.open().read("gear") == drawing([0])
+}
+
 fn numbered_gear(number: Int) -> List<u8> {
   digits = "{number}"
   concat([digits, drawing("ggg")[digits.size..]])

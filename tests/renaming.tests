@@ -175,6 +175,19 @@ test "but not once another drawing has had that name" {
   expect desk.rename("gear", "draft") fails :numbers_used
 }
 
+test "a name that a mistaken rename has used can't be renamed to, but can be restored to" {
+  var desk = Desk()
+  desk.save_all("draft", [("A", 0), ("B", 60)])
+  desk.save("pinion", "P", 120)
+  desk.rename("pinion", "P-1042")
+  desk.rename("P-1042", "pinion")
+  expect desk.rename("draft", "P-1042") fails :numbers_used
+
+  expect desk.restore("draft", none, "P-1042", 180).number == 2
+  expect desk.open().read("P-1042", 2) == "B".bytes
+  expect desk.open().origin("P-1042", 2) == origin("draft", 2)
+}
+
 test "a damaged file can be renamed, and reads again if the damage passes" {
   var desk = Desk()
   desk.save("draft", drawing("ABC"), 0)

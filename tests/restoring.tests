@@ -77,6 +77,21 @@ test "thinning passes over the source, though it's the shortest-lived" {
   expect desk.open().read("pinion") == ten_blocks("B")
 }
 
+test "thinning passes over a source whose file has been renamed" {
+  var desk = full_desk("draft")
+  expect desk.rename("draft", "gear").map(version => version.number) == [2]
+  saved = desk.save("gear", ten_blocks("E"), 500)
+  expect saved.number == 5 and saved.thinned.is_empty() and desk.open().free_blocks() == 0
+  expect desk.lifetimes("gear") == [300, 100, 90, none]
+
+  longer_lived = desk.open().version("gear", 3)
+  restored = desk.restore("gear", 4, "pinion", 600)
+  expect restored.number == 1 and restored.thinned == [longer_lived]
+  expect desk.open().read("pinion") == ten_blocks("D")
+  expect desk.open().read("gear", 4) == ten_blocks("D")
+  expect desk.open().origin("pinion") == origin("gear", 4)
+}
+
 test "a restore is refused sooner than thin its source" {
   var desk = full_desk("gear")
   for number in [1, 3] { desk.open().pin("gear", number) }

@@ -1,4 +1,5 @@
 import versionfs { SimulatedDisk, Version, Volume, block_size, max_name_size }
+import ./desk { Desk }
 import ./helpers { drawing, new_volume, noon, numbers, remounted }
 
 test "each name has its own numbers, and every version reads back after a remount" {
@@ -62,6 +63,15 @@ test "a name has to fit in the directory" {
   var volume = new_volume(8)
   expect volume.save("x".repeat(each(0, max_name_size + 1)), "", noon) fails :bad_name
   expect volume.save("x".repeat(max_name_size), "", noon).number == 1
+}
+
+test "names are measured, told apart and listed by their bytes" {
+  var desk = Desk()
+  longest = "é".repeat(512)
+  expect desk.save(longest, "", 0).number == 1
+  expect desk.save("{longest}x", "", 0) fails :bad_name
+  for name in ["gear", "Gear"] { expect desk.save(name, "", 0).number == 1 }
+  expect desk.open().names() == ["Gear", "gear", longest]
 }
 
 test "a save that doesn't fit writes nothing, and uses no number" {

@@ -171,10 +171,10 @@ fn full_volume(older_count: Int, slot_count: Int) -> TestVolume {
 }
 
 // The blocks that nothing would miss, which on a full disk are those that are held back.
-fn unused_blocks(volume: TestVolume) -> List<u32> {
-  addresses = List.filled_by(volume.device.block_count(), address => u32(address))
+fn unused_blocks(disk: SimulatedDisk) -> List<u32> {
+  addresses = List.filled_by(disk.block_count(), address => u32(address))
   addresses[2..].filter(address => {
-    var trial = with_dead(volume.device, [address])
+    var trial = with_dead(disk, [address])
     _ = contents(edit trial) catch :damaged(_) { return false }
     true
   })
@@ -182,7 +182,7 @@ fn unused_blocks(volume: TestVolume) -> List<u32> {
 
 test "whichever of the blocks that are held back are dead, pins and unpins leave a way out" {
   volume = full_volume(3, each(3, 88, 100, 176))
-  unused = unused_blocks(volume)
+  unused = unused_blocks(volume.device)
   alive = [unused[each(0..unused.size)], unused[each(0..unused.size)]]
   var short = with_dead(volume.device, unused.filter(it => not alive.has(it)))
   expect can_save(short)
@@ -199,16 +199,65 @@ test "whichever of the blocks that are held back are dead, pins and unpins leave
 test "a dead block doesn't stop the unpin that's the only way out" {
   var volume = full_volume(3, each(3, 85, 100, 173))
   for number in 1..=3 { volume.pin("gear", number) }
-  unused = unused_blocks(volume)
+  unused = unused_blocks(volume.device)
   var short = with_dead(volume.device, [unused[each(0..unused.size)]])
   short.unpin("gear", 2)
   expect short.free_blocks() == -1
   expect short.save("gear", "", noon).thinned.map(version => version.number) == [2]
 }
 
+// Returns a full disk with two versions of "gear" and 200 of an empty "cam".
+fn cluttered_desk() -> Desk {
+  var desk = Desk(15)
+  desk.save("cam", "", 0)
+  desk.save_all("gear", [("take 1", 60), ("take 2", 120)])
+  for _ in 0..199 { desk.save("cam", "", 1000) }
+  expect desk.open().free_blocks() == 0
+  desk
+}
+
+// Tries each way to kill five of the seven unused blocks. The disk then stays mounted, since a
+// remount forgets the dead blocks, and a save that doesn't meet one has no reason to thin.
+fn kill_five_unused(edit desk: Desk) {
+  unused = unused_blocks(desk.volume.device.disk)
+  expect unused.size == 7
+  first = each(0..6)
+  alive = [unused[first], unused[each(first + 1..7)]]
+  desk.kill(unused.filter(address => not alive.has(address)))
+  desk.remounts = false
+}
+
+// An empty save gets out of the shortfall, by thinning "cam" from its first version on.
+fn take_way_out(edit desk: Desk) {
+  saved = desk.save("cam", "", 2000)
+  expect saved.number == 201 and not saved.thinned.is_empty()
+  for i, version in saved.thinned { expect version.name == "cam" and version.number == i + 1 }
+}
+
+test "a delete that could use up the way out is refused, until a save has taken it" {
+  var desk = cluttered_desk()
+  kill_five_unused(edit desk)
+  expect desk.open().delete("gear") fails :full
+  for number in 1..=2 {
+    expect desk.open().read("gear", number) == "take {number}".bytes
+  }
+
+  take_way_out(edit desk)
+  expect desk.open().delete("gear") succeeds
+}
+
+test "an unpin that could use up the way out is refused, until a save has taken it" {
+  var desk = cluttered_desk()
+  desk.open().pin("gear", 1)
+  kill_five_unused(edit desk)
+  expect desk.open().unpin("gear", 1) fails :full
+  take_way_out(edit desk)
+  expect desk.open().unpin("gear", 1) succeeds
+}
+
 test "with one live block to spare, thinning takes several commits but no more versions" {
   volume = full_volume(260, each(260, 263, 264, 527, 528))
-  unused = unused_blocks(volume)
+  unused = unused_blocks(volume.device)
   dead = unused[each(0, 1)..][..unused.size - 1]
   var short = with_dead(volume.device, dead)
   thinned = short.save("gear", "sold", noon).thinned
@@ -218,7 +267,7 @@ test "with one live block to spare, thinning takes several commits but no more v
 
 test "a power cut between those commits leaves a disk that gets out the same way" {
   volume = full_volume(260, each(263, 528))
-  dead = unused_blocks(volume)[1..]
+  dead = unused_blocks(volume.device)[1..]
   var calm = with_dead(volume.device, dead)
   calm.save("gear", "sold", noon)
 
