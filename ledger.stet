@@ -14,7 +14,7 @@ import ./layout/directory { Directory, max_name_size }
 import ./layout/entry { Entry, Newest }
 import ./layout/forecast { Forecast }
 import ./layout/journal { Journal }
-import ./layout/record { OriginId, Record, VersionId }
+import ./layout/record { OriginId, Record, VersionId, max_slots }
 import ./layout/space { Space }
 import ./layout/superblock { Superblock }
 import ./problem { Problem }

@@ -45,7 +45,7 @@ claim never uses blocks.write except [
 claim never uses Space.settle except [Ledger.commit, Space.attempt]
 
 // A version's blocks are only given up by thinning or deleting it.
-claim never uses Content.release except [Ledger.release_one, Ledger.release_file]
+claim never uses Content.release except [Ledger.release_one, Ledger.release_or_refuse]
 
 // A file system, which owns its device until it's unmounted.
 pub unique type Volume<D: Device> {

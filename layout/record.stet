@@ -26,9 +26,12 @@ pub data Record {
 
 pub fn Record.id(self) -> VersionId { (@file, @number) }
 
+// The most that `Record.slots` can be.
+pub const max_slots = 2
+
 // How many of the journal's slots it takes, once it's been replaced.
 pub fn Record.slots(self) -> Size {
-  if @origin is none { 1 } else { 2 }
+  if @origin is none { 1 } else { max_slots }
 }
 
 pub fn Record.bytes(self) -> [u8; record_size] {

@@ -21,29 +21,30 @@ pub fn Ledger.delete(edit self, edit device: any Device, name: Str) {
   loop {
     invariant @is_unchanged_from(old self)
 
-    @release_file(edit device, older, newest.record)
+    @release_or_refuse(edit device, older, newest.record)
     if @try_entry(edit device, name, :deleted(newest.vacancy()), events) { return }
   }
 }
 
-// Releases all of a file's versions, unless the disk is too short to record that.
-fn Ledger.release_file(edit self, edit device: any Device, older: [Superseded], newest: Record) {
+// Releases all of a file's versions, or fails as full if the disk is too short for their delete.
+fn Ledger.release_or_refuse(
+  edit self,
+  edit device: any Device,
+  older: [Superseded],
+  newest: Record,
+) {
   claim @is_only_releasing_since(old self)
   claim if fails problem and problem.is_refusal() { @is_unchanged_from(old self) }
 
   if not older.is_empty() { @find_dead(edit device) }
-  if not @can_commit(older.size, slots_of(older)) { fail Problem.full }
+  impact = @impact_of_deleting(older)
+  if not impact.fits { fail Problem.full }
 
-  // If the way out needs the journal's room, the delete has to free enough for a rewrite.
-  live_slots = @history.slots - slots_of(older)
-  is_in_the_way =
-    not older.is_empty() and not @can_rewrite(live_slots) and @has_way_out(edit device, none)
-
+  // This has to be asked before the releases, since it takes back all that there are.
+  is_risky = @endangers_way_out(edit device, impact)
   for version in older { version.record.content.release(edit device, edit @space) }
   newest.content.release(edit device, edit @space)
-  most_written = journal.blocks_for(older.size)
-  if is_in_the_way
-      and not @can_rewrite(live_slots, @space.surely_freeing(edit device) - most_written) {
+  if is_risky and not @frees_rewrite_room(edit device, older) {
     @space.cancel_releases()
     fail Problem.full
   }

@@ -26,7 +26,7 @@ pub fn Ledger.set_pinned(
     loop {
       invariant @is_unchanged_from(old self)
 
-      if not @can_commit(0) { fail Problem.full }
+      if not @can_write_records(0) { fail Problem.full }
       if @try_entry(edit device, name, :live(newest), []) { return }
     }
   } else {
@@ -35,7 +35,9 @@ pub fn Ledger.set_pinned(
     loop {
       invariant @is_unchanged_from(old self)
 
-      if not @can_set_pin(edit device, older.record, is_pinned) { fail Problem.full }
+      @find_dead(edit device)
+      impact = @impact_of_pinning(older.record, is_pinned)
+      if not impact.fits or @endangers_way_out(edit device, impact) { fail Problem.full }
       if @try_events(edit device, [:put(changed)]) { return }
     }
   }

@@ -5,10 +5,10 @@ part of ledger
 // What a change has done so far to make room.
 data Thinning { taken: List<Version> = [], has_committed: Bool = false }
 
-// A power cut between the commits of a thinning can leave the journal overgrown. There may then be
-// no room to rewrite it as part of a change.
-fn Ledger.is_ready_for(self, need: Need) -> Bool {
-  @has_room(need, 0) and not @superblock.journal.is_overgrown(@history.slots)
+// Thinning is needed if the change doesn't fit. It's also needed if a power cut between its commits
+// left the journal overgrown, since there may be no room to rewrite that as part of the change.
+fn Ledger.needs_thinning(self, need: Need) -> Bool {
+  @free_blocks_after(need) < 0 or @superblock.journal.is_overgrown(@history.slots)
 }
 
 // Thins the history until there's room. If no amount of thinning would do, no more is thinned.
@@ -25,11 +25,11 @@ fn Ledger.make_room(
     and @history.is_only_thinned_from(start.history, need.spared)
   claim if succeeds { @has_only_thinned(start, need.spared, thinning) }
   claim if fails problem and problem.is_refusal() { @is_unchanged_from(start) }
-  claim if (old self).is_ready_for(need) { succeeds and identical(self, old self) }
+  claim if not (old self).needs_thinning(need) { succeeds and identical(self, old self) }
 
-  while not @is_ready_for(need) {
+  while @needs_thinning(need) {
     invariant @has_only_thinned(start, need.spared, thinning) and identical(@catalog, old @catalog)
-    invariant if (old self).is_ready_for(need) { identical(self, old self) }
+    invariant if not (old self).needs_thinning(need) { identical(self, old self) }
 
     chosen = @release_next_commit(edit device, need) else {
       if not thinning.has_committed { fail Problem.full }
@@ -89,7 +89,7 @@ fn Ledger.release_next_commit(edit self, edit device: any Device, need: Need) ->
   }
 
   plan = @release_until_room(edit device, need, none)
-  if not @is_enough(plan, need) {
+  if not @thins_enough(plan, need) {
     @space.cancel_releases()
     return none
   }
@@ -104,8 +104,8 @@ fn Ledger.release_next_commit(edit self, edit device: any Device, need: Need) ->
 data Plan { chosen: List<Superseded>, freed_slots: Size, forecast: Forecast }
 
 // Whether removing those versions would make room, and could be recorded.
-fn Ledger.is_enough(self, plan: Plan, need: Need) -> Bool {
-  @has_room(need, plan.freed_slots) and plan.forecast.is_recordable()
+fn Ledger.thins_enough(self, plan: Plan, need: Need) -> Bool {
+  @free_blocks_after(need, plan.freed_slots) >= 0 and plan.forecast.is_recordable()
 }
 
 // Releases the blocks of one version after another, until that's enough or it has taken `most`.
@@ -115,7 +115,7 @@ fn Ledger.release_until_room(edit self, edit device: any Device, need: Need, mos
   claim if succeeds { @history.starts_thinning_with(result.chosen, need.spared) }
 
   // It only gives up when no eligible version is left.
-  claim if succeeds and most is none and not @is_enough(result, need) {
+  claim if succeeds and most is none and not @thins_enough(result, need) {
     every id: VersionId {
       if @history.get(id) is some(version) {
         version.record.is_pinned or id == need.spared or result.chosen.has(version)
@@ -125,7 +125,7 @@ fn Ledger.release_until_room(edit self, edit device: any Device, need: Need, mos
 
   forecast = Forecast.new(@superblock.journal, @history.slots, @space.free_count)
   var plan = Plan { chosen: [], freed_slots: 0, forecast }
-  while not @is_enough(plan, need)
+  while not @thins_enough(plan, need)
       and plan.chosen.size != most
       and @history.next_to_thin(plan.chosen.last(), need.spared) is some(version) {
     // What has been chosen is always the start of the order of thinning.
@@ -146,7 +146,7 @@ fn Ledger.release_one(
   edit plan: Plan,
 ) {
   // Thinning stops once the save fits, and the removals can be recorded.
-  proved require plan.freed_slots == slots_of(plan.chosen) and not @is_enough(plan, need)
+  proved require plan.freed_slots == slots_of(plan.chosen) and not @thins_enough(plan, need)
 
   claim @is_only_releasing_since(old self)
   claim if fails problem { not problem.is_refusal() }
