@@ -141,9 +141,9 @@ pub fn Directory.growth(self, edit device: any Device, name: Str, value: [u8]) -
   Growth { blocks: splits + levels, levels }
 }
 
-// Refuses a value that would split a node, if the tree has no room for the level that could follow.
-pub fn Directory.check_height(self, edit device: any Device, name: Str, value: [u8]) {
-  if @height == max_height and @growth(edit device, name, value).blocks > 0 { fail Problem.full }
+// Whether a value would split a node, while the tree has no room for the level that could follow.
+pub fn Directory.is_too_tall_for(self, edit device: any Device, name: Str, value: [u8]) -> Bool {
+  @height == max_height and @growth(edit device, name, value).blocks > 0
 }
 
 // Counts the nodes that `put_below` would split, and returns the sibling that this one would get.

@@ -318,7 +318,7 @@ pub fn Space.store_with_checksum(
 
 // Writes a change's blocks. If it meets dead ones, there may not be the room that it was counting
 // on. Its pointers and all releases are then taken back, and this returns none.
-pub fn Space.attempt<D: Device, R: Owned>(
+pub fn Space.attempt<D: Device, R>(
   edit self,
   edit device: D,
   write: fn(edit D, edit Space) -> R fails Problem,

@@ -1,84 +1,147 @@
-// Writes a change, and commits it.
+// The one path by which every change is written, committed, and started again if it has to be.
 
 part of ledger
 
-// Commits an entry and some events, and returns false if it met dead blocks instead.
-fn Ledger.try_entry(
-  edit self,
-  edit device: any Device,
-  name: Str,
-  value: Entry,
-  events: [Event],
-) -> Bool {
-  proved require @catalog.accepts(name, value) and value is not :renamed(_)
-  proved require every event in events { event is :remove(_) }
+// A name, and the entry that it's given.
+data Named { name: Str, entry: Entry }
 
-  claim if succeeds and result {
-    @catalog.is_after(old @catalog, name, value) and @history.is_after(old @history, events)
-  }
-
-  claim if succeeds and not result { @is_taken_back_to(old self) }
-  claim identical(@catalog, old @catalog) or @catalog.is_after(old @catalog, name, value)
-  claim if fails problem { not problem.is_refusal() }
-
-  roots = @space.attempt(edit device, (edit disk, edit space) => {
-    directory = @superblock.directory.put(edit disk, edit space, name, value.bytes())
-    Roots {
-      directory,
-      journal: @superblock.journal.record(edit disk, edit space, @history, events),
-    }
-  }) else return false
-
-  @commit_entry(edit device, roots, name, value, events)
-  true
+// What one commit does to the records.
+data Update {
+  vacated: Named? = none,  // The name that a rename leaves.
+  named: Named? = none,
+  older: Superseded? = none,  // A version that joins the history, or changes there.
+  removed: [Superseded] = [],
 }
 
-// The same, for events alone.
-fn Ledger.try_events(edit self, edit device: any Device, events: [Event]) -> Bool {
-  proved require every event in events { event is :remove(_) or @catalog.is_superseded(event.id()) }
+fn Update.events(self) -> List<Event> {
+  claim @is_listed_in(result)
 
-  claim identical(@catalog, old @catalog)
-  claim @history.is_after(old @history, events)
-    or ((fails or not result) and identical(@history, old @history))
-  claim if succeeds and not result { @is_taken_back_to(old self) }
-  claim if fails problem { not problem.is_refusal() }
-
-  recorded = @space.attempt(edit device, (edit disk, edit space) => {
-    @superblock.journal.record(edit disk, edit space, @history, events)
-  }) else return false
-
-  @commit(edit device, Roots { directory: @superblock.directory, journal: recorded }, events)
-  true
+  var events = @removed.map(version => Event.remove(version.id()))
+  if @older is some(version) { events.push(:put(version)) }
+  events
 }
+
+// A new version's update depends on where its blocks are written, so each attempt works it out.
+type Change = add(NewVersion) | update(Update)
 
 // What a change has written. Nothing leads to it until the change is committed.
 data Roots { directory: Directory, journal: Journal }
 
-fn Ledger.commit_entry(
+// How a change comes by its room.
+type Preparation =
+  | thin(Need)
+  | pin_newest
+  | pin_older(Record, Bool)       // The version as it is, and the pin that it's to have.
+  | delete([Superseded], Record)  // The file's older versions, and its newest.
+
+// Makes room for a change and commits it, or else refuses it. Returns what it thinned.
+fn Ledger.carry_out(
   edit self,
   edit device: any Device,
-  roots: Roots,
-  name: Str,
-  value: Entry,
-  events: [Event],
-) {
-  proved require @catalog.accepts(name, value) and value is not :renamed(_)
-  proved require every event in events {
-    event is :remove(_) or event.id() == (value.file(), value.last_number() - 1)
+  change: Change,
+  preparation: Preparation,
+) -> ignorable List<Version> {
+  proved require @accepts(change)
+  proved require if preparation is :thin(_) and change is :update(update) {
+    update.older is none and update.removed.is_empty()
   }
 
-  claim @catalog.is_after(old @catalog, name, value)
-  claim @history.is_after(old @history, events)
-  claim if fails problem { not problem.is_refusal() }
+  claim if succeeds { @has_entries_from(old self, change) }
+  claim @has_entries_from(old self, change) or identical(@catalog, old @catalog)
+  claim if fails problem and problem.is_refusal() { @is_unchanged_from(old self) }
+  claim if preparation is :thin(need) {
+    @history.is_thinned_from(old @history, need.spared)
+      and (change is :add(_) or @history.is_only_thinned_from(old @history, need.spared))
+  } else {
+    fails or @has_history_from(old self, change)
+  }
 
-  @catalog.put(name, value)
-  @commit(edit device, roots, events)
+  var thinning = Thinning {}
+
+  // This ends, since it only goes round again after another dead block has been put out of use.
+  loop {
+    invariant if preparation is :thin(need) {
+      @has_only_thinned(old self, need.spared, thinning)
+    } else {
+      @is_unchanged_from(old self)
+    }
+
+    match preparation {
+      :thin(need) => @make_room(edit device, need, edit thinning, proof_only(old self))
+      :pin_newest => if not @can_write_records(0) { fail Problem.full }
+      :pin_older(older, is_pinned) => @probe_and_check_pin(edit device, older, is_pinned)
+      :delete(older, newest) => @release_or_refuse(edit device, older, newest)
+    }
+
+    if @try_commit(edit device, change) { return thinning.taken }
+  }
 }
 
-fn Ledger.commit(edit self, edit device: any Device, roots: Roots, events: [Event]) {
-  proved require every event in events { event is :remove(_) or @catalog.is_superseded(event.id()) }
+// Returns false if it met dead blocks instead. All that it wrote or released is then taken back.
+fn Ledger.try_commit(edit self, edit device: any Device, change: Change) -> Bool {
+  proved require @accepts(change)
 
-  claim identical(@catalog, old @catalog) and @history.is_after(old @history, events)
+  // Even if it fails, each of the records has all of the change or none of it.
+  claim @has_entries_from(old self, change)
+      or ((fails or not result) and identical(@catalog, old @catalog)) by {
+    cases change
+  }
+
+  claim @has_history_from(old self, change)
+      or ((fails or not result) and identical(@history, old @history)) by {
+    cases change
+  }
+
+  claim if succeeds and not result { @is_taken_back_to(old self) }
+  claim if fails problem { not problem.is_refusal() }
+
+  (update, events, roots) = @space.attempt(edit device, (edit disk, edit space) => {
+    planned = match change {
+      // allow(slow-guard): counting the draft's blocks costs far less than checksumming them did.
+      :add(version) => version.update(@catalog, version.draft.write(edit disk, edit space))
+      :update(given) => given
+    }
+
+    directory = planned.write_entries(edit disk, edit space, @superblock.directory)
+    listed = planned.events()
+    recorded = @superblock.journal.record(edit disk, edit space, @history, listed)
+    (planned, listed, Roots { directory, journal: recorded })
+  }) else return false
+
+  @commit(edit device, update, events, roots)
+  true
+}
+
+fn Update.write_entries(
+  self,
+  edit device: any Device,
+  edit space: Space,
+  current: Directory,
+) -> Directory {
+  claim space.has_only_added_since(old space)
+  claim if fails problem { not problem.is_refusal() }
+
+  var directory = current
+  for each in [@vacated, @named] {
+    if each is some(named) {
+      directory = directory.put(edit device, edit space, named.name, named.entry.bytes())
+    }
+  }
+
+  directory
+}
+
+fn Ledger.commit(
+  edit self,
+  edit device: any Device,
+  update: Update,
+  events: [Event],
+  roots: Roots,
+) {
+  proved require @accepts_update(update) and update.is_listed_in(events)
+
+  claim update.explains_catalog(old @catalog, @catalog)
+    and update.explains_history(old @history, @history)
   claim if fails problem { not problem.is_refusal() }
 
   // No block is freed until the superblock that doesn't need it has been written.
@@ -87,6 +150,8 @@ fn Ledger.commit(edit self, edit device: any Device, roots: Roots, events: [Even
     every address: u32 { @space.releases(address) == 0 }
   }
 
+  if update.vacated is some(vacated) { @catalog.put(vacated.name, vacated.entry) }
+  if update.named is some(named) { @catalog.put(named.name, named.entry) }
   @history.apply_all(events)
   @superblock = @superblock.commit(edit device, roots.directory, roots.journal)
   @space.settle()

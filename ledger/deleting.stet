@@ -17,13 +17,8 @@ pub fn Ledger.delete(edit self, edit device: any Device, name: Str) {
   older = @history.of_file(newest.record.file)
   if newest.record.is_pinned or older.any(each => each.record.is_pinned) { fail Problem.pinned }
 
-  events = older.map(version => Event.remove(version.id()))
-  loop {
-    invariant @is_unchanged_from(old self)
-
-    @release_or_refuse(edit device, older, newest.record)
-    if @try_entry(edit device, name, :deleted(newest.vacancy()), events) { return }
-  }
+  named = Named { name, entry: :deleted(newest.vacancy()) }
+  @carry_out(edit device, :update(Update { named, removed: older }), :delete(older, newest.record))
 }
 
 // Releases all of a file's versions, or fails as full if the disk is too short for their delete.

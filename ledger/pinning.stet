@@ -23,22 +23,22 @@ pub fn Ledger.set_pinned(
   var newest = @newest(edit device, name) else fail Problem.no_such_file
   if number == newest.record.number {
     newest.record.is_pinned = is_pinned
-    loop {
-      invariant @is_unchanged_from(old self)
-
-      if not @can_write_records(0) { fail Problem.full }
-      if @try_entry(edit device, name, :live(newest), []) { return }
-    }
+    update = Update { named: Named { name, entry: :live(newest) } }
+    @carry_out(edit device, :update(update), :pin_newest)
   } else {
     older = @history.get((newest.record.file, number)) else fail Problem.no_such_version
     changed = Superseded { ..older, record: Record { ..older.record, is_pinned } }
-    loop {
-      invariant @is_unchanged_from(old self)
-
-      @find_dead(edit device)
-      impact = @impact_of_pinning(older.record, is_pinned)
-      if not impact.fits or @endangers_way_out(edit device, impact) { fail Problem.full }
-      if @try_events(edit device, [:put(changed)]) { return }
-    }
+    @carry_out(edit device, :update(Update { older: changed }), :pin_older(older.record, is_pinned))
   }
+}
+
+// Looks for dead blocks, and then fails as full if the disk is too short to give an older version
+// this pin.
+fn Ledger.probe_and_check_pin(edit self, edit device: any Device, older: Record, is_pinned: Bool) {
+  claim @is_only_releasing_since(old self)
+  claim if succeeds or (fails problem and problem.is_refusal()) { @is_unchanged_from(old self) }
+
+  @find_dead(edit device)
+  impact = @impact_of_pinning(older, is_pinned)
+  if not impact.fits or @endangers_way_out(edit device, impact) { fail Problem.full }
 }

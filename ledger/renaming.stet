@@ -32,48 +32,12 @@ pub fn Ledger.rename(
     prove former.last_number() <= newest.record.number
   }
 
-  moved = Entry.live(Newest { ..newest, name_id: @catalog.id_for(new_name) })
-  @superblock.directory.check_height(edit device, new_name, moved.bytes())
+  vacated = Named { name, entry: :renamed(newest.vacancy()) }
+  moved = Newest { ..newest, name_id: @catalog.id_for(new_name) }
+  named = Named { name: new_name, entry: :live(moved) }
+  blocks = @blocks_for_entry(edit device, named, is_rename: true) else fail Problem.full
 
-  // The old entry shrinks, which takes the blocks that are held back. They aren't free again until
-  // the commit, so the new one needs its own path, a split at each level and a new root.
-  need = Need { blocks: 2 * @superblock.directory.height + 1, slots: 0, spared: none }
-  var thinning = Thinning {}
-  loop {
-    invariant @has_only_thinned(old self, need.spared, thinning)
-
-    @make_room(edit device, need, edit thinning, proof_only(old self))
-    if @try_rename(edit device, name, new_name, newest) { return thinning.taken }
-  }
-}
-
-// Both entries go in one commit, so a power cut leaves the file under just one name.
-fn Ledger.try_rename(
-  edit self,
-  edit device: any Device,
-  name: Str,
-  new_name: Str,
-  newest: Newest,
-) -> Bool {
-  proved require @catalog.get(name) == Entry.live(newest)
-  proved require if @catalog.get(new_name) is some(former) {
-    former is not :live(_) and former.last_number() <= newest.record.number
-  }
-
-  claim if succeeds and result { @catalog.has_moved(old @catalog, name, new_name) }
-  claim if succeeds and not result { @is_taken_back_to(old self) }
-  claim every id: VersionId { @history.get(id) == (old @history).get(id) }
-  claim if fails problem { not problem.is_refusal() }
-
-  left = Entry.renamed(newest.vacancy())
-  moved = Entry.live(Newest { ..newest, name_id: @catalog.id_for(new_name) })
-  directory = @space.attempt(edit device, (edit disk, edit space) => {
-    halfway = @superblock.directory.put(edit disk, edit space, name, left.bytes())
-    halfway.put(edit disk, edit space, new_name, moved.bytes())
-  }) else return false
-
-  @catalog.put(name, left)
-  @catalog.put(new_name, moved)
-  @commit(edit device, Roots { directory, journal: @superblock.journal }, [])
-  true
+  // Both entries go in one commit, so a power cut leaves the file under just one name.
+  need = Need { blocks, slots: 0, spared: none }
+  @carry_out(edit device, :update(Update { vacated, named }), :thin(need))
 }

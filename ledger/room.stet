@@ -24,6 +24,29 @@ fn Ledger.free_blocks_after(self, need: Need, freed_slots: Size = 0) -> Int {
   @free_blocks_with(@history.slots + need.slots - freed_slots) - need.blocks
 }
 
+// How many free blocks it takes to give a name a longer entry, which may split the directory.
+// Returns none if no number would do, as the directory is too tall to split.
+fn Ledger.blocks_for_entry(
+  self,
+  edit device: any Device,
+  longer: Named,
+  is_rename: Bool = false,
+) -> Int? {
+  (directory, value) = (@superblock.directory, longer.entry.bytes())
+  if directory.is_too_tall_for(edit device, longer.name, value) { return none }
+
+  // A rename also shrinks the old entry, which takes the blocks that are held back. They aren't
+  // free again until the commit, so the new one needs its own path, a split at each level and a new
+  // root.
+  if is_rename { return 2 * directory.height + 1 }
+
+  // A name that has no file is given room for a split at each level, a new root, and the block
+  // that's held back for that. Any other is only given what it takes.
+  if @catalog.get(longer.name) is not some(:live(_)) { return directory.height + 2 }
+  growth = directory.growth(edit device, longer.name, value)
+  growth.blocks + growth.levels
+}
+
 fn slots_of(versions: [Superseded]) -> Size { versions.sum(version => version.record.slots()) }
 
 // The rest of this file is about the blocks that are held back. They can run short, since they can

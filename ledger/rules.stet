@@ -106,6 +106,101 @@ spec fn Ledger.has_versions_of(self, earlier: Ledger, name: Str, new_name: Str) 
   }
 }
 
+// What a change has to have been checked for, before it's carried out.
+spec fn Ledger.accepts(self, change: Change) -> Bool {
+  match change {
+    :add(version) => version.predecessor == @catalog.get(version.name)?.newest()
+    :update(update) => @accepts_update(update)
+  }
+}
+
+// A version only joins the history if it's been replaced, before or by this update.
+spec fn Ledger.accepts_update(self, update: Update) -> Bool {
+  older = update.older else return update.suits(@catalog)
+  is_being_replaced = update.named?.entry is some(:live(next))
+    and older.id() == (next.record.file, next.record.number - 1)
+
+  update.suits(@catalog)
+    and update.vacated is none
+    and update.removed.is_empty()
+    and (is_being_replaced or @catalog.is_superseded(older.id()))
+}
+
+// The catalog can take its entries. If there are two, a file is leaving its name for one that has
+// no file, and whose last number doesn't then fall.
+spec fn Update.suits(self, catalog: Catalog) -> Bool {
+  named = @named else return @vacated is none
+  vacated = @vacated else return catalog.accepts(named.name, named.entry)
+  catalog.get(vacated.name) is some(:live(newest))
+    and vacated.entry == Entry.renamed(newest.vacancy())
+    and named.entry == Entry.live(Newest { ..newest, name_id: named.entry.name_id() })
+    and if catalog.get(named.name) is some(former) {
+      former is not :live(_)
+        and former.name_id() == named.entry.name_id()
+        and former.last_number() <= newest.record.number
+    } else {
+      catalog.name_of(named.entry.name_id()) is none
+    }
+}
+
+// Its entries are all that has changed between the two.
+spec fn Update.explains_catalog(self, earlier: Catalog, later: Catalog) -> Bool {
+  named = @named else return identical(later, earlier)
+  vacated = @vacated else return later.is_after(earlier, named.name, named.entry)
+  later.has_moved(earlier, vacated.name, named.name)
+    and later.get(named.name) == named.entry
+    and every id: VersionId { later.is_superseded(id) or not earlier.is_superseded(id) }
+}
+
+// The names have the entries that a change gives them.
+spec fn Ledger.has_entries_from(self, earlier: Ledger, change: Change) -> Bool {
+  match change {
+    :add(version) => {
+      number = earlier.catalog.last_number(version.name) + 1
+      @has_saved(earlier, version.name, version.now, version.source?.origin(), number)
+        and if version.draft.shared_content() is some(shared) {
+          @record(version.name, number)?.content == shared
+        }
+    }
+    :update(update) => update.explains_catalog(earlier.catalog, @catalog)
+  }
+}
+
+// The history differs only in the versions that a change names.
+spec fn Ledger.has_history_from(self, earlier: Ledger, change: Change) -> Bool {
+  match change {
+    :add(version) => every id: VersionId {
+      @history.get(id) == earlier.history.get(id) or id == version.predecessor?.record.id()
+    }
+    :update(update) => update.explains_history(earlier.history, @history)
+  }
+}
+
+// Its versions are all that has changed between the two.
+spec fn Update.explains_history(self, earlier: History, later: History) -> Bool {
+  every id: VersionId {
+    if id == @older?.id() {
+      later.get(id) == @older
+    } else if @removed.any(version => version.id() == id) {
+      later.get(id) is none
+    } else {
+      later.get(id) == earlier.get(id)
+    }
+  }
+}
+
+// These events are just what it does to the history.
+spec fn Update.is_listed_in(self, events: [Event]) -> Bool {
+  every event in events {
+    match event {
+      :put(version) => version == @older
+      :remove(id) => @removed.any(version => version.id() == id)
+    }
+  }
+    and every version in @removed { events.has(:remove(version.id())) }
+    and if @older is some(version) { events.has(:put(version)) }
+}
+
 // Nothing has changed, except for dead blocks, and releases that can still be taken back.
 spec fn Ledger.is_only_releasing_since(self, earlier: Ledger) -> Bool {
   identical(@superblock, earlier.superblock)

@@ -8,6 +8,21 @@ pub data Saved {
   thinned: List<Version>,  // What was removed to make room, shortest-lived first.
 }
 
+// The version that a restore copies.
+data Source { name_id: u32, file: u32, number: Int }
+
+fn Source.origin(self) -> OriginId { (@name_id, @number) }
+
+fn Source.id(self) -> VersionId { (@file, @number) }
+
+data NewVersion {
+  name: Str,
+  predecessor: Newest?,
+  draft: Draft,
+  now: Moment,
+  source: Source? = none,
+}
+
 pub fn Ledger.save(
   edit self,
   edit device: any Device,
@@ -21,7 +36,7 @@ pub fn Ledger.save(
   check_name(name)
   predecessor = @newest(edit device, name)
   draft = Draft.new(edit device, @space, bytes, predecessor?.record.content else content.empty)
-  @add_version(edit device, name, predecessor, draft, now, none, none)
+  @add_version(edit device, NewVersion { name, predecessor, draft, now })
 }
 
 // The caller has to have checked that the source can be read.
@@ -45,121 +60,77 @@ pub fn Ledger.restore(
     @history.get((newest.file, wanted))?.record
   }
 
-  source = found else fail Problem.no_such_version
+  record = found else fail Problem.no_such_version
   check_name(target)
-  source.content.check_counted(edit device, @space)
+  record.content.check_counted(edit device, @space)
 
   predecessor = @newest(edit device, target)
-  var shared = source.content
+  var shared = record.content
   if predecessor?.record.content is some(replaced)
-      and replaced.has_bytes_of(edit device, @space, source.content) {
+      and replaced.has_bytes_of(edit device, @space, record.content) {
     shared = replaced
   }
 
   draft = Draft.sharing(shared)
-  @add_version(edit device, target, predecessor, draft, now, (name_id, wanted), source.id())
+  source = Source { name_id, file: record.file, number: wanted }
+  @add_version(edit device, NewVersion { name: target, predecessor, draft, now, source })
 }
 
-// Makes room for a draft, and commits it as a name's next version. A restore gives its `source`,
-// and has that version `spared` from thinning.
-fn Ledger.add_version(
-  edit self,
-  edit device: any Device,
-  name: Str,
-  predecessor: Newest?,
-  draft: Draft,
-  now: Moment,
-  source: OriginId?,
-  spared: VersionId?,
-) -> Saved {
-  proved require predecessor == @catalog.get(name)?.newest()
+// Makes room for a version, without thinning its source, and commits it.
+fn Ledger.add_version(edit self, edit device: any Device, take version: NewVersion) -> Saved {
+  proved require version.predecessor == @catalog.get(version.name)?.newest()
 
-  claim if succeeds { @has_saved(old self, name, now, source, result.number) }
-  claim @history.is_thinned_from(old @history, spared)
+  claim if succeeds {
+    @has_saved(old self, version.name, version.now, version.source?.origin(), result.number)
+  }
+
+  claim @history.is_thinned_from(old @history, version.source?.id())
   claim if fails problem and problem.is_refusal() { @is_unchanged_from(old self) }
-  claim if succeeds and draft.shared_content() is some(shared) {
-    result.new_blocks == 0 and @record(name, result.number)?.content == shared
+  claim if succeeds and version.draft.shared_content() is some(shared) {
+    result.new_blocks == 0 and @record(version.name, result.number)?.content == shared
   }
 
-  entry_blocks = @room_for_entry(edit device, name, draft, now, source)
+  entry_blocks = match version.longer_entry(@catalog) {
+    some(longer) => @blocks_for_entry(edit device, longer) else fail Problem.full
+    none => 0
+  }
+
+  (name, new_blocks) = (version.name, version.draft.new_blocks())
   need = Need {
-    blocks: draft.new_blocks() + entry_blocks,
-    slots: predecessor?.record.slots() else 0,
-    spared,
+    blocks: new_blocks + entry_blocks,
+    slots: version.predecessor?.record.slots() else 0,
+    spared: version.source?.id(),
   }
 
-  var thinning = Thinning {}
-  loop {
-    invariant @has_only_thinned(old self, need.spared, thinning)
-
-    @make_room(edit device, need, edit thinning, proof_only(old self))
-    if @try_version(edit device, name, predecessor, draft, now, source) is some(number) {
-      return Saved { number, new_blocks: draft.new_blocks(), thinned: thinning.taken }
-    }
-  }
+  thinned = @carry_out(edit device, :add(version), :thin(need))
+  number = @catalog.get(name)?.last_number() else panic("a name is never forgotten")
+  Saved { number, new_blocks, thinned }
 }
 
-// Returns the new version's number, or none if it met dead blocks.
-fn Ledger.try_version(
-  edit self,
-  edit device: any Device,
-  name: Str,
-  predecessor: Newest?,
-  draft: Draft,
-  now: Moment,
-  source: OriginId?,
-) -> Int? {
-  proved require predecessor == @catalog.get(name)?.newest()
-
-  claim if fails problem { not problem.is_refusal() }
-  claim if succeeds and result is none { @is_unchanged_from(old self) }
-  claim every id: VersionId {
-    @history.get(id) == (old @history).get(id) or id == predecessor?.record.id()
-  }
-
-  claim if succeeds and result is some(number) {
-    @has_saved(old self, name, now, source, number)
-      and if draft.shared_content() is some(shared) { @record(name, number)?.content == shared }
-  }
-
-  (newest, events, roots) = try @space.attempt(edit device, (edit disk, edit space) => {
-    // allow(slow-guard): counting the draft's blocks costs far less than checksumming them did.
-    next = @catalog.next_version(name, now, draft.write(edit disk, edit space), source)
-    var puts = List<Event>()
-    if predecessor is some(replaced) { puts.push(:put(replaced.replaced_by(next.record))) }
-    directory = @superblock.directory.put(edit disk, edit space, name, Entry.live(next).bytes())
-    recorded = @superblock.journal.record(edit disk, edit space, @history, puts)
-    (next, puts, Roots { directory, journal: recorded })
-  })
-
-  @commit_entry(edit device, roots, name, :live(newest), events)
-  newest.record.number
+// The name's entry, if the version's bytes turn out to be this content.
+fn NewVersion.newest(self, catalog: Catalog, content: Content) -> Newest {
+  catalog.next_version(@name, @now, content, @source?.origin())
 }
 
-// How many more blocks the directory needs for a save, counting one that's held back for a new
-// root.
-fn Ledger.room_for_entry(
-  self,
-  edit device: any Device,
-  name: Str,
-  draft: Draft,
-  now: Moment,
-  source: OriginId?,
-) -> Int {
-  // The entry of a name that no file has now grows, and may split a node at each level.
-  some(:live(replaced)) = @catalog.get(name) else {
-    first = Entry.live(@catalog.next_version(name, now, content.empty, source))
-    @superblock.directory.check_height(edit device, name, first.bytes())
-    return @superblock.directory.height + 2
-  }
+// The version becomes its name's newest, and its predecessor goes in the history.
+fn NewVersion.update(self, catalog: Catalog, content: Content) -> Update {
+  from self
 
-  // Any other only grows when a restore adds an origin, or an unchanged save adds the start of its
-  // run. Neither has new blocks.
-  shared = draft.shared_content() else return 0
-  value = Entry.live(@catalog.next_version(name, now, shared, source)).bytes()
-  if value.size <= Entry.live(replaced).bytes().size { return 0 }
+  next = @newest(catalog, content)
+  older = @predecessor?.replaced_by(next.record)
+  Update { named: Named { name: @name, entry: :live(next) }, older }
+}
 
-  @superblock.directory.check_height(edit device, name, value)
-  growth = @superblock.directory.growth(edit device, name, value)
-  growth.blocks + growth.levels
+// Returns an entry of the size that the name's will be, if that's longer than it is now.
+fn NewVersion.longer_entry(self, catalog: Catalog) -> Named? {
+  from self
+
+  replaced = @predecessor
+    else return Named { name: @name, entry: :live(@newest(catalog, content.empty)) }
+
+  // A file's entry only grows when a restore adds an origin, or an unchanged save adds the start of
+  // its run. Neither has new blocks.
+  entry = Entry.live(@newest(catalog, try @draft.shared_content()))
+  if entry.bytes().size <= Entry.live(replaced).bytes().size { return none }
+  Named { name: @name, entry }
 }

@@ -27,6 +27,8 @@ fn Ledger.make_room(
   claim if fails problem and problem.is_refusal() { @is_unchanged_from(start) }
   claim if not (old self).needs_thinning(need) { succeeds and identical(self, old self) }
 
+  // This ends, since each pass removes versions, rewrites an overgrown journal or finds a dead
+  // block.
   while @needs_thinning(need) {
     invariant @has_only_thinned(start, need.spared, thinning) and identical(@catalog, old @catalog)
     invariant if not (old self).needs_thinning(need) { identical(self, old self) }
@@ -41,8 +43,10 @@ fn Ledger.make_room(
       continue
     }
 
+    // The removal is a commit of its own, since no block can be reused while a superblock leads
+    // to it.
     spec before = @history
-    is_committed = @try_removing(edit device, chosen, need.spared) catch problem {
+    is_committed = @try_commit(edit device, :update(Update { removed: chosen })) catch problem {
       proof thinned_twice(start.history, before, @history, need.spared)
       fail problem
     }
@@ -53,22 +57,6 @@ fn Ledger.make_room(
       thinning.taken.append(chosen.map(version => @describe(version)))
     }
   }
-}
-
-// This is a commit of its own, since the blocks can't be reused while a superblock leads to them.
-fn Ledger.try_removing(
-  edit self,
-  edit device: any Device,
-  chosen: [Superseded],
-  spared: VersionId?,
-) -> Bool {
-  proved require @history.starts_thinning_with(chosen, spared)
-
-  claim identical(@catalog, old @catalog) and @history.is_only_thinned_from(old @history, spared)
-  claim if fails problem { not problem.is_refusal() }
-  claim if succeeds and not result { @is_taken_back_to(old self) }
-
-  @try_events(edit device, chosen.map(version => Event.remove(version.id())))
 }
 
 fn Ledger.describe(self, version: Superseded) -> Version {
