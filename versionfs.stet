@@ -34,7 +34,7 @@ pub type Saved = ledger.Saved
 pub type SimulatedDisk = simulated.SimulatedDisk
 pub type Version = version.Version
 
-// Apart from the superblock, a block is only written as it's allocated, or tried while it's free.
+// Apart from the superblock, a block is only written while it's free, to allocate it or to try it.
 // It's only freed by a commit, or by taking back the attempt that allocated it.
 claim never uses blocks.write except [
   Space.store_with_checksum,

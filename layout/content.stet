@@ -5,7 +5,7 @@
 import ../disk/device { Device, block_size }
 import ../problem { Problem }
 import ./blocks { Pointer, nowhere, pointer_size }
-import ./space { Space }
+import ./space { OutOfRoom, Space }
 
 const fanout = block_size / pointer_size
 
@@ -158,7 +158,7 @@ pub fn Content.refer(self, edit device: any Device, edit space: Space) {
 // Gives up a version's use of its blocks. It fails if an index block has been damaged since they
 // were counted, as only counting afresh can then free the blocks under it.
 pub fn Content.release(self, edit device: any Device, edit space: Space) {
-  claim space.has_references_of(old space) and space.dead == old space.dead
+  claim space.has_references_of(old space) and space.dead() == (old space).dead()
   claim if succeeds and @size > 0 {
     space.releases(@root.address) > (old space).releases(@root.address)
   }
@@ -324,7 +324,7 @@ pub fn Draft.write(self, edit device: any Device, edit space: Space) -> Content 
   require @new_blocks() <= space.free_count
 
   claim space.has_only_added_since(old space)
-  claim if fails problem { not problem.is_refusal() }
+  claim if fails Problem(problem) { not problem.is_refusal() }
   claim if succeeds {
     result.size == @size and (@size == 0 or space.counts_more_than(old space, result.root))
   }
@@ -335,12 +335,13 @@ pub fn Draft.write(self, edit device: any Device, edit space: Space) -> Content 
   Content { size: @size, root: @root.write(edit device, edit space) }
 }
 
-fn Node.write(self, edit device: any Device, edit space: Space) -> Pointer fails Problem {
+fn Node.write(self, edit device: any Device, edit space: Space) -> Pointer
+    fails Problem | OutOfRoom {
   // Each pointer that goes into an index block has been counted, whether it's new or shared.
   claim space.keeps_blocks_of(old space) and space.has_only_added_since(old space)
   claim if succeeds { space.counts_more_than(old space, result) }
   claim if succeeds and self is :shared(pointer) { result == pointer }
-  claim if fails problem { not problem.is_refusal() }
+  claim if fails Problem(problem) { not problem.is_refusal() }
 
   match self {
     :shared(pointer) => {

@@ -8,7 +8,7 @@ import cursor
 import ../disk/device { Device, block_size }
 import ../problem { Problem }
 import ./blocks { Pointer, nowhere, pointer_size }
-import ./space { Space }
+import ./space { OutOfRoom, Space }
 
 // With longer names, half of an overfull node might not fit in a block.
 pub const max_name_size = 1024
@@ -89,7 +89,7 @@ pub fn Directory.put(
   require 1 <= name.size <= max_name_size, value.size <= 255
 
   claim space.has_only_added_since(old space)
-  claim if fails problem { not problem.is_refusal() }
+  claim if fails Problem(problem) { not problem.is_refusal() }
 
   slot = Slot { name: name.bytes, value }
   if @height == 0 {
@@ -108,9 +108,9 @@ fn put_below(
   pointer: Pointer,
   height: Height,
   slot: Slot,
-) -> Written fails Problem {
+) -> Written fails Problem | OutOfRoom {
   claim space.has_only_added_since(old space)
-  claim if fails problem { not problem.is_refusal() }
+  claim if fails Problem(problem) { not problem.is_refusal() }
 
   block = blocks.read(edit device, pointer)
   var slots = parse(block, pointer)

@@ -78,7 +78,7 @@ pub fn Journal.record(
   events: [Event],
 ) -> Journal {
   claim space.has_only_added_since(old space)
-  claim if fails problem { not problem.is_refusal() }
+  claim if fails Problem(problem) { not problem.is_refusal() }
 
   new_slots = events.sum(event => event.slots())
   if not @should_rewrite(new_slots, history.slots_after(events), space.free_count) {

@@ -3,13 +3,12 @@
 //
 // A block that's released isn't free until `settle`. Up to then the superblock on the device may
 // still lead to it, so it mustn't be overwritten.
-//
-// A block that doesn't keep what's written to it is dead. It's given a reference that's never
-// released, so it isn't handed out again.
 
 import ../disk/device { Device, block_size }
 import ../problem { Problem }
 import ./blocks { Pointer, first_address }
+
+part space/writing, space/dead_blocks, space/damaged_indexes
 
 data Usage { references: u32 = 0, releases: u32 = 0, checksum: u32 = 0 }
 
@@ -20,14 +19,14 @@ spec fn Usage.is_freeing(self) -> Bool { 0 < @releases and @releases == @referen
 pub type Space {
   pub readonly free_count: Int,
   pub readonly freeing_count: Int = 0,  // How many more blocks `settle` would free.
-  pub readonly dead: List<u32> = [],    // In the order that they were met.
   usage: List<Usage>,
   candidates: List<u32>,     // Every free block, among others that have since been referred to.
   released: List<u32> = [],  // The blocks that have releases.
-  added: List<u32> = [],     // The pointers that have been counted since `attempt` began.
-  alive: Set<u32> = Set(),   // The free blocks that `find_dead` has passed.
-  written_off: Set<u32> = Set(),
-  second_checksums: Map<u32, u32> = Map(),  // For the blocks that `reconcile` has found.
+
+  // Each of these belongs to one of the parts.
+  added: List<u32> = [],  // The pointers that have been counted since `attempt` began.
+  health: Health = Health {},
+  damaged: DamagedIndexes = DamagedIndexes {},
 }
   claim @usage.size < 1 << 32
   claim every each in @usage { each.releases <= each.references }
@@ -64,27 +63,6 @@ pub spec fn Space.counts_more_than(self, earlier: Space, pointer: Pointer) -> Bo
 
 pub spec fn Space.has_references_of(self, earlier: Space) -> Bool {
   every address: u32 { @references(address) == earlier.references(address) }
-}
-
-// The counts are as they were, except for those of dead blocks.
-pub spec fn Space.has_only_retired_since(self, earlier: Space) -> Bool {
-  every address: u32 {
-    @dead.has(address)
-      or (not earlier.dead.has(address) and @references(address) == earlier.references(address))
-  }
-}
-
-// The same would be so, if the pointers in `added` were taken back.
-pub spec fn Space.has_only_added_since(self, earlier: Space) -> Bool {
-  every address: u32 {
-    @lasting(address) >= earlier.lasting(address)
-      and (@dead.has(address)
-        or (not earlier.dead.has(address) and @lasting(address) == earlier.lasting(address)))
-  }
-}
-
-spec fn Space.lasting(self, address: u32) -> Int {
-  @references(address) - @added.count(each => each == address)
 }
 
 // How many pointers to a block have been counted, including those whose release isn't settled.
@@ -125,32 +103,13 @@ pub fn Space.refer(edit self, pointer: Pointer) -> ignorable Bool {
   // it led to was reused. Counting them as one could leave the real owner's other blocks uncounted.
   if is_first {
     usage.checksum = pointer.checksum
-  } else if usage.checksum != pointer.checksum
-      and @second_checksums.get(address) != pointer.checksum {
+  } else if usage.checksum != pointer.checksum and not @damaged.allows(pointer) {
     fail Problem.damaged(address)
   }
 
   usage.references += 1
   if is_first { @free_count -= 1 }
   is_first
-}
-
-// Counts a pointer that's being written, to a block that's in use.
-pub fn Space.share(edit self, pointer: Pointer) {
-  @refer(pointer)
-  @added.push(pointer.address)
-}
-
-// Lets `refer` accept a pointer that disagrees with the one that was counted, if both are right.
-// That happens when a block under a damaged index is reused for the very same bytes, and the index,
-// which has their legacy checksum, then reads well again.
-pub fn Space.reconcile(edit self, edit device: any Device, pointer: Pointer) {
-  usage = @usage.get(pointer.address) else return
-  counted = Pointer { ..pointer, checksum: usage.checksum }
-  if usage.references == 0 or counted == pointer { return }
-  if blocks.is_sound(edit device, counted) and blocks.is_sound(edit device, pointer) {
-    @second_checksums[pointer.address] = pointer.checksum
-  }
 }
 
 // Gives up one pointer to a block, and returns true if it was the last.
@@ -192,8 +151,7 @@ pub fn Space.settle(edit self) {
     @usage[address] = Usage { references, checksum: @usage[address].checksum }
     if references == 0 {
       @candidates.push(address)
-      @written_off.swap_remove(address)
-      @second_checksums.swap_remove(address)
+      @damaged.forget(address)
     }
   }
 
@@ -213,11 +171,28 @@ pub fn Space.cancel_releases(edit self) {
   @freeing_count = 0
 }
 
-// Notes that the pointers in a block aren't counted, since it's damaged or out of date. They
-// mustn't be shared or released from then on, even if the block reads well later.
-pub fn Space.write_off(edit self, address: u32) { @written_off.add(address) }
+// Returns the free block that `allocate` will pick, and leaves it at the end of the candidates.
+fn Space.next_free(edit self) -> u32 {
+  require @free_count > 0, "a change began without the room that it needs"
 
-pub fn Space.is_written_off(self, address: u32) -> Bool { @written_off.has(address) }
+  claim never panics
+  claim @is_next(result) and identical(self, Space { ..old self, candidates: @candidates })
+  claim if old @candidates.last() is some(last) and (old self).is_next(last) { result == last }
+
+  // The count says that some block is free, and the loop can't get past that one.
+  prove @usage[first_address..].count(each => each.is_free()) > 0
+
+  while @candidates.last() is some(address) {
+    if @usage[address].references == 0 { return address }
+    _ = @candidates.pop()
+  }
+
+  never
+}
+
+spec fn Space.is_next(self, address: u32) -> Bool {
+  @candidates.last() == address and @references(address) == 0
+}
 
 // Picks a free block for contents with this checksum, and counts one pointer to it.
 pub fn Space.allocate(edit self, checksum: u32) -> Pointer {
@@ -234,122 +209,15 @@ pub fn Space.allocate(edit self, checksum: u32) -> Pointer {
   }
 
   claim @free_count == old @free_count - 1 and result.checksum == checksum
-
-  // The count says that some block is free, and the loop can't get past that one.
-  prove @usage[first_address..].count(each => each.is_free()) > 0
-
-  while @candidates.pop() is some(address) {
-    if @usage[address].references > 0 { continue }
-    @usage[address] = Usage { references: 1, checksum }
-    @free_count -= 1
-    @added.push(address)
-    @alive.swap_remove(address)
-    return Pointer { address, checksum }
-  }
-
-  never
-}
-
-// Stops handing out a block that's known to be dead.
-pub fn Space.retire(edit self, address: u32) {
-  require address >= first_address
-
-  claim @references(address) > 0 and @has_only_retired_since(old self)
-
-  if @usage[address].references == 0 {
-    @usage[address].references = 1
-    @free_count -= 1
-  }
-
-  @dead.push(address)
-}
-
-// Retires free blocks that are dead, until `count` are known not to be, or none are left to try.
-pub fn Space.find_dead(edit self, edit device: any Device, count: Int) {
-  claim @has_only_retired_since(old self)
-  claim every address: u32 { @releases(address) == (old self).releases(address) }
-
-  for position in reverse 0..@candidates.size {
-    if @alive.size >= count { return }
-    address = @candidates[position]
-    if @usage[address].references > 0 or @alive.has(address) { continue }
-    if blocks.is_dead(edit device, address) { @retire(address) } else { @alive.add(address) }
-  }
-}
-
-// How many of the blocks that `settle` would free can't be dead. This reads them all.
-pub fn Space.surely_freeing(self, edit device: any Device) -> Int {
-  claim if fails problem { not problem.is_refusal() }
-
-  @released.count(address => {
-    @usage[address].releases == @usage[address].references
-      and not blocks.is_blank(edit device, address)
-  })
-}
-
-// Writes a block to a free address that keeps it. It fails if dead blocks have used up the room.
-pub fn Space.store(edit self, edit device: any Device, block: [u8]) -> Pointer {
-  require block.size == block_size
-
-  @store_with_checksum(edit device, block, blocks.checksum(block))
-}
-
-// The same, for a block whose checksum is already known.
-pub fn Space.store_with_checksum(
-  edit self,
-  edit device: any Device,
-  block: [u8],
-  checksum: u32,
-) -> Pointer {
-  require block.size == block_size
-
-  claim if succeeds {
-    (old self).references(result.address) == 0 and @references(result.address) == 1
-  }
-
-  loop {
-    if @free_count == 0 and @dead.last() is some(address) { fail Problem.damaged(address) }
-    pointer = @allocate(checksum)
-    if blocks.write(edit device, pointer.address, block) { return pointer }
-    @dead.push(pointer.address)
-    _ = @added.pop()
-  }
-}
-
-// Writes a change's blocks. If it meets dead ones, there may not be the room that it was counting
-// on. Its pointers and all releases are then taken back, and this returns none.
-pub fn Space.attempt<D: Device, R>(
-  edit self,
-  edit device: D,
-  write: fn(edit D, edit Space) -> R fails Problem,
-) -> R? {
-  known = @dead.size
-  @added.clear()
-  written = some(write(edit device, edit self)) catch problem {
-    if problem is :damaged(address) and @dead[known..].has(address) { none } else { fail problem }
-  }
-
-  if @dead.size == known { return written }
-  @take_back()
-  none
-}
-
-fn Space.take_back(edit self) {
-  claim @dead == old @dead
   claim every address: u32 {
-    @references(address) == (old self).lasting(address) and @releases(address) == 0
+    if (old self).is_next(address) { result.address == address }
   }
 
-  @cancel_releases()
-  added = @added.take()
-  for position, address in added {
-    invariant @dead == old @dead and every other: u32 {
-      @references(other) == (old self).references(other)
-        and @releases(other) == added[..position].count(each => each == other)
-    }
-
-    @release(address)
-  }
-
-  @settle()
+  address = @next_free()
+  _ = @candidates.pop()
+  @usage[address] = Usage { references: 1, checksum }
+  @free_count -= 1
+  @added.push(address)
+  @health.alive.swap_remove(address)
+  Pointer { address, checksum }
 }

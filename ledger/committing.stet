@@ -119,7 +119,7 @@ fn Update.write_entries(
   current: Directory,
 ) -> Directory {
   claim space.has_only_added_since(old space)
-  claim if fails problem { not problem.is_refusal() }
+  claim if fails Problem(problem) { not problem.is_refusal() }
 
   var directory = current
   for each in [@vacated, @named] {

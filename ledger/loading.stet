@@ -44,7 +44,7 @@ pub fn Ledger.load(edit device: any Device, dead: [u32] = []) -> Ledger {
   ledger
 }
 
-pub fn Ledger.dead_blocks(self) -> [u32] { @space.dead }
+pub fn Ledger.dead_blocks(self) -> [u32] { @space.dead() }
 
 fn count_references(
   edit device: any Device,

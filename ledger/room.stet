@@ -70,9 +70,9 @@ fn Ledger.find_dead(edit self, edit device: any Device) -> ignorable Bool {
   claim @is_unchanged_from(old self)
   claim if fails problem { not problem.is_refusal() }
 
-  known = @space.dead.size
+  known = @space.dead().size
   held_back = @space.free_count + @space.freeing_count - @free_blocks()
   to_rewrite = @superblock.directory.height + journal.blocks_for(@history.slots)
   @space.find_dead(edit device, max(held_back, to_rewrite))
-  @space.dead.size > known
+  @space.dead().size > known
 }

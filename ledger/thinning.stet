@@ -35,7 +35,7 @@ fn Ledger.make_room(
 
     chosen = @release_next_commit(edit device, need) else {
       if not thinning.has_committed { fail Problem.full }
-      fail Problem.damaged(@space.dead.last() else panic("only a dead block upsets a forecast"))
+      fail Problem.damaged(@space.dead().last() else panic("only a dead block upsets a forecast"))
     }
 
     if @find_dead(edit device) {

@@ -6,7 +6,7 @@ import ../layout/content
 import ../layout/directory { Directory }
 import ../layout/entry { Entry, Newest }
 import ../layout/record { Record }
-import ../layout/space { Space }
+import ../layout/space { OutOfRoom, Space }
 import ../layout/superblock
 import ./helpers { TestVolume, drawing, new_volume, noon, remounted, shape_of }
 import ./interrupting { Change, apply }
@@ -40,7 +40,8 @@ type Builder { disk: SimulatedDisk, space: Space, name_count: u32 = 0 }
 fn long_name(position: Int) -> Text { position.zero_pad(1024) }
 
 // A full node has three slots, of which the last leads to another full node. The rest have one.
-fn Builder.node(edit self, height: Int, is_full: Bool) -> Pointer fails versionfs.Problem {
+fn Builder.node(edit self, height: Int, is_full: Bool) -> Pointer
+    fails versionfs.Problem | OutOfRoom {
   count = if is_full { 3 } else { 1 }
   var block: List<u8> = [u8(count), 0]
   for position in 1..=count {
