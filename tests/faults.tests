@@ -1,34 +1,12 @@
-import versionfs { Device, DeviceFault, SimulatedDisk, Volume }
-import ./devices { FlakyDisk, GarblingDisk, damaged_after_loading }
-import ./helpers { drawing, new_volume, noon, remounted }
+// Power cuts, calls to the device that fail, and reads that are garbled.
+
+import versionfs { Device, DeviceFault, Volume }
+import ./devices { FlakyDisk, GarblingDisk }
+import ./helpers { drawing, new_volume, noon }
 import ./interrupting {
-  Change, apply, contents, cut_power_at_each_step, fail_each_call, garble_each_read,
+  Change, apply, contents, cut_power_at_each_step, fail_each_call, garble_each_read, interrupt,
 }
-
-// On a disk of this size, several of these saves have to thin.
-const block_count: u32 = 23
-
-const workload: List<Change> = [
-  :save("gear", "abc", noon),
-  :save("gear", "abd", noon + 1m),
-  :pin("gear", 2),
-  :save("axle", "x", noon + 3m),
-  :save("gear", "efd", noon + 4m),
-  :save("gear", "ghij", noon + 5m),
-  :unpin("gear", 2),
-  :save("axle", "xyz", noon + 7m),
-  :save("gear", "klmnop", noon + 8m),
-  :delete("axle"),
-  :save("axle", "z", noon + 10m),
-  :save("gear", "klmnop", noon + 11m),
-  :save("gear", "klmnoq", noon + 12m),
-]
-
-fn disk_before(position: Int) -> SimulatedDisk {
-  var volume = new_volume(block_count)
-  for change in workload[..position] { apply(edit volume, change) }
-  volume.unmount()
-}
+import ./workload { block_count, disk_before, workload }
 
 test "the workload thins" {
   var volume = new_volume(block_count)
@@ -72,13 +50,7 @@ test "a restore, and what follows it, can be interrupted in any of those ways" {
   position = each(0..restores.size)
   var volume = Volume.mount(disk_before(workload.size))
   for change in restores[..position] { apply(edit volume, change) }
-
-  for seed in 0..8 {
-    cut_power_at_each_step(volume.device, restores[position], u64(seed))
-  }
-
-  fail_each_call(volume.device, restores[position])
-  garble_each_read(volume.device, restores[position])
+  interrupt(volume, restores[position])
 }
 
 test "some of those restores thin" {
@@ -105,13 +77,7 @@ test "a rename, and what follows it, can be interrupted in any of those ways" {
   position = each(0..renames.size)
   var volume = Volume.mount(disk_before(workload.size))
   for change in renames[..position] { apply(edit volume, change) }
-
-  for seed in 0..8 {
-    cut_power_at_each_step(volume.device, renames[position], u64(seed))
-  }
-
-  fail_each_call(volume.device, renames[position])
-  garble_each_read(volume.device, renames[position])
+  interrupt(volume, renames[position])
 }
 
 test "some of those renames thin" {
@@ -138,85 +104,6 @@ test "a save that failed, but was then seen, isn't undone by a power cut" {
   disk.restore_power()
   var restarted = Volume.mount(disk)
   expect contents(edit restarted) == seen
-}
-
-test "whichever block is damaged, a read gives the saved bytes or names that block" {
-  var sound = Volume.mount(disk_before(workload.size))
-  address = u32(each(0..block_count))
-  var disk = copy sound.device
-  disk.damage(address, each(0, 20, 4095))
-
-  var volume = Volume.mount(disk)
-  for held in contents(edit sound) {
-    found = volume.read(held.version.name, held.version.number) catch problem {
-      expect problem == :damaged(address)
-      continue
-    }
-
-    expect found == held.bytes
-  }
-}
-
-test "a version whose index is damaged doesn't stop saves, and is thinned in its turn" {
-  var volume = new_volume(16)
-  volume.save("gear", drawing("ab"), noon)
-  var disk = volume.unmount()
-  disk.damage(4)  // It comes after the superblocks and the data.
-
-  volume = Volume.mount(disk)
-  expect volume.read("gear") fails :damaged(4)
-  later = [drawing("ab"), drawing("cd"), drawing("ef")]
-  for bytes in later { volume.save("gear", bytes, noon) }
-  volume = remounted(volume)
-  expect contents(edit volume).map(held => held.bytes) == later
-}
-
-test "an index block that reads well again, after its blocks were reused, can't spoil other files" {
-  var volume = new_volume(32)
-  volume.save("axle", drawing("abc"), noon)
-  var disk = volume.unmount()
-  disk.damage(5)
-
-  // The gear takes the blocks where the axle had its data.
-  volume = Volume.mount(disk)
-  volume.save("gear", drawing("xy"), noon)
-  volume.save("gear", drawing("zy"), noon)
-  disk = volume.unmount()
-  disk.damage(5)
-
-  volume = Volume.mount(disk)
-  volume.save("cam", drawing("0123456789"), noon)
-  expect volume.read("gear") == drawing("zy") and volume.read("gear", 1) == drawing("xy")
-  expect volume.read("cam") == drawing("0123456789")
-  expect volume.read("axle") fails :damaged(_)
-}
-
-test "an index block that reads well again, after its blocks were held back, can't cause a panic" {
-  var volume = new_volume(32)
-  volume.save("filler", drawing("x".repeat(11)), noon)
-  volume.save("axle", drawing("abcdefghijkl"), noon)
-  volume.delete("filler")
-  var disk = volume.unmount()
-  disk.damage(27)
-
-  // The journal grows until the blocks that are held back for it take in all of the axle's data.
-  volume = Volume.mount(disk)
-  for _ in 0..700 { volume.save("gear", "", noon) }
-  disk = volume.unmount()
-  disk.damage(27)
-
-  // Each of these adds to the journal, until it has no block to grow into.
-  volume = Volume.mount(disk)
-  for _ in 0..700 {
-    volume.unpin("gear", 1) catch :full { break }
-  }
-
-  expect volume.unpin("gear", 1) fails :full
-  expect volume.read("axle") == drawing("abcdefghijkl")
-  expect volume.versions("gear").size == 700
-
-  volume.delete("axle")
-  expect volume.unpin("gear", 1) succeeds
 }
 
 test "a version that survived a power cut also survives damage to one superblock" {
@@ -246,28 +133,6 @@ test "mounting only writes to mend a superblock, and works even if it can't" {
   expect volume.read("gear") == drawing("abc")
 }
 
-test "damage to either level of a large file's index can pass without spoiling other files" {
-  var volume = new_volume(530)
-  volume.save("plan", drawing("a".repeat(514)), noon)
-  var disk = volume.unmount()
-  address: u32 = each(514, 517, 518)  // Each index block comes after what it leads to.
-  disk.damage(address)
-
-  volume = Volume.mount(disk)
-  expect volume.read("plan") fails :damaged(address)
-  volume.save("gear", drawing("xy"), noon)
-  volume.save("gear", drawing("zy"), noon)
-  disk = volume.unmount()
-  disk.damage(address)
-
-  volume = Volume.mount(disk)
-  volume.delete("plan")
-  volume.save("cam", drawing("b".repeat(500)), noon)
-  expect volume.read("gear", 1) == drawing("xy") and volume.read("gear") == drawing("zy")
-  var cold = remounted(volume)
-  expect cold.free_blocks() == volume.free_blocks()
-}
-
 test "one bad read of an index doesn't cost a pinned version" {
   var volume = new_volume(32)
   volume.save("axle", drawing("abc"), noon)
@@ -284,43 +149,4 @@ test "one bad read of the only good superblock doesn't make a disk look unformat
   disk.damage(1)
   var volume = Volume.mount(GarblingDisk { disk, reads_until_garbled: 1 })
   expect volume.read("gear") == drawing("abc")
-}
-
-test "an index that's damaged while mounted doesn't cost another file its history" {
-  var volume = new_volume(25)
-  volume.save("axle", drawing("abcdefgh"), noon)
-  volume.save("axle", "x", noon + 1m)
-  for day in 0..8 { volume.save("gear", "day {day}", noon + 24h * day) }
-
-  // The save that finds the damage may report it, and then has to be tried again.
-  var rotting = damaged_after_loading(volume.unmount(), 10)
-  change = Change.save("gear", "wxyz", noon + 24h * 8)
-  thinned = apply(edit rotting, change) catch :damaged(10) { apply(edit rotting, change) }
-  expect thinned.all(version => version.name == "axle")
-  expect rotting.read("gear") == drawing("wxyz")
-}
-
-fn has_spoiled_version<D: Device>(edit volume: Volume<D>) -> Bool {
-  _ = contents(edit volume) catch :damaged(_) { return true }
-  false
-}
-
-test "whichever block of a file is damaged while mounted, its room comes back when it goes" {
-  (position, address) = (each(1..workload.size), u32(each(0..block_count)))
-  var disk = disk_before(position)
-  var volume = damaged_after_loading(disk, address)
-
-  // Damage to the directory or the journal stops all changes.
-  disk.damage(address)
-  var cold = Volume.mount(disk)
-  _ = cold.free_blocks() catch :damaged(_) { return }
-
-  for change in workload[position..] + [:delete("gear"), :delete("axle")] {
-    _ = apply(edit volume, change) catch :damaged(_) { apply(edit volume, change) }
-    if has_spoiled_version(edit volume) { continue }
-    cold = Volume.mount(copy volume.device.disk)
-    expect volume.free_blocks() == cold.free_blocks()
-  }
-
-  expect volume.names().is_empty()
 }

@@ -25,7 +25,8 @@ const renames_sample: [u8] = embed "golden/VERSNFS2-renames.disk.gz"
 
 const start = Moment.from_ms(-1_234_567)  // This is before 1970, so it's stored as negative.
 
-fn long_name(letter: Str) -> Text { letter.repeat(1000) }
+// These give the first sample's directory its second level.
+const filler_names: List<Text> = ["v", "w", "x", "y", "z"].map(letter => letter.repeat(1000))
 
 // The plan needs two levels of index. Each of its blocks starts with its own position.
 fn plan(revision: u8) -> List<u8> {
@@ -39,7 +40,7 @@ fn plan(revision: u8) -> List<u8> {
 // journal of two blocks with both kinds of event, and files with no, one and two levels of index.
 fn write_sample() -> Volume<SimulatedDisk> {
   var volume = Volume.format(SimulatedDisk.new(560))
-  for letter in ["v", "w", "x", "y", "z"] { volume.save(long_name(letter), "", start) }
+  for name in filler_names { volume.save(name, "", start) }
   for revision in 1..=2 {
     volume.save("plan", plan(u8(revision)), start + 1h * revision)
   }
@@ -82,13 +83,12 @@ test "a disk from the first release reads as it was saved, and so does one from 
   has_runs = each(false, true)
   var volume = if not has_runs { stored_volume(first_sample) } else { remounted(write_sample()) }
 
-  long_names = ["v", "w", "x", "y", "z"].map(long_name)
-  names: List<Text> = ["gear", "plan"] + long_names + ["écrou"]
+  names: List<Text> = ["gear", "plan"] + filler_names + ["écrou"]
   expect volume.names() == names
   expect names.map(name => volume.versions(name).size) == [90, 2, 1, 1, 1, 1, 1, 1]
   expect volume.free_blocks() == 20
 
-  for name in long_names { expect_version(edit volume, name, 1, "", start) }
+  for name in filler_names { expect_version(edit volume, name, 1, "", start) }
   expect_version(edit volume, "plan", 1, plan(1), start + 1h, 1h)
   expect_version(edit volume, "plan", 2, plan(2), start + 2h, is_pinned: true)
   expect_version(edit volume, "écrou", 1, "M8".repeat(3000), start)

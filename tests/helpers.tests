@@ -38,6 +38,9 @@ pub fn drawing(letters: [u8]) -> List<u8> {
 
 pub fn ten_blocks(letter: Str) -> List<u8> { drawing(letter.repeat(10)) }
 
+// Only three names of this size fit in a leaf.
+pub fn long_name(position: Int) -> Text { position.zero_pad(985) }
+
 pub fn numbers(edit volume: TestVolume, name: Str) -> List<Int> {
   volume.versions(name).map(version => version.number)
 }

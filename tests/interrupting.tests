@@ -3,7 +3,7 @@
 import random
 import versionfs { Device, DeviceFault, Origin, SimulatedDisk, Version, Volume }
 import ./devices { FlakyDisk, GarblingDisk }
-import ./helpers { drawing }
+import ./helpers { Shape, TestVolume, drawing, remounted, shape_of }
 
 // A save has a name, the letters of its drawing, and a time. A restore has a name, a number, a
 // target and a time.
@@ -129,4 +129,15 @@ pub fn garble_each_read(start: SimulatedDisk, change: Change) {
     expect apply(edit volume, change) == thinned
     expect contents(edit volume) == after and volume.free_blocks() == calm.free_blocks()
   }
+}
+
+// Interrupts a change in every way, and returns the shape that it leaves if it isn't interrupted.
+pub fn interrupt(volume: TestVolume, change: Change) -> ignorable Shape {
+  for seed in 0..8 { cut_power_at_each_step(volume.device, change, u64(seed)) }
+  fail_each_call(volume.device, change)
+  garble_each_read(volume.device, change)
+
+  var calm = remounted(volume)
+  apply(edit calm, change)
+  shape_of(calm)
 }

@@ -1,6 +1,6 @@
 // Names that are chosen to make the directory tall.
 
-import versionfs { SimulatedDisk, Volume, block_size }
+import versionfs { SimulatedDisk, Volume, block_size, max_name_size }
 import ../layout/blocks { Pointer }
 import ../layout/content
 import ../layout/directory { Directory }
@@ -37,7 +37,7 @@ test "1,089 long names in an awkward order are all saved, in room that's in prop
 // keep.
 type Builder { disk: SimulatedDisk, space: Space, name_count: u32 = 0 }
 
-fn long_name(position: Int) -> Text { position.zero_pad(1024) }
+fn longest_name(position: Int) -> Text { position.zero_pad(max_name_size) }
 
 // A full node has three slots, of which the last leads to another full node. The rest have one.
 fn Builder.node(edit self, height: Int, is_full: Bool) -> Pointer
@@ -55,7 +55,7 @@ fn Builder.node(edit self, height: Int, is_full: Bool) -> Pointer
       @name_count += 1
     }
 
-    block.extend(concat([[0, 4, u8(value.size)], long_name(id), value]))
+    block.extend(concat([[0, 4, u8(value.size)], longest_name(id), value]))
   }
 
   block.grow_to(block_size, 0)
@@ -73,13 +73,13 @@ fn tallest_volume() -> TestVolume {
 
 test "a directory that's as tall as it can be refuses to grow, and thins nothing for that" {
   var volume = tallest_volume()
-  for letter in "abcdefgh".bytes { volume.save(long_name(0), drawing([letter; 30]), noon) }
+  for letter in "abcdefgh".bytes { volume.save(longest_name(0), drawing([letter; 30]), noon) }
 
   image = volume.device.image
   change = each(
-    Change.save(long_name(99), "x", noon),
-    Change.restore(long_name(1), 1, long_name(99), noon),
-    Change.rename(long_name(each(1, 64)), long_name(99)),
+    Change.save(longest_name(99), "x", noon),
+    Change.restore(longest_name(1), 1, longest_name(99), noon),
+    Change.rename(longest_name(each(1, 64)), longest_name(99)),
   )
 
   expect apply(edit volume, change) fails :full
@@ -89,12 +89,12 @@ test "a directory that's as tall as it can be refuses to grow, and thins nothing
 test "it still takes the changes that split nothing" {
   var volume = tallest_volume()
   for change in [
-    Change.save(long_name(64), "x", noon),
-    :save(long_name(64), "x", noon + 1m),
-    :restore(long_name(64), 2, "gear", noon),
-    :rename(long_name(64), "axle"),
+    Change.save(longest_name(64), "x", noon),
+    :save(longest_name(64), "x", noon + 1m),
+    :restore(longest_name(64), 2, "gear", noon),
+    :rename(longest_name(64), "axle"),
     :pin("axle", 1),
-    :delete(long_name(63)),
+    :delete(longest_name(63)),
   ] {
     apply(edit volume, change)
   }

@@ -3,7 +3,7 @@
 import versionfs { Volume }
 import ./desk { Desk, full_desk, origin }
 import ./devices { damaged_after_loading }
-import ./helpers { drawing, new_volume, noon, remounted, stored_volume }
+import ./helpers { drawing, long_name, new_volume, noon, remounted, stored_volume }
 import ./interrupting { contents }
 
 test "a file keeps its versions and its pin, and the next save follows on" {
@@ -199,7 +199,7 @@ test "a damaged file can be renamed, and reads again if the damage passes" {
 }
 
 test "a rename that meets damage in either name's part of the directory writes nothing" {
-  names = List.filled_by(6, i => i.zero_pad(985))
+  names = List.filled_by(6, long_name)
   var volume = new_volume(20)
   for name in names[..5] { volume.save(name, "", noon) }
   for i in 0..16 { volume.save(names[0], "take {i}", noon) }

@@ -1,19 +1,8 @@
 // Interrupts the rare changes that replace many blocks at once: those that rewrite the journal, and
 // those that split the directory. Each case checks that its change really does that.
 
-import ./helpers { Shape, TestVolume, drawing, new_volume, noon, remounted, shape_of }
-import ./interrupting { Change, apply, cut_power_at_each_step, fail_each_call, garble_each_read }
-
-// Interrupts a change in every way, and returns the shape that it leaves if it isn't interrupted.
-fn interrupt(volume: TestVolume, change: Change) -> Shape {
-  for seed in 0..4 { cut_power_at_each_step(volume.device, change, u64(seed)) }
-  fail_each_call(volume.device, change)
-  garble_each_read(volume.device, change)
-
-  var calm = remounted(volume)
-  apply(edit calm, change)
-  shape_of(calm)
-}
+import ./helpers { TestVolume, drawing, long_name, new_volume, noon, shape_of }
+import ./interrupting { Change, apply, interrupt }
 
 // Returns a full disk with two versions of "axle" and more of "gear", whose journal has been padded
 // to this many events. The first two gears have a block each. A journal block holds 88 events.
@@ -46,9 +35,6 @@ test "a save that thins can be interrupted while either of its commits rewrites 
 test "a rewrite can be interrupted when the new journal has several blocks" {
   expect interrupt(with_journal(12, 90, 352), :pin("gear", 2)).journal_slots == 90
 }
-
-// Only three names of this size fit in a leaf.
-fn long_name(position: Int) -> Text { position.zero_pad(985) }
 
 test "a save can be interrupted while it splits the root, a leaf, or both" {
   (name_count, added_blocks, added_levels) = each((3, 2, 1), (5, 1, 0), (11, 3, 1))

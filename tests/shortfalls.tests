@@ -162,7 +162,7 @@ test "a delete on a short disk is refused, or leaves a way out" {
 
 // Returns a disk that's exactly full, with this many older versions of "gear" that each have a
 // block. Its journal is padded to `slot_count`.
-fn full_volume(older_count: Int, slot_count: Int) -> TestVolume {
+fn full_with_journal(older_count: Int, slot_count: Int) -> TestVolume {
   var volume = new_volume(u32(5 + older_count + 3 * older_count.ceil_div(88)))
   for i in 0..=older_count { volume.save("gear", "take {i + 1}", noon) }
   for _ in older_count..slot_count { volume.unpin("gear", 1) }
@@ -181,7 +181,7 @@ fn unused_blocks(disk: SimulatedDisk) -> List<u32> {
 }
 
 test "whichever of the blocks that are held back are dead, pins and unpins leave a way out" {
-  volume = full_volume(3, each(3, 88, 100, 176))
+  volume = full_with_journal(3, each(3, 88, 100, 176))
   unused = unused_blocks(volume.device)
   alive = [unused[each(0..unused.size)], unused[each(0..unused.size)]]
   var short = with_dead(volume.device, unused.filter(it => not alive.has(it)))
@@ -197,7 +197,7 @@ test "whichever of the blocks that are held back are dead, pins and unpins leave
 }
 
 test "a dead block doesn't stop the unpin that's the only way out" {
-  var volume = full_volume(3, each(3, 85, 100, 173))
+  var volume = full_with_journal(3, each(3, 85, 100, 173))
   for number in 1..=3 { volume.pin("gear", number) }
   unused = unused_blocks(volume.device)
   var short = with_dead(volume.device, [unused[each(0..unused.size)]])
@@ -256,7 +256,7 @@ test "an unpin that could use up the way out is refused, until a save has taken 
 }
 
 test "with one live block to spare, thinning takes several commits but no more versions" {
-  volume = full_volume(260, each(260, 263, 264, 527, 528))
+  volume = full_with_journal(260, each(260, 263, 264, 527, 528))
   unused = unused_blocks(volume.device)
   dead = unused[each(0, 1)..][..unused.size - 1]
   var short = with_dead(volume.device, dead)
@@ -266,7 +266,7 @@ test "with one live block to spare, thinning takes several commits but no more v
 }
 
 test "a power cut between those commits leaves a disk that gets out the same way" {
-  volume = full_volume(260, each(263, 528))
+  volume = full_with_journal(260, each(263, 528))
   dead = unused_blocks(volume.device)[1..]
   var calm = with_dead(volume.device, dead)
   calm.save("gear", "sold", noon)

@@ -1,7 +1,7 @@
 import ./helpers { TestVolume, drawing, new_volume, noon, numbers, remounted }
 
 // Returns a disk that's exactly full of one-block versions of "gear", saved at these minutes.
-fn full_volume(minutes: [Int]) -> TestVolume {
+fn full_of_saves_at(minutes: [Int]) -> TestVolume {
   var volume = new_volume(u32(7 + minutes.size))
   for i, minute in minutes { volume.save("gear", "take {i + 1}", noon + 1m * minute) }
   expect volume.free_blocks() == 0 and volume.versions("gear").size == minutes.size
@@ -28,32 +28,32 @@ test "the version that ended each afternoon outlasts the thirty-nine before it" 
 }
 
 test "thinning takes the shortest-lived first, and no more than the save needs" {
-  var volume = full_volume([0, 30, 32, 42, 43, 48])
+  var volume = full_of_saves_at([0, 30, 32, 42, 43, 48])
   expect thinned_by_save(edit volume, drawing("ab"), 1) == [4, 2, 5]
   volume = remounted(volume)
   expect numbers(edit volume, "gear") == [1, 3, 6, 7]
 }
 
 test "a lifetime doesn't grow when the next version is thinned" {
-  var volume = full_volume([0, 3, 5, 9])
+  var volume = full_of_saves_at([0, 3, 5, 9])
   expect thinned_by_save(edit volume, "a", 1) == [2]
   volume = remounted(volume)
   expect thinned_by_save(edit volume, "b", 2) == [1]
 }
 
 test "versions that were saved at the same moment go oldest first" {
-  var volume = full_volume([0, 0, 0, 0, 0])
+  var volume = full_of_saves_at([0, 0, 0, 0, 0])
   expect thinned_by_save(edit volume, drawing("ab"), 1) == [1, 2, 3]
 }
 
 test "a clock that jumps far ahead and back doesn't stop saves" {
-  var volume = full_volume([0, 1_000_000_000, 10, 11])
+  var volume = full_of_saves_at([0, 1_000_000_000, 10, 11])
   expect volume.version("gear", 2).lifetime == 0s
   expect thinned_by_save(edit volume, "a", 1) == [2]
 }
 
 test "a save fails sooner than take a pinned version or the newest" {
-  var volume = full_volume([0, 1])
+  var volume = full_of_saves_at([0, 1])
   volume.pin("gear", 1)
   expect thinned_by_save(edit volume, "a", 1) fails :full
   volume.unpin("gear", 1)
@@ -61,7 +61,7 @@ test "a save fails sooner than take a pinned version or the newest" {
 }
 
 test "a save that can't fit costs no history" {
-  var volume = full_volume([0, 1, 2, 3])
+  var volume = full_of_saves_at([0, 1, 2, 3])
   image = volume.device.image
   expect thinned_by_save(edit volume, drawing("abc"), 1) fails :full
   expect volume.device.image == image
@@ -69,7 +69,7 @@ test "a save that can't fit costs no history" {
 }
 
 test "one file's save can thin another's history" {
-  var volume = full_volume([0, 1, 2, 3, 4, 9])
+  var volume = full_of_saves_at([0, 1, 2, 3, 4, 9])
   thinned = volume.save("axle", "8 mm", noon + 1h).thinned
   expect thinned.map(version => "{version.name} {version.number}")
     == ["gear 1", "gear 2", "gear 3", "gear 4"]
