@@ -44,7 +44,7 @@ fn compare_with_map(names: [Text]) -> Height {
   directory.height
 }
 
-test "it agrees with a Map, for names of every length" (keys: List<u8>) {
+test "a directory agrees with a Map, for names of every length" (keys: List<u8>) {
   _ = compare_with_map(keys.map(key => "{key}".pad_end(Int(key) * 397 % max_name_size + 1)))
 }
 

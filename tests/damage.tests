@@ -265,7 +265,7 @@ test "damage to an index spoils only its own version, whether or not it passes" 
   trial.run(150)
 }
 
-test "the same goes for an index that restores share" {
+test "damage to an index that restores share spoils only the versions that use it" {
   seed = each(0..200)
   var trial = Trial {
     volume: new_volume(u32(14 + seed % 8)),
@@ -276,7 +276,7 @@ test "the same goes for an index that restores share" {
   trial.run(150)
 }
 
-test "the same goes for an earlier release's index, while new saves repeat its bytes" {
+test "damage to an earlier release's index spoils no new save that repeats its bytes" {
   volume = with_damage(legacy_volume(), 5)
   var trial = Trial {
     damaged: [Damage { address: 5, block: volume.device.image.chunk(5, block_size) }],

@@ -27,7 +27,7 @@ test "a dead block under a deleted file doesn't cost the directory" {
   expect desk.open().read("gear") == "25 teeth".bytes
 }
 
-test "nor does it cost a new file" {
+test "a dead block under a deleted file doesn't cost a new file" {
   var desk = with_dead_scrap_deleted()
   expect desk.save("axle", "shaft", 120) == Saved { number: 1, new_blocks: 1, thinned: [] }
   desk.restore("axle", none, "cam", 180)
@@ -54,7 +54,7 @@ test "a save that a dead block leaves short thins further, and lists all that it
   }
 }
 
-test "if it can't, it has only done its thinning, and isn't called full" {
+test "a save that dead blocks stop after it has thinned fails as damaged, and not as full" {
   var desk = with_dead_draft(2)
   for number in [1, 3] { desk.open().pin("draft", number) }
   expect desk.save("draft", ten_blocks("E"), 500) fails :damaged(_)

@@ -8,7 +8,7 @@ import ./interrupting {
 }
 import ./workload { block_count, disk_before, workload }
 
-test "the workload thins" {
+test "some of the saves that are interrupted have to thin" {
   var volume = new_volume(block_count)
   counts = workload.map(change => apply(edit volume, change).size)
   expect counts.count(count => count > 0) >= 2 and counts.any(count => count > 1)
@@ -46,14 +46,14 @@ const restores: List<Change> = [
   :delete("gear"),
 ]
 
-test "a restore, and what follows it, can be interrupted in any of those ways" {
+test "a restore, and what follows it, survives a power cut, a device fault or a garbled read" {
   position = each(0..restores.size)
   var volume = Volume.mount(disk_before(workload.size))
   for change in restores[..position] { apply(edit volume, change) }
   interrupt(volume, restores[position])
 }
 
-test "some of those restores thin" {
+test "some of the restores that are interrupted have to thin" {
   var volume = Volume.mount(disk_before(workload.size))
   thinning = restores.filter(change => apply(edit volume, change).size > 0)
   expect thinning.any(change => change is :restore(_, _, _, _))
@@ -73,14 +73,14 @@ const renames: List<Change> = [
   :delete("axle"),
 ]
 
-test "a rename, and what follows it, can be interrupted in any of those ways" {
+test "a rename, and what follows it, survives a power cut, a device fault or a garbled read" {
   position = each(0..renames.size)
   var volume = Volume.mount(disk_before(workload.size))
   for change in renames[..position] { apply(edit volume, change) }
   interrupt(volume, renames[position])
 }
 
-test "some of those renames thin" {
+test "some of the renames that are interrupted have to thin" {
   var volume = Volume.mount(disk_before(workload.size))
   thinning = renames.filter(change => apply(edit volume, change).size > 0)
   expect thinning.any(change => change is :rename(_, _))

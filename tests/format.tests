@@ -100,7 +100,7 @@ test "a disk from the first release reads as it was saved, and so does one from 
   }
 }
 
-test "work carries on from where that disk left off" {
+test "work carries on from where the first release's disk left off" {
   var volume = stored_volume(first_sample)
   expect volume.save("scrap", "", start).number == 4
   expect volume.save("plan", plan(2), start).new_blocks == 0
@@ -113,7 +113,7 @@ test "work carries on from where that disk left off" {
   expect volume.read("plan", 1) == plan(1)
 }
 
-test "either copy of that disk's superblock is enough, and it remembers the disk's size" {
+test "either copy of the first release's superblock is enough, and remembers the disk's size" {
   var disk = stored_volume(first_sample).unmount()
   disk.damage(each(0, 1))
   shrunk = SimulatedDisk.from_image(disk.image[..559 * block_size]) else panic("whole blocks")

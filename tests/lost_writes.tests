@@ -95,7 +95,7 @@ test "a lost write doesn't bring back a deleted page that ends in its own checks
   lose_each_write(with_deleted(page('A', seal)), "new", page('B', seal))
 }
 
-test "nor does it if an earlier release wrote that page" {
+test "a lost write doesn't bring back a self-checksummed page that an earlier release wrote" {
   (seal, compressed) = each((Seal.crc32c, deleted_crc32c), (Seal.crc32, deleted_crc32))
   volume = stored_volume(compressed)
   expect volume.device.image.chunk(2, block_size) == page('A', seal)
@@ -127,7 +127,7 @@ test "a lost write is noticed, however a file checksums its own pages, sectors o
   }
 }
 
-test "and so is one that would have changed only a single record" {
+test "a lost write is noticed if it would have changed only one self-checksummed record" {
   (seal, record_size) = (each(Seal.all), each(512, 100, 40))
   var rng = random.new(u64(record_size))
   deleted = sealed_records(edit rng, seal, record_size, block_size / record_size)

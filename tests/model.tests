@@ -474,14 +474,14 @@ fn random_file(edit rng: random.Rng, most_blocks: Size) -> File {
   File { letters, shortfall: random_shortfall(edit rng) }
 }
 
-test "it still agrees after a long run that's mostly saves" {
+test "a volume agrees with the model after a long run that's mostly saves" {
   names: List<Text> = ["axle", "cam", "gear"]
   steps = random_steps(each(0..4), 500, names, 1, (edit rng) => random_file(edit rng, 5))
   expect compare(each(24, 60), with_restores(steps, names, each(0.0, 0.5))).shape.directory_blocks
     == 1
 }
 
-test "it agrees while long names come and go, and deepen the directory of a full disk" {
+test "a volume agrees with the model while long names deepen the directory of a full disk" {
   // Four slots with these names just overfill a block, unless one of them is deleted.
   names = List.filled_by(24, i => i.zero_pad(985))
   steps = random_steps(each(0..4), 300, names, 10, (edit rng) => random_file(edit rng, 2))
@@ -489,21 +489,21 @@ test "it agrees while long names come and go, and deepen the directory of a full
     == 3
 }
 
-test "it agrees while autosaves split the directory of a full disk" {
+test "a volume agrees with the model while autosaves split the directory of a full disk" {
   // Four slots with these names fill a block, and have no room for the start of a run.
   names = List.filled_by(16, i => i.zero_pad(983))
   steps = random_steps(each(0..4), 200, names, 2, (edit rng) => random_file(edit rng, 1))
   expect compare(each(20, 28), steps).shape.directory_height >= 2
 }
 
-test "it agrees while origins split the directory of a full disk" {
+test "a volume agrees with the model while origins split the directory of a full disk" {
   // Four slots with these names fit in a block, but not once two have an origin.
   names = List.filled_by(16, i => i.zero_pad(978))
   steps = random_steps(each(0..4), 150, names, 2, (edit rng) => random_file(edit rng, 1))
   expect compare(each(20, 28), with_restores(steps, names, 0.8)).shape.directory_height >= 2
 }
 
-test "it agrees while origins fill the journal of a full disk" {
+test "a volume agrees with the model while origins fill the journal of a full disk" {
   names: List<Text> = ["axle", "gear"]
   steps = random_steps(each(0..4), 200, names, 0, (edit rng) => random_file(edit rng, 0))
   model = compare(each(8, 11), with_restores(steps, names, 0.8))
@@ -511,21 +511,21 @@ test "it agrees while origins fill the journal of a full disk" {
   expect model.kept.size < model.save_counts.values().sum()
 }
 
-test "it agrees while files are renamed on a full disk, among names that have been used" {
+test "a volume agrees with the model while files are renamed among used names on a full disk" {
   names = List.filled_by(8, i => "part {i}")
   steps = random_steps(each(0..4), 200, names[..3], 4, (edit rng) => random_file(edit rng, 2))
   model = compare(each(20, 40), with_renames(with_restores(steps, names[..3], 0.3), names, 0.8))
   expect model.drawing_count > 6
 }
 
-test "it agrees while renames deepen the directory of a full disk" {
+test "a volume agrees with the model while renames deepen the directory of a full disk" {
   names = List.filled_by(24, i => i.zero_pad(980))
   steps = random_steps(each(0..4), 150, names[..8], 6, (edit rng) => random_file(edit rng, 1))
   model = compare(each(28, 40), with_renames(with_restores(steps, names[..8], 0.3), names, 0.8))
   expect model.drawing_count > 8 and model.shape.directory_height == 3
 }
 
-test "it agrees whichever blocks are dead, from one to a third of the disk" {
+test "a volume agrees with the model whichever blocks are dead, from one to a third of the disk" {
   seed = each(0..60)
   var rng = random.new(u64(seed))
   block_count = 14 + rng.below(24)
@@ -540,7 +540,7 @@ test "it agrees whichever blocks are dead, from one to a third of the disk" {
   )
 }
 
-test "it agrees while a large file grows and shrinks across two levels of index" {
+test "a volume agrees with the model while a file grows and shrinks across two levels of index" {
   var letters = List.filled(1030, u8(1))
   steps = random_steps(each(0..4), 40, ["plan"], 1, (edit rng) => {
     letters[[0, 511, 512, 1023, 1024, rng.below(1030)][rng.below(6)]] = u8(rng.below(3))

@@ -86,7 +86,7 @@ test "a directory that's as tall as it can be refuses to grow, and thins nothing
   expect volume.device.image == image
 }
 
-test "it still takes the changes that split nothing" {
+test "a directory that's as tall as it can be still takes the changes that split nothing" {
   var volume = tallest_volume()
   for change in [
     Change.save(longest_name(64), "x", noon),

@@ -42,7 +42,7 @@ test "pins can be changed on a full disk" {
   expect volume.free_blocks() == 0
 }
 
-test "so can the pins of restored versions, whose origins fill the journal's room" {
+test "the pins of restored versions can be changed when their origins fill the journal's room" {
   var volume = new_volume(9)
   volume.save("gear", "first", noon)
   volume.save("gear", "second", noon)

@@ -6,7 +6,7 @@ import ./devices { damaged_after_loading }
 import ./helpers { drawing, long_name, new_volume, noon, remounted, stored_volume }
 import ./interrupting { contents }
 
-test "a file keeps its versions and its pin, and the next save follows on" {
+test "a renamed file keeps its versions and its pin, and the next save follows on" {
   var desk = Desk()
   desk.save_all("draft", [("A", 0), ("B", 100), ("C", 130)])
   desk.open().pin("draft", 1)
@@ -53,7 +53,7 @@ test "an origin gives the name that its source had at the restore" {
   expect desk.origins("cam") == [origin("gear", 1), origin("draft", 4)]
 }
 
-test "a missing file comes before a bad name, and a name in use is refused" {
+test "a rename reports a missing file before a bad name, and refuses a name in use" {
   var desk = Desk()
   desk.save("gear", "A", 0)
   desk.save("axle", "B", 10)
@@ -87,7 +87,7 @@ test "a rename that can't fit changes nothing" {
   expect desk.numbers("draft") == [1, 2, 3, 4] and desk.open().names() == ["draft"]
 }
 
-test "the old name can have another drawing, whose numbers carry on" {
+test "a renamed file's old name can have another drawing, whose numbers carry on" {
   var desk = Desk()
   for seconds in [0, 60] { desk.save("draft", "A", seconds) }
   desk.rename("draft", "gear")
@@ -131,7 +131,7 @@ test "a rename never reuses a name's numbers, or lowers them" {
   expect desk.save("gear", "C", 50).number == last_number + 1
 }
 
-test "that refusal thins nothing, and comes before a full disk" {
+test "a rename to a name that has used its numbers thins nothing, and isn't called full" {
   var desk = full_desk("draft")
   desk.restore("draft", 4, "gear", 500)
   desk.open().delete("gear")
@@ -164,7 +164,7 @@ test "a file can go back to a name of its own, however far it has gone" {
   expect desk.save("gear", "D", 40).number == kept.size + 1
 }
 
-test "but not once another drawing has had that name" {
+test "a file can't go back to a name of its own once another drawing has had it" {
   var desk = Desk()
   desk.save("draft", "A", 0)
   desk.rename("draft", "gear")

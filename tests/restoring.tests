@@ -54,7 +54,7 @@ test "restoring the newest version's bytes from other blocks carries on its run"
   expect desk.origins("gear") == [none, none, none, origin("gear", 1), origin("gear", 1), none]
 }
 
-test "the target can be deleted or in use, and the source's run is left alone" {
+test "a restore's target can be deleted or in use, and the source's run is left alone" {
   var desk = Desk()
   desk.save("gear", "A", 0)
   for seconds in [5, 6] { desk.save("axle", "X", seconds) }
@@ -70,14 +70,14 @@ test "the target can be deleted or in use, and the source's run is left alone" {
   expect desk.lifetimes("cam") == [30, none] and desk.lifetimes("gear") == [300, none]
 }
 
-test "thinning passes over the source, though it's the shortest-lived" {
+test "thinning passes over a restore's source, though it's the shortest-lived" {
   var desk = full_desk("gear")
   expect desk.restore("gear", 2, "pinion", 500).thinned.map(version => version.number) == [3]
   expect desk.numbers("gear") == [1, 2, 4]
   expect desk.open().read("pinion") == ten_blocks("B")
 }
 
-test "thinning passes over a source whose file has been renamed" {
+test "thinning passes over a restore's source whose file has been renamed" {
   var desk = full_desk("draft")
   expect desk.rename("draft", "gear").map(version => version.number) == [2]
   saved = desk.save("gear", ten_blocks("E"), 500)
@@ -108,7 +108,7 @@ fn damaged_desk(address: u32) -> Desk {
   desk
 }
 
-test "a damaged source is refused, and uses no number" {
+test "a restore from a damaged source is refused, and uses no number" {
   var desk = damaged_desk(4)
   expect desk.restore("gear", 1, none, 100) fails :damaged(4)
   expect desk.open().version("gear").number == 2
@@ -123,7 +123,7 @@ test "a sound version can be restored over a damaged one" {
   expect desk.lifetimes("gear") == [60, 40, none]
 }
 
-test "that counts as a change, even if the damaged one had the same bytes" {
+test "a restore over a damaged version counts as a change, even if that had the same bytes" {
   var desk = Desk()
   for (name, seconds) in [("axle", 0), ("gear", 10), ("gear", 20)] {
     desk.save(name, drawing("AAA"), seconds)
@@ -147,7 +147,7 @@ test "damage to a shared block spoils both files, and a save over it has no orig
   expect desk.origins("pinion") == [origin("gear", 1), none]
 }
 
-test "a bad name comes before damage, and that before a full disk" {
+test "a restore reports a bad name before damage, and that before a full disk" {
   var desk = full_desk("gear")
   for number in 1..=3 { desk.open().pin("gear", number) }
   desk.damage(2)
@@ -185,7 +185,7 @@ test "a restore doesn't share the blocks under an index that was damaged until j
   expect healed.read("pinion") == drawing("abc")
 }
 
-test "nor does it if they belong to the version that it replaces" {
+test "a restore doesn't share the replaced version's blocks, if its index has only just healed" {
   var volume = new_volume(32)
   for name in ["gear", "axle"] { volume.save(name, drawing("abc"), noon) }
   var healed = healed_after_loading(volume, 5)
@@ -194,7 +194,7 @@ test "nor does it if they belong to the version that it replaces" {
   expect healed.read("gear") == drawing("abc")
 }
 
-test "a missing file comes before a missing version, and that before a bad name" {
+test "a restore reports a missing file before a missing version, and that before a bad name" {
   var desk = Desk()
   desk.save("gear", "A", 0)
   expect desk.restore("axle", 1, "", 10) fails :no_such_file

@@ -42,7 +42,7 @@ test "a save thins its way out of a shortfall, and takes no more than usual" {
   expect desk.open().read("axle", 2) == drawing("a".repeat(9))
 }
 
-test "so does a restore" {
+test "a restore thins its way out of a shortfall" {
   var desk = healed_desk()
   expect desk.restore("axle", 1, none, 200_000).number == 3
   expect desk.open().read("axle") == "sketch".bytes
@@ -265,7 +265,7 @@ test "with one live block to spare, thinning takes several commits but no more v
   expect short.free_blocks() == 0
 }
 
-test "a power cut between those commits leaves a disk that gets out the same way" {
+test "a power cut between a thinning's commits leaves a disk that gets out the same way" {
   volume = full_with_journal(260, each(263, 528))
   dead = unused_blocks(volume.device)[1..]
   var calm = with_dead(volume.device, dead)
