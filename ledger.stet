@@ -1,9 +1,9 @@
 // Makes changes to a volume. The ledger is what has to be in memory for that: the catalog, the
 // history, and which blocks are in use.
 //
-// A change first checks that it has room, then writes to free blocks, and then commits. If it meets
-// dead blocks, it starts again without them. If it fails with anything but a refusal, the ledger
-// may no longer match the device, and has to be dropped.
+// Each change checks what it's been asked, and hands the rest to `carry_out`. That makes room,
+// writes to free blocks and commits, and starts again if it meets dead blocks. If a change fails
+// with anything but a refusal, the ledger may no longer match the device, and has to be dropped.
 
 import ./catalog { Catalog }
 import ./disk/device { Device }
@@ -20,12 +20,13 @@ import ./layout/superblock { Superblock }
 import ./problem { Problem }
 import ./version { Version, describe }
 
-// The changes.
+// Each of these is a change that a caller can ask for.
 part ledger/saving, ledger/renaming, ledger/pinning, ledger/deleting
 
-// How they find room, and reach the device.
+// These find room for a change, and take it to the device.
 part ledger/room, ledger/thinning, ledger/way_out, ledger/committing
 
+// These read the ledger from the device, and define the terms that its claims use.
 part ledger/loading, ledger/rules
 
 pub type Ledger {

@@ -7,20 +7,31 @@ pub type Problem =
   | bad_name
   | no_such_file
   | no_such_version  // It was never saved, or it's gone.
-  | name_in_use  // A file can't be renamed to a name that a file has now, even its own.
-  | numbers_used  // Nor to one whose numbers would then fall, or be given to a second drawing.
-  | pinned  // A file can't be deleted while one of its versions is pinned.
-  | full  // The change wouldn't fit, even with every eligible version thinned.
-  | not_formatted  // Neither copy of the superblock is sound.
-  | truncated  // The device has fewer blocks than it used to.
-  | damaged(u32)  // The block at this address doesn't hold what was written to it.
+  | name_in_use      // A file can't be renamed to a name that a file has now, even its own.
+  | numbers_used     // Nor to one whose numbers would then fall, or be given to a second drawing.
+  | pinned           // A file can't be deleted while one of its versions is pinned.
+
+  // The change wouldn't fit, even with every eligible version thinned. Or it's a pin, an unpin or a
+  // delete that a short disk has no room for, or it would split a directory that's too tall.
+  | full
+  | not_formatted               // Neither copy of the superblock is sound.
+  | truncated                   // The device has fewer blocks than it used to.
+  | damaged(u32)                // The block at this address doesn't hold what was written to it.
   | device_failed(DeviceFault)  // A change may or may not have taken effect.
 
 // Whether the request was turned down before anything had changed.
 pub table Problem.is_refusal(self) -> Bool {
-  :bad_name or :no_such_file or :no_such_version or :pinned or :full => true
-  :name_in_use or :numbers_used                                      => true
-  :not_formatted or :truncated or :damaged(_) or :device_failed(_)   => false
+  :bad_name         => true
+  :no_such_file     => true
+  :no_such_version  => true
+  :name_in_use      => true
+  :numbers_used     => true
+  :pinned           => true
+  :full             => true
+  :not_formatted    => false
+  :truncated        => false
+  :damaged(_)       => false
+  :device_failed(_) => false
 }
 
 Problem is Shown {

@@ -6,9 +6,11 @@ import ../history { Superseded }
 import ../problem { Problem }
 import ./content { Content }
 import ./directory { Directory }
-import ./record { Number, OriginId, Record, decode_id, encode_id, id_size, record_size }
+import ./record {
+  Number, OriginId, Record, decode_numbered_id, encode_numbered_id, numbered_id_size, record_size,
+}
 
-const deleted_size = 12
+const vacancy_size = 12  // The body of a deleted or renamed entry.
 const run_start_size = 8
 
 // A trailer is a name's id and a tag. No entry without one has the size of an entry with one.
@@ -137,11 +139,11 @@ fn Entry.body(self) -> List<u8> {
         bytes.put_le64(u64.wrap(newest.run_started_at.micros()))
       }
 
-      if newest.record.origin is some(origin) { bytes.extend(encode_id(origin)) }
+      if newest.record.origin is some(origin) { bytes.extend(encode_numbered_id(origin)) }
       bytes
     }
     :deleted(vacancy) | :renamed(vacancy) => {
-      var bytes = List.filled(deleted_size, u8(0))
+      var bytes = List.filled(vacancy_size, u8(0))
       bytes.store_le32(0, vacancy.file)
       bytes.store_le64(4, u64(vacancy.last_number))
       bytes
@@ -160,14 +162,14 @@ pub fn Entry.decode(bytes: [u8]) -> Entry? {
 }
 
 fn decode_body(bytes: [u8], name_id: u32) -> Entry? {
-  if bytes.size == deleted_size {
+  if bytes.size == vacancy_size {
     last_number = try Number.of(try bytes.le_i64(4))
     return :deleted(Vacancy { name_id, file: bytes.load_le32(0), last_number })
   }
 
-  has_origin = bytes.size >= record_size + id_size
-  end = if has_origin { bytes.size - id_size } else { bytes.size }
-  record = try Record.decode(bytes.first_items(record_size), decode_id(bytes[end..]))
+  has_origin = bytes.size >= record_size + numbered_id_size
+  end = if has_origin { bytes.size - numbered_id_size } else { bytes.size }
+  record = try Record.decode(bytes.first_items(record_size), decode_numbered_id(bytes[end..]))
   if end == record_size {
     return :live(Newest { name_id, record, run_started_at: record.saved_at })
   }

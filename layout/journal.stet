@@ -6,7 +6,7 @@ import ../disk/device { Device, block_size }
 import ../history { Event, History, Superseded }
 import ../problem { Problem }
 import ./blocks { Pointer, nowhere, pointer_size }
-import ./record { Record, decode_id, encode_id, id_size, record_size }
+import ./record { Record, decode_numbered_id, encode_numbered_id, numbered_id_size, record_size }
 import ./space { Space }
 
 // An event takes a slot. It's a tag, and then a record and a lifetime, or else an id. A version
@@ -147,12 +147,12 @@ fn encode(event: Event) -> [u8; 2 * slot_size] {
       bytes.store_le64(lifetime_offset, u64.wrap(version.lifetime.micros()))
       if version.record.origin is some(origin) {
         bytes[0] = put_with_origin_tag
-        bytes[slot_size..slot_size + id_size].copy_from(encode_id(origin))
+        bytes[slot_size..slot_size + numbered_id_size].copy_from(encode_numbered_id(origin))
       }
     }
     :remove(id) => {
       bytes[0] = remove_tag
-      bytes[1..1 + id_size].copy_from(encode_id(id))
+      bytes[1..1 + numbered_id_size].copy_from(encode_numbered_id(id))
     }
   }
 
@@ -163,10 +163,10 @@ fn encode(event: Event) -> [u8; 2 * slot_size] {
 fn decode(bytes: [u8]) -> Event? {
   require bytes.size >= slot_size
 
-  if bytes[0] == remove_tag { return :remove(try decode_id(bytes[1..])) }
+  if bytes[0] == remove_tag { return :remove(try decode_numbered_id(bytes[1..])) }
   if bytes[0] != put_tag and bytes[0] != put_with_origin_tag { return none }
   :put(Superseded {
-    record: try Record.decode(bytes[1..lifetime_offset], decode_id(bytes[slot_size..])),
+    record: try Record.decode(bytes[1..lifetime_offset], decode_numbered_id(bytes[slot_size..])),
     lifetime: try Duration.checked_from_micros(try bytes.le_i64(lifetime_offset)),
   })
 }

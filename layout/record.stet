@@ -5,15 +5,14 @@ import ./content { Content, FileSize }
 
 // A record's origin is stored apart from the rest, so that one with none takes no room for it.
 pub const record_size = 37
-pub const id_size = 12
+pub const numbered_id_size = 12
 
 pub type Number = Int where it >= 1
 
-// A file, and a version number under it.
-pub type VersionId = (u32, Int)
-
-// A name's id, and a version number under that name.
-pub type OriginId = (u32, Int)
+// An id, and a version number under it. Both kinds are stored in the same way.
+pub type NumberedId = (u32, Int)
+pub type VersionId = NumberedId  // The id is a file's.
+pub type OriginId = NumberedId   // The id is a name's.
 
 pub data Record {
   file: u32,  // Stands for the drawing, whatever its name. A later file has a higher id.
@@ -61,14 +60,14 @@ pub fn Record.decode(bytes: [u8], origin: OriginId?) -> Record? {
   }
 }
 
-pub fn encode_id(id: VersionId) -> [u8; id_size] {
-  claim decode_id(result) == id
+pub fn encode_numbered_id(id: NumberedId) -> [u8; numbered_id_size] {
+  claim decode_numbered_id(result) == id
 
-  var bytes = [u8(0); id_size]
+  var bytes = [u8(0); numbered_id_size]
   bytes.store_le32(0, id.0)
   bytes.store_le64(4, u64.wrap(id.1))
   bytes
 }
 
 // Reads the id that these bytes start with.
-pub fn decode_id(bytes: [u8]) -> VersionId? { (try bytes.le32(0), try bytes.le_i64(4)) }
+pub fn decode_numbered_id(bytes: [u8]) -> NumberedId? { (try bytes.le32(0), try bytes.le_i64(4)) }

@@ -133,7 +133,7 @@ fn Ledger.release_one(
   version: Superseded,
   edit plan: Plan,
 ) {
-  // Thinning stops once the save fits, and the removals can be recorded.
+  // Thinning stops once the change fits, and the removals can be recorded.
   proved require plan.freed_slots == slots_of(plan.chosen) and not @thins_enough(plan, need)
 
   claim @is_only_releasing_since(old self)
