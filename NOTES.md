@@ -40,7 +40,7 @@ Thinning
 
 Room
 - A block is shared only if the predecessor has the same bytes at the same offset. So inserting
-  bytes rewrites the rest of the file.
+  bytes rewrites the rest of the file. Blocks that an earlier release wrote are shared too.
 - Saving or restoring to a name that has no file needs a few free blocks beyond its data (the
   directory's height plus two), in case the directory splits. It may thin to make that room even if
   no split follows.
@@ -52,13 +52,39 @@ Room
 - If an earlier release has made the directory 32 levels tall, any change that would split one of
   its blocks is `:full`.
 
-Restores and renames
+Runs
+- A save is unchanged if it has the same size and bytes as the name's newest version. It has its own
+  time, and the version that it replaces gets a lifetime of zero.
+- A run carries on through remounts, power cuts, pins, renames and the thinning of its earlier
+  versions. A delete ends it, and going back to an older version's bytes starts a new one.
+- On a disk from an earlier release, lifetimes stay as they were given, and each newest version that
+  has no run recorded starts one at its own time.
+
+Restores
+- The target may be in use, new or deleted, and its new version isn't pinned. Files that share
+  blocks are still pinned and deleted separately.
+- For lifetimes and runs, a restore counts as a save of the source's bytes. If the target's newest
+  version has those already, it's an unchanged save, and shares that version's blocks instead.
 - A restored version's origin is always its own source, even if the restore is an unchanged save, or
-  the source has an origin itself. So restoring the newest version over itself replaces its origin.
-- A rename may thin the file that it's renaming.
-- A rename doesn't read the file's data, so a damaged file can be renamed.
+  the source has an origin itself. Unchanged saves keep that origin, and other saves have none.
+- An origin stays when its source is thinned or deleted, and doesn't protect the source from that.
+- A restore fails with the first that applies of `:no_such_file`, `:no_such_version`, `:bad_name`
+  for the target, `:damaged` and `:full`.
+
+Renames
+- A rename isn't a save, so the next save follows on from the newest version. The next drawing under
+  the old name carries on from that name's last number.
+- A file can take a name that's been used before if all of its surviving versions have higher
+  numbers than that name's last, or if this file was the last to have it.
+- A rename may thin the file that it's renaming, and lists what it took under the names from before.
+- A rename only writes two directory entries, and doesn't read the file's data. So a damaged file
+  can be renamed.
+- A rename fails with the first that applies of `:no_such_file`, `:bad_name`, `:name_in_use`,
+  `:numbers_used` and `:full`.
 
 Disks that are short
+- A disk is short when blocks that were held back have died, or a damaged index has read well again
+  and taken them back. Thinning may then take several commits.
 - The *way out* is an empty save that thinning could make room for.
   - Pinning an older version needs room to rewrite the journal and an entry, and has to leave a way
     out. Unpinning one that isn't pinned needs that room too.
@@ -69,8 +95,12 @@ Disks that are short
 - If thinning can't make up a shortfall, even an empty save is `:full` until something is deleted.
 
 Damage and devices
-- A block that loses a write in any way is treated as dead until the next mount. One that's given
-  zeros to hold has lost nothing, and stays in use.
+- A block counts as damaged if it fails its checksum twice in a row.
+- A block that loses a write in any way is treated as dead, and stops counting as free until the
+  next mount. One that's given zeros to hold has lost nothing, and stays in use.
+- If dead blocks leave a save, a restore or a rename without room, it thins further, and lists all
+  that it took. If it then can't be done, it uses no number, and any `:damaged` has a dead block's
+  address.
 - If neither copy of the superblock keeps what's written, a change or a format fails with
   `:damaged`.
 - A damaged index doesn't stop changes. The blocks under it are reused, so its version is then lost,
