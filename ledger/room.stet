@@ -18,10 +18,10 @@ fn Ledger.free_blocks_with(self, live_slots: Size) -> Int {
 // mustn't come from the version that's `spared`.
 data Need { blocks: Int, slots: Size, spared: VersionId? }
 
-// What `free_blocks` would be after a change, now that versions which took `freed_slots` have been
-// released. The change fits unless this is negative.
-fn Ledger.free_blocks_after(self, need: Need, freed_slots: Size = 0) -> Int {
-  @free_blocks_with(@history.slots + need.slots - freed_slots) - need.blocks
+// Whether the free blocks cover a need, now that versions which took `freed_slots` have been
+// released.
+fn Ledger.has_free_blocks_for(self, need: Need, freed_slots: Size = 0) -> Bool {
+  @free_blocks_with(@history.slots + need.slots - freed_slots) >= need.blocks
 }
 
 // How many free blocks it takes to give a name a longer entry, which may split the directory.

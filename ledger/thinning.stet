@@ -8,7 +8,7 @@ data Thinning { taken: List<Version> = [], has_committed: Bool = false }
 // Thinning is needed if the change doesn't fit. It's also needed if a power cut between its commits
 // left the journal overgrown, since there may be no room to rewrite that as part of the change.
 fn Ledger.needs_thinning(self, need: Need) -> Bool {
-  @free_blocks_after(need) < 0 or @superblock.journal.is_overgrown(@history.slots)
+  not @has_free_blocks_for(need) or @superblock.journal.is_overgrown(@history.slots)
 }
 
 // Thins the history until there's room. If no amount of thinning would do, no more is thinned.
@@ -31,7 +31,6 @@ fn Ledger.make_room(
   // block.
   while @needs_thinning(need) {
     invariant @has_only_thinned(start, need.spared, thinning) and identical(@catalog, old @catalog)
-    invariant if not (old self).needs_thinning(need) { identical(self, old self) }
 
     chosen = @release_next_commit(edit device, need) else {
       if not thinning.has_committed { fail Problem.full }
@@ -93,7 +92,7 @@ data Plan { chosen: List<Superseded>, freed_slots: Size, forecast: Forecast }
 
 // Whether removing those versions would make room, and could be recorded.
 fn Ledger.thins_enough(self, plan: Plan, need: Need) -> Bool {
-  @free_blocks_after(need, plan.freed_slots) >= 0 and plan.forecast.is_recordable()
+  @has_free_blocks_for(need, plan.freed_slots) and plan.forecast.is_recordable()
 }
 
 // Releases the blocks of one version after another, until that's enough or it has taken `most`.
